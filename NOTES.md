@@ -1,0 +1,44 @@
+# Notes
+
+## Open questions
+The brief doesn't settle these. Each says what the app does until the owner decides.
+
+- **Can the keeper clear a pond that's closed only because it was traced?** No. It reopens when every quarantine that reaches it has been cleared. To keep it closed for longer, she gives it a quarantine of its own.
+- **Which of two moves on the same day came first?** A move has no time of day, so both orders are assumed. Fish that left a pond on the day that it was quarantined or exposed are traced.
+- **Should boots close ponds, as fish do?** No. The keeper is shown which dealers were at a pond after it was exposed, and decides for herself.
+- **Does a request need the keeper's approval?** No. Anyone can join as a dealer, and gets a route at once. She can cancel a visit, or disable an account.
+
+## Rules that must always hold
+A pond is *restricted* on a day if, on or before that day, a quarantine that hasn't been cleared began there or reached it.
+
+### Who may do what
+| | Dealer | Farm hand | Keeper |
+|-|-|-|-|
+| See the ponds that are on the tour, and which are closed | yes | yes | yes |
+| Request a visit, and change or cancel their own | yes | | |
+| See every visit, fish move and quarantine | | yes | yes |
+| Record a fish move | | yes | yes |
+| Invite and disable dealers | | yes | yes |
+| Add, edit and rank ponds | | | yes |
+| Remove a fish move | | | yes |
+| Set, change or clear a quarantine | | | yes |
+| Cancel anyone's visit, and give out roles | | | yes |
+
+- A dealer learns nothing about another dealer's visits.
+- A dealer sees that a pond is closed, but never why, or where fish were moved.
+
+### Tracing
+- Tracing follows fish moves only forward in time. Fish that left a pond before it was exposed close nothing, and nor does a pond close for having sent fish to a quarantined one.
+- Tracing misses no pond that the fish could have reached, however many moves it took, and in whatever order they were recorded.
+- Clearing a pond lifts only the restrictions that came from it alone.
+- Only the keeper sets or lifts a quarantine.
+
+### Routes
+- A route runs from the most protected pond to the least.
+- No upcoming route has a restricted pond on it, even if it was requested from an old screen.
+- An upcoming route has every pond that the dealer asked for and that's open on the day, and no others.
+- A dealer has one visit on a day at most, since a second would take their boots back up the ranking.
+- Once its day is over, a visit never changes.
+
+## Other rules
+- Days are the farm's, in Japan, wherever the reader is. Today's visits count as upcoming until midnight.
