@@ -9,6 +9,7 @@
 .brand svg { color: #dc3d22 }
 .account { display: flex; text-decoration: none }
 .short-form { max-width: 28rem }
+.eyebrow { display: flex; align-items: center; gap: 0.4rem; color: var(--muted-foreground); font-size: 0.75rem; font-weight: 600; letter-spacing: 0.06em; text-transform: uppercase }
 
 .welcome {
   --pond-size: min(15rem, 40vw);

@@ -1,5 +1,6 @@
 // The farm's ponds, in the order of how much protection they need.
 import calls
+import calls { Edit }
 import unicode
 import server/backend { Staff, Tx }
 import ../share/varieties { Variety }
@@ -28,6 +29,43 @@ export mutation add(_: Staff, edit db: State, edit tx: Tx, details: Details) -> 
   check_name_is_free(db, id, details.name)
   db.ponds.insert(id, details.at_rank(db.ponds.size()))
   id
+}
+
+export mutation update(
+  _: Staff,
+  edit db: State,
+  edit tx: Tx,
+  id: Text,
+  change: Edit<Details>,
+) -> Details {
+  access.permit(tx.role, :keep_ponds)
+  saved = find(db, id)
+  details = change.over(Details(saved))
+  check_name_is_free(db, id, details.name)
+  db.ponds.put(id, details.at_rank(saved.rank))
+  details
+}
+
+// Ranks a pond just above another, or last. It doesn't take the whole order, which a screen that's
+// out of date would get wrong.
+export mutation rank(_: Staff, edit db: State, edit tx: Tx, id: Text, above: Text?) {
+  access.permit(tx.role, :keep_ponds)
+  _ = find(db, id)
+  var ranking = db.ranking().filter(other => other != id)
+  place = match above {
+    some(other) => ranking.find(other) else fail calls.not_found("There's no such pond.")
+    none => ranking.size
+  }
+
+  ranking.insert(place, id)
+  for rank, pond_id in ranking {
+    _ = db.ponds.update(pond_id, pond => { pond.rank = rank })
+  }
+}
+
+// For an id that came from a caller.
+pub fn find(db: State, id: Str) -> Pond {
+  db.ponds.get(id) else fail calls.not_found("There's no such pond.")
 }
 
 // Two ponds with one name could get the wrong one quarantined.

@@ -1,5 +1,5 @@
 import test_tabs { css }
-import server/scenarios
+import server/scenarios { TestClient }
 import ./account { signed_in }
 import ./main { play }
 import ./people { invited }
@@ -36,11 +36,52 @@ test "two ponds can't share a name" {
   })
 }
 
-test "a farm hand can't add a pond" {
+test "a farm hand can't add, edit or rank a pond" {
   play(() => {
     (hand, _) = invited("hana", :hand)
-    expect not hand.open_tab("/ponds").is_visible("Add a pond")
+    id = signed_in("keeper").send(Server.ponds.add(pond_named("Cedar")))
+    tab = hand.open_tab("/ponds")
+    expect tab.is_visible("Cedar") and not tab.is_visible("Add a pond")
+    expect not tab.is_visible("Edit Cedar") and not tab.is_visible("Move Cedar")
+
+    renaming = Edit.of(pond_named("Cedar"), pond_named("Pine"))
+    expect hand.send(Server.ponds.update(id, renaming)) fails e and e.kind is :forbidden
+    expect hand.send(Server.ponds.rank(id, none)) fails e and e.kind is :forbidden
     expect hand.send(Server.ponds.add(pond_named("Spring"))) fails e
       and e.message == "Only the keeper can add, edit or rank ponds."
+  })
+}
+
+fn ranked_names(staff: TestClient) -> List<Text> {
+  staff.send(Server.ponds.list()).map(pond => Text(pond.details.name))
+}
+
+test "ranking a pond moves it alone" {
+  play(() => {
+    keeper = signed_in("keeper")
+    ids = ["A", "B", "C"].map(name => keeper.send(Server.ponds.add(pond_named(name))))
+    keeper.send(Server.ponds.rank(ids[2], ids[0]))
+    expect ranked_names(keeper) == ["C", "A", "B"]
+    keeper.send(Server.ponds.rank(ids[0], none))
+    expect ranked_names(keeper) == ["C", "B", "A"]
+    expect keeper.send(Server.ponds.rank(ids[0], "nowhere")) fails e and e.kind is :not_found
+  })
+}
+
+test "the keeper ranks a pond with the keys, and renames it without losing its place" {
+  play(() => {
+    keeper = signed_in("keeper")
+    for name in ["Spring", "Cedar", "Mill"] { _ = keeper.send(Server.ponds.add(pond_named(name))) }
+    tab = keeper.open_tab("/ponds")
+    tab.press_in("Move Mill", "enter")
+    tab.press("up")
+    tab.press("enter")
+    tab.click("Edit Mill")
+    tab.type("Name", "Old Mill")
+    tab.click("Dealers can ask to see it")
+    tab.click("Save")
+    expect tab.texts(css(".pond-name")) == ["Spring", "Old Mill", "Cedar"]
+    expect tab.texts(css(".pond-status")) == ["Open", "Off the tour", "Open"]
+    expect ranked_names(keeper) == ["Spring", "Old Mill", "Cedar"]
   })
 }

@@ -2,7 +2,7 @@
 import editing { Draft }
 import widgets/dialog
 import ../../share/varieties { Variety }
-import ../../src/ponds { Details }
+import ../../src/ponds { Details, RankedPond }
 import ./layout { Field }
 
 pub view NewPondDialog(on.close) {
@@ -26,6 +26,28 @@ pub view NewPondDialog(on.close) {
       <footer>
         <button type="button" on.click={on.close()}>"Cancel"</button>
         <button class="primary">"Add pond"</button>
+      </footer>
+    </form>
+  </dialog.Dialog>
+}
+
+pub view EditPondDialog(pond: RankedPond, on.close) {
+  var draft = Draft.of(pond.details)
+
+  <dialog.Dialog aria-label="Edit pond" on.close={on.close()}>
+    <form
+      edits={edit @draft}
+      key={pond.id}
+      on.submit={
+        await Server.ponds.update(pond.id, form)
+        await on.close()
+      }
+    >
+      <h2>"Edit {pond.details.name}"</h2>
+      <PondFields pond={edit @draft}/>
+      <footer>
+        <button type="button" on.click={on.close()}>"Cancel"</button>
+        <button class="primary">"Save"</button>
       </footer>
     </form>
   </dialog.Dialog>
