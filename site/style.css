@@ -8,6 +8,8 @@
 .brand { font-family: var(--font-heading) }
 .brand svg { color: #dc3d22 }
 .account { display: flex; text-decoration: none }
+.field-pair { display: grid; grid-template-columns: 1fr 1fr; gap: 1rem }
+.field-pair > * { min-width: 0 }
 .short-form { max-width: 28rem }
 .eyebrow { display: flex; align-items: center; gap: 0.4rem; color: var(--muted-foreground); font-size: 0.75rem; font-weight: 600; letter-spacing: 0.06em; text-transform: uppercase }
 

@@ -46,7 +46,7 @@ fn set_up_users(name: Str) -> Customer {
   Customer {
     people: [user],
     staff: [copy keeper, copy hand],  // They may see every user's data.
-    staff_only: ["/_calls/people/*", "/_calls/ponds/*"],
+    staff_only: ["/_calls/moves/*", "/_calls/people/*", "/_calls/ponds/*"],
     refused: [(signed_out, "/_calls/account/me"), (hand, only_for_keepers)],
     leavers: [(leaver, keeper.new_call(Server.people.set_disabled(leaver_id, true)))],
   }

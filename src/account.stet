@@ -1,10 +1,12 @@
 // Joining, signing in, and a user's own account.
 import calls
-import server/backend { Password, Session, User }
+import time { Date }
+import server/backend { Now, Password, Session, User }
 import ../share/joining { anyone_may_join }
 import ./access
 import ./access { Action }
 import ./account_mail
+import ./calendar
 import ./roles
 import ./roles { Role }
 import ./state { database, State }
@@ -13,13 +15,15 @@ pub type UserName = state.UserName
 
 pub fn name_of(db: State, user_id: Str) -> Text { db.names.get(user_id) else "" }
 
-pub data Me { name: Text, role: Role, may: List<Action> }
+// `today` is the farm's, which may not be the reader's.
+pub data Me { name: Text, role: Role, may: List<Action>, today: Date }
 
-export query me(user: User, db: State) -> Me {
+export query me(user: User, now: Now, db: State) -> Me {
   Me {
     name: name_of(db, user.id),
     role: roles.with_rank(user.role),
     may: access.allowed(user.role),
+    today: calendar.today(now),
   }
 }
 

@@ -1,10 +1,12 @@
 // What the server saves, and the rules that it follows. Rows are held in memory, and each change is
 // synced to a log on disk before the reply is sent.
+import time { Date }
 import server/members
 import server/saved_state
 import server/store
 import ../share/varieties { Variety }
 import ./roles { Role }
+import ./tracing { Move }
 
 // A form shows the message that follows each `where`.
 pub type UserName = Text
@@ -18,10 +20,21 @@ pub type Note = Text where it.char_count() <= 300, "Keep this to 300 characters.
 // The pond with the lowest rank needs the most protection.
 pub data Pond { name: PondName, variety: Variety, about: Note, is_on_tour: Bool, rank: Int }
 
+pub type FishCount = Int where it >= 1, "Enter how many fish were moved."
+
+pub data LoggedMove { move: Move, fish_count: FishCount, note: Note, recorder_id: Text }
+
+pub data MoveIndexes { day: store.Index<Date> }
+
+pub MoveIndexes is store.Indexes<Text, LoggedMove> {
+  fn add_keys(edit self, _id: Text, logged: LoggedMove) { @day.add(logged.move.day) }
+}
+
 pub type State {
   // By user id. These are shown to others, and email addresses aren't.
   pub names: store.Table<Text, UserName> = store.Table(),
   pub ponds: store.Table<Text, Pond> = store.Table(),  // by id
+  pub moves: store.Table<Text, LoggedMove, store.InMemory, MoveIndexes> = store.Table(),
 }
 
 pub State is store.Tables
@@ -45,7 +58,7 @@ pub State is saved_state.Stored {
   // This runs after every change. If a rule is broken, nothing is saved. Those that are followed by
   // `proved require` are also proved for every mutation.
   fn rules(before: State, after: State, edit tx: saved_state.Tx) {
-    State { names, ponds } = after
+    State { names, ponds, moves } = after
     is_staff = tx.role >= Role.hand.rank()
     is_keeper = tx.role >= Role.keeper.rank()
 
@@ -55,6 +68,15 @@ pub State is saved_state.Stored {
     keeper_has_ponds = ponds.all_changes(before.ponds, (_, _, _) => is_keeper)
     kept_ponds = tx.keeps_rule("only the keeper adds, edits or ranks a pond", keeper_has_ponds)
     proved require kept_ponds
+
+    // Taking a move away can reopen a pond, just as clearing a quarantine does.
+    staff_log_moves = moves.all_changes(before.moves, (_, old_move, _) => {
+      if old_move is none { is_staff } else { is_keeper }
+    })
+
+    kept_moves =
+      tx.keeps_rule("staff record moves, and only the keeper removes one", staff_log_moves)
+    proved require kept_moves
   }
 }
 

@@ -1,13 +1,19 @@
 // These tests break each rule in `State.rules` on purpose. The mutations never do, so nothing else
 // would notice if a rule were weakened or removed.
+import ./tracing { march }
 
 fn pond_at(rank: Int) -> Pond {
   Pond { name: "Pond", variety: :kohaku, about: "", is_on_tour: true, rank }
 }
 
+fn logged(from: Str, to: Str) -> LoggedMove {
+  LoggedMove { move: Move { from, to, day: march(2) }, fish_count: 1, note: "", recorder_id: "ann" }
+}
+
 fn sample_state() -> State {
   var sample = State {}
   for rank, id in ["a", "b", "c"] { sample.ponds.insert(id, pond_at(rank)) }
+  sample.moves.insert("a to b", logged("a", "b"))
   sample
 }
 
@@ -30,4 +36,12 @@ test "only the keeper adds, edits or ranks a pond" {
   id = each("a", "new")
   expect broken_rule(:keeper, db => db.ponds.put(id, pond_at(9))) == ""
   expect broken_rule(each(:dealer, :hand), db => db.ponds.put(id, pond_at(9))).contains("a pond")
+}
+
+test "staff record moves, and only the keeper removes one" {
+  expect broken_rule(:hand, db => db.moves.put("new", logged("c", "a"))) == ""
+  expect broken_rule(:dealer, db => db.moves.put("new", logged("c", "a"))).contains("record moves")
+  expect broken_rule(:keeper, db => db.moves.remove("a to b")) == ""
+  expect broken_rule(:hand, db => db.moves.remove("a to b")).contains("record moves")
+  expect broken_rule(:hand, db => db.moves.put("a to b", logged("c", "a"))).contains("record moves")
 }

@@ -37,6 +37,7 @@ pub view Shell(children: view()) in Layout {
       <nav>
         if @me.role is not :dealer {
           <NavLink section="ponds"><Icon name={icons.waves}/>"Ponds"</NavLink>
+          <NavLink section="moves"><Icon name={icons.arrow_right_left}/>"Moves"</NavLink>
           <NavLink section="people"><Icon name={icons.users}/>"People"</NavLink>
         }
       </nav>

@@ -66,3 +66,16 @@ view PondFields(edit pond: Draft<Details>) {
   </div>
   <label><input type="checkbox" checked={edit @pond.is_on_tour}/>"Dealers can ask to see it"</label>
 }
+
+// No pond is chosen at first, so that nobody sends the top one by mistake.
+pub view PondSelect(label: Str, ranked: [RankedPond], ...select) {
+  <div>
+    <label>
+      {label}
+      <select required ...>
+        <option value="">"Choose a pond"</option>
+        for pond in ranked { <option value={pond.id}>{pond.details.name}</option> }
+      </select>
+    </label>
+  </div>
+}

@@ -1,0 +1,37 @@
+// A small farm for scenes to start from. They start on March 1, 2027, at 18:00 in Japan.
+import time { Date }
+import server/scenarios { TestClient }
+import ./account { signed_in }
+import ./moves { NewMove }
+import ./ponds { pond_named }
+
+// `pond_ids` is by name.
+pub data Farm { keeper: TestClient, pond_ids: Map<Text, Text> }
+
+// From the most protected to the least, which isn't the order of their names or their ids.
+pub const pond_names: List<Text> = ["Spring", "Cedar", "Mill", "Lantern", "Valley"]
+
+pub fn open_farm() -> Farm {
+  var farm = Farm { keeper: signed_in("keeper"), pond_ids: Map() }
+  var next: Text? = none
+  for name in pond_names.reversed() {
+    id = farm.keeper.send(Server.ponds.add(pond_named(name)))
+    farm.keeper.send(Server.ponds.rank(id, next))
+    farm.pond_ids[name] = id
+    next = id
+  }
+
+  farm
+}
+
+pub fn Farm.id(self, name: Str) -> Text { @pond_ids[name] }
+
+pub fn Farm.new_move(self, from: Str, to: Str, day: Date) -> NewMove {
+  NewMove { from: @id(from), to: @id(to), day, fish_count: 5, note: "" }
+}
+
+pub fn Farm.move(self, from: Str, to: Str, day: Date) {
+  @keeper.send(Server.moves.record(@new_move(from, to, day)))
+}
+
+pub fn february(day: Int) -> Date { Date.of(2027, 2, day) else panic("February has no such day") }

@@ -1,0 +1,67 @@
+import test_tabs { BrowserTab, css }
+import server/scenarios { wait }
+import ./farm { february, open_farm }
+import ./main { play }
+import ./people { invited }
+import ./tracing { march }
+
+with scenarios, test_tabs
+
+fn record_by_form(tab: BrowserTab, from: Str, to: Str, day: Str) {
+  tab.click("Record a move")
+  tab.type("From pond", from)
+  tab.type("To pond", to)
+  tab.type("Day of the move", day)
+  tab.type("How many fish", "12")
+  tab.click("Record move")
+}
+
+test "a farm hand records a move late, and the log is in the order of the days" {
+  play(() => {
+    farm = open_farm()
+    farm.move("Spring", "Cedar", february(25))
+    tab = invited("hana", :hand).0.open_tab("/moves")
+    record_by_form(tab, "Mill", "Valley", "2027-02-20")
+    expect tab.texts(css("tbody tr:nth-child(1) td"))[..6]
+      == ["Feb 25, 2027", "Spring", "Cedar", "5", "", "Keeper"]
+    expect tab.texts(css("tbody tr:nth-child(2) td"))[..6]
+      == ["Feb 20, 2027", "Mill", "Valley", "12", "", "hana"]
+  })
+}
+
+test "a move needs two ponds, and a day that has come" {
+  play(() => {
+    farm = open_farm()
+    tab = farm.keeper.open_tab("/moves")
+    record_by_form(tab, "Mill", "Mill", "2027-03-02")
+    expect tab.is_visible("Choose a different pond from the one they left.")
+    tab.type("To pond", "Valley")
+    tab.click("Record move")
+    expect tab.is_visible("That day hasn't come yet. Record a move once it's made.")
+
+    nowhere = NewMove { ..farm.new_move("Mill", "Valley", march(1)), to: "nowhere" }
+    expect farm.keeper.send(Server.moves.record(nowhere)) fails e and e.kind is :not_found
+    expect farm.keeper.send(Server.moves.list()).is_empty()
+  })
+}
+
+test "the day turns at midnight in Japan" {
+  play(() => {
+    farm = open_farm()
+    wait(5h)
+    expect farm.move("Mill", "Valley", march(2)) fails _
+    wait(1h)
+    expect farm.move("Mill", "Valley", march(2)) succeeds
+  })
+}
+
+test "a move is recorded once, whatever the network does" {
+  play(() => {
+    farm = open_farm()
+    tab = farm.keeper.open_tab("/moves")
+    tab.set_network(each(:lost_request(1), :lost_reply(1), :repeat(5s)))
+    record_by_form(tab, "Mill", "Valley", "2027-02-20")
+    wait(45s)
+    expect farm.keeper.send(Server.moves.list()).size == 1
+  })
+}
