@@ -1,6 +1,6 @@
 pub fn march(day: Int) -> Date { Date.of(2027, 3, day) else panic("March has no such day") }
 
-fn moved(from: Str, to: Str, day: Int) -> Move { Move { from, to, day: march(day) } }
+pub fn moved(from: Str, to: Str, day: Int) -> Move { Move { from, to, day: march(day) } }
 
 // Lists each pond that's traced from A, with its day in March.
 fn traced_from_a(since: Int, moves: [Move]) -> Text {
