@@ -45,3 +45,4 @@ A pond is *restricted* on a day if, on or before that day, a quarantine that has
 - A new pond starts as the least protected. No two ponds share a name.
 - A pond is never deleted, since moves and visits refer to it. The keeper takes it off the tour instead, which closes it to dealers, and its fish are still traced.
 - A move can be recorded late, but not before its day.
+- A pond has one quarantine at a time. It can begin on any past day, or up to 21 days ahead, and the pond stays open until then.

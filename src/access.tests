@@ -32,7 +32,7 @@ test "only staff can tell what a member's email address is" with scenarios {
 
 // List what a lower role may use after `except`, so that a route that's added later is refused too.
 const only_for_keepers = """
-  /_calls/people/* /_calls/ponds/*
+  /_calls/people/* /_calls/ponds/* /_calls/quarantines/*
   except /_calls/people/list /_calls/people/invite /_calls/people/withdraw
   /_calls/people/set_disabled /_calls/ponds/list
   """
@@ -46,7 +46,9 @@ fn set_up_users(name: Str) -> Customer {
   Customer {
     people: [user],
     staff: [copy keeper, copy hand],  // They may see every user's data.
-    staff_only: ["/_calls/moves/*", "/_calls/people/*", "/_calls/ponds/*"],
+    staff_only: ["moves", "people", "ponds", "quarantines", "traces"].map(
+      file => "/_calls/{file}/*"
+    ),
     refused: [(signed_out, "/_calls/account/me"), (hand, only_for_keepers)],
     leavers: [(leaver, keeper.new_call(Server.people.set_disabled(leaver_id, true)))],
   }

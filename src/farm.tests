@@ -1,9 +1,12 @@
 // A small farm for scenes to start from. They start on March 1, 2027, at 18:00 in Japan.
+import calls { Seen }
 import time { Date }
 import server/scenarios { TestClient }
 import ./account { signed_in }
 import ./moves { NewMove }
 import ./ponds { pond_named }
+import ./quarantines { Terms }
+import ./traces { Report }
 
 // `pond_ids` is by name.
 pub data Farm { keeper: TestClient, pond_ids: Map<Text, Text> }
@@ -32,6 +35,22 @@ pub fn Farm.new_move(self, from: Str, to: Str, day: Date) -> NewMove {
 
 pub fn Farm.move(self, from: Str, to: Str, day: Date) {
   @keeper.send(Server.moves.record(@new_move(from, to, day)))
+}
+
+pub fn Farm.quarantine(self, name: Str, since: Date) {
+  @keeper.send(Server.quarantines.set(@id(name), Terms { since, reason: "Gill sores" }))
+}
+
+pub fn Farm.report(self, name: Str) -> Report { @keeper.send(Server.traces.report(@id(name))) }
+
+pub fn Farm.clear(self, name: Str) {
+  @keeper.send(Server.quarantines.clear(Seen.of(@report(name).clearing)))
+}
+
+// The names of the restricted ponds, in the order of their ranks.
+pub fn Farm.closed(self) -> List<Text> {
+  ranked = @keeper.send(Server.ponds.list())
+  ranked.filter(pond => pond.closed_from is not none).map(pond => Text(pond.details.name))
 }
 
 pub fn february(day: Int) -> Date { Date.of(2027, 2, day) else panic("February has no such day") }

@@ -1,14 +1,25 @@
 // The farm's ponds, in the order of how much protection they need.
 import calls
 import calls { Edit }
+import time { Date }
 import unicode
 import server/backend { Staff, Tx }
 import ../share/varieties { Variety }
 import ./access
+import ./closures
+import ./restrictions { combined }
 import ./state { Note, Pond, PondName, State }
 
 pub data Details { name: PondName, variety: Variety, about: Note, is_on_tour: Bool }
-pub data RankedPond { key id: Text, details: Details }
+
+// `traced_from` names the other ponds whose quarantines reach this one.
+pub data RankedPond {
+  key id: Text,
+  details: Details,
+  closed_from: Date?,
+  is_quarantined: Bool,
+  traced_from: List<Text>,
+}
 
 fn Details.new(pond: Pond) -> Details {
   Details { name: pond.name, variety: pond.variety, about: pond.about, is_on_tour: pond.is_on_tour }
@@ -19,7 +30,17 @@ fn Details.at_rank(self, rank: Int) -> Pond {
 }
 
 export query list(_: Staff, db: State) -> List<RankedPond> {
-  db.ranking().map(id => RankedPond { id, details: Details(db.pond(id)) })
+  sources = closures.sources(db)
+  restrictions = combined(sources)
+  db.ranking().map(id => RankedPond {
+    id,
+    details: Details(db.pond(id)),
+    closed_from: restrictions.get(id),
+    is_quarantined: db.quarantines.has(id),
+    traced_from: db.pond_names(
+      sources.filter(it => it.pond != id and it.traced.has(id)).map(it => it.pond)
+    ),
+  })
 }
 
 // A new pond starts as the least protected.

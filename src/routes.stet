@@ -6,8 +6,10 @@ import ./account_mail
 import ./moves
 import ./people
 import ./ponds
+import ./quarantines
 import ./reset
 import ./state { database }
+import ./traces
 
 pub fn config() -> http.Config {
   http.Config {
@@ -21,7 +23,9 @@ pub fn add(edit router: backend.Router) {
   moves.add_routes(edit router)
   people.add_routes(edit router)
   ponds.add_routes(edit router)
+  quarantines.add_routes(edit router)
   reset.add_routes(edit router)
+  traces.add_routes(edit router)
   backend.add_sign_out(edit router, database)
   router.background(() => account_mail.send_codes(database))
   router.background(() => account_mail.send_links(database))

@@ -2,6 +2,7 @@
 // synced to a log on disk before the reply is sent.
 import time { Date }
 import server/members
+import server/private_rows { Private }
 import server/saved_state
 import server/store
 import ../share/varieties { Variety }
@@ -30,11 +31,18 @@ pub MoveIndexes is store.Indexes<Text, LoggedMove> {
   fn add_keys(edit self, _id: Text, logged: LoggedMove) { @day.add(logged.move.day) }
 }
 
+// Word of a disease could ruin the farm, so only `access.reason` can read why a pond is closed.
+pub data Quarantine { since: Date, reason: Private<Note>, set_at: Moment }
+
+pub data ClearedQuarantine { pond_id: Text, quarantine: Quarantine, cleared_on: Date }
+
 pub type State {
   // By user id. These are shown to others, and email addresses aren't.
   pub names: store.Table<Text, UserName> = store.Table(),
   pub ponds: store.Table<Text, Pond> = store.Table(),  // by id
   pub moves: store.Table<Text, LoggedMove, store.InMemory, MoveIndexes> = store.Table(),
+  pub quarantines: store.Table<Text, Quarantine> = store.Table(),  // by pond id, while in force
+  pub cleared: store.Table<Text, ClearedQuarantine> = store.Table(),
 }
 
 pub State is store.Tables
@@ -58,7 +66,7 @@ pub State is saved_state.Stored {
   // This runs after every change. If a rule is broken, nothing is saved. Those that are followed by
   // `proved require` are also proved for every mutation.
   fn rules(before: State, after: State, edit tx: saved_state.Tx) {
-    State { names, ponds, moves } = after
+    State { names, ponds, moves, quarantines, cleared } = after
     is_staff = tx.role >= Role.hand.rank()
     is_keeper = tx.role >= Role.keeper.rank()
 
@@ -77,6 +85,12 @@ pub State is saved_state.Stored {
     kept_moves =
       tx.keeps_rule("staff record moves, and only the keeper removes one", staff_log_moves)
     proved require kept_moves
+
+    keeper_quarantines = quarantines.all_changes(before.quarantines, (_, _, _) => is_keeper)
+      and cleared.all_changes(before.cleared, (_, _, _) => is_keeper)
+    kept_quarantines =
+      tx.keeps_rule("only the keeper sets or lifts a quarantine", keeper_quarantines)
+    proved require kept_quarantines
   }
 }
 
@@ -85,3 +99,5 @@ pub fn State.ranking(self) -> List<Text> { @ponds.all().keys().sorted_by(id => @
 
 // For an id that's saved in another row. No pond is ever removed.
 pub fn State.pond(self, id: Str) -> Pond { @ponds.get(id) else panic("a saved id has no pond") }
+
+pub fn State.pond_names(self, ids: [Text]) -> List<Text> { ids.map(id => Text(@pond(id).name)) }

@@ -10,10 +10,16 @@ fn logged(from: Str, to: Str) -> LoggedMove {
   LoggedMove { move: Move { from, to, day: march(2) }, fish_count: 1, note: "", recorder_id: "ann" }
 }
 
+fn quarantine_from(day: Int) -> Quarantine {
+  Quarantine { since: march(day), reason: Private("farm", ""), set_at: Moment.epoch() }
+}
+
+// A is in quarantine, and its fish have gone to B.
 fn sample_state() -> State {
   var sample = State {}
   for rank, id in ["a", "b", "c"] { sample.ponds.insert(id, pond_at(rank)) }
   sample.moves.insert("a to b", logged("a", "b"))
+  sample.quarantines.insert("a", quarantine_from(1))
   sample
 }
 
@@ -44,4 +50,12 @@ test "staff record moves, and only the keeper removes one" {
   expect broken_rule(:keeper, db => db.moves.remove("a to b")) == ""
   expect broken_rule(:hand, db => db.moves.remove("a to b")).contains("record moves")
   expect broken_rule(:hand, db => db.moves.put("a to b", logged("c", "a"))).contains("record moves")
+}
+
+test "only the keeper sets or lifts a quarantine" {
+  other = each(Role.dealer, Role.hand)
+  expect broken_rule(:keeper, db => db.quarantines.remove("a")) == ""
+  expect broken_rule(other, db => db.quarantines.remove("a")).contains("a quarantine")
+  expect broken_rule(other, db => db.quarantines.put(each("a", "b"), quarantine_from(9)))
+    .contains("a quarantine")
 }

@@ -1,0 +1,89 @@
+// Setting, changing and clearing a quarantine.
+import calls
+import calls { Edit, Seen }
+import time
+import time { Date }
+import server/backend { Staff, Tx }
+import server/private_rows { Private }
+import ./access
+import ./calendar
+import ./closures
+import ./ponds
+import ./restrictions { after_clearing, is_restricted }
+import ./state { ClearedQuarantine, Note, Quarantine, State }
+
+// A slip in the month or the year mustn't leave a sick pond open.
+const most_days_ahead = 21
+
+pub data Terms { since: Date, reason: Note }
+
+pub fn terms_of(staff: Staff, quarantine: Quarantine) -> Terms {
+  Terms { since: quarantine.since, reason: access.reason(staff, quarantine) }
+}
+
+fn Terms.saved(self, now: Moment) -> Quarantine {
+  if time.days_between(calendar.today(now), @since) > most_days_ahead {
+    fail calls.invalid("A quarantine has to begin within {most_days_ahead} days.", field: "since")
+  }
+
+  Quarantine { since: @since, reason: Private(access.farm, @reason), set_at: now }
+}
+
+pub fn find(db: State, pond_id: Str) -> Quarantine {
+  db.quarantines.get(pond_id) else fail calls.not_found("That pond isn't in quarantine now.")
+}
+
+export mutation set(_: Staff, edit db: State, edit tx: Tx, pond_id: Text, terms: Terms) {
+  access.permit(tx.role, :quarantine)
+  pond = ponds.find(db, pond_id)
+  if db.quarantines.has(pond_id) {
+    fail calls.invalid("{pond.name} is in quarantine already.", field: "pond_id")
+  }
+
+  db.quarantines.insert(pond_id, terms.saved(tx.now))
+}
+
+// To correct the date by clearing the pond and starting again would open it for a moment.
+export mutation change(
+  staff: Staff,
+  edit db: State,
+  edit tx: Tx,
+  pond_id: Text,
+  change: Edit<Terms>,
+) -> Terms {
+  access.permit(tx.role, :quarantine)
+  terms = change.over(terms_of(staff, find(db, pond_id)))
+  db.quarantines.put(pond_id, terms.saved(tx.now))
+  terms
+}
+
+// What clearing a pond would do, by ponds' names. The keeper sends back what she was shown, so she
+// can't clear a newer quarantine, or free a pond that has been traced since.
+pub data Clearing { pond_id: Text, set_at: Moment, freed: List<Text>, still_closed: List<Text> }
+
+pub fn clearing(db: State, pond_id: Str, now: Moment) -> Clearing {
+  quarantine = find(db, pond_id)
+  traced = closures.source(db, pond_id, quarantine.since).traced
+  left = after_clearing(closures.sources(db), pond_id)
+  day = max(calendar.today(now), quarantine.since)
+  reached = db.ranking().filter(id => traced.has(id))
+  Clearing {
+    pond_id,
+    set_at: quarantine.set_at,
+    freed: db.pond_names(reached.filter(id => not is_restricted(left, id, day))),
+    still_closed: db.pond_names(reached.filter(id => is_restricted(left, id, day))),
+  }
+}
+
+export mutation clear(_: Staff, edit db: State, edit tx: Tx, seen: Seen<Clearing>) {
+  access.permit(tx.role, :quarantine)
+  pond_id = seen.value.pond_id
+  seen.check_unchanged(clearing(db, pond_id, tx.now))
+  quarantine = find(db, pond_id)
+  db.quarantines.remove(pond_id)
+  db.cleared.insert(tx.new_id(), ClearedQuarantine {
+    pond_id,
+    quarantine,
+    cleared_on: calendar.today(tx.now),
+  })
+}

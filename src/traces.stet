@@ -1,0 +1,56 @@
+// What the staff are shown of a quarantine's reach.
+import time { Date }
+import server/backend { Now, Staff }
+import ../share/varieties { Variety }
+import ./closures
+import ./quarantines
+import ./quarantines { Clearing, Terms }
+import ./restrictions { Source }
+import ./state { State }
+import ./tracing { Move }
+
+// A pond that a quarantine reaches. `via` has ponds' names in place of their ids, and `also_from`
+// names the other quarantines that reach it.
+pub data Contact {
+  key pond_id: Text,
+  name: Text,
+  variety: Variety,
+  day: Date,
+  via: List<Move>,
+  also_from: List<Text>,
+}
+
+// The quarantined pond is the first contact, and each other comes after the one that exposed it.
+pub data Reach { contacts: List<Contact> }
+
+pub data Report { name: Text, terms: Terms, reach: Reach, clearing: Clearing }
+
+export query report(staff: Staff, now: Now, db: State, pond_id: Text) -> Report {
+  quarantine = quarantines.find(db, pond_id)
+  Report {
+    name: db.pond(pond_id).name,
+    terms: quarantines.terms_of(staff, quarantine),
+    reach: reach(db, closures.source(db, pond_id, quarantine.since)),
+    clearing: quarantines.clearing(db, pond_id, now),
+  }
+}
+
+fn reach(db: State, source: Source) -> Reach { Reach { contacts: contacts(db, source) } }
+
+fn contacts(db: State, source: Source) -> List<Contact> {
+  others = closures.sources(db).filter(other => other.pond != source.pond)
+  found = source.traced.map((id, exposure) => Contact {
+    pond_id: id,
+    name: db.pond(id).name,
+    variety: db.pond(id).variety,
+    day: exposure.day,
+    via: exposure.via.map(move => by_names(db, move)),
+    also_from: db.pond_names(others.filter(it => it.traced.has(id)).map(it => it.pond)),
+  })
+
+  found.sorted_by(contact => (contact.day, contact.via.size))
+}
+
+fn by_names(db: State, move: Move) -> Move {
+  Move { from: db.pond(move.from).name, to: db.pond(move.to).name, day: move.day }
+}
