@@ -3,7 +3,11 @@
 /* Indigo and paper, with red kept for quarantines. */
 @palette { color: #24567a; gray: warm }
 
-:root { --font-heading: "Iowan Old Style", "Palatino Linotype", "Hiragino Mincho ProN", Georgia, serif }
+:root {
+  --font-heading: "Iowan Old Style", "Palatino Linotype", "Hiragino Mincho ProN", Georgia, serif;
+  --quarantined: light-dark(#c5341c, #f0715a);
+  --traced: light-dark(#b96f00, #eeb04c);
+}
 
 .brand { font-family: var(--font-heading) }
 .brand svg { color: #dc3d22 }

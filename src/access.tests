@@ -35,6 +35,7 @@ const only_for_keepers = """
   /_calls/people/* /_calls/ponds/* /_calls/quarantines/*
   except /_calls/people/list /_calls/people/invite /_calls/people/withdraw
   /_calls/people/set_disabled /_calls/ponds/list
+  /_calls/quarantines/in_force /_calls/quarantines/history
   """
 
 // This is called for each of two users, on one server. If the test can't make an export work, it

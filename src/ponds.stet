@@ -29,7 +29,9 @@ fn Details.at_rank(self, rank: Int) -> Pond {
   Pond { name: @name, variety: @variety, about: @about, is_on_tour: @is_on_tour, rank }
 }
 
-export query list(_: Staff, db: State) -> List<RankedPond> {
+export query list(_: Staff, db: State) -> List<RankedPond> { ranked(db) }
+
+pub fn ranked(db: State) -> List<RankedPond> {
   sources = closures.sources(db)
   restrictions = combined(sources)
   db.ranking().map(id => RankedPond {

@@ -1,14 +1,17 @@
-// Setting, changing and clearing a quarantine.
+// Listing, setting, changing and clearing a quarantine.
 import calls
 import calls { Edit, Seen }
+import fields
 import time
 import time { Date }
 import server/backend { Staff, Tx }
 import server/private_rows { Private }
+import ../share/varieties { Variety }
 import ./access
 import ./calendar
 import ./closures
 import ./ponds
+import ./ponds { RankedPond }
 import ./restrictions { after_clearing, is_restricted }
 import ./state { ClearedQuarantine, Note, Quarantine, State }
 
@@ -31,6 +34,48 @@ fn Terms.saved(self, now: Moment) -> Quarantine {
 
 pub fn find(db: State, pond_id: Str) -> Quarantine {
   db.quarantines.get(pond_id) else fail calls.not_found("That pond isn't in quarantine now.")
+}
+
+// `traced` names the other ponds that it closes.
+pub data InForce {
+  key pond_id: Text,
+  name: Text,
+  variety: Variety,
+  terms: Terms,
+  traced: List<Text>,
+}
+
+export query in_force(staff: Staff, db: State) -> List<InForce> {
+  found = closures.sources(db).map(source => InForce {
+    pond_id: source.pond,
+    name: db.pond(source.pond).name,
+    variety: db.pond(source.pond).variety,
+    terms: terms_of(staff, find(db, source.pond)),
+    traced: db.pond_names(db.ranking().filter(id => id != source.pond and source.traced.has(id))),
+  })
+
+  found.sorted_by(it => it.terms.since)
+}
+
+pub data Cleared { id: Text, name: Text, since: Date, cleared_on: Date, reason: Text }
+
+pub Cleared is fields.Fields
+
+// The latest to be cleared come first.
+export query history(staff: Staff, db: State) -> List<Cleared> {
+  db.cleared.all().reversed().map(row => Cleared {
+    id: row.key(),
+    name: db.pond(row.value().pond_id).name,
+    since: row.value().quarantine.since,
+    cleared_on: row.value().cleared_on,
+    reason: access.reason(staff, row.value().quarantine),
+  })
+}
+
+// The ponds that the keeper could quarantine.
+export query candidates(staff: Staff, db: State) -> List<RankedPond> {
+  access.permit(staff.role, :quarantine)
+  ponds.ranked(db).filter(pond => not pond.is_quarantined)
 }
 
 export mutation set(_: Staff, edit db: State, edit tx: Tx, pond_id: Text, terms: Terms) {

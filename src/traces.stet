@@ -3,6 +3,7 @@ import time { Date }
 import server/backend { Now, Staff }
 import ../share/varieties { Variety }
 import ./closures
+import ./ponds
 import ./quarantines
 import ./quarantines { Clearing, Terms }
 import ./restrictions { Source }
@@ -33,6 +34,12 @@ export query report(staff: Staff, now: Now, db: State, pond_id: Text) -> Report 
     reach: reach(db, closures.source(db, pond_id, quarantine.since)),
     clearing: quarantines.clearing(db, pond_id, now),
   }
+}
+
+// What a quarantine would do, if it were set.
+export query preview(_: Staff, db: State, pond_id: Text, since: Date) -> Reach {
+  _ = ponds.find(db, pond_id)
+  reach(db, closures.source(db, pond_id, since))
 }
 
 fn reach(db: State, source: Source) -> Reach { Reach { contacts: contacts(db, source) } }

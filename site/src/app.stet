@@ -5,8 +5,11 @@ import ./layout { Layout }
 import ./account_screen
 import ./home_screen
 import ./moves_screen
+import ./new_quarantine_screen
 import ./people_screen
 import ./ponds_screen
+import ./quarantine_screen
+import ./quarantines_screen
 import ./reset_screens
 import ./sign_in { Welcome }
 

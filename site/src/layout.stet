@@ -38,6 +38,7 @@ pub view Shell(children: view()) in Layout {
         if @me.role is not :dealer {
           <NavLink section="ponds"><Icon name={icons.waves}/>"Ponds"</NavLink>
           <NavLink section="moves"><Icon name={icons.arrow_right_left}/>"Moves"</NavLink>
+          <NavLink section="quarantines"><Icon name={icons.shield_alert}/>"Quarantines"</NavLink>
           <NavLink section="people"><Icon name={icons.users}/>"People"</NavLink>
         }
       </nav>

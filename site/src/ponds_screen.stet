@@ -1,5 +1,7 @@
 // The staff's list of ponds, which the keeper ranks by dragging.
 import icons { Icon }
+import locale
+import time { Date }
 import extra/sortable { Sortable }
 import ../../src/account
 import ../../src/ponds { RankedPond }
@@ -43,7 +45,7 @@ view PondsScreen() at "/ponds" in Shell {
           on.move={Server.ponds.rank(value.id, value.before)}
         >
           view row(pond) {
-            <PondRow pond={pond}>
+            <PondRow pond={pond} today={@me.today}>
               <button
                 class="ghost icon"
                 aria-label="Edit {pond.details.name}"
@@ -56,7 +58,7 @@ view PondsScreen() at "/ponds" in Shell {
         </Sortable>
       } else {
         <ul class="list">
-          for pond in @ranked { <li><PondRow pond={pond}/></li> }
+          for pond in @ranked { <li><PondRow pond={pond} today={@me.today}/></li> }
         </ul>
       }
       <p class="eyebrow"><Icon name={icons.footprints}/>"Least protected, visited last"</p>
@@ -78,7 +80,7 @@ fn after_drags(take ranked: List<RankedPond>, drags: [(Text, Text?)]) -> List<Ra
   ranked
 }
 
-view PondRow(pond: RankedPond, children: view()) {
+view PondRow(pond: RankedPond, today: Date, children: view()) {
   <div class="pond-row">
     <PondPicture variety={pond.details.variety}/>
     <div class="words">
@@ -88,13 +90,21 @@ view PondRow(pond: RankedPond, children: view()) {
         if not pond.details.about.is_blank() { " · {pond.details.about}" }
       </small>
     </div>
-    <span class="pond-status">
-      if pond.details.is_on_tour {
-        <span class="status success">"Open"</span>
-      } else {
-        <span class="badge">"Off the tour"</span>
-      }
-    </span>
+    <span class="pond-status"><PondStatus pond={pond} today={today}/></span>
     children()
   </div>
+}
+
+view PondStatus(pond: RankedPond, today: Date) {
+  if pond.closed_from is some(day) and day > today {
+    <span class="badge warning">"Closes {locale.date(day, :month_and_day)}"</span>
+  } else if pond.is_quarantined {
+    <a class="badge danger" href="/quarantines/{pond.id}">"Quarantined"</a>
+  } else if not pond.traced_from.is_empty() {
+    <span class="badge warning">"Traced from {locale.list(pond.traced_from)}"</span>
+  } else if pond.details.is_on_tour {
+    <span class="status success">"Open"</span>
+  } else {
+    <span class="badge">"Off the tour"</span>
+  }
 }

@@ -1,0 +1,90 @@
+// One quarantine: what it has closed, and the keeper's buttons to change or clear it.
+import calls
+import editing { Draft }
+import locale
+import router
+import widgets/dialog
+import widgets/toasts
+import ../../src/account
+import ../../src/quarantines { Clearing, Terms }
+import ../../src/traces
+import ./layout { Field, Shell }
+import ./reach { ReachSections }
+
+view QuarantineScreen(pond_id: Text) at "/quarantines/{pond_id}" in Shell {
+  live me = await Server.account.me()
+  live report = await Server.traces.report(pond_id)
+  var is_editing = false
+
+  <title>"{@report.name} in quarantine"</title>
+  <header>
+    <hgroup>
+      <h1>"{@report.name} in quarantine"</h1>
+      <p>
+        "From {locale.date(@report.terms.since, :full)}"
+        if not @report.terms.reason.is_blank() { " · {@report.terms.reason}" }
+      </p>
+    </hgroup>
+    if @me.may.has(:quarantine) {
+      <button on.click={@is_editing = true}>"Change"</button>
+      <ClearButton name={@report.name} clearing={@report.clearing}/>
+    }
+  </header>
+  <ReachSections reach={@report.reach}/>
+  if @is_editing {
+    <TermsDialog pond_id={pond_id} terms={@report.terms} on.close={@is_editing = false}/>
+  }
+}
+
+view ClearButton(name: Str, clearing: Clearing) {
+  live decision = calls.deciding_on(clearing)
+
+  action clear() {
+    skip if running
+
+    if await dialog.confirm("Clear {name}?", detail: outcome(clearing), accept: "Clear it") {
+      await Server.quarantines.clear(@decision.seen)
+      toasts.show("{name} is cleared.", kind: :success)
+      router.replace("/quarantines")
+    }
+  }
+
+  <button class="primary" on.click={clear()}>"Clear this pond"</button>
+}
+
+fn outcome(clearing: Clearing) -> Text {
+  var sentences = List<Text>()
+  if not clearing.freed.is_empty() {
+    sentences.push("This lifts the restriction on {locale.list(clearing.freed)}.")
+  }
+
+  if not clearing.still_closed.is_empty() {
+    sentences.push("Another quarantine keeps {locale.list(clearing.still_closed)} closed.")
+  }
+
+  sentences.join(" ")
+}
+
+view TermsDialog(pond_id: Str, terms: Terms, on.close) {
+  var draft = Draft.of(terms)
+
+  <dialog.Dialog aria-label="Change the quarantine" on.close={on.close()}>
+    <form
+      edits={edit @draft}
+      key={pond_id}
+      on.submit={
+        await Server.quarantines.change(pond_id, form)
+        await on.close()
+      }
+    >
+      <h2>"Change the quarantine"</h2>
+      <p class="muted">"An earlier day may close more ponds, and a later one may reopen some."</p>
+      <Field label="From" type="date" value={edit @draft.since} required/>
+      <Field label="Reason, which dealers never see" value={edit @draft.reason}/>
+      <footer>
+        <button type="button" on.click={on.close()}>"Cancel"</button>
+        <button class="primary">"Save"</button>
+      </footer>
+    </form>
+  </dialog.Dialog>
+}
