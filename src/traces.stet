@@ -1,4 +1,5 @@
 // What the staff are shown of a quarantine's reach.
+import time
 import time { Date }
 import server/backend { Now, Staff }
 import ../share/varieties { Variety }
@@ -22,7 +23,7 @@ pub data Contact {
 }
 
 // The quarantined pond is the first contact, and each other comes after the one that exposed it.
-pub data Reach { contacts: List<Contact> }
+pub data Reach { contacts: List<Contact>, near_misses: List<Move> }
 
 pub data Report { name: Text, terms: Terms, reach: Reach, clearing: Clearing }
 
@@ -42,7 +43,9 @@ export query preview(_: Staff, db: State, pond_id: Text, since: Date) -> Reach {
   reach(db, closures.source(db, pond_id, since))
 }
 
-fn reach(db: State, source: Source) -> Reach { Reach { contacts: contacts(db, source) } }
+fn reach(db: State, source: Source) -> Reach {
+  Reach { contacts: contacts(db, source), near_misses: near_misses(db, source) }
+}
 
 fn contacts(db: State, source: Source) -> List<Contact> {
   others = closures.sources(db).filter(other => other.pond != source.pond)
@@ -56,6 +59,20 @@ fn contacts(db: State, source: Source) -> List<Contact> {
   })
 
   found.sorted_by(contact => (contact.day, contact.via.size))
+}
+
+const near_miss_days = 14
+
+// The moves that would close another pond if the fish had been exposed a little sooner.
+fn near_misses(db: State, source: Source) -> List<Move> {
+  since = source.traced[source.pond].day
+  recent = closures.moves_since(db, since.plus_days(-near_miss_days) else since)
+  missed = recent.filter(move => {
+    exposure = source.traced.get(move.from) else return false
+    not source.traced.has(move.to) and time.days_between(move.day, exposure.day) <= near_miss_days
+  })
+
+  missed.map(move => by_names(db, move))
 }
 
 fn by_names(db: State, move: Move) -> Move {

@@ -78,3 +78,33 @@ test "a farm hand sees why each pond is closed, but has none of the keeper's but
     expect tab.is_visible("Only the keeper can set or lift a quarantine.")
   })
 }
+
+test "the chart has a lane for each pond, and an arrow from the one that exposed it" {
+  play(() => {
+    farm = farm_with_moves()
+    farm.move("Spring", "Lantern", february(27))
+    farm.quarantine("Spring", february(20))
+    tab = farm.keeper.open_tab("/quarantines/{farm.id("Spring")}")
+    expect tab.texts(css("figure span")) == ["Spring", "Cedar", "Mill", "Lantern"]
+    expect tab.texts(css(".lane text")) == ["Feb 20", "Feb 22", "Feb 24", "Feb 27"]
+
+    // The lanes' middles are at 26, 78, 130 and 182, and an arrow's shaft stops 14 short of one.
+    shafts = [5, 6, 7].map(place => css("figure > svg > :nth-child({place}) line"))
+    expect shafts.map(
+      shaft => (tab.attribute(shaft, "y1") else "", tab.attribute(shaft, "y2") else "")
+    ) == [("26", "64"), ("78", "116"), ("26", "168")]
+  })
+}
+
+test "fish that left within two weeks before their pond was exposed are pointed out" {
+  play(() => {
+    farm = farm_with_moves()
+    farm.move("Spring", "Lantern", february(6))
+    farm.move("Cedar", "Lantern", february(7))
+    farm.move("Spring", "Mill", february(19))
+    farm.quarantine("Spring", february(20))
+    tab = farm.keeper.open_tab("/quarantines/{farm.id("Spring")}")
+    expect tab.texts(css(".near-misses li"))
+      == ["From Spring to Lantern on Feb 6", "From Cedar to Valley on Feb 21"]
+  })
+}
