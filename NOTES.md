@@ -46,3 +46,6 @@ A pond is *restricted* on a day if, on or before that day, a quarantine that has
 - A pond is never deleted, since moves and visits refer to it. The keeper takes it off the tour instead, which closes it to dealers, and its fish are still traced.
 - A move can be recorded late, but not before its day.
 - A pond has one quarantine at a time. It can begin on any past day, or up to 21 days ahead, and the pond stays open until then.
+- A visit can be requested for today, or up to 365 days ahead.
+- A dealer may ask for a pond that's closed, as long as another that they ask for is open. It's left off the route, and joins it if it reopens by the day.
+- A visit stays booked even if every pond on it closes.

@@ -1,21 +1,25 @@
 // Who may do what. Exports ask here, and don't test the user themselves, except that one which
 // takes `Staff` is closed to dealers.
 import calls
-import server/backend { Staff }
+import server/backend { Staff, User }
 import server/private_rows
+import server/private_rows { Private }
 import ./roles
 import ./roles { Role }
-import ./state { Note, Quarantine }
+import ./state { Note, Quarantine, State, Visit }
 
 pub table Action | refusal: Str {
   keep_ponds     | "Only the keeper can add, edit or rank ponds."
   quarantine     | "Only the keeper can set or lift a quarantine."
+  visit          | "Only dealers can request a visit."
   give_roles     | "Only the keeper can give someone a role."
 }
 
 table may(role: Role, action: Action) -> Bool {
-  :keeper | _ => true
-  _       | _ => false
+  :dealer | :visit => true
+  _       | :visit => false
+  :keeper | _      => true
+  _       | _      => false
 }
 
 // The page asks this too, so it offers only what the server would allow.
@@ -32,4 +36,18 @@ pub const farm = "farm"
 
 pub fn reason(_: Staff, quarantine: Quarantine) -> Note {
   quarantine.reason.read(private_rows.read_as(farm)) else panic("the farm owns every reason")
+}
+
+// Returns a visit and its dealer's id. To another dealer, it's as if it didn't exist.
+pub fn visit(db: State, user: User, id: Str) -> (Text, Visit) {
+  claim succeeds
+    == (db.visits.row(id) is some(row) and (row.owner == user.id or user.role >= Role.hand.rank()))
+
+  stored = db.visits.get(id) else fail calls.not_found("There's no such visit.")
+  reader = private_rows.read_as(if user.role >= Role.hand.rank() { stored.owner } else { user.id })
+  (stored.owner, stored.read(reader) else fail calls.not_found("There's no such visit."))
+}
+
+pub fn any_visit(_: Staff, stored: Private<Visit>) -> Visit {
+  stored.read(private_rows.read_as(stored.owner)) else panic("its owner can read it")
 }

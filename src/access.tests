@@ -4,6 +4,10 @@ import server/two_worlds
 import ./account { joined, signed_in }
 import ./main { play }
 import ./people { invited }
+import ./ponds { pond_named }
+import ./tracing { march }
+import ./visits { Request }
+import ./passes
 
 // This fails if a user can see or change what's another's, or use what's only for staff. It finds
 // each export by itself, so only what's meant to be shared is listed.
@@ -12,6 +16,8 @@ test "each route keeps users apart" with scenarios {
   access_test.run(play, set_up_users, [
     :shared("/_calls/account/join"),
     :shared("/_calls/reset/*"),
+    :shared_input("/_calls/visits/request", "wanted"),  // Any dealer may ask for any pond.
+    :shared_input("/_calls/visits/request", "note"),    // This is free text, and finds nothing.
   ])
 }
 
@@ -44,6 +50,10 @@ fn set_up_users(name: Str) -> Customer {
   (user, signed_out, keeper) = (joined(name), joined("old-{name}"), signed_in("keeper"))
   expect signed_out.post("/_calls/sign_out", "").status() == 204
   ((hand, _), (leaver, leaver_id)) = (invited("hand-{name}", :hand), invited("left-{name}", :hand))
+  pond_id = keeper.send(Server.ponds.add(pond_named("Pond {name.size}")))
+  visit_id =
+    user.send(Server.visits.request(Request { day: march(9), wanted: [pond_id], note: name }))
+  _ = user.send(Server.passes.one(visit_id))
   Customer {
     people: [user],
     staff: [copy keeper, copy hand],  // They may see every user's data.

@@ -1,6 +1,7 @@
 // Gives the saved quarantines and moves to the tracing, to find which ponds are closed.
 import time { Date }
 import ./restrictions { Restrictions, Source, combined }
+import ./routing { Grounds }
 import ./state { State }
 import ./tracing { Move, trace }
 
@@ -19,3 +20,11 @@ pub fn sources(db: State) -> List<Source> {
 }
 
 pub fn restrictions(db: State) -> Restrictions { combined(sources(db)) }
+
+pub fn grounds(db: State) -> Grounds {
+  on_tour = db.ponds.all().to_list().filter(((_, pond)) => pond.is_on_tour)
+  Grounds {
+    ranks: Map.of(on_tour, ((id, pond)) => (id, pond.rank)),
+    restrictions: restrictions(db),
+  }
+}

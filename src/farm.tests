@@ -4,9 +4,11 @@ import time { Date }
 import server/scenarios { TestClient }
 import ./account { signed_in }
 import ./moves { NewMove }
+import ./passes
 import ./ponds { pond_named }
 import ./quarantines { Terms }
 import ./traces { Report }
+import ./visits { Request }
 
 // `pond_ids` is by name.
 pub data Farm { keeper: TestClient, pond_ids: Map<Text, Text> }
@@ -51,6 +53,19 @@ pub fn Farm.clear(self, name: Str) {
 pub fn Farm.closed(self) -> List<Text> {
   ranked = @keeper.send(Server.ponds.list())
   ranked.filter(pond => pond.closed_from is not none).map(pond => Text(pond.details.name))
+}
+
+pub fn Farm.request(self, day: Date, names: [Text]) -> Request {
+  Request { day, wanted: names.map(name => @id(name)), note: "" }
+}
+
+// Returns the visit's id.
+pub fn Farm.book(self, dealer: TestClient, day: Date, names: [Text]) -> Text {
+  dealer.send(Server.visits.request(@request(day, names)))
+}
+
+pub fn Farm.route(self, visit_id: Str) -> List<Text> {
+  @keeper.send(Server.passes.one(visit_id)).route.map(stop => stop.name)
 }
 
 pub fn february(day: Int) -> Date { Date.of(2027, 2, day) else panic("February has no such day") }

@@ -6,6 +6,7 @@ import server/backend { Staff, Tx }
 import ./account
 import ./calendar
 import ./ponds
+import ./replanning { replan }
 import ./state { FishCount, LoggedMove, Note, State }
 import ./tracing { Move }
 
@@ -42,7 +43,7 @@ fn listed(db: State, id: Str, logged: LoggedMove) -> ListedMove {
 // `from` and `to` are ponds' ids.
 pub data NewMove { from: Text, to: Text, day: Date, fish_count: FishCount, note: Note }
 
-export mutation record(_: Staff, edit db: State, edit tx: Tx, entry: NewMove) {
+export mutation record(staff: Staff, edit db: State, edit tx: Tx, entry: NewMove) {
   NewMove { from, to, day, fish_count, note } = entry
   _ = (ponds.find(db, from), ponds.find(db, to))
   if from == to {
@@ -55,4 +56,5 @@ export mutation record(_: Staff, edit db: State, edit tx: Tx, entry: NewMove) {
 
   move = Move { from, to, day }
   db.moves.insert(tx.new_id(), LoggedMove { move, fish_count, note, recorder_id: tx.user_id })
+  replan(staff, edit db, edit tx)
 }

@@ -7,6 +7,7 @@ import server/backend { Staff, Tx }
 import ../share/varieties { Variety }
 import ./access
 import ./closures
+import ./replanning { replan }
 import ./restrictions { combined }
 import ./state { Note, Pond, PondName, State }
 
@@ -55,7 +56,7 @@ export mutation add(_: Staff, edit db: State, edit tx: Tx, details: Details) -> 
 }
 
 export mutation update(
-  _: Staff,
+  staff: Staff,
   edit db: State,
   edit tx: Tx,
   id: Text,
@@ -66,12 +67,13 @@ export mutation update(
   details = change.over(Details(saved))
   check_name_is_free(db, id, details.name)
   db.ponds.put(id, details.at_rank(saved.rank))
+  replan(staff, edit db, edit tx)
   details
 }
 
 // Ranks a pond just above another, or last. It doesn't take the whole order, which a screen that's
 // out of date would get wrong.
-export mutation rank(_: Staff, edit db: State, edit tx: Tx, id: Text, above: Text?) {
+export mutation rank(staff: Staff, edit db: State, edit tx: Tx, id: Text, above: Text?) {
   access.permit(tx.role, :keep_ponds)
   _ = find(db, id)
   var ranking = db.ranking().filter(other => other != id)
@@ -84,6 +86,8 @@ export mutation rank(_: Staff, edit db: State, edit tx: Tx, id: Text, above: Tex
   for rank, pond_id in ranking {
     _ = db.ponds.update(pond_id, pond => { pond.rank = rank })
   }
+
+  replan(staff, edit db, edit tx)
 }
 
 // For an id that came from a caller.

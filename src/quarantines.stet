@@ -12,6 +12,7 @@ import ./calendar
 import ./closures
 import ./ponds
 import ./ponds { RankedPond }
+import ./replanning { replan }
 import ./restrictions { after_clearing, is_restricted }
 import ./state { ClearedQuarantine, Note, Quarantine, State }
 
@@ -78,7 +79,7 @@ export query candidates(staff: Staff, db: State) -> List<RankedPond> {
   ponds.ranked(db).filter(pond => not pond.is_quarantined)
 }
 
-export mutation set(_: Staff, edit db: State, edit tx: Tx, pond_id: Text, terms: Terms) {
+export mutation set(staff: Staff, edit db: State, edit tx: Tx, pond_id: Text, terms: Terms) {
   access.permit(tx.role, :quarantine)
   pond = ponds.find(db, pond_id)
   if db.quarantines.has(pond_id) {
@@ -86,6 +87,7 @@ export mutation set(_: Staff, edit db: State, edit tx: Tx, pond_id: Text, terms:
   }
 
   db.quarantines.insert(pond_id, terms.saved(tx.now))
+  replan(staff, edit db, edit tx)
 }
 
 // To correct the date by clearing the pond and starting again would open it for a moment.
@@ -99,6 +101,7 @@ export mutation change(
   access.permit(tx.role, :quarantine)
   terms = change.over(terms_of(staff, find(db, pond_id)))
   db.quarantines.put(pond_id, terms.saved(tx.now))
+  replan(staff, edit db, edit tx)
   terms
 }
 
@@ -120,7 +123,7 @@ pub fn clearing(db: State, pond_id: Str, now: Moment) -> Clearing {
   }
 }
 
-export mutation clear(_: Staff, edit db: State, edit tx: Tx, seen: Seen<Clearing>) {
+export mutation clear(staff: Staff, edit db: State, edit tx: Tx, seen: Seen<Clearing>) {
   access.permit(tx.role, :quarantine)
   pond_id = seen.value.pond_id
   seen.check_unchanged(clearing(db, pond_id, tx.now))
@@ -131,4 +134,6 @@ export mutation clear(_: Staff, edit db: State, edit tx: Tx, seen: Seen<Clearing
     quarantine,
     cleared_on: calendar.today(tx.now),
   })
+
+  replan(staff, edit db, edit tx)
 }

@@ -4,12 +4,14 @@ import server/http
 import ./account
 import ./account_mail
 import ./moves
+import ./passes
 import ./people
 import ./ponds
 import ./quarantines
 import ./reset
 import ./state { database }
 import ./traces
+import ./visits
 
 pub fn config() -> http.Config {
   http.Config {
@@ -21,11 +23,13 @@ pub fn config() -> http.Config {
 pub fn add(edit router: backend.Router) {
   account.add_routes(edit router)
   moves.add_routes(edit router)
+  passes.add_routes(edit router)
   people.add_routes(edit router)
   ponds.add_routes(edit router)
   quarantines.add_routes(edit router)
   reset.add_routes(edit router)
   traces.add_routes(edit router)
+  visits.add_routes(edit router)
   backend.add_sign_out(edit router, database)
   router.background(() => account_mail.send_codes(database))
   router.background(() => account_mail.send_links(database))

@@ -6,8 +6,10 @@ import server/private_rows { Private }
 import server/saved_state
 import server/store
 import ../share/varieties { Variety }
+import ./calendar
 import ./roles { Role }
 import ./tracing { Move }
+import ./visit_rules
 
 // A form shows the message that follows each `where`.
 pub type UserName = Text
@@ -36,6 +38,34 @@ pub data Quarantine { since: Date, reason: Private<Note>, set_at: Moment }
 
 pub data ClearedQuarantine { pond_id: Text, quarantine: Quarantine, cleared_on: Date }
 
+pub type VisitStatus = booked | canceled_by_dealer | canceled_by_farm(Note)
+
+// `wanted` and `route` have ponds' ids. The route is saved so that it's still known once it has
+// been walked, and replanning.stet keeps it up to date until then.
+pub data Visit {
+  day: Date,
+  wanted: List<Text>,
+  note: Note,
+  route: List<Text>,
+  status: VisitStatus = :booked,
+}
+
+pub data VisitIndexes {
+  dealer: store.Index<Text>,
+  booked_day: store.Index<Date>,
+  booking: store.Index<(Text, Date)>,
+}
+
+pub VisitIndexes is store.Indexes<Text, Private<Visit>> {
+  fn add_keys(edit self, _id: Text, stored: Private<Visit>) {
+    @dealer.add(stored.owner)
+    visit = stored.read_for_index(@booked_day)
+    if visit.status is not :booked { return }
+    @booked_day.add(visit.day)
+    @booking.add_unique((stored.owner, visit.day))  // A dealer has one visit on a day at most.
+  }
+}
+
 pub type State {
   // By user id. These are shown to others, and email addresses aren't.
   pub names: store.Table<Text, UserName> = store.Table(),
@@ -43,6 +73,9 @@ pub type State {
   pub moves: store.Table<Text, LoggedMove, store.InMemory, MoveIndexes> = store.Table(),
   pub quarantines: store.Table<Text, Quarantine> = store.Table(),  // by pond id, while in force
   pub cleared: store.Table<Text, ClearedQuarantine> = store.Table(),
+
+  // Dealers compete, so each visit is private to its own.
+  pub visits: store.Table<Text, Private<Visit>, store.InMemory, VisitIndexes> = store.Table(),
 }
 
 pub State is store.Tables
@@ -66,7 +99,7 @@ pub State is saved_state.Stored {
   // This runs after every change. If a rule is broken, nothing is saved. Those that are followed by
   // `proved require` are also proved for every mutation.
   fn rules(before: State, after: State, edit tx: saved_state.Tx) {
-    State { names, ponds, moves, quarantines, cleared } = after
+    State { names, ponds, moves, quarantines, cleared, visits } = after
     is_staff = tx.role >= Role.hand.rank()
     is_keeper = tx.role >= Role.keeper.rank()
 
@@ -91,6 +124,18 @@ pub State is saved_state.Stored {
     kept_quarantines =
       tx.keeps_rule("only the keeper sets or lifts a quarantine", keeper_quarantines)
     proved require kept_quarantines
+
+    own_visits = visits.all_new_values(before.visits, it => it.owner, id => id == tx.user_id)
+      and visits.all_old_rows(before.visits, it => it.owner == tx.user_id or is_staff)
+    kept_visits = tx.keeps_rule("a dealer books and changes only their own visits", own_visits)
+    proved require kept_visits
+
+    today = calendar.today(tx.now)
+    tx.guard_rule("a past visit never changes", visit_rules.past_is_untouched(before, after, today))
+    tx.guard_rule(
+      "an upcoming route has just its open ponds, the most protected first",
+      visit_rules.routes_are_safe(before, after, today),
+    )
   }
 }
 

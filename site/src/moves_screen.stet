@@ -57,6 +57,7 @@ view RecordMoveDialog(ranked: [RankedPond], today: Date, on.close) {
   <dialog.Dialog aria-label="Record a fish move" on.close={on.close()}>
     <form
       on.submit={
+        // allow(unchecked-edit): This only adds a move, and suggests today's date for it.
         await Server.moves.record(form)
         toasts.show("The move is recorded.", kind: :success)
         form.reset()

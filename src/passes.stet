@@ -1,0 +1,47 @@
+// A visit as it's shown, to its dealer or to the staff.
+import time { Date }
+import server/backend { Now, User }
+import ../share/varieties { Variety }
+import ./access
+import ./account
+import ./calendar
+import ./state { State, Visit }
+
+pub type Status = state.VisitStatus
+
+pub data Stop { key id: Text, name: Text, variety: Variety, about: Text }
+
+// `left_out` names the ponds that were asked for and are closed. It never says why.
+pub data Pass {
+  key id: Text,
+  dealer: Text,
+  day: Date,
+  note: Text,
+  status: Status,
+  is_past: Bool,
+  route: List<Stop>,
+  left_out: List<Text>,
+}
+
+export query one(user: User, now: Now, db: State, id: Text) -> Pass {
+  (dealer_id, visit) = access.visit(db, user, id)
+  shown(db, now, id, dealer_id, visit)
+}
+
+pub fn shown(db: State, now: Moment, id: Str, dealer_id: Str, visit: Visit) -> Pass {
+  Pass {
+    id,
+    dealer: account.name_of(db, dealer_id),
+    day: visit.day,
+    note: visit.note,
+    status: visit.status,
+    is_past: visit.day < calendar.today(now),
+    route: visit.route.map(pond_id => stop(db, pond_id)),
+    left_out: db.pond_names(visit.wanted.filter(pond_id => not visit.route.has(pond_id))),
+  }
+}
+
+pub fn stop(db: State, id: Str) -> Stop {
+  pond = db.pond(id)
+  Stop { id, name: pond.name, variety: pond.variety, about: pond.about }
+}

@@ -1,0 +1,98 @@
+import calls { Edit }
+import tasks
+import server/scenarios { wait }
+import ./account { joined }
+import ./farm { february, open_farm, pond_names }
+import ./main { play }
+import ./people { invited }
+import ./ponds { Details, pond_named }
+import ./quarantines { Terms, farm_with_moves }
+import ./tracing { march }
+import ./moves
+
+with scenarios
+
+test "a quarantine trims upcoming routes, and clearing it gives back only its own ponds" {
+  play(() => {
+    farm = farm_with_moves()
+    id = farm.book(joined("ann"), march(each(1, 20)), pond_names)
+    farm.quarantine("Spring", february(20))
+    expect farm.route(id) == ["Lantern", "Valley"]
+    farm.quarantine("Lantern", february(20))
+    expect farm.route(id) == ["Valley"]
+    farm.clear("Spring")
+    expect farm.route(id) == ["Spring", "Cedar", "Valley"]
+  })
+}
+
+test "a quarantine that begins later trims only the visits from that day on" {
+  play(() => {
+    (farm, ann) = (open_farm(), joined("ann"))
+    ids = [4, 5].map(day => farm.book(ann, march(day), ["Mill"]))
+    farm.quarantine("Mill", march(5))
+    expect farm.route(ids[0]) == ["Mill"] and farm.route(ids[1]).is_empty()
+
+    terms = farm.report("Mill").terms
+    sooner = Edit.of(terms, Terms { ..terms, since: march(4) })
+    _ = farm.keeper.send(Server.quarantines.change(farm.id("Mill"), sooner))
+    expect farm.route(ids[0]).is_empty()
+  })
+}
+
+test "a farm hand's move out of a quarantined pond trims routes too" {
+  play(() => {
+    farm = open_farm()
+    id = farm.book(joined("ann"), march(4), ["Cedar", "Mill"])
+    farm.quarantine("Spring", february(20))
+    invited("hana", :hand).0.send(Server.moves.record(farm.new_move("Spring", "Mill", march(1))))
+    expect farm.route(id) == ["Cedar"]
+  })
+}
+
+test "routes follow the ranking, and lose a pond that's taken off the tour" {
+  play(() => {
+    farm = open_farm()
+    id = farm.book(joined("ann"), march(4), ["Spring", "Mill", "Valley"])
+    farm.keeper.send(Server.ponds.rank(farm.id("Valley"), farm.id("Spring")))
+    expect farm.route(id) == ["Valley", "Spring", "Mill"]
+    hiding = Edit.of(pond_named("Mill"), Details { ..pond_named("Mill"), is_on_tour: false })
+    _ = farm.keeper.send(Server.ponds.update(farm.id("Mill"), hiding))
+    expect farm.route(id) == ["Valley", "Spring"]
+  })
+}
+
+test "a visit that's over keeps the route that was walked" {
+  play(() => {
+    farm = open_farm()
+    id = farm.book(joined("ann"), march(1), ["Spring", "Mill"])
+    wait(6h)
+    farm.quarantine("Spring", february(20))
+    expect farm.route(id) == ["Spring", "Mill"]
+  })
+}
+
+test "requests that race a quarantine never keep its pond" {
+  play(() => {
+    farm = open_farm()
+    dealers = ["ann", "bo", "cy"].map(name => joined(name))
+    simulate(only: [], () => {
+      ids = tasks.map_index(4, i => {
+        if i < 3 { return farm.book(dealers[i], march(4), ["Spring", "Mill"]) }
+        farm.quarantine("Spring", february(20))
+        ""
+      })
+
+      expect ids[..3].all(id => farm.route(id) == ["Mill"])
+    })
+  })
+}
+
+test "a crash never saves a quarantine without trimming the routes" {
+  play(() => {
+    farm = open_farm()
+    id = farm.book(joined("ann"), march(4), ["Spring", "Mill"])
+    setting = Server.quarantines.set(farm.id("Spring"), Terms { since: march(1), reason: "" })
+    _ = simulate(() => farm.keeper.post_call(setting))
+    expect farm.route(id).has("Spring") == farm.closed().is_empty()
+  })
+}

@@ -1,0 +1,52 @@
+// A dealer's requests for visits.
+import calls
+import time
+import time { Date }
+import server/backend { Tx, User }
+import server/private_rows { Private }
+import ./access
+import ./calendar
+import ./closures
+import ./state { Note, State, Visit }
+
+// `wanted` has ponds' ids.
+pub data Request { day: Date, wanted: List<Text>, note: Note }
+
+export mutation request(_: User, edit db: State, edit tx: Tx, request: Request) -> Text {
+  access.permit(tx.role, :visit)
+  id = tx.new_id()
+  check_day(db, tx, id, request.day)
+  db.visits.insert(id, Private(tx.user_id, planned(db, request)))
+  id
+}
+
+fn check_day(db: State, tx: Tx, visit_id: Str, day: Date) {
+  days_ahead = time.days_between(calendar.today(tx.now), day)
+  if days_ahead < 0 {
+    fail calls.invalid("That day has already passed in Japan.", field: "day")
+  }
+
+  if days_ahead > 365 {
+    fail calls.invalid("Choose a day within the next year.", field: "day")
+  }
+
+  if db.visits.find(it => it.booking, (tx.user_id, day)) is some((id, _)) and id != visit_id {
+    fail calls.invalid("You already have a visit on that day.", field: "day")
+  }
+}
+
+// The page never sends a route. It's planned from the farm as it is now, whatever the dealer's
+// screen showed, and a pond that's closed stays in `wanted` in case it reopens.
+fn planned(db: State, request: Request) -> Visit {
+  if request.wanted.is_empty() {
+    fail calls.invalid("Choose at least one pond.", field: "wanted")
+  }
+
+  wanted = db.ranking().filter(id => request.wanted.has(id))
+  route = closures.grounds(db).route(wanted, request.day)
+  if route.is_empty() {
+    fail calls.invalid("None of those ponds is open on that day.", field: "wanted")
+  }
+
+  Visit { day: request.day, wanted, note: request.note, route }
+}
