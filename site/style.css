@@ -5,15 +5,16 @@
 
 :root {
   --font-heading: "Iowan Old Style", "Palatino Linotype", "Hiragino Mincho ProN", Georgia, serif;
+  --font-size: 15px;
   --quarantined: light-dark(#c5341c, #f0715a);
   --traced: light-dark(#b96f00, #eeb04c);
 }
 
 .brand { font-family: var(--font-heading) }
-.brand svg { color: #dc3d22 }
 .account { display: flex; text-decoration: none }
 .field-pair { display: grid; grid-template-columns: 1fr 1fr; gap: 1rem }
 .field-pair > * { min-width: 0 }
+.full-width { max-width: none }
 .short-form { max-width: 28rem }
 .eyebrow { display: flex; align-items: center; gap: 0.4rem; color: var(--muted-foreground); font-size: 0.75rem; font-weight: 600; letter-spacing: 0.06em; text-transform: uppercase }
 

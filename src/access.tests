@@ -16,6 +16,7 @@ test "each route keeps users apart" with scenarios {
   access_test.run(play, set_up_users, [
     :shared("/_calls/account/join"),
     :shared("/_calls/reset/*"),
+    :shared_reply("/_calls/tour/ponds"),
     :shared_input("/_calls/visits/request", "wanted"),  // Any dealer may ask for any pond.
     :shared_input("/_calls/visits/request", "note"),    // This is free text, and finds nothing.
   ])

@@ -28,6 +28,12 @@ export query one(user: User, now: Now, db: State, id: Text) -> Pass {
   shown(db, now, id, dealer_id, visit)
 }
 
+// The soonest come first.
+export query mine(user: User, now: Now, db: State) -> List<Pass> {
+  ids = db.visits.all_with_key(it => it.dealer, user.id).keys()
+  ids.map(id => one(user, now, db, id)).sorted_by(pass => pass.day)
+}
+
 pub fn shown(db: State, now: Moment, id: Str, dealer_id: Str, visit: Visit) -> Pass {
   Pass {
     id,

@@ -10,6 +10,7 @@ import ./ponds
 import ./quarantines
 import ./reset
 import ./state { database }
+import ./tour
 import ./traces
 import ./visits
 
@@ -28,6 +29,7 @@ pub fn add(edit router: backend.Router) {
   ponds.add_routes(edit router)
   quarantines.add_routes(edit router)
   reset.add_routes(edit router)
+  tour.add_routes(edit router)
   traces.add_routes(edit router)
   visits.add_routes(edit router)
   backend.add_sign_out(edit router, database)

@@ -6,7 +6,9 @@ import ./account_screen
 import ./home_screen
 import ./moves_screen
 import ./new_quarantine_screen
+import ./pass_screen
 import ./people_screen
+import ./plan_screen
 import ./ponds_screen
 import ./quarantine_screen
 import ./quarantines_screen

@@ -35,7 +35,10 @@ pub view Shell(children: view()) in Layout {
     <header>
       <a class="brand" href="/"><Icon name={icons.fish}/>"Pond Visit Passes"</a>
       <nav>
-        if @me.role is not :dealer {
+        if @me.role is :dealer {
+          <NavLink section=""><Icon name={icons.ticket}/>"Your visits"</NavLink>
+          <NavLink section="plan"><Icon name={icons.route}/>"Plan a visit"</NavLink>
+        } else {
           <NavLink section="ponds"><Icon name={icons.waves}/>"Ponds"</NavLink>
           <NavLink section="moves"><Icon name={icons.arrow_right_left}/>"Moves"</NavLink>
           <NavLink section="quarantines"><Icon name={icons.shield_alert}/>"Quarantines"</NavLink>

@@ -1,0 +1,45 @@
+// One visit's pass, to show at the gate or to print.
+import icons { Icon }
+import locale
+import ../../src/passes { Pass }
+import ./layout { Shell }
+import ./planner { LeftOut }
+import ./route_list { RouteList }
+
+view PassScreen(id: Text) at "/visits/{id}" in Shell {
+  live pass = await Server.passes.one(id)
+
+  <title>"Visit on {locale.date(@pass.day)}"</title>
+  <div class="sheet">
+    <article class="pass">
+      <header>
+        <div>
+          <p class="eyebrow">"Pond visit pass"</p>
+          <h1>{locale.date(@pass.day, :full)}</h1>
+          <p class="dealer">{@pass.dealer}</p>
+        </div>
+        <span class="seal" aria-hidden="true"><Icon name={icons.fish}/></span>
+      </header>
+      <div class="stack body"><Itinerary pass={@pass}/></div>
+    </article>
+    <div class="row actions">
+      <button on.click={Window.print()}><Icon name={icons.printer}/>"Print"</button>
+    </div>
+  </div>
+}
+
+view Itinerary(pass: Pass) {
+  if pass.is_past {
+    <p class="alert">"This visit is over."</p>
+  } else if pass.route.is_empty() {
+    <p class="alert danger">"Every pond on this visit is closed for now."</p>
+  }
+  <RouteList route={pass.route} has_details/>
+  if not pass.is_past {
+    <LeftOut names={pass.left_out}/>
+    <p class="muted">
+      "Walk the ponds in this order, and never turn back to one. The route can change, so look again when you arrive."
+    </p>
+  }
+  if not pass.note.is_blank() { <p class="note">"Note: {pass.note}"</p> }
+}

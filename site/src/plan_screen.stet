@@ -1,0 +1,40 @@
+// The form for a new visit.
+import editing { Draft }
+import router
+import ../../src/account
+import ../../src/tour
+import ../../src/visits { Request }
+import ./layout { Shell }
+import ./planner { Planner }
+
+view PlanScreen() at "/plan" in Shell {
+  live me = await Server.account.me()
+  live tour = await Server.tour.ponds()
+  var draft = Draft<Request>.blank()
+
+  <title>"Plan a visit"</title>
+  <hgroup>
+    <h1>"Plan a visit"</h1>
+    <p>
+      "Boots can carry disease, so every tour starts at the ponds that need the most protection."
+    </p>
+  </hgroup>
+  if @tour.is_empty() {
+    <p class="empty">"The farm has no ponds to show yet."</p>
+  } else {
+    <form
+      class="full-width"
+      edits={edit @draft}
+      key="new visit"
+      on.submit={
+        id = await Server.visits.request(form)
+        form.reset()
+        router.push("/visits/{id}")
+      }
+    >
+      <Planner request={edit @draft} tour={@tour} today={@me.today}>
+        <button class="primary">"Get my pass"</button>
+      </Planner>
+    </form>
+  }
+}

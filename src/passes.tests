@@ -1,0 +1,89 @@
+import test_tabs { BrowserTab, css }
+import server/scenarios { becomes_true, wait }
+import ./account { joined }
+import ./farm { february, open_farm }
+import ./main { play }
+import ./tracing { march }
+
+with scenarios, test_tabs
+
+pub fn shown_route(tab: BrowserTab) -> List<Text> { tab.texts(css(".route strong")) }
+
+fn choose(tab: BrowserTab, day: Str, names: [Str]) {
+  tab.type("Day of your visit", day)
+  for name in names { tab.click(name) }
+}
+
+test "a dealer chooses ponds in any order, and their pass has the safe one" {
+  play(() => {
+    _ = open_farm()
+    tab = joined("ann").open_tab("/")
+    expect tab.is_visible("You have no visits coming up.")
+    tab.click(css("main a", text: "Plan a visit"))
+    choose(tab, "2027-03-04", ["Valley", "Spring", "Lantern"])
+    expect shown_route(tab) == ["Spring", "Lantern", "Valley"]
+    tab.type("Note for the farm (optional)", "Two of us")
+    tab.click("Get my pass")
+    expect tab.texts(css("h1")) == ["Thursday, March 4, 2027"] and tab.is_visible("Note: Two of us")
+    expect shown_route(tab) == ["Spring", "Lantern", "Valley"]
+  })
+}
+
+test "the planner marks what's closed on the chosen day, and explains a mistake" {
+  play(() => {
+    open_farm().quarantine("Mill", march(5))
+    tab = joined("ann").open_tab("/plan")
+    choose(tab, "2027-03-04", ["Mill"])
+    expect shown_route(tab) == ["Mill"] and tab.count(css(".closed")) == 0
+    choose(tab, "2027-03-05", [])
+    expect shown_route(tab).is_empty() and tab.texts(css(".closed strong")) == ["Mill"]
+    tab.click("Get my pass")
+    expect tab.is_visible("None of those ponds is open on that day.")
+    choose(tab, "2027-02-28", [])
+    tab.click("Get my pass")
+    expect tab.is_visible("That day has already passed in Japan.")
+  })
+}
+
+test "a request that was on its way when a pond closed gets a pass without it" {
+  play(() => {
+    farm = open_farm()
+    tab = joined("ann").open_tab("/plan")
+    choose(tab, "2027-03-04", ["Spring", "Mill"])
+    tab.set_network(:late_request(2s))
+    tab.click("Get my pass")
+    farm.quarantine("Spring", february(20))
+    expect becomes_true(20s, () => tab.is_visible("Print"))
+    expect shown_route(tab) == ["Mill"]
+    expect tab.texts(css(".left-out"))
+      == ["Left out while closed: Spring. Any that reopens in time will join the route."]
+  })
+}
+
+test "a pass that's open follows a quarantine, and its clearing" {
+  play(() => {
+    (farm, ann) = (open_farm(), joined("ann"))
+    tab = ann.open_tab("/visits/{farm.book(ann, march(4), ["Mill"])}")
+    farm.quarantine("Mill", february(20))
+    expect becomes_true(15s, () => tab.is_visible("Every pond on this visit is closed for now."))
+    farm.clear("Mill")
+    expect becomes_true(15s, () => shown_route(tab) == ["Mill"])
+  })
+}
+
+test "a dealer's first screen has their own visits, the soonest first, and then the past ones" {
+  play(() => {
+    (farm, ann) = (open_farm(), joined("ann"))
+    _ = farm.book(ann, march(9), ["Valley", "Cedar", "Mill"])
+    _ = farm.book(ann, march(1), ["Cedar"])
+    _ = farm.book(ann, march(2), ["Spring"])
+    _ = farm.book(joined("bo"), march(3), ["Lantern"])
+    wait(6h)
+    farm.quarantine("Cedar", march(2))
+    tab = ann.open_tab("/")
+    expect tab.texts(css(".upcoming h3")) == ["Tuesday, March 2, 2027", "Tuesday, March 9, 2027"]
+    expect tab.texts(css(".upcoming .stops")) == ["Spring", "Mill → Valley"]
+    expect tab.texts(css(".visit .warning")) == ["Left out: Cedar"]
+    expect tab.texts(css(".earlier .stops")) == ["Cedar"]
+  })
+}

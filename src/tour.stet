@@ -1,0 +1,21 @@
+// The ponds as a dealer sees them.
+import time { Date }
+import server/backend { Now, User }
+import ./calendar
+import ./closures
+import ./passes
+import ./passes { Stop }
+import ./state { State }
+
+pub data TourPond { stop: Stop, closed_from: Date? }
+
+// The most protected come first. A pond that's closed already says today, since the real day would
+// tell a dealer when fish were moved.
+export query ponds(_: User, now: Now, db: State) -> List<TourPond> {
+  restrictions = closures.restrictions(db)
+  on_tour = db.ranking().filter(id => db.pond(id).is_on_tour)
+  on_tour.map(id => TourPond {
+    stop: passes.stop(db, id),
+    closed_from: restrictions.get(id).map(day => max(day, calendar.today(now))),
+  })
+}
