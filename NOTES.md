@@ -49,3 +49,4 @@ A pond is *restricted* on a day if, on or before that day, a quarantine that has
 - A visit can be requested for today, or up to 365 days ahead.
 - A dealer may ask for a pond that's closed, as long as another that they ask for is open. It's left off the route, and joins it if it reopens by the day.
 - A visit stays booked even if every pond on it closes.
+- A dealer can change or cancel a visit until the day before. On the day, only the keeper can cancel it. Canceling frees the day for a new request.

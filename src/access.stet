@@ -1,6 +1,7 @@
 // Who may do what. Exports ask here, and don't test the user themselves, except that one which
 // takes `Staff` is closed to dealers.
 import calls
+import time { Date }
 import server/backend { Staff, User }
 import server/private_rows
 import server/private_rows { Private }
@@ -8,11 +9,12 @@ import ./roles
 import ./roles { Role }
 import ./state { Note, Quarantine, State, Visit }
 
-pub table Action | refusal: Str {
-  keep_ponds     | "Only the keeper can add, edit or rank ponds."
-  quarantine     | "Only the keeper can set or lift a quarantine."
-  visit          | "Only dealers can request a visit."
-  give_roles     | "Only the keeper can give someone a role."
+pub table Action   | refusal: Str {
+  keep_ponds       | "Only the keeper can add, edit or rank ponds."
+  quarantine       | "Only the keeper can set or lift a quarantine."
+  visit            | "Only dealers can request a visit."
+  cancel_any_visit | "Only the keeper can cancel a dealer's visit."
+  give_roles       | "Only the keeper can give someone a role."
 }
 
 table may(role: Role, action: Action) -> Bool {
@@ -50,4 +52,34 @@ pub fn visit(db: State, user: User, id: Str) -> (Text, Visit) {
 
 pub fn any_visit(_: Staff, stored: Private<Visit>) -> Visit {
   stored.read(private_rows.read_as(stored.owner)) else panic("its owner can read it")
+}
+
+pub type VisitAction = change | cancel
+
+// Returns why `user` may not do this to a dealer's visit, or none if they may.
+pub fn visit_refusal(
+  user: User,
+  dealer_id: Str,
+  saved: Visit,
+  today: Date,
+  action: VisitAction,
+) -> Str? {
+  if saved.status is not :booked { return "That visit has been canceled." }
+  if saved.day < today { return "That visit is over." }
+  if action is :cancel and may(roles.with_rank(user.role), :cancel_any_visit) { return none }
+  if dealer_id != user.id { return "That isn't your visit." }
+
+  // They may have begun the tour, and a new route could take them back to a protected pond.
+  if saved.day == today {
+    "On the day of a visit, please speak to the keeper instead."
+  } else {
+    none
+  }
+}
+
+// Returns a visit and its dealer's id, if `user` may do this to it.
+pub fn visit_to(action: VisitAction, db: State, user: User, id: Str, today: Date) -> (Text, Visit) {
+  (dealer_id, saved) = visit(db, user, id)
+  if visit_refusal(user, dealer_id, saved, today, action) is some(why) { fail calls.forbidden(why) }
+  (dealer_id, saved)
 }

@@ -1,5 +1,5 @@
 // A small farm for scenes to start from. They start on March 1, 2027, at 18:00 in Japan.
-import calls { Seen }
+import calls { ExportCall, Seen }
 import time { Date }
 import server/scenarios { TestClient }
 import ./account { signed_in }
@@ -8,7 +8,7 @@ import ./passes
 import ./ponds { pond_named }
 import ./quarantines { Terms }
 import ./traces { Report }
-import ./visits { Request }
+import ./visits { Booking, Request }
 
 // `pond_ids` is by name.
 pub data Farm { keeper: TestClient, pond_ids: Map<Text, Text> }
@@ -62,6 +62,10 @@ pub fn Farm.request(self, day: Date, names: [Text]) -> Request {
 // Returns the visit's id.
 pub fn Farm.book(self, dealer: TestClient, day: Date, names: [Text]) -> Text {
   dealer.send(Server.visits.request(@request(day, names)))
+}
+
+pub fn canceling(id: Str, day: Date) -> ExportCall<()> {
+  Server.visits.cancel(Seen.of(Booking { id, day }), "")
 }
 
 pub fn Farm.route(self, visit_id: Str) -> List<Text> {

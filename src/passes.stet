@@ -21,11 +21,13 @@ pub data Pass {
   is_past: Bool,
   route: List<Stop>,
   left_out: List<Text>,
+  may_change: Bool,
+  may_cancel: Bool,
 }
 
 export query one(user: User, now: Now, db: State, id: Text) -> Pass {
   (dealer_id, visit) = access.visit(db, user, id)
-  shown(db, now, id, dealer_id, visit)
+  shown(db, user, now, id, dealer_id, visit)
 }
 
 // The soonest come first.
@@ -34,16 +36,20 @@ export query mine(user: User, now: Now, db: State) -> List<Pass> {
   ids.map(id => one(user, now, db, id)).sorted_by(pass => pass.day)
 }
 
-pub fn shown(db: State, now: Moment, id: Str, dealer_id: Str, visit: Visit) -> Pass {
+pub fn shown(db: State, user: User, now: Moment, id: Str, dealer_id: Str, visit: Visit) -> Pass {
+  today = calendar.today(now)
+  closed = visit.wanted.filter(pond_id => not visit.route.has(pond_id))
   Pass {
     id,
     dealer: account.name_of(db, dealer_id),
     day: visit.day,
     note: visit.note,
     status: visit.status,
-    is_past: visit.day < calendar.today(now),
+    is_past: visit.day < today,
     route: visit.route.map(pond_id => stop(db, pond_id)),
-    left_out: db.pond_names(visit.wanted.filter(pond_id => not visit.route.has(pond_id))),
+    left_out: if visit.status is :booked { db.pond_names(closed) } else { [] },
+    may_change: access.visit_refusal(user, dealer_id, visit, today, :change) is none,
+    may_cancel: access.visit_refusal(user, dealer_id, visit, today, :cancel) is none,
   }
 }
 

@@ -87,3 +87,35 @@ test "a dealer's first screen has their own visits, the soonest first, and then 
     expect tab.texts(css(".earlier .stops")) == ["Cedar"]
   })
 }
+
+test "a dealer changes a visit, and then cancels it" {
+  play(() => {
+    (farm, ann) = (open_farm(), joined("ann"))
+    tab = ann.open_tab("/visits/{farm.book(ann, march(4), ["Cedar", "Mill"])}")
+    tab.click("Change day or ponds")
+    choose(tab, "2027-03-06", ["Cedar", "Valley", "Spring"])
+    tab.click("Save")
+    expect tab.texts(css("h1")) == ["Saturday, March 6, 2027"]
+    expect shown_route(tab) == ["Spring", "Mill", "Valley"]
+
+    tab.click("Cancel visit")
+    tab.click("Cancel it")
+    expect tab.is_visible("ann canceled this visit.") and shown_route(tab).is_empty()
+    tab.click("Your visits")
+    expect tab.texts(css(".earlier .stops")) == ["Canceled"]
+  })
+}
+
+test "the keeper cancels a visit, and its dealer is told why" {
+  play(() => {
+    (farm, ann) = (open_farm(), joined("ann"))
+    id = farm.book(ann, march(4), ["Mill"])
+    tab = farm.keeper.open_tab("/visits/{id}")
+    expect not tab.is_visible("Change day or ponds")
+    tab.click("Cancel visit")
+    tab.type("What to tell ann", "The road is snowed in.")
+    tab.click("Cancel it")
+    expect ann.open_tab("/visits/{id}")
+      .is_visible("The farm canceled this visit. The road is snowed in.")
+  })
+}

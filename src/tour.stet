@@ -1,6 +1,7 @@
 // The ponds as a dealer sees them.
 import time { Date }
 import server/backend { Now, User }
+import ./access
 import ./calendar
 import ./closures
 import ./passes
@@ -11,7 +12,8 @@ pub data TourPond { stop: Stop, closed_from: Date? }
 
 // The most protected come first. A pond that's closed already says today, since the real day would
 // tell a dealer when fish were moved.
-export query ponds(_: User, now: Now, db: State) -> List<TourPond> {
+export query ponds(user: User, now: Now, db: State) -> List<TourPond> {
+  access.permit(user.role, :visit)
   restrictions = closures.restrictions(db)
   on_tour = db.ranking().filter(id => db.pond(id).is_on_tour)
   on_tour.map(id => TourPond {

@@ -31,7 +31,7 @@ pub fn routes_are_safe(before: State, after: State, today: Date) -> Bool {
 }
 
 fn is_safe(db: State, restrictions: Restrictions, visit: Visit) -> Bool {
-  if visit.status is not :booked { return true }
+  if visit.status is not :booked { return visit.route.is_empty() }
   open = visit.wanted.filter(id => {
     db.pond(id).is_on_tour and not is_restricted(restrictions, id, visit.day)
   })

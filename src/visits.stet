@@ -1,13 +1,14 @@
 // A dealer's requests for visits.
 import calls
+import calls { Edit, Seen }
 import time
 import time { Date }
-import server/backend { Tx, User }
+import server/backend { Now, Tx, User }
 import server/private_rows { Private }
 import ./access
 import ./calendar
 import ./closures
-import ./state { Note, State, Visit }
+import ./state { Note, State, Visit, VisitStatus }
 
 // `wanted` has ponds' ids.
 pub data Request { day: Date, wanted: List<Text>, note: Note }
@@ -18,6 +19,52 @@ export mutation request(_: User, edit db: State, edit tx: Tx, request: Request) 
   check_day(db, tx, id, request.day)
   db.visits.insert(id, Private(tx.user_id, planned(db, request)))
   id
+}
+
+fn Request.new(visit: Visit) -> Request {
+  Request { day: visit.day, wanted: visit.wanted, note: visit.note }
+}
+
+// What the form for changing a visit starts from.
+export query to_change(user: User, now: Now, db: State, id: Text) -> Request {
+  Request(access.visit_to(:change, db, user, id, calendar.today(now)).1)
+}
+
+export mutation change(
+  user: User,
+  edit db: State,
+  edit tx: Tx,
+  id: Text,
+  change: Edit<Request>,
+) -> Request {
+  (_, saved) = access.visit_to(:change, db, user, id, calendar.today(tx.now))
+  wish = change.over(Request(saved))
+  check_day(db, tx, id, wish.day)
+  visit = planned(db, wish)
+  db.visits.put(id, Private(tx.user_id, visit))
+  Request(visit)
+}
+
+// A visit as it was shown. If it has moved to another day since, it isn't canceled.
+pub data Booking { id: Text, day: Date }
+
+export mutation cancel(
+  user: User,
+  edit db: State,
+  edit tx: Tx,
+  seen: Seen<Booking>,
+  reason: Note = "",
+) {
+  id = seen.value.id
+  (dealer_id, saved) = access.visit_to(:cancel, db, user, id, calendar.today(tx.now))
+  seen.check_unchanged(Booking { id, day: saved.day })
+  status: VisitStatus = if dealer_id == user.id {
+    :canceled_by_dealer
+  } else {
+    :canceled_by_farm(reason)
+  }
+
+  db.visits.put(id, Private(dealer_id, Visit { ..saved, status, route: [] }))
 }
 
 fn check_day(db: State, tx: Tx, visit_id: Str, day: Date) {

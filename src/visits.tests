@@ -1,6 +1,6 @@
-import server/scenarios
+import server/scenarios { wait }
 import ./account { joined }
-import ./farm { february, open_farm }
+import ./farm { canceling, february, open_farm }
 import ./main { play }
 import ./people { invited }
 import ./tracing { march }
@@ -59,5 +59,67 @@ test "only dealers request visits, and none can open another's pass" {
     id = farm.book(joined("ann"), march(4), ["Mill"])
     expect hand.send(Server.passes.one(id)).dealer == "ann"
     expect joined("bo").send(Server.passes.one(id)) fails e and e.kind is :not_found
+  })
+}
+
+test "a change from an old screen gets no restricted pond, and no day that's taken" {
+  play(() => {
+    (farm, ann) = (open_farm(), joined("ann"))
+    (id, _) = (farm.book(ann, march(4), ["Mill"]), farm.book(ann, march(5), ["Mill"]))
+    shown = ann.send(Server.visits.to_change(id))
+    farm.quarantine("Spring", march(1))
+    expect ann.send(Server.visits.change(id, Edit.of(shown, farm.request(march(5), [
+      "Mill",
+    ])))) fails e and e.message == "You already have a visit on that day."
+    _ = ann.send(Server.visits.change(id, Edit.of(shown, farm.request(march(4), [
+      "Spring", "Mill",
+    ]))))
+    expect farm.route(id) == ["Mill"]
+  })
+}
+
+test "a canceled visit frees its day, and an old screen can't bring it back" {
+  play(() => {
+    (farm, ann) = (open_farm(), joined("ann"))
+    id = farm.book(ann, march(4), ["Mill"])
+    moving = Edit.of(ann.send(Server.visits.to_change(id)), farm.request(march(5), ["Mill"]))
+    expect farm.keeper.send(canceling(id, march(3))) fails e and e.code == "changed_elsewhere"
+    farm.keeper.send(canceling(id, march(4)))
+    expect ann.send(Server.visits.change(id, moving)) fails e
+      and e.message == "That visit has been canceled."
+    expect farm.book(ann, march(4), ["Spring"]) succeeds
+  })
+}
+
+test "only its dealer changes a visit, and only they or the keeper cancel it" {
+  play(() => {
+    (farm, bo, (hand, _)) = (open_farm(), joined("bo"), invited("hana", :hand))
+    id = farm.book(joined("ann"), march(4), ["Mill"])
+    moving = Edit.of(farm.request(march(4), ["Mill"]), farm.request(march(5), ["Mill"]))
+    for other in [copy bo, copy hand, copy farm.keeper] {
+      expect other.send(Server.visits.change(id, moving)) fails e
+        and e.kind is :not_found | :forbidden
+    }
+
+    expect bo.send(canceling(id, march(4))) fails e and e.kind is :not_found
+    expect hand.send(canceling(id, march(4))) fails e and e.kind is :forbidden
+    expect not hand.send(Server.passes.one(id)).may_cancel
+  })
+}
+
+test "on the day only the keeper can cancel a visit, and afterward nobody can" {
+  play(() => {
+    (farm, ann, bo) = (open_farm(), joined("ann"), joined("bo"))
+    (id, other_id) = (farm.book(ann, march(1), ["Valley"]), farm.book(bo, march(1), ["Valley"]))
+    pass = ann.send(Server.passes.one(id))
+    expect not pass.may_change and not pass.may_cancel
+    going_back = Edit.of(farm.request(march(1), ["Valley"]), farm.request(march(1), ["Spring"]))
+    expect ann.send(Server.visits.change(id, going_back)) fails e
+      and e.message.contains("On the day")
+    expect ann.send(canceling(id, march(1))) fails e and e.message.contains("On the day")
+
+    expect farm.keeper.send(canceling(other_id, march(1))) succeeds
+    wait(6h)
+    expect farm.keeper.send(canceling(id, march(1))) fails e and e.message == "That visit is over."
   })
 }

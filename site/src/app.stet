@@ -8,7 +8,7 @@ import ./moves_screen
 import ./new_quarantine_screen
 import ./pass_screen
 import ./people_screen
-import ./plan_screen
+import ./plan_screens
 import ./ponds_screen
 import ./quarantine_screen
 import ./quarantines_screen

@@ -36,13 +36,13 @@ pub view Shell(children: view()) in Layout {
       <a class="brand" href="/"><Icon name={icons.fish}/>"Pond Visit Passes"</a>
       <nav>
         if @me.role is :dealer {
-          <NavLink section=""><Icon name={icons.ticket}/>"Your visits"</NavLink>
-          <NavLink section="plan"><Icon name={icons.route}/>"Plan a visit"</NavLink>
+          <NavLink href="/"><Icon name={icons.ticket}/>"Your visits"</NavLink>
+          <NavLink href="/plan"><Icon name={icons.route}/>"Plan a visit"</NavLink>
         } else {
-          <NavLink section="ponds"><Icon name={icons.waves}/>"Ponds"</NavLink>
-          <NavLink section="moves"><Icon name={icons.arrow_right_left}/>"Moves"</NavLink>
-          <NavLink section="quarantines"><Icon name={icons.shield_alert}/>"Quarantines"</NavLink>
-          <NavLink section="people"><Icon name={icons.users}/>"People"</NavLink>
+          <NavLink href="/ponds"><Icon name={icons.waves}/>"Ponds"</NavLink>
+          <NavLink href="/moves"><Icon name={icons.arrow_right_left}/>"Moves"</NavLink>
+          <NavLink href="/quarantines"><Icon name={icons.shield_alert}/>"Quarantines"</NavLink>
+          <NavLink href="/people"><Icon name={icons.users}/>"People"</NavLink>
         }
       </nav>
       <div class="row">
@@ -54,10 +54,10 @@ pub view Shell(children: view()) in Layout {
   </div>
 }
 
-view NavLink(section: Str, children: view()) {
-  live is_current = (router.segments().first() else "") == section
+view NavLink(href: Href, children: view()) {
+  live is_current = "/{router.segments().first() else ""}" == "{href}"
 
-  <a href="/{section}" aria-current={if @is_current { "page" }}>
+  <a href={href} aria-current={if @is_current { "page" }}>
     children()
   </a>
 }

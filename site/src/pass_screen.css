@@ -6,6 +6,8 @@ h1 { color: inherit }
 .dealer { font-size: 1.1rem }
 .seal { display: grid; flex: none; place-items: center; width: 3.75rem; height: 3.75rem; border: 3px double #fdf8ef; border-radius: 50%; background: #dc3d22; rotate: -12deg }
 .seal :global(svg) { width: 1.9rem; height: 1.9rem }
+.void header { --muted-foreground: #dedad3; background: #57534e }
+.void .seal { background: transparent }
 .body { padding: 1.25rem 1.5rem 1.5rem }
 .note { padding-top: 1rem; border-top: 1px dashed var(--border) }
 

@@ -1,17 +1,20 @@
 // One visit's pass, to show at the gate or to print.
 import icons { Icon }
 import locale
+import ../../src/account
 import ../../src/passes { Pass }
+import ./cancel_button { CancelButton }
 import ./layout { Shell }
 import ./planner { LeftOut }
 import ./route_list { RouteList }
 
 view PassScreen(id: Text) at "/visits/{id}" in Shell {
+  live me = await Server.account.me()
   live pass = await Server.passes.one(id)
 
   <title>"Visit on {locale.date(@pass.day)}"</title>
   <div class="sheet">
-    <article class="pass">
+    <article class="pass" class.void={@pass.is_past or @pass.status is not :booked}>
       <header>
         <div>
           <p class="eyebrow">"Pond visit pass"</p>
@@ -20,10 +23,26 @@ view PassScreen(id: Text) at "/visits/{id}" in Shell {
         </div>
         <span class="seal" aria-hidden="true"><Icon name={icons.fish}/></span>
       </header>
-      <div class="stack body"><Itinerary pass={@pass}/></div>
+      <div class="stack body">
+        match @pass.status {
+          :booked => <Itinerary pass={@pass}/>
+          :canceled_by_dealer => <p class="alert">"{@pass.dealer} canceled this visit."</p>
+          :canceled_by_farm(why) => <p class="alert danger">
+            "The farm canceled this visit. {why}"
+          </p>
+        }
+      </div>
     </article>
     <div class="row actions">
-      <button on.click={Window.print()}><Icon name={icons.printer}/>"Print"</button>
+      if @pass.status is :booked {
+        <button on.click={Window.print()}><Icon name={icons.printer}/>"Print"</button>
+      }
+      if @pass.may_change {
+        <a class="button" href="/visits/{id}/change">"Change day or ponds"</a>
+      }
+      if @pass.may_cancel {
+        <CancelButton pass={@pass} asks_why={@me.may.has(:cancel_any_visit)}/>
+      }
     </div>
   </div>
 }

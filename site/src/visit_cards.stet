@@ -32,6 +32,8 @@ view VisitCard(pass: Pass, shows_dealer: Bool) {
 }
 
 pub fn route_line(pass: Pass) -> Text {
+  if pass.status is :canceled_by_dealer { return "Canceled" }
+  if pass.status is :canceled_by_farm(_) { return "Canceled by the farm" }
   if pass.route.is_empty() {
     "No open ponds"
   } else {

@@ -1,4 +1,4 @@
-// The form for a new visit.
+// The forms for a new visit, and for changing one.
 import editing { Draft }
 import router
 import ../../src/account
@@ -37,4 +37,28 @@ view PlanScreen() at "/plan" in Shell {
       </Planner>
     </form>
   }
+}
+
+view ChangeScreen(id: Text) at "/visits/{id}/change" in Shell {
+  live me = await Server.account.me()
+  live tour = await Server.tour.ponds()
+  live request = await Server.visits.to_change(id)
+  var draft = Draft.of(@request)
+
+  <title>"Change your visit"</title>
+  <h1>"Change your visit"</h1>
+  <form
+    class="full-width"
+    edits={edit @draft}
+    key={id}
+    on.submit={
+      await Server.visits.change(id, form)
+      router.push("/visits/{id}")
+    }
+  >
+    <Planner request={edit @draft} tour={@tour} today={@me.today}>
+      <button class="primary">"Save"</button>
+      <button type="button" on.click={router.push("/visits/{id}")}>"Cancel"</button>
+    </Planner>
+  </form>
 }
