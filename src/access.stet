@@ -13,6 +13,7 @@ pub table Action   | refusal: Str {
   keep_ponds       | "Only the keeper can add, edit or rank ponds."
   quarantine       | "Only the keeper can set or lift a quarantine."
   visit            | "Only dealers can request a visit."
+  remove_moves     | "Only the keeper can remove a move."
   cancel_any_visit | "Only the keeper can cancel a dealer's visit."
   give_roles       | "Only the keeper can give someone a role."
 }

@@ -39,10 +39,10 @@ test "only staff can tell what a member's email address is" with scenarios {
 
 // List what a lower role may use after `except`, so that a route that's added later is refused too.
 const only_for_keepers = """
-  /_calls/people/* /_calls/ponds/* /_calls/quarantines/*
+  /_calls/moves/* /_calls/people/* /_calls/ponds/* /_calls/quarantines/*
   except /_calls/people/list /_calls/people/invite /_calls/people/withdraw
   /_calls/people/set_disabled /_calls/ponds/list
-  /_calls/quarantines/in_force /_calls/quarantines/history
+  /_calls/quarantines/in_force /_calls/quarantines/history /_calls/moves/list /_calls/moves/record
   """
 
 // This is called for each of two users, on one server. If the test can't make an export work, it

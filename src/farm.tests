@@ -36,7 +36,7 @@ pub fn Farm.new_move(self, from: Str, to: Str, day: Date) -> NewMove {
 }
 
 pub fn Farm.move(self, from: Str, to: Str, day: Date) {
-  @keeper.send(Server.moves.record(@new_move(from, to, day)))
+  _ = @keeper.send(Server.moves.record(@new_move(from, to, day)))
 }
 
 pub fn Farm.quarantine(self, name: Str, since: Date) {

@@ -1,12 +1,16 @@
 // The log of fish moves between ponds.
 import calls
+import calls { Seen }
 import fields
 import time { Date }
-import server/backend { Staff, Tx }
+import server/backend { Now, Staff, Tx }
+import ./access
 import ./account
 import ./calendar
+import ./closures
 import ./ponds
 import ./replanning { replan }
+import ./restrictions { Restrictions, is_restricted }
 import ./state { FishCount, LoggedMove, Note, State }
 import ./tracing { Move }
 
@@ -43,7 +47,8 @@ fn listed(db: State, id: Str, logged: LoggedMove) -> ListedMove {
 // `from` and `to` are ponds' ids.
 pub data NewMove { from: Text, to: Text, day: Date, fish_count: FishCount, note: Note }
 
-export mutation record(staff: Staff, edit db: State, edit tx: Tx, entry: NewMove) {
+// Returns the names of the ponds that this closes.
+export mutation record(staff: Staff, edit db: State, edit tx: Tx, entry: NewMove) -> List<Text> {
   NewMove { from, to, day, fish_count, note } = entry
   _ = (ponds.find(db, from), ponds.find(db, to))
   if from == to {
@@ -54,7 +59,42 @@ export mutation record(staff: Staff, edit db: State, edit tx: Tx, entry: NewMove
     fail calls.invalid("That day hasn't come yet. Record a move once it's made.", field: "day")
   }
 
+  before = closures.restrictions(db)
   move = Move { from, to, day }
   db.moves.insert(tx.new_id(), LoggedMove { move, fish_count, note, recorder_id: tx.user_id })
   replan(staff, edit db, edit tx)
+  closed_only_by(closures.restrictions(db), before, db, calendar.today(tx.now))
+}
+
+// `freed` names the ponds that are closed only because of this move.
+pub data Removal { id: Text, freed: List<Text> }
+
+export query removal(staff: Staff, now: Now, db: State, id: Text) -> Removal {
+  access.permit(staff.role, :remove_moves)
+  removal_of(db, id, calendar.today(now))
+}
+
+fn removal_of(db: State, id: Str, today: Date) -> Removal {
+  if not db.moves.has(id) { fail calls.not_found("That move has already been removed.") }
+  var without = copy db
+
+  // allow(lost-edit): This is a dry run.
+  without.moves.remove(id)
+  freed = closed_only_by(closures.restrictions(db), closures.restrictions(without), db, today)
+  Removal { id, freed }
+}
+
+// For a move that was recorded by mistake.
+export mutation remove(staff: Staff, edit db: State, edit tx: Tx, seen: Seen<Removal>) {
+  access.permit(tx.role, :remove_moves)
+  seen.check_unchanged(removal_of(db, seen.value.id, calendar.today(tx.now)))
+  db.moves.remove(seen.value.id)
+  replan(staff, edit db, edit tx)
+}
+
+fn closed_only_by(wider: Restrictions, narrower: Restrictions, db: State, day: Date) -> List<Text> {
+  db.pond_names(
+    db.ranking()
+      .filter(id => is_restricted(wider, id, day) and not is_restricted(narrower, id, day))
+  )
 }

@@ -1,5 +1,6 @@
 import test_tabs { BrowserTab, css }
 import server/scenarios { wait }
+import ./account { joined }
 import ./farm { february, open_farm }
 import ./main { play }
 import ./people { invited }
@@ -63,5 +64,45 @@ test "a move is recorded once, whatever the network does" {
     record_by_form(tab, "Mill", "Valley", "2027-02-20")
     wait(45s)
     expect farm.keeper.send(Server.moves.list()).size == 1
+  })
+}
+
+test "whoever records a move is warned of the ponds that it closes" {
+  play(() => {
+    farm = open_farm()
+    farm.move("Mill", "Valley", february(25))
+    farm.quarantine("Spring", february(20))
+    tab = farm.keeper.open_tab("/moves")
+    record_by_form(tab, "Spring", "Mill", "2027-02-21")
+    expect tab.is_visible("Those fish were exposed, so this closes Mill and Valley.")
+  })
+}
+
+test "the keeper removes a mistaken move, which puts its pond back on the routes" {
+  play(() => {
+    farm = open_farm()
+    visit_id = farm.book(joined("ann"), march(4), ["Mill", "Valley"])
+    farm.move("Spring", "Mill", february(25))
+    farm.quarantine("Spring", february(20))
+    tab = farm.keeper.open_tab("/moves")
+    tab.click("Remove the move from Spring to Mill on Feb 25, 2027")
+    expect tab.is_visible("This lifts the restriction on Mill.")
+    expect farm.route(visit_id) == ["Valley"]
+    tab.click("Remove it")
+    expect tab.is_visible("No moves have been recorded yet.")
+    expect farm.route(visit_id) == ["Mill", "Valley"]
+  })
+}
+
+test "a move isn't removed by a farm hand, or if it has closed a pond since it was shown" {
+  play(() => {
+    (farm, (hand, _)) = (open_farm(), invited("hana", :hand))
+    farm.move("Spring", "Mill", february(25))
+    shown = farm.keeper.send(Server.moves.removal(farm.keeper.send(Server.moves.list())[0].id))
+    expect hand.open_tab("/moves").count(css("tbody button")) == 0
+    expect hand.send(Server.moves.remove(Seen.of(shown))) fails e and e.kind is :forbidden
+    farm.quarantine("Spring", february(20))
+    expect farm.keeper.send(Server.moves.remove(Seen.of(shown))) fails e
+      and e.code == "changed_elsewhere"
   })
 }

@@ -44,7 +44,8 @@ test "a farm hand's move out of a quarantined pond trims routes too" {
     farm = open_farm()
     id = farm.book(joined("ann"), march(4), ["Cedar", "Mill"])
     farm.quarantine("Spring", february(20))
-    invited("hana", :hand).0.send(Server.moves.record(farm.new_move("Spring", "Mill", march(1))))
+    _ = invited("hana", :hand).0
+      .send(Server.moves.record(farm.new_move("Spring", "Mill", march(1))))
     expect farm.route(id) == ["Cedar"]
   })
 }

@@ -1,4 +1,6 @@
 // The log of fish moves, and the form that adds to it.
+import calls { Seen }
+import icons { Icon }
 import locale
 import time { Date }
 import extra/data_table
@@ -6,7 +8,7 @@ import extra/data_table { DataTable }
 import widgets/dialog
 import widgets/toasts
 import ../../src/account
-import ../../src/moves
+import ../../src/moves { ListedMove }
 import ../../src/ponds { RankedPond }
 import ./layout { Field, Shell }
 import ./pond_forms { PondSelect }
@@ -22,6 +24,7 @@ view MovesScreen() at "/moves" in Shell {
     data_table.column("fish_count", "Fish"),
     data_table.column("note", "Note", sortable: false, cell_class: "wrap"),
     data_table.column("recorder", "Recorded by"),
+    data_table.actions_column("Remove"),
   ]
   live table = data_table.table(@log, move => move.id, @columns, default_sort: "-day")
   var is_recording = false
@@ -43,6 +46,7 @@ view MovesScreen() at "/moves" in Shell {
       view cell(move, field) {
         match field {
           "day" => "{locale.date(move.day)}"
+          "actions" => if @me.may.has(:remove_moves) { <RemoveButton move={move}/> }
           else => "{@table.cell_text(move, field)}"
         }
       }
@@ -53,13 +57,47 @@ view MovesScreen() at "/moves" in Shell {
   }
 }
 
+view RemoveButton(move: ListedMove) {
+  live described = "the move from {move.from} to {move.to} on {locale.date(move.day)}"
+
+  action remove() {
+    skip if running
+
+    removal = await Server.moves.removal(move.id)
+    effect = if removal.freed.is_empty() {
+      "No pond's restriction depends on it."
+    } else {
+      "This lifts the restriction on {locale.list(removal.freed)}."
+    }
+
+    if await dialog.confirm(
+      "Remove {@described}?",
+      detail: effect,
+      accept: "Remove it",
+      is_destructive: true,
+    ) {
+      await Server.moves.remove(Seen.of(removal))
+    }
+  }
+
+  <button class="ghost icon small" aria-label="Remove {@described}" on.click={remove()}>
+    <Icon name={icons.trash_2}/>
+  </button>
+}
+
+fn announce(closed: [Text]) {
+  if closed.is_empty() { return toasts.show("The move is recorded.", kind: :success) }
+  warning = "Those fish were exposed, so this closes {locale.list(closed)}."
+  toasts.show(warning, kind: :warning, duration: 0s)
+}
+
 view RecordMoveDialog(ranked: [RankedPond], today: Date, on.close) {
   <dialog.Dialog aria-label="Record a fish move" on.close={on.close()}>
     <form
       on.submit={
         // allow(unchecked-edit): This only adds a move, and suggests today's date for it.
-        await Server.moves.record(form)
-        toasts.show("The move is recorded.", kind: :success)
+        closed = await Server.moves.record(form)
+        announce(closed)
         form.reset()
         await on.close()
       }
