@@ -58,7 +58,7 @@ fn set_up_users(name: Str) -> Customer {
   Customer {
     people: [user],
     staff: [copy keeper, copy hand],  // They may see every user's data.
-    staff_only: ["moves", "people", "ponds", "quarantines", "traces"].map(
+    staff_only: ["moves", "people", "ponds", "quarantines", "schedule", "traces"].map(
       file => "/_calls/{file}/*"
     ),
     refused: [(signed_out, "/_calls/account/me"), (hand, only_for_keepers)],

@@ -9,6 +9,7 @@ import ./people
 import ./ponds
 import ./quarantines
 import ./reset
+import ./schedule
 import ./state { database }
 import ./tour
 import ./traces
@@ -29,6 +30,7 @@ pub fn add(edit router: backend.Router) {
   ponds.add_routes(edit router)
   quarantines.add_routes(edit router)
   reset.add_routes(edit router)
+  schedule.add_routes(edit router)
   tour.add_routes(edit router)
   traces.add_routes(edit router)
   visits.add_routes(edit router)

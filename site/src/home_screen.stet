@@ -1,12 +1,15 @@
-// The first screen, where a dealer finds their visits.
+// The first screen, which has a dealer's visits, or the farm's day.
+import ../../src/account
 import ../../src/passes { Pass }
+import ./farm_home { FarmHome }
 import ./layout { Shell }
 import ./visit_cards { VisitCards }
 
 view Home() at "/" in Shell {
+  live me = await Server.account.me()
   live passes = await Server.passes.mine()
 
-  <DealerHome passes={@passes}/>
+  if @me.role is :dealer { <DealerHome passes={@passes}/> } else { <FarmHome me={@me}/> }
 }
 
 view DealerHome(passes: [Pass]) {

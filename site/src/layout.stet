@@ -39,6 +39,8 @@ pub view Shell(children: view()) in Layout {
           <NavLink href="/"><Icon name={icons.ticket}/>"Your visits"</NavLink>
           <NavLink href="/plan"><Icon name={icons.route}/>"Plan a visit"</NavLink>
         } else {
+          <NavLink href="/"><Icon name={icons.sun}/>"Today"</NavLink>
+          <NavLink href="/visits"><Icon name={icons.ticket}/>"Visits"</NavLink>
           <NavLink href="/ponds"><Icon name={icons.waves}/>"Ponds"</NavLink>
           <NavLink href="/moves"><Icon name={icons.arrow_right_left}/>"Moves"</NavLink>
           <NavLink href="/quarantines"><Icon name={icons.shield_alert}/>"Quarantines"</NavLink>

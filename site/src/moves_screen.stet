@@ -76,6 +76,7 @@ view RemoveButton(move: ListedMove) {
       accept: "Remove it",
       is_destructive: true,
     ) {
+      // allow(unchecked-edit): No refresh changes `removal`, which is just what the question said.
       await Server.moves.remove(Seen.of(removal))
     }
   }

@@ -1,0 +1,55 @@
+import test_tabs { css }
+import server/scenarios { wait }
+import ./account { joined, signed_in }
+import ./farm { Farm, canceling, february }
+import ./main { play }
+import ./people { invited }
+import ./quarantines { farm_with_moves }
+import ./tracing { march }
+
+with scenarios, test_tabs
+
+// It's March 2. Lantern and Mill are closed, and Valley closes in a week.
+fn busy_farm() -> Farm {
+  (farm, ann, bo) = (farm_with_moves(), joined("ann"), joined("bo"))
+  _ = farm.book(ann, march(1), ["Mill"])
+  _ = farm.book(bo, march(6), ["Spring", "Valley"])
+  _ = farm.book(ann, march(2), ["Lantern", "Cedar", "Spring"])
+  _ = farm.book(ann, march(4), ["Cedar"])
+  bo.send(canceling(farm.book(bo, march(3), ["Mill"]), march(3)))
+  wait(6h)
+  farm.quarantine("Lantern", february(20))
+  farm.quarantine("Valley", march(9))
+  farm
+}
+
+test "the staff's first screen counts only what's booked, from today on" {
+  play(() => {
+    _ = busy_farm()
+    tab = invited("hana", :hand).0.open_tab("/")
+    expect tab.texts(css(".stats dd")) == ["1", "2", "1", "3 of 5"]
+    expect tab.texts(css(".quarantine h3")) == ["Lantern", "Valley"]
+    expect tab.texts(css(".today .stops")) == ["Spring → Cedar"]
+    expect tab.texts(css(".later h3")) == ["ann", "bo"]
+  })
+}
+
+test "a new farm points the keeper to the ponds" {
+  play(() => {
+    tab = signed_in("keeper").open_tab("/")
+    tab.click("Go to the ponds")
+    expect tab.is_visible("Add a pond")
+  })
+}
+
+test "the table has every visit, the latest first, and leads to its pass" {
+  play(() => {
+    tab = busy_farm().keeper.open_tab("/visits")
+    expect tab.texts(css("tbody td:nth-child(2)")) == ["bo", "ann", "bo", "ann", "ann"]
+    expect tab.texts(css(".standing")) == ["booked", "booked", "canceled", "trimmed", "over"]
+    expect tab.texts(css("tbody td:nth-child(4)"))
+      == ["Spring → Valley", "Cedar", "", "Spring → Cedar", "Mill"]
+    tab.click("Mar 1, 2027")
+    expect tab.is_visible("This visit is over.")
+  })
+}
