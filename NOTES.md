@@ -50,3 +50,5 @@ A pond is *restricted* on a day if, on or before that day, a quarantine that has
 - A dealer may ask for a pond that's closed, as long as another that they ask for is open. It's left off the route, and joins it if it reopens by the day.
 - A visit stays booked even if every pond on it closes.
 - A dealer can change or cancel a visit until the day before. On the day, only the keeper can cancel it. Canceling frees the day for a new request.
+- A quarantine's screen lists the dealers whose route had a traced pond on or after the day that it was exposed. Every route that a visit had on its own day counts, even if it was then trimmed or canceled.
+- That screen also lists the fish that left a traced pond in the 14 days before it was exposed, for a pond that isn't traced.

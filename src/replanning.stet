@@ -4,7 +4,7 @@ import server/private_rows { Private }
 import ./access
 import ./calendar
 import ./closures
-import ./state { State, Visit }
+import ./state { State }
 
 // Call this after any change to the ponds, the moves or the quarantines. `State.rules` refuses a
 // change that needed it and didn't.
@@ -15,7 +15,7 @@ pub fn replan(staff: Staff, edit db: State, edit tx: Tx) {
     visit = access.any_visit(staff, stored)
     route = grounds.route(visit.wanted, visit.day)
     if route != visit.route {
-      db.visits.put(id, Private(stored.owner, Visit { ..visit, route }))
+      db.visits.put(id, Private(stored.owner, visit.rerouted(route, today)))
     }
   }
 }

@@ -48,10 +48,20 @@ pub data Visit {
   note: Note,
   route: List<Text>,
   status: VisitStatus = :booked,
+  earlier_routes: List<List<Text>> = [],
+}
+
+// A route that's replaced on its own day is remembered, since the dealer may have walked it
+// already.
+pub fn Visit.rerouted(self, route: List<Text>, today: Date) -> Visit {
+  var visit = Visit { ..self, route }
+  if @day == today and not @earlier_routes.has(@route) { visit.earlier_routes.push(@route) }
+  visit
 }
 
 pub data VisitIndexes {
   dealer: store.Index<Text>,
+  day: store.Index<Date>,
   booked_day: store.Index<Date>,
   booking: store.Index<(Text, Date)>,
 }
@@ -59,7 +69,8 @@ pub data VisitIndexes {
 pub VisitIndexes is store.Indexes<Text, Private<Visit>> {
   fn add_keys(edit self, _id: Text, stored: Private<Visit>) {
     @dealer.add(stored.owner)
-    visit = stored.read_for_index(@booked_day)
+    visit = stored.read_for_index(@day)
+    @day.add(visit.day)
     if visit.status is not :booked { return }
     @booked_day.add(visit.day)
     @booking.add_unique((stored.owner, visit.day))  // A dealer has one visit on a day at most.

@@ -3,6 +3,9 @@ import time
 import time { Date }
 import server/backend { Now, Staff }
 import ../share/varieties { Variety }
+import ./boots
+import ./boots { Visitor }
+import ./calendar
 import ./closures
 import ./ponds
 import ./quarantines
@@ -23,7 +26,12 @@ pub data Contact {
 }
 
 // The quarantined pond is the first contact, and each other comes after the one that exposed it.
-pub data Reach { contacts: List<Contact>, near_misses: List<Move> }
+pub data Reach {
+  contacts: List<Contact>,
+  near_misses: List<Move>,
+  trimmed: List<Visitor>,
+  visitors: List<Visitor>,
+}
 
 pub data Report { name: Text, terms: Terms, reach: Reach, clearing: Clearing }
 
@@ -32,19 +40,25 @@ export query report(staff: Staff, now: Now, db: State, pond_id: Text) -> Report 
   Report {
     name: db.pond(pond_id).name,
     terms: quarantines.terms_of(staff, quarantine),
-    reach: reach(db, closures.source(db, pond_id, quarantine.since)),
+    reach: reach(staff, now, db, closures.source(db, pond_id, quarantine.since)),
     clearing: quarantines.clearing(db, pond_id, now),
   }
 }
 
 // What a quarantine would do, if it were set.
-export query preview(_: Staff, db: State, pond_id: Text, since: Date) -> Reach {
+export query preview(staff: Staff, now: Now, db: State, pond_id: Text, since: Date) -> Reach {
   _ = ponds.find(db, pond_id)
-  reach(db, closures.source(db, pond_id, since))
+  reach(staff, now, db, closures.source(db, pond_id, since))
 }
 
-fn reach(db: State, source: Source) -> Reach {
-  Reach { contacts: contacts(db, source), near_misses: near_misses(db, source) }
+fn reach(staff: Staff, now: Moment, db: State, source: Source) -> Reach {
+  today = calendar.today(now)
+  Reach {
+    contacts: contacts(db, source),
+    near_misses: near_misses(db, source),
+    trimmed: boots.trimmed(staff, db, source.traced, today),
+    visitors: boots.visitors(staff, db, source.traced, today),
+  }
 }
 
 fn contacts(db: State, source: Source) -> List<Contact> {

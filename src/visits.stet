@@ -56,7 +56,8 @@ export mutation cancel(
   reason: Note = "",
 ) {
   id = seen.value.id
-  (dealer_id, saved) = access.visit_to(:cancel, db, user, id, calendar.today(tx.now))
+  today = calendar.today(tx.now)
+  (dealer_id, saved) = access.visit_to(:cancel, db, user, id, today)
   seen.check_unchanged(Booking { id, day: saved.day })
   status: VisitStatus = if dealer_id == user.id {
     :canceled_by_dealer
@@ -64,7 +65,7 @@ export mutation cancel(
     :canceled_by_farm(reason)
   }
 
-  db.visits.put(id, Private(dealer_id, Visit { ..saved, status, route: [] }))
+  db.visits.put(id, Private(dealer_id, Visit { ..saved.rerouted([], today), status }))
 }
 
 fn check_day(db: State, tx: Tx, visit_id: Str, day: Date) {

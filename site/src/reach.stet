@@ -1,6 +1,8 @@
 // How far a quarantine reaches, whether it's in force or only being considered.
 import locale
+import ../../src/boots { Visitor }
 import ../../src/traces { Contact, Reach }
+import ../../src/tracing { Move }
 import ./pond_picture { PondPicture }
 import ./trace_chart { TraceChart }
 
@@ -12,21 +14,23 @@ pub view ReachSections(reach: Reach) {
       for contact in reach.contacts { <ContactRow contact={contact}/> }
     </ul>
   </section>
-  if not reach.near_misses.is_empty() {
-    <section>
-      <hgroup>
-        <h2>"Left in time"</h2>
-        <p>
-          "These fish left shortly before their pond was exposed, so they close nothing. If the illness could be older, choose an earlier day."
-        </p>
-      </hgroup>
-      <ul class="list near-misses">
-        for i, move in reach.near_misses key i {
-          <li>"From {move.from} to {move.to} on {locale.date(move.day, :month_and_day)}"</li>
-        }
-      </ul>
+  <div class="columns">
+    <section class="trimmed">
+      <hgroup><h2>"Routes trimmed"</h2><p>"Upcoming visits that asked for these ponds."</p></hgroup>
+      <VisitorList visitors={reach.trimmed} empty="No upcoming visit is affected.">
+        view detail(visitor) { "Loses {locale.list(visitor.exposed)}." }
+      </VisitorList>
     </section>
-  }
+    <section class="visitors">
+      <hgroup>
+        <h2>"Boots"</h2><p>"Dealers who may have been at a pond since it was exposed."</p>
+      </hgroup>
+      <VisitorList visitors={reach.visitors} empty="No dealer has been there since.">
+        view detail(visitor) { "{footsteps(visitor)}" }
+      </VisitorList>
+    </section>
+  </div>
+  if not reach.near_misses.is_empty() { <NearMisses moves={reach.near_misses}/> }
 }
 
 view ContactRow(contact: Contact) {
@@ -46,4 +50,42 @@ fn journey(contact: Contact) -> Text {
   first = contact.via.first() else return "Quarantined from {locale.date(contact.day)}"
   legs = contact.via.map(move => "{move.to} on {locale.date(move.day, :month_and_day)}")
   "From {first.from} to {legs.join(", then ")}"
+}
+
+view VisitorList(visitors: [Visitor], empty: Str, detail: view(Visitor)) {
+  if visitors.is_empty() { <p class="empty">{empty}</p> }
+  <ul class="list">
+    for visitor in visitors {
+      <li>
+        <div>
+          <a href="/visits/{visitor.visit_id}">
+            "{visitor.dealer}, {locale.date(visitor.day, :month_and_day)}"
+          </a>
+          <small>detail(visitor)</small>
+        </div>
+      </li>
+    }
+  </ul>
+}
+
+fn footsteps(visitor: Visitor) -> Text {
+  contact = "Their route had {locale.list(visitor.exposed)}"
+  if visitor.went_on_to.is_empty() { return "{contact}." }
+  "{contact}, and went on to {locale.list(visitor.went_on_to)}."
+}
+
+view NearMisses(moves: [Move]) {
+  <section>
+    <hgroup>
+      <h2>"Left in time"</h2>
+      <p>
+        "These fish left shortly before their pond was exposed, so they aren't traced. An earlier first day may change that."
+      </p>
+    </hgroup>
+    <ul class="list near-misses">
+      for i, move in moves key i {
+        <li>"From {move.from} to {move.to} on {locale.date(move.day, :month_and_day)}"</li>
+      }
+    </ul>
+  </section>
 }

@@ -1,0 +1,57 @@
+// The visits that a quarantine bears on: those that it trims, and those that came before it was
+// set.
+import time { Date }
+import server/backend { Staff }
+import ./access
+import ./account
+import ./state { State }
+import ./tracing { Trace, is_exposed }
+
+// `exposed` names the traced ponds, and `went_on_to` the others that came after one on the route.
+pub data Visitor {
+  key visit_id: Text,
+  dealer: Text,
+  day: Date,
+  exposed: List<Text>,
+  went_on_to: List<Text> = [],
+}
+
+// The upcoming visits that lose a pond, the soonest first.
+pub fn trimmed(staff: Staff, db: State, traced: Trace, today: Date) -> List<Visitor> {
+  db.visits.all_by(it => it.booked_day).from(today).to_list().filter_map(((visit_id, stored)) => {
+    visit = access.any_visit(staff, stored)
+    lost = visit.wanted.filter(id => is_exposed(traced, id, visit.day))
+    if lost.is_empty() { return none }
+    dealer = account.name_of(db, stored.owner)
+    some(Visitor { visit_id, dealer, day: visit.day, exposed: db.pond_names(lost) })
+  })
+}
+
+// The dealers who may have stood at a pond after it was exposed, the earliest first.
+pub fn visitors(staff: Staff, db: State, traced: Trace, today: Date) -> List<Visitor> {
+  db.visits.all_by(it => it.day).through(today).to_list().filter_map(((visit_id, stored)) => {
+    visit = access.any_visit(staff, stored)
+    walked = after_contact(visit.earlier_routes + [visit.route], traced, visit.day)
+    if walked.is_empty() { return none }
+    some(Visitor {
+      visit_id,
+      dealer: account.name_of(db, stored.owner),
+      day: visit.day,
+      exposed: db.pond_names(walked.filter(id => is_exposed(traced, id, visit.day))),
+      went_on_to: db.pond_names(walked.filter(id => not is_exposed(traced, id, visit.day))),
+    })
+  })
+}
+
+// Each pond from the first exposed one on, on any of a visit's routes.
+fn after_contact(routes: [List<Text>], traced: Trace, day: Date) -> List<Text> {
+  var walked = List<Text>()
+  for route in routes {
+    first = route.find_where(id => is_exposed(traced, id, day)) else continue
+    for id in route[first..] {
+      if not walked.has(id) { walked.push(id) }
+    }
+  }
+
+  walked
+}
