@@ -5,6 +5,7 @@ import ./access
 import ./calendar
 import ./closures
 import ./state { State }
+import ./visit_mail
 
 // Call this after any change to the ponds, the moves or the quarantines. `State.rules` refuses a
 // change that needed it and didn't.
@@ -14,8 +15,8 @@ pub fn replan(staff: Staff, edit db: State, edit tx: Tx) {
   for (id, stored) in db.visits.all_by(it => it.booked_day).from(today).to_list() {
     visit = access.any_visit(staff, stored)
     route = grounds.route(visit.wanted, visit.day)
-    if route != visit.route {
-      db.visits.put(id, Private(stored.owner, visit.rerouted(route, today)))
-    }
+    if route == visit.route { continue }
+    db.visits.put(id, Private(stored.owner, visit.rerouted(route, today)))
+    visit_mail.notify(edit tx, stored.owner, id, visit.day)
   }
 }

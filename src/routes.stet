@@ -13,6 +13,7 @@ import ./schedule
 import ./state { database }
 import ./tour
 import ./traces
+import ./visit_mail
 import ./visits
 
 pub fn config() -> http.Config {
@@ -37,6 +38,7 @@ pub fn add(edit router: backend.Router) {
   backend.add_sign_out(edit router, database)
   router.background(() => account_mail.send_codes(database))
   router.background(() => account_mail.send_links(database))
+  router.background(() => visit_mail.send_notices())
 }
 
 // Says who sent each request.

@@ -9,6 +9,7 @@ import ./access
 import ./calendar
 import ./closures
 import ./state { Note, State, Visit, VisitStatus }
+import ./visit_mail
 
 // `wanted` has ponds' ids.
 pub data Request { day: Date, wanted: List<Text>, note: Note }
@@ -66,6 +67,7 @@ export mutation cancel(
   }
 
   db.visits.put(id, Private(dealer_id, Visit { ..saved.rerouted([], today), status }))
+  if dealer_id != user.id { visit_mail.notify(edit tx, dealer_id, id, saved.day) }
 }
 
 fn check_day(db: State, tx: Tx, visit_id: Str, day: Date) {

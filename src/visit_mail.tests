@@ -1,0 +1,43 @@
+import server/scenarios { Checkpoint, checkpoint, kill, last_as_reply, start, wait }
+import ./account { joined }
+import ./farm { canceling, february, open_farm }
+import ./main { play }
+import ./tracing { march }
+
+with scenarios
+
+fn mail_count(name: Str, since: Checkpoint) -> Int {
+  wait(10m)
+  since.outgoing_calls("MAIL {name}@example.com").size
+}
+
+test "a run of changes sends one mail to each dealer that it affects, even after a restart" {
+  play(() => {
+    farm = open_farm()
+    id = farm.book(joined("ann"), march(4), ["Spring", "Mill", "Valley"])
+    _ = farm.book(joined("bo"), march(4), ["Valley"])
+    since = checkpoint()
+    farm.quarantine("Spring", february(20))
+    wait(1m)
+    farm.quarantine("Mill", february(20))
+    kill()
+    start([])
+    expect mail_count("ann", since) == 1 and mail_count("bo", since) == 0
+    sent = last_as_reply(since.outgoing_calls("MAIL ann@example.com"))
+    expect sent.body.contains("https://app.example/visits/{id}") and not sent.body.contains("Mill")
+
+    farm.clear("Mill")
+    expect mail_count("ann", since) == 2
+  })
+}
+
+test "a dealer is mailed if the farm cancels, and not if they do" {
+  play(() => {
+    (farm, ann) = (open_farm(), joined("ann"))
+    since = checkpoint()
+    ann.send(canceling(farm.book(ann, march(4), ["Mill"]), march(4)))
+    expect mail_count("ann", since) == 0
+    farm.keeper.send(canceling(farm.book(ann, march(4), ["Mill"]), march(4)))
+    expect mail_count("ann", since) == 1
+  })
+}
