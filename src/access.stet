@@ -35,10 +35,10 @@ pub fn permit(rank: Int, action: Action) {
 }
 
 // The owner of what's private to the staff.
-pub const farm = "farm"
+pub const farm_id = "farm"
 
 pub fn reason(_: Staff, quarantine: Quarantine) -> Note {
-  quarantine.reason.read(private_rows.read_as(farm)) else panic("the farm owns every reason")
+  quarantine.reason.read(private_rows.read_as(farm_id)) else panic("the farm owns every reason")
 }
 
 // Returns a visit and its dealer's id. To another dealer, it's as if it didn't exist.

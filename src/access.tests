@@ -1,10 +1,12 @@
 import server/access_test { Customer }
-import server/scenarios { anonymous }
+import server/scenarios { Reply, anonymous }
 import server/two_worlds
 import ./account { joined, signed_in }
+import ./farm { Farm, february, open_farm }
 import ./main { play }
 import ./people { invited }
 import ./ponds { pond_named }
+import ./quarantines { Terms }
 import ./tracing { march }
 import ./visits { Request }
 import ./passes
@@ -35,6 +37,39 @@ test "only staff can tell what a member's email address is" with scenarios {
       () => keeper.post_call(Server.people.invite("Ann", "amy@example.com", :dealer)),
     )
   })
+}
+
+test "a dealer can't tell that another has a visit" with scenarios {
+  set_time_limit(5m)
+  two_worlds.run(play, worlds => {
+    (farm, ann, bo) = (open_farm(), joined("ann"), joined("bo"))
+    requesting = Server.visits.request(farm.request(march(4), ["Spring", "Mill"]))
+    _ = worlds.secretly(owner: ann, outsiders: [bo, anonymous()], () => ann.post_call(requesting))
+    expect farm.book(bo, march(4), ["Mill"]) succeeds
+  })
+}
+
+// Spring and Mill are closed either way, but for different reasons and from different days.
+test "a dealer can't tell why a pond is closed, or where its fish went" with scenarios {
+  set_time_limit(5m)
+  two_worlds.run(play, worlds => {
+    (farm, ann) = (open_farm(), joined("ann"))
+    _ = farm.book(ann, march(4), ["Spring", "Mill", "Valley"])
+    _ = worlds.secretly_either(
+      owner: farm.keeper,
+      outsiders: [ann, anonymous()],
+      () => close_both(farm, "Spring", "Mill", Terms {
+        since: february(10),
+        reason: "Herpesvirus",
+      }),
+      () => close_both(farm, "Mill", "Spring", Terms { since: february(20), reason: "Flukes" }),
+    )
+  })
+}
+
+fn close_both(farm: Farm, source: Str, contact: Str, terms: Terms) -> Reply {
+  farm.move(source, contact, terms.since)
+  farm.keeper.post_call(Server.quarantines.set(farm.id(source), terms))
 }
 
 // List what a lower role may use after `except`, so that a route that's added later is refused too.
