@@ -11,6 +11,9 @@
 }
 
 .brand { font-family: var(--font-heading) }
+main section { border-top: 1px solid var(--border) }
+h2 { font-family: var(--font-heading); font-size: 1.25rem }
+.list small { white-space: normal }
 .account { display: flex; text-decoration: none }
 .field-pair { display: grid; grid-template-columns: 1fr 1fr; gap: 1rem }
 .field-pair > * { min-width: 0 }

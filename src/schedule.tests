@@ -1,7 +1,7 @@
 import test_tabs { css }
-import server/scenarios { wait }
+import server/scenarios { TestClient, wait }
 import ./account { joined, signed_in }
-import ./farm { Farm, canceling, february }
+import ./farm { Farm, canceling, february, pond_names }
 import ./main { play }
 import ./people { invited }
 import ./quarantines { farm_with_moves }
@@ -52,4 +52,26 @@ test "the table has every visit, the latest first, and leads to its pass" {
     tab.click("Mar 1, 2027")
     expect tab.is_visible("This visit is over.")
   })
+}
+
+test "every screen fits a phone" {
+  set_time_limit(3m)
+  play(() => {
+    farm = busy_farm()
+    staff_paths: List<Text> = [
+      "/", "/visits", "/ponds", "/moves", "/people", "/quarantines", "/quarantines/new",
+    ]
+    expect_fit(farm.keeper, staff_paths + ["/quarantines/{farm.id("Lantern")}"])
+    ann = signed_in("ann")
+    expect_fit(ann, ["/", "/plan", "/visits/{farm.book(ann, march(20), pond_names)}"])
+  })
+}
+
+fn expect_fit(person: TestClient, paths: [Text]) {
+  tab = person.open_tab("/")
+  tab.resize(360, 800)
+  for path in paths {
+    tab.visit(path)
+    expect not tab.overflows_horizontally(css("html"))
+  }
 }

@@ -51,7 +51,7 @@ test "the keeper is told what will stay closed, and a cleared pond goes into the
     farm = farm_with_moves()
     for name in ["Spring", "Lantern"] { farm.quarantine(name, february(20)) }
     tab = farm.keeper.open_tab("/quarantines/{farm.id("Spring")}")
-    expect tab.texts(css("li .badge")) == ["Also closed by Lantern"]
+    expect tab.texts(css(".also")) == ["Also closed by Lantern"]
     tab.click("Clear this pond")
     expect tab.is_visible(
       "This lifts the restriction on Spring and Cedar. Another quarantine keeps Mill closed."

@@ -20,13 +20,14 @@ view NewQuarantineScreen() at "/quarantines/new" in Shell {
     <h1>"Quarantine a pond"</h1>
     <p>"Choose the earliest day on which its fish could have been sick."</p>
   </hgroup>
-  <form class="card" on.submit={await set_quarantine(form)}>
-    <div class="field-pair">
-      <PondSelect label="Pond" name="pond_id" ranked={@candidates} on.change={@pond_id = value}/>
+  <form class="card full-width" on.submit={await set_quarantine(form)}>
+    <div class="fields">
+      <PondSelect label="Pond" name="pond_id" ranked={@candidates} value={edit @pond_id}/>
       <Field label="From" name="since" type="date" value={edit @since} required/>
+      <Field label="Reason, which dealers never see" name="reason" autocomplete="off"/>
     </div>
-    <Field label="Reason, which dealers never see" name="reason" autocomplete="off"/>
     <footer>
+      <p class="muted">"What's below is a preview. Nothing closes until you set the quarantine."</p>
       <button type="button" on.click={router.push("/quarantines")}>"Cancel"</button>
       <button class="primary">"Set quarantine"</button>
     </footer>
@@ -47,6 +48,5 @@ view Preview(pond_id: Str, since: Date) {
   live latest = Server.traces.preview(pond_id, since)
   live shown = calls.keep_previous(@latest)
 
-  <p class="alert">"This is a preview. Nothing closes until you set the quarantine."</p>
   if @shown.value is some(reach) { <ReachSections reach={reach}/> }
 }

@@ -14,7 +14,7 @@ view PassScreen(id: Text) at "/visits/{id}" in Shell {
 
   <title>"Visit on {locale.date(@pass.day)}"</title>
   <div class="sheet">
-    <article class="pass" class.void={@pass.is_past or @pass.status is not :booked}>
+    <div class="pass" class.void={@pass.is_past or @pass.status is not :booked}>
       <header>
         <div>
           <p class="eyebrow">"Pond visit pass"</p>
@@ -32,7 +32,7 @@ view PassScreen(id: Text) at "/visits/{id}" in Shell {
           </p>
         }
       </div>
-    </article>
+    </div>
     <div class="row actions">
       if @pass.status is :booked {
         <button on.click={Window.print()}><Icon name={icons.printer}/>"Print"</button>

@@ -47,6 +47,9 @@ pub view Planner(edit request: Draft<Request>, tour: [TourPond], today: Date, ch
       }
       <RouteList route={@route}/>
       <LeftOut names={@left_out}/>
+      if @request.day.value() == today {
+        <p class="muted">"That's today in Japan, so you won't be able to change this afterward."</p>
+      }
       <div class="row">children()</div>
     </aside>
   </div>

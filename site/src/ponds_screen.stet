@@ -83,14 +83,16 @@ fn after_drags(take ranked: List<RankedPond>, drags: [(Text, Text?)]) -> List<Ra
 view PondRow(pond: RankedPond, today: Date, children: view()) {
   <div class="pond-row">
     <PondPicture variety={pond.details.variety}/>
-    <div class="words">
-      <strong class="pond-name">{pond.details.name}</strong>
-      <small class="muted">
-        {pond.details.variety.label}
-        if not pond.details.about.is_blank() { " · {pond.details.about}" }
-      </small>
+    <div class="summary">
+      <div class="words">
+        <strong class="pond-name">{pond.details.name}</strong>
+        <small class="muted">
+          {pond.details.variety.label}
+          if not pond.details.about.is_blank() { " · {pond.details.about}" }
+        </small>
+      </div>
+      <span class="pond-status"><PondStatus pond={pond} today={today}/></span>
     </div>
-    <span class="pond-status"><PondStatus pond={pond} today={today}/></span>
     children()
   </div>
 }

@@ -2,3 +2,4 @@
 .quarantine { display: flex; align-items: start; gap: 1rem; border-inline-start: 4px solid var(--quarantined); color: inherit; text-decoration: none }
 .quarantine:hover { background: var(--muted) }
 .quarantine > div { display: grid; gap: 0.25rem; min-width: 0; overflow-wrap: anywhere }
+.quarantine > div > * { margin: 0 }

@@ -13,6 +13,9 @@ pub view ReachSections(reach: Reach) {
     <ul class="list">
       for contact in reach.contacts { <ContactRow contact={contact}/> }
     </ul>
+    if reach.contacts.size == 1 {
+      <p class="muted">"No move of fish out of this pond has been recorded from that day on."</p>
+    }
   </section>
   <div class="columns">
     <section class="trimmed">
@@ -39,10 +42,10 @@ view ContactRow(contact: Contact) {
     <div class="contact">
       <strong>{contact.name}</strong>
       <small>{journey(contact)}</small>
+      if not contact.also_from.is_empty() {
+        <span class="also warning">"Also closed by {locale.list(contact.also_from)}"</span>
+      }
     </div>
-    if not contact.also_from.is_empty() {
-      <span class="badge warning">"Also closed by {locale.list(contact.also_from)}"</span>
-    }
   </li>
 }
 

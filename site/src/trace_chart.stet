@@ -34,7 +34,7 @@ view Lane(contact: Contact, lane: Int, percent: Int) {
     <line class="before" x1="0" x2="{percent}%" y1={@y} y2={@y}/>
     <line class="exposed" x1="{percent}%" x2="99%" y1={@y} y2={@y}/>
     <circle cx="{percent}%" cy={@y} r="7"/>
-    <text x="{percent}%" dx="12" y={@y - 10}>{locale.date(contact.day, :month_and_day)}</text>
+    <text x="{percent}%" dx="-12" y={@y - 8}>{locale.date(contact.day, :month_and_day)}</text>
   </g>
 }
 
@@ -48,5 +48,5 @@ view Arrow(from_lane: Int, to_lane: Int, percent: Int) {
 
 fn middle(lane: Int) -> Int { lane * lane_height + lane_height / 2 }
 
-// How far along a lane its pond was exposed. That leaves room for the last one's date.
-fn start(lane: Int, lane_count: Int) -> Int { 5 + lane * 66 / max(1, lane_count - 1) }
+// How far along a lane its pond was exposed. That leaves room for the first one's date.
+fn start(lane: Int, lane_count: Int) -> Int { 24 + lane * 66 / max(1, lane_count - 1) }

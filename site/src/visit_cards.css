@@ -7,3 +7,4 @@
 .words { display: grid; flex: 1; gap: 0.15rem; min-width: 0; overflow-wrap: anywhere }
 .pictures { --pond-size: 2.25rem; white-space: nowrap }
 .pictures :global(svg) { display: inline-block; margin-inline-start: -0.4rem; border-radius: 50%; outline: 2px solid var(--card); vertical-align: middle }
+.words > * { margin: 0 }
