@@ -23,6 +23,7 @@ test "the keeper invites a farm hand, demotes them, and disables them" with scen
   play(() => {
     (office, since) = (signed_in("keeper").open_tab("/account"), checkpoint())
     office.click("People")
+    office.click("Invite someone")
     office.type("Their name", "ann")
     office.type("Their email", "ann@example.com")
     office.type("Their role", "hand")
@@ -31,9 +32,12 @@ test "the keeper invites a farm hand, demotes them, and disables them" with scen
 
     ann = signed_in("ann")
     expect ann.send(Server.people.list()).size == 2
-    office.click("Make ann@example.com a dealer")
+    office.click("Manage ann@example.com")
+    office.click("Make a dealer")
+    office.click("Change role")
     expect ann.send(Server.people.list()) fails e and e.kind is :forbidden
-    office.click("Disable ann@example.com")
+    office.click("Manage ann@example.com")
+    office.click("Disable")
     expect ann.send(Server.people.list()) fails e and e.kind is :signed_out
   })
 }
