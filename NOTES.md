@@ -6,7 +6,8 @@ The brief doesn't settle these. Each says what the app does until the owner deci
 - **Can the keeper clear a pond that's closed only because it was traced?** No. It reopens when every quarantine that reaches it has been cleared. To keep it closed for longer, she gives it a quarantine of its own.
 - **Which of two moves on the same day came first?** A move has no time of day, so both orders are assumed. Fish that left a pond on the day that it was quarantined or exposed are traced.
 - **Should boots close ponds, as fish do?** No. The keeper is shown which dealers were at a pond after it was exposed, and decides for herself.
-- **Does a request need the keeper's approval?** No. Anyone can join as a dealer, and gets a route at once. She can cancel a visit, or disable an account.
+- **Does a request need the keeper's approval?** No. Anyone can join as a dealer, and gets a route at once. She can cancel a visit, or disable an account, which leaves its visits booked. So anyone can see which ponds are closed. To admit dealers by invitation only, see share/joining.stet.
+- **Should a route be frozen once the dealer has set out?** The app doesn't know when that is, so today's routes follow every change. The pass tells the dealer never to go back up the list, even to a pond that has just reopened.
 
 ## Rules that must always hold
 A pond is *restricted* on a day if, on or before that day, a quarantine that hasn't been cleared began there or reached it.
@@ -25,7 +26,7 @@ A pond is *restricted* on a day if, on or before that day, a quarantine that has
 | Cancel anyone's visit, and give out roles | | | yes |
 
 - A dealer learns nothing about another dealer's visits.
-- A dealer sees that a pond is closed, but never why, or where fish were moved.
+- A dealer sees that a pond is closed, but is never told why, or where fish were moved.
 
 ### Tracing
 - Tracing follows fish moves only forward in time. Fish that left a pond before it was exposed close nothing, and nor does a pond close for having sent fish to a quarantined one.

@@ -69,6 +69,9 @@ pub fn visit_refusal(
   if saved.day < today { return "That visit is over." }
   if action is :cancel and may(roles.with_rank(user.role), :cancel_any_visit) { return none }
   if dealer_id != user.id { return "That isn't your visit." }
+  if not may(roles.with_rank(user.role), :visit) {
+    return "Only the keeper can cancel it now that you work here."
+  }
 
   // They may have begun the tour, and a new route could take them back to a protected pond.
   if saved.day == today {

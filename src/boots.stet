@@ -29,18 +29,24 @@ pub fn trimmed(staff: Staff, db: State, traced: Trace, today: Date) -> List<Visi
 
 // The dealers who may have stood at a pond after it was exposed, the earliest first.
 pub fn visitors(staff: Staff, db: State, traced: Trace, today: Date) -> List<Visitor> {
-  db.visits.all_by(it => it.day).through(today).to_list().filter_map(((visit_id, stored)) => {
-    visit = access.any_visit(staff, stored)
-    walked = after_contact(visit.earlier_routes + [visit.route], traced, visit.day)
-    if walked.is_empty() { return none }
-    some(Visitor {
-      visit_id,
-      dealer: account.name_of(db, stored.owner),
-      day: visit.day,
-      exposed: db.pond_names(walked.filter(id => is_exposed(traced, id, visit.day))),
-      went_on_to: db.pond_names(walked.filter(id => not is_exposed(traced, id, visit.day))),
+  since = traced.map((_, exposure) => exposure.day).min() else return []
+  db.visits
+    .all_by(it => it.day)
+    .from(since)
+    .through(today)
+    .to_list()
+    .filter_map(((visit_id, stored)) => {
+      visit = access.any_visit(staff, stored)
+      walked = after_contact(visit.earlier_routes + [visit.route], traced, visit.day)
+      if walked.is_empty() { return none }
+      some(Visitor {
+        visit_id,
+        dealer: account.name_of(db, stored.owner),
+        day: visit.day,
+        exposed: db.pond_names(walked.filter(id => is_exposed(traced, id, visit.day))),
+        went_on_to: db.pond_names(walked.filter(id => not is_exposed(traced, id, visit.day))),
+      })
     })
-  })
 }
 
 // Each pond from the first exposed one on, on any of a visit's routes.

@@ -57,3 +57,12 @@ test "a pond that was dropped before the day doesn't count as visited" {
     expect farm.report("Mill").reach.visitors.is_empty()
   })
 }
+
+test "a quarantine that hasn't begun has no visitors" {
+  play(() => {
+    farm = open_farm()
+    _ = farm.book(joined("ann"), march(1), ["Mill"])
+    farm.quarantine("Mill", march(5))
+    expect farm.report("Mill").reach.visitors.is_empty()
+  })
+}

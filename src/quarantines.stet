@@ -73,10 +73,10 @@ export query history(staff: Staff, db: State) -> List<Cleared> {
   })
 }
 
-// The ponds that the keeper could quarantine.
+// The ponds for the keeper's form, which nobody else can open.
 export query candidates(staff: Staff, db: State) -> List<RankedPond> {
   access.permit(staff.role, :quarantine)
-  ponds.ranked(db).filter(pond => not pond.is_quarantined)
+  ponds.ranked(db)
 }
 
 export mutation set(staff: Staff, edit db: State, edit tx: Tx, pond_id: Text, terms: Terms) {

@@ -57,7 +57,7 @@ view Itinerary(pass: Pass) {
   if not pass.is_past {
     <LeftOut names={pass.left_out}/>
     <p class="muted">
-      "Walk the ponds in this order, and never turn back to one. The route can change, so look again when you arrive."
+      "The route can change, so look again when you arrive. Then walk it in order, and never go back up the list, even to a pond that has just joined it."
     </p>
   }
   if not pass.note.is_blank() { <p class="note">"Note: {pass.note}"</p> }
