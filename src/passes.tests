@@ -1,8 +1,9 @@
 import test_tabs { BrowserTab, css }
 import server/scenarios { becomes_true, wait }
 import ./account { joined }
-import ./farm { february, open_farm }
+import ./farm { canceling, february, open_farm, pond_names }
 import ./main { play }
+import ./ponds { Details, pond_named }
 import ./tracing { march }
 
 with scenarios, test_tabs
@@ -78,13 +79,14 @@ test "a dealer's first screen has their own visits, the soonest first, and then 
     _ = farm.book(ann, march(1), ["Cedar"])
     _ = farm.book(ann, march(2), ["Spring"])
     _ = farm.book(joined("bo"), march(3), ["Lantern"])
+    ann.send(canceling(farm.book(ann, march(5), ["Mill"]), march(5)))
     wait(6h)
     farm.quarantine("Cedar", march(2))
     tab = ann.open_tab("/")
     expect tab.texts(css(".upcoming h3")) == ["Tuesday, March 2, 2027", "Tuesday, March 9, 2027"]
     expect tab.texts(css(".upcoming .stops")) == ["Spring", "Mill → Valley"]
     expect tab.texts(css(".visit .warning")) == ["Left out: Cedar"]
-    expect tab.texts(css(".earlier .stops")) == ["Cedar"]
+    expect tab.texts(css(".earlier .stops")) == ["Canceled", "Cedar"]
   })
 }
 
@@ -117,5 +119,15 @@ test "the keeper cancels a visit, and its dealer is told why" {
     tab.click("Cancel it")
     expect ann.open_tab("/visits/{id}")
       .is_visible("The farm canceled this visit. The road is snowed in.")
+  })
+}
+
+test "the planner doesn't offer a pond that's off the tour, and isn't for the staff" {
+  play(() => {
+    farm = open_farm()
+    hidden = Details { ..pond_named("Hospital"), is_on_tour: false }
+    _ = farm.keeper.send(Server.ponds.add(hidden))
+    expect joined("ann").open_tab("/plan").texts(css(".choice strong")) == pond_names
+    expect farm.keeper.open_tab("/plan").is_visible("Only dealers can request a visit.")
   })
 }

@@ -108,3 +108,13 @@ test "fish that left within two weeks before their pond was exposed are pointed 
       == ["From Spring to Lantern on Feb 6", "From Cedar to Valley on Feb 21"]
   })
 }
+
+test "a pond shows as quarantined on the very day that it closes" {
+  play(() => {
+    farm = farm_with_moves()
+    farm.quarantine("Spring", march(1))
+    farm.quarantine("Cedar", march(2))
+    expect farm.keeper.open_tab("/ponds").texts(css(".pond-status"))[..2]
+      == ["Quarantined", "Closes Mar 2"]
+  })
+}
