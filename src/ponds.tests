@@ -69,6 +69,7 @@ test "ranking a pond moves it alone" {
 }
 
 test "the keeper ranks a pond with the keys, and renames it without losing its place" {
+  set_time_limit(2m)
   play(() => {
     keeper = signed_in("keeper")
     for name in ["Spring", "Cedar", "Mill"] { _ = keeper.send(Server.ponds.add(pond_named(name))) }
