@@ -1,27 +1,106 @@
 // Gives the saved quarantines and moves to the tracing, to find which ponds are closed.
 import time { Date }
-import ./restrictions { Restrictions, Source, combined }
+import ./exposure { closes, is_closed, logged }
+import ./restrictions { Restrictions, Source, combined, is_restricted }
 import ./routing { Grounds }
 import ./state { State }
-import ./tracing { Move, trace }
+import ./tracing { Move, could_reach, is_exposed, needs_only_recent_moves, trace }
 
 // The earliest come first.
 pub fn moves_since(db: State, day: Date) -> List<Move> {
-  db.moves.all_by(it => it.day).from(day).map(row => row.value().move)
+  claim every move: Move {
+    result.has(move) == (logged(db.moves).has(move) and move.day >= day)
+  }
+
+  rows = db.moves.all_by(it => it.day).from(day.day_number()).to_list()
+  prove every (id, row) in rows { db.moves.entries().has((id, row)) and row.move.day >= day }
+  prove every (id, row) in db.moves.entries() {
+    if row.move.day >= day { rows.has((id, row)) }
+  }
+
+  rows.map(it => it.1.move)
+}
+
+spec fn lets_none_escape(db: State, it: Source, since: Date) -> Bool {
+  is_exposed(it.traced, it.pond, since) and every move in logged(db.moves) {
+    if is_exposed(it.traced, move.from, move.day) { is_exposed(it.traced, move.to, move.day) }
+  }
 }
 
 pub fn source(db: State, pond: Str, since: Date) -> Source {
-  Source { pond, traced: trace(pond, since, moves_since(db, since)) }
+  claim result.pond == pond and lets_none_escape(db, result, since)
+  claim every other: Text {
+    every day: Date {
+      is_exposed(result.traced, other, day)
+        == could_reach(pond, since, logged(db.moves), other, day)
+    }
+  }
+
+  recent = moves_since(db, since)
+  proof needs_only_recent_moves(pond, since, logged(db.moves), recent)
+  traced = trace(pond, since, recent)
+  prove every move in logged(db.moves) {
+    if is_exposed(traced, move.from, move.day) { recent.has(move) }
+  }
+
+  Source { pond, traced }
 }
 
 // One for each quarantine that's in force.
 pub fn sources(db: State) -> List<Source> {
+  claim every pond: Text {
+    db.quarantines.has(pond) == any it in result { it.pond == pond }
+  }
+
+  claim every it in result {
+    db.quarantines.row(it.pond) is some(quarantine) and lets_none_escape(db, it, quarantine.since)
+  }
+
+  claim every it in result {
+    every pond: Text {
+      every day: Date {
+        is_exposed(it.traced, pond, day) == closes(db.quarantines, db.moves, it.pond, pond, day)
+      }
+    }
+  }
+
   db.quarantines.all().map(row => source(db, row.key(), row.value().since))
 }
 
-pub fn restrictions(db: State) -> Restrictions { combined(sources(db)) }
+pub fn restrictions(db: State) -> Restrictions {
+  claim every pond: Text {
+    every day: Date {
+      is_restricted(result, pond, day) == is_closed(db.quarantines, db.moves, pond, day)
+    }
+  }
+
+  // Sick fish are never in an open pond, whether they were found there or taken there.
+  claim every pond: Text {
+    if db.quarantines.row(pond) is some(quarantine) {
+      is_restricted(result, pond, quarantine.since)
+    }
+  }
+
+  claim every move in logged(db.moves) {
+    if is_restricted(result, move.from, move.day) { is_restricted(result, move.to, move.day) }
+  }
+
+  combined(sources(db))
+}
 
 pub fn grounds(db: State) -> Grounds {
+  claim every id: Text {
+    result.ranks.get(id)
+      == if db.ponds.row(id) is some(pond) and pond.is_on_tour { some(pond.rank) } else { none }
+  }
+
+  claim every pond: Text {
+    every day: Date {
+      is_restricted(result.restrictions, pond, day)
+        == is_closed(db.quarantines, db.moves, pond, day)
+    }
+  }
+
   on_tour = db.ponds.all().to_list().filter(((_, pond)) => pond.is_on_tour)
   Grounds {
     ranks: Map.of(on_tour, ((id, pond)) => (id, pond.rank)),

@@ -27,10 +27,12 @@ pub type FishCount = Int where it >= 1, "Enter how many fish were moved."
 
 pub data LoggedMove { move: Move, fish_count: FishCount, note: Note, recorder_id: Text }
 
-pub data MoveIndexes { day: store.Index<Date> }
+// An index that a proof walks from some day on has the day's number, since the prover doesn't know
+// the order of Date keys.
+pub data MoveIndexes { day: store.Index<Int> }
 
 pub MoveIndexes is store.Indexes<Text, LoggedMove> {
-  fn add_keys(edit self, _id: Text, logged: LoggedMove) { @day.add(logged.move.day) }
+  fn add_keys(edit self, _id: Text, logged: LoggedMove) { @day.add(logged.move.day.day_number()) }
 }
 
 // Word of a disease could ruin the farm, so only `access.reason` can read why a pond is closed.

@@ -1,0 +1,32 @@
+// What NOTES.md means by a restricted pond, in terms of the saved rows. Claims are stated in these
+// words, so they mustn't use the code that traces.
+import time { Date }
+import server/store
+import ./state { LoggedMove, MoveIndexes, Quarantine }
+import ./tracing { Move, could_reach }
+
+pub type MoveTable = store.Table<Text, LoggedMove, store.InMemory, MoveIndexes>
+pub type QuarantineTable = store.Table<Text, Quarantine>
+
+pub spec fn logged(moves: MoveTable) -> List<Move> { moves.entries().map(row => row.1.move) }
+
+// Whether the quarantine on `source`, if there is one, has reached `pond` by `day`.
+pub spec fn closes(
+  quarantines: QuarantineTable,
+  moves: MoveTable,
+  source: Str,
+  pond: Str,
+  day: Date,
+) -> Bool {
+  quarantines.row(source) is some(quarantine)
+    and could_reach(source, quarantine.since, logged(moves), pond, day)
+}
+
+pub spec fn is_closed(
+  quarantines: QuarantineTable,
+  moves: MoveTable,
+  pond: Str,
+  day: Date,
+) -> Bool {
+  any source: Text { closes(quarantines, moves, source, pond, day) }
+}
