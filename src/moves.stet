@@ -47,8 +47,27 @@ fn listed(db: State, id: Str, logged: LoggedMove) -> ListedMove {
 // `from` and `to` are ponds' ids.
 pub data NewMove { from: Text, to: Text, day: Date, fish_count: FishCount, note: Note }
 
+spec fn changes_only_move(before: State, after: State, id: Str) -> Bool {
+  after.moves.differs_only_at(before.moves, id)
+    and identical(after.quarantines, before.quarantines)
+    and identical(after.ponds, before.ponds)
+}
+
 // Returns the names of the ponds that this closes.
 export mutation record(staff: Staff, edit db: State, edit tx: Tx, entry: NewMove) -> List<Text> {
+  claim succeeds
+    == ((old db).ponds.has(entry.from)
+      and (old db).ponds.has(entry.to)
+      and entry.from != entry.to
+      and entry.day <= calendar.today(old tx.now))
+  claim if succeeds {
+    any id: Text {
+      not (old db).moves.has(id)
+        and changes_only_move(old db, db, id)
+        and db.moves.row(id)?.move == Move { from: entry.from, to: entry.to, day: entry.day }
+    }
+  }
+
   NewMove { from, to, day, fish_count, note } = entry
   _ = (ponds.find(db, from), ponds.find(db, to))
   if from == to {
@@ -86,6 +105,10 @@ fn removal_of(db: State, id: Str, today: Date) -> Removal {
 
 // For a move that was recorded by mistake.
 export mutation remove(staff: Staff, edit db: State, edit tx: Tx, seen: Seen<Removal>) {
+  claim if succeeds {
+    not db.moves.has(seen.value.id) and changes_only_move(old db, db, seen.value.id)
+  }
+
   access.permit(tx.role, :remove_moves)
   seen.check_unchanged(removal_of(db, seen.value.id, calendar.today(tx.now)))
   db.moves.remove(seen.value.id)

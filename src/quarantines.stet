@@ -10,10 +10,12 @@ import ../share/varieties { Variety }
 import ./access
 import ./calendar
 import ./closures
+import ./exposure { closes, is_closed }
 import ./ponds
 import ./ponds { RankedPond }
 import ./replanning { replan }
 import ./restrictions { after_clearing, is_restricted }
+import ./roles { Role }
 import ./state { ClearedQuarantine, Note, Quarantine, State }
 
 // A slip in the month or the year mustn't leave a sick pond open.
@@ -79,7 +81,21 @@ export query candidates(staff: Staff, db: State) -> List<RankedPond> {
   ponds.ranked(db)
 }
 
+spec fn changes_only_quarantine(before: State, after: State, pond_id: Str) -> Bool {
+  after.quarantines.differs_only_at(before.quarantines, pond_id)
+    and identical(after.moves, before.moves)
+    and identical(after.ponds, before.ponds)
+}
+
 export mutation set(staff: Staff, edit db: State, edit tx: Tx, pond_id: Text, terms: Terms) {
+  claim succeeds
+    == (old tx.role >= Role.keeper.rank()
+      and (old db).ponds.has(pond_id)
+      and not (old db).quarantines.has(pond_id)
+      and time.days_between(calendar.today(old tx.now), terms.since) <= 21)
+  claim if succeeds { db.quarantines.row(pond_id)?.since == terms.since }
+  claim if succeeds { changes_only_quarantine(old db, db, pond_id) }
+
   access.permit(tx.role, :quarantine)
   pond = ponds.find(db, pond_id)
   if db.quarantines.has(pond_id) {
@@ -98,6 +114,9 @@ export mutation change(
   pond_id: Text,
   change: Edit<Terms>,
 ) -> Terms {
+  claim if succeeds { db.quarantines.row(pond_id)?.since == result.since }
+  claim if succeeds { changes_only_quarantine(old db, db, pond_id) }
+
   access.permit(tx.role, :quarantine)
   terms = change.over(terms_of(staff, find(db, pond_id)))
   db.quarantines.put(pond_id, terms.saved(tx.now))
@@ -124,6 +143,22 @@ pub fn clearing(db: State, pond_id: Str, now: Moment) -> Clearing {
 }
 
 export mutation clear(staff: Staff, edit db: State, edit tx: Tx, seen: Seen<Clearing>) {
+  spec cleared = seen.value.pond_id
+  claim if succeeds {
+    not db.quarantines.has(cleared) and changes_only_quarantine(old db, db, cleared)
+  }
+
+  // A pond stays closed exactly if another quarantine had reached it.
+  claim if succeeds {
+    every pond: Text {
+      every day: Date {
+        is_closed(db.quarantines, db.moves, pond, day) == any other: Text {
+          other != cleared and closes(old db.quarantines, old db.moves, other, pond, day)
+        }
+      }
+    }
+  }
+
   access.permit(tx.role, :quarantine)
   pond_id = seen.value.pond_id
   seen.check_unchanged(clearing(db, pond_id, tx.now))

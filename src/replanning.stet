@@ -10,6 +10,8 @@ import ./visit_mail
 // Call this after any change to the ponds, the moves or the quarantines. `State.rules` refuses a
 // change that needed it and didn't.
 pub fn replan(staff: Staff, edit db: State, edit tx: Tx) {
+  claim identical(db, State { ..old db, visits: db.visits })
+
   grounds = closures.grounds(db)
   today = calendar.today(tx.now)
   for (id, stored) in db.visits.all_by(it => it.booked_day).from(today).to_list() {
