@@ -48,10 +48,17 @@ pub fn ranked(db: State) -> List<RankedPond> {
 
 // A new pond starts as the least protected.
 export mutation add(_: Staff, edit db: State, edit tx: Tx, details: Details) -> Text {
+  claim if succeeds {
+    db.ponds.row(result) is some(added) and every id: Text {
+      if (old db).ponds.row(id) is some(pond) { pond.rank < added.rank }
+    }
+  }
+
   access.permit(tx.role, :keep_ponds)
   id = tx.new_id()
   check_name_is_free(db, id, details.name)
-  db.ponds.insert(id, details.at_rank(db.ponds.size()))
+  last_rank = db.ponds.all().values().map(pond => pond.rank).max() else -1
+  db.ponds.insert(id, details.at_rank(last_rank + 1))
   id
 }
 
@@ -84,6 +91,9 @@ export mutation rank(staff: Staff, edit db: State, edit tx: Tx, id: Text, above:
 
   ranking.insert(place, id)
   for rank, pond_id in ranking {
+    invariant every i in 0..rank { db.ponds.row(ranking[i])?.rank == i }
+    invariant every other: Text { db.ponds.has(other) == ranking.has(other) }
+
     _ = db.ponds.update(pond_id, pond => { pond.rank = rank })
   }
 

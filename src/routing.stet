@@ -16,6 +16,14 @@ pub fn Grounds.route(self, wanted: [Text], day: Date) -> List<Text> {
     }
   }
 
+  // While no two ponds have one rank, which `State.invariants` sees to, there's only one such
+  // order.
+  claim if has_no_ties(@ranks) {
+    every later in 0..result.size {
+      every sooner in 0..later { @ranks[result[sooner]] < @ranks[result[later]] }
+    }
+  }
+
   // The dealer gets every open pond that they asked for, and no others.
   claim every pond: Text {
     result.has(pond)
@@ -25,4 +33,10 @@ pub fn Grounds.route(self, wanted: [Text], day: Date) -> List<Text> {
   stops =
     @ranks.keys().filter(pond => wanted.has(pond) and not is_restricted(@restrictions, pond, day))
   stops.sorted_by(pond => @ranks[pond])
+}
+
+spec fn has_no_ties(ranks: Map<Text, Int>) -> Bool {
+  every pond, rank in ranks {
+    every other, other_rank in ranks { other == pond or other_rank != rank }
+  }
 }

@@ -123,6 +123,11 @@ pub State is saved_state.Stored {
     kept_ponds = tx.keeps_rule("only the keeper adds, edits or ranks a pond", keeper_has_ponds)
     proved require kept_ponds
 
+    // Moves, quarantines and visits refer to ponds, and `State.pond` panics without one.
+    ponds_stay = ponds.all_changes(before.ponds, (_, _, new_pond) => new_pond is not none)
+    kept_ponds_stay = tx.keeps_rule("no pond is ever removed", ponds_stay)
+    proved require kept_ponds_stay
+
     // Taking a move away can reopen a pond, just as clearing a quarantine does.
     staff_log_moves = moves.all_changes(before.moves, (_, old_move, _) => {
       if old_move is none { is_staff } else { is_keeper }
@@ -149,11 +154,69 @@ pub State is saved_state.Stored {
       "an upcoming route has just its open ponds, the most protected first",
       visit_rules.routes_are_safe(before, after, today),
     )
+
+    // `invariants` tests this too, but this shows that no mutation is ever refused for it.
+    if not tx.skips_proof {
+      proved require if before.has_distinct_ranks() { after.has_distinct_ranks() }
+    }
+  }
+
+  // These run after every change too, and on all the rows when a new release starts.
+  fn invariants(before: State, after: State, edit checks: saved_state.Checks) {
+    State { ponds, moves, quarantines, .. } = after
+
+    // Of two ponds with one rank, a route could take either first. At a start, `before` is empty.
+    is_same_ponds = before.ponds.size() > 0 and ponds.all_changes(before.ponds, (_, _, _) => false)
+    ranks_differ = is_same_ponds or after.ranks_differ()
+    checks.guard_rule("no two ponds have the same rank", ranks_differ)
+    prove if ranks_differ and not is_same_ponds { after.has_distinct_ranks() }
+    proved require if before.has_distinct_ranks() and checks.have_passed() {
+      after.has_distinct_ranks()
+    }
+
+    moves_have_ponds = moves.all_new_values(
+      before.moves,
+      it => it.move,
+      move => { ponds.has(move.from) and ponds.has(move.to) },
+    )
+
+    ponds_exist = moves_have_ponds and quarantines.all_changes(before.quarantines, (id, was, _) => {
+      was is not none or ponds.has(id)
+    })
+
+    kept_ponds_exist = checks.keeps_rule("moves and quarantines are of saved ponds", ponds_exist)
+    proved require kept_ponds_exist
   }
 }
 
+fn State.ranks_differ(self) -> Bool {
+  claim result == @has_distinct_ranks()
+
+  rows = @ponds.all().to_list()
+  rows.all(
+    ((id, pond)) => rows.all(((other_id, other)) => other.rank != pond.rank or other_id == id)
+  )
+}
+
+pub spec fn State.has_distinct_ranks(self) -> Bool {
+  every id: Text {
+    every other: Text {
+      if id != other and @ponds.row(id) is some(pond) { @ponds.row(other)?.rank != pond.rank }
+    }
+  }
+}
+
+pub proof fn a_new_farm_has_distinct_ranks() { claim State {}.has_distinct_ranks() }
+
 // The ponds' ids, from the most protected to the least.
-pub fn State.ranking(self) -> List<Text> { @ponds.all().keys().sorted_by(id => @pond(id).rank) }
+pub fn State.ranking(self) -> List<Text> {
+  claim every id: Text { result.has(id) == @ponds.has(id) }
+  claim every later in 0..result.size {
+    every sooner in 0..later { result[sooner] != result[later] }
+  }
+
+  @ponds.all().keys().sorted_by(id => @pond(id).rank)
+}
 
 // For an id that's saved in another row. No pond is ever removed.
 pub fn State.pond(self, id: Str) -> Pond { @ponds.get(id) else panic("a saved id has no pond") }

@@ -50,6 +50,26 @@ test "only the keeper adds, edits or ranks a pond" {
   expect broken_rule(each(:dealer, :hand), db => db.ponds.put(id, pond_at(9))).contains("a pond")
 }
 
+test "no pond is ever removed" {
+  expect broken_rule(:keeper, db => db.ponds.remove(each("a", "b"))).contains("ever removed")
+}
+
+test "no two ponds have the same rank" {
+  expect broken_rule(:keeper, db => db.ponds.put(each("b", "new"), pond_at(3)))
+    .contains("same rank")
+  expect broken_rule(:keeper, db => {
+    db.ponds.put("a", pond_at(1))
+    db.ponds.put("b", pond_at(0))
+  }) == ""
+}
+
+test "moves and quarantines are of saved ponds" {
+  stray = each(logged("c", "nowhere"), logged("nowhere", "c"))
+  expect broken_rule(:hand, db => db.moves.put("new", stray)).contains("saved ponds")
+  expect broken_rule(:keeper, db => db.quarantines.put("nowhere", quarantine_from(1)))
+    .contains("saved ponds")
+}
+
 test "staff record moves, and only the keeper removes one" {
   expect broken_rule(:hand, db => db.moves.put("new", logged("c", "a"))) == ""
   expect broken_rule(:dealer, db => db.moves.put("new", logged("c", "a"))).contains("record moves")

@@ -33,11 +33,12 @@ pub fn routes_are_safe(before: State, after: State, today: Date) -> Bool {
 fn is_safe(db: State, restrictions: Restrictions, visit: Visit) -> Bool {
   if visit.status is not :booked { return visit.route.is_empty() }
   open = visit.wanted.filter(id => {
-    db.pond(id).is_on_tour and not is_restricted(restrictions, id, visit.day)
+    db.ponds.get(id)?.is_on_tour == true and not is_restricted(restrictions, id, visit.day)
   })
 
+  if visit.route.sorted() != open.sorted() { return false }
   ranks = visit.route.map(id => db.pond(id).rank)
-  visit.route.sorted() == open.sorted() and ranks == ranks.sorted()
+  ranks == ranks.sorted()
 }
 
 fn opened(stored: Private<Visit>) -> Visit {
