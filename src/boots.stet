@@ -18,13 +18,17 @@ pub data Visitor {
 
 // The upcoming visits that lose a pond, the soonest first.
 pub fn trimmed(staff: Staff, db: State, traced: Trace, today: Date) -> List<Visitor> {
-  db.visits.all_by(it => it.booked_day).from(today).to_list().filter_map(((visit_id, stored)) => {
-    visit = access.any_visit(staff, stored)
-    lost = visit.wanted.filter(id => is_exposed(traced, id, visit.day))
-    if lost.is_empty() { return none }
-    dealer = account.name_of(db, stored.owner)
-    some(Visitor { visit_id, dealer, day: visit.day, exposed: db.pond_names(lost) })
-  })
+  db.visits
+    .all_by(it => it.booked_day)
+    .from(today.day_number())
+    .to_list()
+    .filter_map(((visit_id, stored)) => {
+      visit = access.any_visit(staff, stored)
+      lost = visit.wanted.filter(id => is_exposed(traced, id, visit.day))
+      if lost.is_empty() { return none }
+      dealer = account.name_of(db, stored.owner)
+      some(Visitor { visit_id, dealer, day: visit.day, exposed: db.pond_names(lost) })
+    })
 }
 
 // The dealers who may have stood at a pond after it was exposed, the earliest first.

@@ -47,7 +47,7 @@ pub fn ranked(db: State) -> List<RankedPond> {
 }
 
 // A new pond starts as the least protected.
-export mutation add(_: Staff, edit db: State, edit tx: Tx, details: Details) -> Text {
+export mutation add(staff: Staff, edit db: State, edit tx: Tx, details: Details) -> Text {
   claim if succeeds {
     db.ponds.row(result) is some(added) and every id: Text {
       if (old db).ponds.row(id) is some(pond) { pond.rank < added.rank }
@@ -59,6 +59,7 @@ export mutation add(_: Staff, edit db: State, edit tx: Tx, details: Details) -> 
   check_name_is_free(db, id, details.name)
   last_rank = db.ponds.all().values().map(pond => pond.rank).max() else -1
   db.ponds.insert(id, details.at_rank(last_rank + 1))
+  replan(staff, edit db, edit tx)
   id
 }
 

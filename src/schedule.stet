@@ -20,7 +20,7 @@ pub data Overview {
 
 export query overview(staff: Staff, now: Now, db: State) -> Overview {
   today = calendar.today(now)
-  ids = db.visits.all_by(it => it.booked_day).from(today).keys()
+  ids = db.upcoming(today)
   Overview {
     pond_count: db.ponds.size(),
     open_count: closures.grounds(db).route(db.ranking(), today).size,

@@ -7,6 +7,7 @@ import server/saved_state
 import server/store
 import ../share/varieties { Variety }
 import ./calendar
+import ./right_routes { inside, is_astray, is_rerouting, is_upcoming }
 import ./roles { Role }
 import ./tracing { Move }
 import ./visit_rules
@@ -56,6 +57,8 @@ pub data Visit {
 // A route that's replaced on its own day is remembered, since the dealer may have walked it
 // already.
 pub fn Visit.rerouted(self, route: List<Text>, today: Date) -> Visit {
+  claim result.route == route and is_rerouting(self, result, today)
+
   var visit = Visit { ..self, route }
   if @day == today and not @earlier_routes.has(@route) { visit.earlier_routes.push(@route) }
   visit
@@ -64,17 +67,23 @@ pub fn Visit.rerouted(self, route: List<Text>, today: Date) -> Visit {
 pub data VisitIndexes {
   dealer: store.Index<Text>,
   day: store.Index<Date>,
-  booked_day: store.Index<Date>,
+  booked_day: store.Index<Int>,
   booking: store.Index<(Text, Date)>,
 }
 
 pub VisitIndexes is store.Indexes<Text, Private<Visit>> {
   fn add_keys(edit self, _id: Text, stored: Private<Visit>) {
+    claim every day: Int {
+      @booked_day.has(day)
+        == ((old self).booked_day.has(day)
+          or (inside(stored) is some(it) and it.status is :booked and day == it.day.day_number()))
+    }
+
     @dealer.add(stored.owner)
     visit = stored.read_for_index(@day)
     @day.add(visit.day)
     if visit.status is not :booked { return }
-    @booked_day.add(visit.day)
+    @booked_day.add(visit.day.day_number())
     @booking.add_unique((stored.owner, visit.day))  // A dealer has one visit on a day at most.
   }
 }
@@ -155,8 +164,12 @@ pub State is saved_state.Stored {
       visit_rules.routes_are_safe(before, after, today),
     )
 
-    // `invariants` tests this too, but this shows that no mutation is ever refused for it.
+    // Both of these are tested as it runs too, but only as a second line of defense.
     if not tx.skips_proof {
+      proved require every id: Text {
+        if not is_astray(before, id, today) { not is_astray(after, id, today) }
+      }
+
       proved require if before.has_distinct_ranks() { after.has_distinct_ranks() }
     }
   }
@@ -216,6 +229,24 @@ pub fn State.ranking(self) -> List<Text> {
   }
 
   @ponds.all().keys().sorted_by(id => @pond(id).rank)
+}
+
+// The ids of the booked visits from `today` on, the soonest first.
+pub fn State.upcoming(self, today: Date) -> List<Text> {
+  claim every id in result {
+    inside(@visits.row(id)) is some(visit) and is_upcoming(visit, today)
+  }
+
+  claim every id: Text {
+    if inside(@visits.row(id)) is some(visit) and is_upcoming(visit, today) { result.has(id) }
+  } by {
+    if inside(@visits.row(id)) is some(visit) and is_upcoming(visit, today) {
+      prove @visits.rows_with(it => it.booked_day, visit.day.day_number()).has(id)
+      prove visit.day.day_number() >= today.day_number()
+    }
+  }
+
+  @visits.all_by(it => it.booked_day).from(today.day_number()).keys()
 }
 
 // For an id that's saved in another row. No pond is ever removed.

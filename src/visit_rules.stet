@@ -26,7 +26,7 @@ pub fn routes_are_safe(before: State, after: State, today: Date) -> Bool {
   }
 
   restrictions = closures.restrictions(after)
-  upcoming = after.visits.all_by(it => it.booked_day).from(today).values()
+  upcoming = after.visits.all_by(it => it.booked_day).from(today.day_number()).values()
   upcoming.all(stored => is_safe(after, restrictions, opened(stored)))
 }
 

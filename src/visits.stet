@@ -8,6 +8,7 @@ import server/private_rows { Private }
 import ./access
 import ./calendar
 import ./closures
+import ./right_routes { farm_of }
 import ./state { Note, State, Visit, VisitStatus }
 import ./visit_mail
 
@@ -88,6 +89,12 @@ fn check_day(db: State, tx: Tx, visit_id: Str, day: Date) {
 // The page never sends a route. It's planned from the farm as it is now, whatever the dealer's
 // screen showed, and a pond that's closed stays in `wanted` in case it reopens.
 fn planned(db: State, request: Request) -> Visit {
+  claim succeeds == any pond in request.wanted { farm_of(db).is_open(pond, request.day) }
+  claim if succeeds { is_as_asked(db, result, request) }
+  claim if succeeds {
+    farm_of(db).is_right_route(result.wanted, result.day, result.route)
+  }
+
   if request.wanted.is_empty() {
     fail calls.invalid("Choose at least one pond.", field: "wanted")
   }
@@ -98,5 +105,17 @@ fn planned(db: State, request: Request) -> Visit {
     fail calls.invalid("None of those ponds is open on that day.", field: "wanted")
   }
 
+  prove request.wanted.has(route[0]) and farm_of(db).is_open(route[0], request.day)
   Visit { day: request.day, wanted, note: request.note, route }
+}
+
+// An id that no pond has is dropped.
+spec fn is_as_asked(db: State, visit: Visit, request: Request) -> Bool {
+  visit.status is :booked
+    and visit.day == request.day
+    and visit.note == request.note
+    and visit.earlier_routes.is_empty()
+    and every pond: Text {
+      visit.wanted.has(pond) == (request.wanted.has(pond) and db.ponds.has(pond))
+    }
 }

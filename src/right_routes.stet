@@ -1,0 +1,64 @@
+// What NOTES.md asks of a saved route, for claims. It mustn't use the code that plans one.
+import time { Date }
+import server/private_rows
+import server/private_rows { Private }
+import server/store
+import ./exposure { MoveTable, QuarantineTable, is_closed }
+import ./state { Pond, State, Visit }
+
+// The tables that a route depends on.
+pub spec data Farm {
+  ponds: store.Table<Text, Pond>,
+  moves: MoveTable,
+  quarantines: QuarantineTable,
+}
+
+pub spec fn farm_of(db: State) -> Farm {
+  Farm { ponds: db.ponds, moves: db.moves, quarantines: db.quarantines }
+}
+
+// Whether dealers may go to this pond on this day.
+pub spec fn Farm.is_open(self, pond: Str, day: Date) -> Bool {
+  @ponds.row(pond)?.is_on_tour == true and not is_closed(@quarantines, @moves, pond, day)
+}
+
+// Just the open ponds that were asked for, each once, from the most protected to the least.
+pub spec fn Farm.is_right_route(self, wanted: [Text], day: Date, route: [Text]) -> Bool {
+  opaque
+  (every pond: Text {
+    route.has(pond) == (wanted.has(pond) and @is_open(pond, day))
+  })
+    and every later in 0..route.size {
+      every sooner in 0..later {
+        route[sooner] != route[later] and @rank(route[sooner]) <= @rank(route[later])
+      }
+    }
+}
+
+spec fn Farm.rank(self, pond: Str) -> Int { @ponds.row(pond)?.rank else 0 }
+
+pub spec fn inside(row: Private<Visit>?) -> Visit? {
+  stored = try row
+  stored.read(private_rows.read_as(stored.owner))
+}
+
+pub spec fn is_upcoming(visit: Visit, today: Date) -> Bool {
+  visit.status is :booked and visit.day >= today
+}
+
+// Whether this is an upcoming visit whose route is wrong.
+pub spec fn is_astray(db: State, id: Str, today: Date) -> Bool {
+  inside(db.visits.row(id)) is some(visit)
+    and is_upcoming(visit, today)
+    and not farm_of(db).is_right_route(visit.wanted, visit.day, visit.route)
+}
+
+// Whether only a visit's route has changed, and none that the dealer may have walked is forgotten.
+pub spec fn is_rerouting(was: Visit, now: Visit, today: Date) -> Bool {
+  now.day == was.day
+    and now.wanted == was.wanted
+    and now.note == was.note
+    and now.status == was.status
+    and (every route in was.earlier_routes { now.earlier_routes.has(route) })
+    and (was.day != today or now.route == was.route or now.earlier_routes.has(was.route))
+}
