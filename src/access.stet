@@ -5,6 +5,7 @@ import time { Date }
 import server/backend { Staff, User }
 import server/private_rows
 import server/private_rows { Private }
+import ./right_routes { inside }
 import ./roles
 import ./roles { Role }
 import ./state { Note, Quarantine, State, Visit }
@@ -45,6 +46,9 @@ pub fn reason(_: Staff, quarantine: Quarantine) -> Note {
 pub fn visit(db: State, user: User, id: Str) -> (Text, Visit) {
   claim succeeds
     == (db.visits.row(id) is some(row) and (row.owner == user.id or user.role >= Role.hand.rank()))
+  claim if succeeds {
+    db.visits.row(id)?.owner == result.0 and identical(inside(db.visits.row(id)), some(result.1))
+  }
 
   stored = db.visits.get(id) else fail calls.not_found("There's no such visit.")
   reader = private_rows.read_as(if user.role >= Role.hand.rank() { stored.owner } else { user.id })
@@ -65,6 +69,12 @@ pub fn visit_refusal(
   today: Date,
   action: VisitAction,
 ) -> Str? {
+  spec is_its_dealer = dealer_id == user.id and user.role < Role.hand.rank()
+  spec keeper_cancels = action is :cancel and user.role >= Role.keeper.rank()
+  claim (result is none)
+    == (saved.status is :booked
+      and (is_its_dealer and saved.day > today or keeper_cancels and saved.day >= today))
+
   if saved.status is not :booked { return "That visit has been canceled." }
   if saved.day < today { return "That visit is over." }
   if action is :cancel and may(roles.with_rank(user.role), :cancel_any_visit) { return none }

@@ -79,6 +79,14 @@ pub VisitIndexes is store.Indexes<Text, Private<Visit>> {
           or (inside(stored) is some(it) and it.status is :booked and day == it.day.day_number()))
     }
 
+    claim every key: (Text, Date) {
+      @booking.has(key)
+        == ((old self).booking.has(key)
+          or (inside(stored) is some(it)
+            and it.status is :booked
+            and key == (stored.owner, it.day)))
+    }
+
     @dealer.add(stored.owner)
     visit = stored.read_for_index(@day)
     @day.add(visit.day)
@@ -158,13 +166,41 @@ pub State is saved_state.Stored {
     proved require kept_visits
 
     today = calendar.today(tx.now)
-    tx.guard_rule("a past visit never changes", visit_rules.past_is_untouched(before, after, today))
+    kept_past = tx.keeps_rule(
+      "a past visit never changes",
+      visit_rules.past_is_untouched(before, after, today),
+    )
+    proved require kept_past
+
+    kept_requests = tx.keeps_rule(
+      "only its dealer changes a request, and only until the day before",
+      visit_rules.requests_are_the_dealers(before, after, tx, today),
+    )
+    proved require kept_requests
+
+    kept_wanted =
+      tx.keeps_rule("a request is for saved ponds", visit_rules.wanted_ponds_exist(before, after))
+    proved require kept_wanted
+
+    kept_cancelings = tx.keeps_rule(
+      "only the keeper cancels a visit on its day or for another, and it stays canceled",
+      visit_rules.cancelings_are_allowed(before, after, tx, today),
+    )
+    proved require kept_cancelings
+
+    kept_walks = tx.keeps_rule(
+      "a route that may have been walked is remembered",
+      visit_rules.walked_routes_are_kept(before, after, today),
+    )
+    proved require kept_walks
+
     tx.guard_rule(
       "an upcoming route has just its open ponds, the most protected first",
       visit_rules.routes_are_safe(before, after, today),
     )
 
-    // Both of these are tested as it runs too, but only as a second line of defense.
+    // No mutation puts a route wrong, or gives two ponds one rank. These go by what NOTES.md says,
+    // and not by the code that the guards run.
     if not tx.skips_proof {
       proved require every id: Text {
         if not is_astray(before, id, today) { not is_astray(after, id, today) }

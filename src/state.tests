@@ -1,5 +1,6 @@
 // These tests break each rule in `State.rules` on purpose. The mutations never do, so nothing else
 // would notice if a rule were weakened or removed.
+import server/private_rows
 import ./tracing { march }
 
 fn pond_at(rank: Int) -> Pond {
@@ -18,6 +19,17 @@ fn visit_by(dealer: Str, day: Int, route: List<Text>) -> Private<Visit> {
   Private(dealer, Visit { day: march(day), wanted: ["a", "c", "d"], note: "", route })
 }
 
+fn amend(edit db: State, id: Str, make_edit: fn(edit Visit)) {
+  stored = db.visits.get(id) else panic("the sample has no such visit")
+  var visit = copy stored.read(private_rows.read_as(stored.owner)) else never
+  make_edit(edit visit)
+  db.visits.put(id, Private(stored.owner, visit))
+}
+
+fn cancel(edit db: State, id: Str, status: VisitStatus) {
+  amend(edit db, id, it => { it = Visit { ..it.rerouted([], march(5)), status } })
+}
+
 // It's March 5. A is in quarantine, and its fish have gone to B.
 fn sample_state() -> State {
   var sample = State {}
@@ -26,6 +38,11 @@ fn sample_state() -> State {
   sample.quarantines.insert("a", quarantine_from(1))
   sample.visits.insert("past", visit_by("ann", 2, ["a", "c"]))
   sample.visits.insert("soon", visit_by("bo", 9, ["c", "d"]))
+  sample.visits.insert("hers", visit_by("ann", 10, ["c", "d"]))
+  sample.visits.insert("today", visit_by("ann", 5, ["c", "d"]))
+  sample.visits.insert("canceled", visit_by("ann", 11, []))
+  amend(edit sample, "canceled", it => { it.status = :canceled_by_farm("Snow") })
+  amend(edit sample, "today", it => it.earlier_routes.push(["a", "c", "d"]))
   sample
 }
 
@@ -93,6 +110,67 @@ test "a dealer books and changes only their own visits" {
   expect broken_rule(:dealer, db => db.visits.put("soon", anns)).contains("their own")
 }
 
+test "the staff can't book a visit, or take one over" {
+  anns = visit_by("ann", 9, ["c", "d"])
+  expect broken_rule(each(:hand, :keeper), db => db.visits.put(each("new", "soon"), anns))
+    .contains("only its dealer")
+}
+
+fn ask_for_something_else(edit visit: Visit) {
+  match each(0..3) {
+    0 => visit.day = march(20)
+    1 => visit.wanted = ["c", "d"]
+    else => visit.note = "By bus"
+  }
+}
+
+test "only its dealer changes a request, and only until the day before" {
+  expect broken_rule(:dealer, db => amend(edit db, "hers", it => ask_for_something_else(edit it)))
+    == ""
+  (role, id) =
+    each((Role.dealer, "today"), (Role.hand, "hers"), (Role.hand, "soon"), (Role.keeper, "soon"))
+  expect broken_rule(role, db => amend(edit db, id, it => ask_for_something_else(edit it)))
+    .contains("only its dealer")
+}
+
+test "a request is for saved ponds" {
+  expect broken_rule(:dealer, db => amend(edit db, "hers", it => it.wanted.push("nowhere")))
+    .contains("saved ponds")
+}
+
+test "only the keeper cancels a visit on its day or for another" {
+  by_farm = VisitStatus.canceled_by_farm("")
+  expect broken_rule(:keeper, db => cancel(edit db, each("soon", "today"), by_farm)) == ""
+  expect broken_rule(:dealer, db => cancel(edit db, "hers", :canceled_by_dealer)) == ""
+  (role, id, status) = each(
+    (Role.hand, "soon", by_farm),
+    (Role.hand, "soon", VisitStatus.canceled_by_dealer),
+    (Role.hand, "hers", VisitStatus.canceled_by_dealer),
+    (Role.keeper, "soon", VisitStatus.canceled_by_dealer),
+    (Role.dealer, "today", VisitStatus.canceled_by_dealer),
+    (Role.dealer, "hers", by_farm),
+  )
+  expect broken_rule(role, db => cancel(edit db, id, status)).contains("keeper cancels")
+}
+
+test "a canceled visit has no route, and stays canceled" {
+  booked = visit_by("ann", 11, ["c", "d"])
+  expect broken_rule(each(:dealer, :keeper), db => db.visits.put("canceled", booked))
+    .contains("stays canceled")
+  expect broken_rule(:dealer, db => amend(edit db, "hers", it => {
+    it.status = :canceled_by_dealer
+  })).contains("stays canceled")
+}
+
+test "a route that may have been walked is remembered" {
+  expect broken_rule(:hand, db => amend(edit db, "today", it => it.earlier_routes.clear()))
+    .contains("walked")
+  expect broken_rule(:keeper, db => amend(edit db, "today", it => {
+    it.route = []
+    it.status = :canceled_by_farm("")
+  })).contains("walked")
+}
+
 test "a past visit never changes" {
   expect broken_rule(:keeper, db => db.visits.remove("past")).contains("past visit")
   expect broken_rule(:dealer, db => db.visits.put("past", visit_by("ann", 8, ["c", "d"])))
@@ -112,5 +190,6 @@ test "the farm can't change and leave a route behind" {
     .contains("upcoming route")
   expect broken_rule(:keeper, db => db.quarantines.remove("a")).contains("upcoming route")
   expect broken_rule(:hand, db => db.moves.put("new", logged("b", "d"))).contains("upcoming route")
-  expect broken_rule(:keeper, db => db.ponds.put("c", pond_at(9))).contains("upcoming route")
+  expect broken_rule(:keeper, db => db.ponds.put("c", pond_at(each(3, 9))))
+    .contains("upcoming route")
 }

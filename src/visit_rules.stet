@@ -3,8 +3,10 @@
 import time { Date }
 import server/private_rows
 import server/private_rows { Private }
+import server/saved_state { Tx }
 import ./closures
 import ./restrictions { Restrictions, is_restricted }
+import ./roles { Role }
 import ./state { State, Visit }
 
 pub fn past_is_untouched(before: State, after: State, today: Date) -> Bool {
@@ -12,6 +14,52 @@ pub fn past_is_untouched(before: State, after: State, today: Date) -> Bool {
     (old_visit is not some(was) or opened(was).day >= today)
       and new_visit is some(now)
       and opened(now).day >= today
+  })
+}
+
+// A request is its day, its ponds and its note. The staff's changes only ever replan it.
+pub fn requests_are_the_dealers(before: State, after: State, tx: Tx, today: Date) -> Bool {
+  after.visits.all_changes(before.visits, (_, old_visit, new_visit) => {
+    stored = new_visit else return false
+    is_its_dealer = stored.owner == tx.user_id and tx.role < Role.hand.rank()
+    earlier = old_visit else return is_its_dealer and opened(stored).status is :booked
+    (was, now) = (opened(earlier), opened(stored))
+    is_same_request = now.day == was.day and now.wanted == was.wanted and now.note == was.note
+    stored.owner == earlier.owner and (is_same_request or (is_its_dealer and was.day > today))
+  })
+}
+
+pub fn wanted_ponds_exist(before: State, after: State) -> Bool {
+  after.visits.all_changes(before.visits, (_, old_visit, new_visit) => {
+    wanted = opened(new_visit else return true).wanted
+    (old_visit is some(was) and opened(was).wanted == wanted)
+      or wanted.all(id => after.ponds.has(id))
+  })
+}
+
+pub fn cancelings_are_allowed(before: State, after: State, tx: Tx, today: Date) -> Bool {
+  after.visits.all_changes(before.visits, (_, old_visit, new_visit) => {
+    (some(earlier), some(stored)) = (old_visit, new_visit) else return true
+    (was, now) = (opened(earlier), opened(stored))
+    is_keeper = tx.role >= Role.keeper.rank()
+    may_still_change = tx.role < Role.hand.rank() and was.day > today
+    was.status is :booked and match now.status {
+      :booked => true
+      :canceled_by_dealer =>
+        earlier.owner == tx.user_id and (may_still_change or is_keeper) and now.route.is_empty()
+      :canceled_by_farm(_) => is_keeper and now.route.is_empty()
+    }
+  })
+}
+
+// The keeper's list of whose boots were at a pond rests on this.
+pub fn walked_routes_are_kept(before: State, after: State, today: Date) -> Bool {
+  after.visits.all_changes(before.visits, (_, old_visit, new_visit) => {
+    (some(earlier), some(stored)) = (old_visit, new_visit) else return true
+    (was, now) = (opened(earlier), opened(stored))
+    was.day != today
+      or (was.earlier_routes.all(route => now.earlier_routes.has(route))
+        and (now.route == was.route or now.earlier_routes.has(was.route)))
   })
 }
 
@@ -38,7 +86,7 @@ fn is_safe(db: State, restrictions: Restrictions, visit: Visit) -> Bool {
 
   if visit.route.sorted() != open.sorted() { return false }
   ranks = visit.route.map(id => db.pond(id).rank)
-  ranks == ranks.sorted()
+  ranks == ranks.sorted() and Set.of(ranks).size == ranks.size
 }
 
 fn opened(stored: Private<Visit>) -> Visit {

@@ -8,7 +8,8 @@ import server/private_rows { Private }
 import ./access
 import ./calendar
 import ./closures
-import ./right_routes { farm_of }
+import ./right_routes { farm_of, inside, is_astray }
+import ./roles { Role }
 import ./state { Note, State, Visit, VisitStatus }
 import ./visit_mail
 
@@ -16,6 +17,22 @@ import ./visit_mail
 pub data Request { day: Date, wanted: List<Text>, note: Note }
 
 export mutation request(_: User, edit db: State, edit tx: Tx, request: Request) -> Text {
+  // A dealer is refused only for the day, or if none of the ponds is open.
+  claim if old tx.role < Role.hand.rank()
+      and is_within_a_year(request.day, calendar.today(old tx.now))
+      and (every id: Text { not is_booking(old db, id, old tx.user_id, request.day) })
+      and (any pond in request.wanted { farm_of(old db).is_open(pond, request.day) }) {
+    succeeds
+  }
+
+  claim if succeeds {
+    inside(db.visits.row(result)) is some(visit) and is_as_asked(db, visit, request)
+  }
+
+  claim if succeeds {
+    not (old db).visits.has(result) and changes_only_visit(old db, db, result)
+  }
+
   access.permit(tx.role, :visit)
   id = tx.new_id()
   check_day(db, tx, id, request.day)
@@ -39,6 +56,14 @@ export mutation change(
   id: Text,
   change: Edit<Request>,
 ) -> Request {
+  claim if succeeds {
+    inside(db.visits.row(id)) is some(visit) and is_as_asked(db, visit, result)
+  }
+
+  claim if succeeds { not is_astray(db, id, calendar.today(old tx.now)) }
+
+  claim if succeeds { changes_only_visit(old db, db, id) }
+
   (_, saved) = access.visit_to(:change, db, user, id, calendar.today(tx.now))
   wish = change.over(Request(saved))
   check_day(db, tx, id, wish.day)
@@ -57,6 +82,16 @@ export mutation cancel(
   seen: Seen<Booking>,
   reason: Note = "",
 ) {
+  claim if succeeds {
+    inside((old db).visits.row(seen.value.id)) is some(was)
+      and inside(db.visits.row(seen.value.id)) is some(now)
+      and now.status is not :booked
+      and now.day == was.day
+      and now.wanted == was.wanted
+  }
+
+  claim if succeeds { changes_only_visit(old db, db, seen.value.id) }
+
   id = seen.value.id
   today = calendar.today(tx.now)
   (dealer_id, saved) = access.visit_to(:cancel, db, user, id, today)
@@ -72,6 +107,10 @@ export mutation cancel(
 }
 
 fn check_day(db: State, tx: Tx, visit_id: Str, day: Date) {
+  claim succeeds
+    == (is_within_a_year(day, calendar.today(tx.now))
+      and every id: Text { id == visit_id or not is_booking(db, id, tx.user_id, day) })
+
   days_ahead = time.days_between(calendar.today(tx.now), day)
   if days_ahead < 0 {
     fail calls.invalid("That day has already passed in Japan.", field: "day")
@@ -118,4 +157,20 @@ spec fn is_as_asked(db: State, visit: Visit, request: Request) -> Bool {
     and every pond: Text {
       visit.wanted.has(pond) == (request.wanted.has(pond) and db.ponds.has(pond))
     }
+}
+
+spec fn changes_only_visit(before: State, after: State, id: Str) -> Bool {
+  identical(after, State { ..before, visits: after.visits })
+    and after.visits.differs_only_at(before.visits, id)
+}
+
+spec fn is_within_a_year(day: Date, today: Date) -> Bool {
+  day >= today and time.days_between(today, day) <= 365
+}
+
+spec fn is_booking(db: State, id: Str, dealer_id: Str, day: Date) -> Bool {
+  db.visits.row(id)?.owner == dealer_id
+    and inside(db.visits.row(id)) is some(visit)
+    and visit.status is :booked
+    and visit.day == day
 }
