@@ -1,74 +1,300 @@
-// Plays random histories on the real server, and compares its routes with a slow model that shares
-// no code with it.
-import server/scenarios
+// Plays random histories on the real server, and compares it with a slow model that's written from
+// NOTES.md and shares no code with it. They have to agree on what's refused, and on every pass.
+import calls { Edit, Seen }
+import server/scenarios { TestClient, kill, start, wait }
 import ./account { joined }
-import ./farm { Farm, february, open_farm, pond_names }
+import ./farm { Farm, canceling, open_farm, pond_names }
 import ./main { play }
+import ./people { invited }
+import ./ponds { Details, pond_named }
+import ./quarantines { Terms }
 import ./tracing { march }
-import ./ponds
+import ./moves
+import ./passes
+import ./visits
 
 type Pond = Int where 0 <= it <= 4
-type Day = Int where 1 <= it <= 5  // in February
+type Ponds = [Bool; 5]
+type DaysAgo = Int where -1 <= it <= 4
+type DaysAhead = Int where -1 <= it <= 3
+type Pick = Int where 0 <= it <= 5  // This chooses among the rows that there are.
+type Person = ann | bo | hand | keeper
 
-type Event = moved(Pond, Pond, Day) | quarantined(Pond, Day) | cleared(Pond) | ranked_last(Pond)
+type Event =
+  | moved(Pond, Pond, DaysAgo)
+  | move_removed(Pick)
+  | quarantined(Pond, DaysAgo)
+  | quarantined_ahead(Pond, DaysAhead)
+  | redated(Pick, DaysAhead)
+  | cleared(Pick)
+  | ranked(Pond, above: Pond?)
+  | tour_switched(Pond)
+  | requested(Person, DaysAhead, Ponds)
+  | changed(Pick, Person?, DaysAhead, Ponds)
+  | canceled(Pick, Person?)
+  | midnight
+  | restarted
+
+// Days are counted from March 1, and ponds by their places in `pond_names`.
+data ModelMove { id: Text, from: Int, to: Int, day: Int }
+
+// `walked` has each pond that was on its route at some time on its day.
+data ModelVisit {
+  id: Text,
+  dealer: Person,
+  day: Int,
+  wanted: Ponds,
+  is_booked: Bool = true,
+  route: List<Int> = [],
+  walked: Set<Int> = Set(),
+}
 
 data Model {
+  today: Int = 0,
   ranking: List<Int> = [0, 1, 2, 3, 4],
-  moves: List<(Int, Int, Int)> = [],
+  is_on_tour: Ponds = [true; 5],
+  moves: List<ModelMove> = [],
   since: Map<Int, Int> = Map(),
+  visits: List<ModelVisit> = [],
 }
 
 // Lives through the days, letting the sickness spread as far as it can on each.
-fn Model.route(self) -> List<Text> {
+fn Model.sick_on(self, last_day: Int, since: Map<Int, Int>) -> Set<Int> {
   var sick = Set<Int>()
-  for today in 1..=5 {
-    for pond, day in @since {
+  for today in -4..=last_day {
+    for pond, day in since {
       if day == today { sick.add(pond) }
     }
 
     for _ in 0..5 {
-      for (from, to, day) in @moves {
-        if day == today and sick.has(from) { sick.add(to) }
+      for move in @moves {
+        if move.day == today and sick.has(move.from) { sick.add(move.to) }
       }
     }
   }
 
-  @ranking.filter(pond => not sick.has(pond)).map(pond => pond_names[pond])
+  sick
 }
 
-// Skips an event that the server would refuse.
-fn apply(farm: Farm, edit model: Model, event: Event) {
-  match event {
-    :moved(from, to, day) if from != to => {
-      farm.move(pond_names[from], pond_names[to], february(day))
-      model.moves.push((from, to, day))
+fn Model.route(self, wanted: Ponds, day: Int) -> List<Int> {
+  sick = @sick_on(day, @since)
+  @ranking.filter(pond => wanted[pond] and @is_on_tour[pond] and not sick.has(pond))
+}
+
+fn Model.replan(edit self) {
+  for i in 0..@visits.size {
+    var visit = copy @visits[i]
+    if visit.day < @today { continue }
+    visit.route = if visit.is_booked { @route(visit.wanted, visit.day) } else { [] }
+    if visit.day == @today {
+      for pond in visit.route { visit.walked.add(pond) }
     }
-    :quarantined(pond, day) if not model.since.has(pond) => {
-      farm.quarantine(pond_names[pond], february(day))
-      model.since[pond] = day
-    }
-    :cleared(pond) if model.since.has(pond) => {
-      farm.clear(pond_names[pond])
-      _ = model.since.swap_remove(pond)
-    }
-    :ranked_last(pond) => {
-      farm.keeper.send(Server.ponds.rank(farm.id(pond_names[pond]), none))
-      model.ranking.retain(other => other != pond)
-      model.ranking.push(pond)
-    }
-    else => {}
+
+    @visits[i] = visit
   }
 }
 
-test "after any history, a route is what the model says" (events: [Event; 16]) with scenarios {
-  set_time_limit(5m)
+fn Model.may_book(self, dealer: Person, visit_id: Str, day: Int, wanted: Ponds) -> Bool {
+  is_taken =
+    @visits.any(it => it.is_booked and it.dealer == dealer and it.day == day and it.id != visit_id)
+  dealer is :ann | :bo and day >= @today and not is_taken and not @route(wanted, day).is_empty()
+}
+
+fn Model.may_change(self, person: Person, visit: ModelVisit) -> Bool {
+  visit.is_booked and person == visit.dealer and visit.day > @today
+}
+
+// `clients` is in the order of Person's cases.
+data Scene { farm: Farm, clients: List<TestClient> }
+
+fn Scene.client(self, person: Person) -> read TestClient { @clients[Int(person)] }
+
+fn Scene.pond_id(self, pond: Int) -> Text { @farm.id(pond_names[pond]) }
+
+fn Scene.request(self, day: Int, wanted: Ponds) -> visits.Request {
+  @farm.request(date(day), [4, 2, 0, 1, 3].filter(it => wanted[it]).map(it => pond_names[it]))
+}
+
+fn date(day: Int) -> Date { march(1).plus_days(day) else never }
+
+// Whether the server accepts a call. A panic or a broken rule doesn't count as a refusal.
+fn accepts(call: fn() fails calls.CallError) -> Bool {
+  call() catch e {
+    expect e.kind is :invalid | :forbidden | :not_found
+    return false
+  }
+
+  true
+}
+
+fn apply(scene: Scene, edit model: Model, event: Event) {
+  (farm, keeper, today) = (scene.farm, scene.farm.keeper, copy model.today)
+  match event {
+    :moved(from, to, days_ago) => {
+      entry = farm.new_move(pond_names[from], pond_names[to], date(today - days_ago))
+      is_valid = from != to and days_ago >= 0
+      expect accepts(() => { _ = scene.client(:hand).send(Server.moves.record(entry)) }) == is_valid
+      if not is_valid { return }
+      ids = keeper.send(Server.moves.list()).map(it => it.id)
+      id = ids.first_where(id => not model.moves.any(it => it.id == id)) else panic("not listed")
+      model.moves.push(ModelMove { id, from, to, day: today - days_ago })
+    }
+    :move_removed(pick) => if not model.moves.is_empty() {
+      move = model.moves.remove(pick % model.moves.size)
+      keeper.send(Server.moves.remove(Seen.of(keeper.send(Server.moves.removal(move.id)))))
+    }
+    :quarantined(pond, days_ago) => quarantine(farm, edit model, pond, today - days_ago)
+    :quarantined_ahead(pond, days_ahead) => quarantine(farm, edit model, pond, today + days_ahead)
+    :redated(pick, days_ahead) => if not model.since.is_empty() {
+      pond = model.since.keys()[pick % model.since.size]
+      terms = farm.report(pond_names[pond]).terms
+      change = Edit.of(terms, Terms { ..terms, since: date(today + days_ahead) })
+      _ = keeper.send(Server.quarantines.change(scene.pond_id(pond), change))
+      model.since[pond] = today + days_ahead
+    }
+    :cleared(pick) => if not model.since.is_empty() {
+      pond = model.since.keys()[pick % model.since.size]
+      farm.clear(pond_names[pond])
+      _ = model.since.swap_remove(pond)
+    }
+    :ranked(pond, above) => {
+      ranking = Server.ponds.rank(scene.pond_id(pond), above.map(it => scene.pond_id(it)))
+      expect accepts(() => keeper.send(ranking)) == (above != pond)
+      if above == pond { return }
+      model.ranking.retain(other => other != pond)
+      place = model.ranking.find_where(other => above == other) else 4
+      model.ranking.insert(place, pond)
+    }
+    :tour_switched(pond) => {
+      shown = Details {
+        ..pond_named(state.PondName.of(pond_names[pond]) else never),
+        is_on_tour: model.is_on_tour[pond],
+      }
+
+      change = Edit.of(shown, Details { ..shown, is_on_tour: not shown.is_on_tour })
+      _ = keeper.send(Server.ponds.update(scene.pond_id(pond), change))
+      model.is_on_tour[pond] = not shown.is_on_tour
+    }
+    :requested(dealer, days_ahead, wanted) => {
+      day = today + days_ahead
+      var id = ""
+      requesting = Server.visits.request(scene.request(day, wanted))
+      is_accepted = accepts(() => { id = scene.client(dealer).send(requesting) })
+      expect is_accepted == model.may_book(dealer, "", day, wanted)
+      if is_accepted { model.visits.push(ModelVisit { id, dealer, day, wanted }) }
+    }
+    :changed(pick, someone, days_ahead, wanted) => {
+      (at, day) = (pick % model.visits.size, today + days_ahead)
+      visit = copy model.visits[at]
+      person = someone else visit.dealer
+      shown = scene.client(visit.dealer).send(Server.visits.to_change(visit.id)) catch _ {
+        scene.request(visit.day, visit.wanted)
+      }
+
+      changing = Server.visits.change(visit.id, Edit.of(shown, scene.request(day, wanted)))
+      is_valid = model.may_change(person, visit) and model.may_book(person, visit.id, day, wanted)
+      expect accepts(() => { _ = scene.client(person).send(changing) }) == is_valid
+      if is_valid { model.visits[at] = ModelVisit { ..visit, day, wanted } }
+    }
+    :canceled(pick, someone) => {
+      at = pick % model.visits.size
+      visit = copy model.visits[at]
+      person = someone else visit.dealer
+      is_valid = model.may_change(person, visit)
+        or (person is :keeper and visit.is_booked and visit.day >= today)
+      expect accepts(() => scene.client(person).send(canceling(visit.id, date(visit.day))))
+        == is_valid
+      if is_valid { model.visits[at].is_booked = false }
+    }
+    :midnight => {
+      wait(if today == 0 { 6h } else { 24h })  // A scene starts at 18:00.
+      model.today += 1
+    }
+    :restarted => {
+      kill()
+      start([])
+    }
+  }
+}
+
+fn quarantine(farm: Farm, edit model: Model, pond: Int, since: Int) {
+  is_valid = not model.since.has(pond)
+  expect accepts(() => farm.quarantine(pond_names[pond], date(since))) == is_valid
+  if is_valid { model.since[pond] = since }
+}
+
+fn compare(scene: Scene, model: Model) {
+  for dealer in [Person.ann, :bo] {
+    passes = scene.client(dealer).send(Server.passes.mine())
+    expect passes.size == model.visits.count(it => it.dealer == dealer)
+    for visit in model.visits.filter(it => it.dealer == dealer) {
+      pass = passes.first_where(it => it.id == visit.id) else panic("a pass is missing")
+      expect pass.day == date(visit.day) and (pass.status is :booked) == visit.is_booked
+      expect pass.route.map(stop => stop.name) == visit.route.map(pond => pond_names[pond])
+    }
+  }
+
+  // Each quarantine lists the dealers who may have stood at a pond that it had reached.
+  for pond, since in model.since {
+    alone = Map.of([pond], it => (it, since))
+    exposed = model.visits.filter(visit => {
+      sick = model.sick_on(visit.day, alone)
+      sick.any(it => visit.walked.has(it))
+    })
+
+    listed = scene.farm.report(pond_names[pond]).reach.visitors.map(it => it.visit_id)
+    expect listed.sorted() == exposed.map(it => it.id).sorted()
+  }
+}
+
+// Every history begins with these, so that it has visits to spoil and fish to trace.
+const opening: List<Event> = [
+  :requested(:ann, 0, [true; 5]),
+  :requested(:bo, 1, [true; 5]),
+  :requested(:ann, 3, [true; 5]),
+  :moved(0, 1, 2),
+  :moved(1, 2, 1),
+]
+
+fn play_history(events: [Event]) {
   play(() => {
     farm = open_farm()
-    visit_id = farm.book(joined("ann"), march(4), pond_names)
+    clients: List<TestClient> = [joined("ann"), joined("bo"), invited("hana", :hand).0, farm.keeper]
+    scene = Scene { farm, clients }
     var model = Model {}
-    for event in events {
-      apply(farm, edit model, event)
-      expect farm.route(visit_id) == model.route()
+    for event in opening + events {
+      apply(scene, edit model, event)
+      model.replan()
+      compare(scene, model)
     }
   })
+}
+
+test "after any history, every pass is what the model says" (events: [Event; 24]) with scenarios {
+  set_time_limit(5m)
+  play_history(events)
+}
+
+// Random histories seldom bring all of these together.
+test "a route is trimmed, restored and frozen as the model says" with scenarios {
+  set_time_limit(2m)
+  play_history([
+    :quarantined_ahead(4, 2),
+    :quarantined(0, 2),
+    :quarantined(1, 0),
+    :move_removed(1),
+    :changed(1, none, 0, [false, true, true, true, false]),
+    :ranked(3, above: 0),
+    :midnight,
+    :tour_switched(3),
+    :redated(0, -1),
+    :cleared(1),
+    :restarted,
+    :midnight,
+    :midnight,
+    :canceled(2, none),
+    :canceled(2, :keeper),
+    :requested(:ann, 0, [true; 5]),
+    :quarantined(2, 4),
+  ])
 }
