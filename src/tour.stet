@@ -4,6 +4,7 @@ import server/backend { Now, User }
 import ./access
 import ./calendar
 import ./closures
+import ./exposure { is_closed }
 import ./passes
 import ./passes { Stop }
 import ./state { State }
@@ -13,6 +14,18 @@ pub data TourPond { stop: Stop, closed_from: Date? }
 // The most protected come first. A pond that's closed already says today, since the real day would
 // tell a dealer when fish were moved.
 export query ponds(user: User, now: Now, db: State) -> List<TourPond> {
+  // Each day says just when the pond is closed from today on, and so nothing about the past.
+  claim if succeeds {
+    every pond in result {
+      (pond.closed_from is not some(first) or first >= calendar.today(now)) and every day: Date {
+        if day >= calendar.today(now) {
+          (pond.closed_from is some(first) and first <= day)
+            == is_closed(db.quarantines, db.moves, pond.stop.id, day)
+        }
+      }
+    }
+  }
+
   access.permit(user.role, :visit)
   restrictions = closures.restrictions(db)
   on_tour = db.ranking().filter(id => db.pond(id).is_on_tour)
