@@ -1,3 +1,4 @@
+import calls { Edit }
 import server/access_test { Customer }
 import server/scenarios { Reply, anonymous }
 import server/two_worlds
@@ -54,7 +55,8 @@ test "a dealer can't tell why a pond is closed, or where its fish went" with sce
   set_time_limit(5m)
   two_worlds.run(play, worlds => {
     (farm, ann) = (open_farm(), joined("ann"))
-    _ = farm.book(ann, march(4), ["Spring", "Mill", "Valley"])
+    id = farm.book(ann, march(4), ["Spring", "Mill", "Valley"])
+    shown = ann.send(Server.visits.to_change(id))
     _ = worlds.secretly_either(
       owner: farm.keeper,
       outsiders: [ann, anonymous()],
@@ -64,6 +66,14 @@ test "a dealer can't tell why a pond is closed, or where its fish went" with sce
       }),
       () => close_both(farm, "Mill", "Spring", Terms { since: february(20), reason: "Flukes" }),
     )
+
+    // The calls that two_worlds makes up never ask for closed ponds alone.
+    for closed in ["Spring", "Mill"] {
+      request = farm.request(march(5), [closed])
+      expect ann.send(Server.visits.request(request)) fails e and e.kind is :invalid
+      expect ann.send(Server.visits.change(id, Edit.of(shown, request))) fails e
+        and e.kind is :invalid
+    }
   })
 }
 

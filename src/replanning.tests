@@ -1,4 +1,4 @@
-import calls { Edit }
+import calls { Edit, Seen }
 import tasks
 import server/scenarios { wait }
 import ./account { joined }
@@ -84,6 +84,31 @@ test "requests that race a quarantine never keep its pond" {
       })
 
       expect ids[..3].all(id => farm.route(id) == ["Mill"])
+    })
+  })
+}
+
+test "a dealer's two requests for one day race a move and a clearing, and one gets the right route" {
+  play(() => {
+    (farm, ann) = (open_farm(), joined("ann"))
+    for name in ["Spring", "Lantern"] { farm.quarantine(name, february(20)) }
+    clearing = Server.quarantines.clear(Seen.of(farm.report("Lantern").clearing))
+    simulate(only: [], () => {
+      ids = tasks.map_index(4, i => {
+        match i {
+          0 => farm.move("Spring", "Mill", march(1))
+          1 => farm.keeper.send(clearing)
+          else => return farm.book(ann, march(4), pond_names) catch e {
+            expect e.message == "You already have a visit on that day."
+            ""
+          }
+        }
+
+        ""
+      })
+
+      expect ids.filter(id => id != "").map(id => farm.route(id).join(" "))
+        == ["Cedar Lantern Valley"]
     })
   })
 }
