@@ -35,11 +35,12 @@ A pond is *restricted* on a day if, on or before that day, a quarantine that has
 - Only the keeper sets or lifts a quarantine.
 
 ### Routes
-- A route runs from the most protected pond to the least.
+- A route runs from the most protected pond to the least. No two ponds have the same rank.
 - No upcoming route has a restricted pond on it, even if it was requested from an old screen.
 - An upcoming route has every pond that the dealer asked for and that's open on the day, and no others.
 - A dealer has one visit on a day at most, since a second would take their boots back up the ranking.
-- Once its day is over, a visit never changes.
+- Nobody but its dealer changes a visit's day, ponds or note.
+- Once it's canceled or its day is over, a visit never changes.
 
 ## Other rules
 - Days are the farm's, in Japan, wherever the reader is. Today's visits count as upcoming until midnight.

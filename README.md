@@ -11,22 +11,33 @@ NOTES.md has the rules and the open questions. In the code, start with src/traci
 ## How sure each rule is
 `stet prove --thorough` and `stet test --thorough --scripts` check all of this.
 
-**Proved**
-- Given a list of moves, tracing finds every pond that a quarantined pond's fish could have reached, going forward in time, and no others. Each is dated from the first day that they could have arrived.
-- Given each quarantine's trace, a pond is restricted on a day exactly if one of them has reached it. With one left out, as when it's cleared, a pond is restricted exactly if another has.
-- Given the ranks and the restrictions, a planned route has no restricted pond, goes from the most protected to the least with no repeats, and has just the open ponds that were asked for.
-- No mutation lets anyone but a keeper set, change or lift a quarantine, edit or rank a pond, or remove a move. None lets a dealer record a move, or book or change a visit in another's name.
-- A visit's lookup succeeds only for its dealer or the staff. The compiler also checks that visits and quarantines' reasons are opened nowhere but in src/access.stet and the saving rules.
+**Proved.** The proofs take Stet's store and sign-in on trust, and say nothing of a call that panics. src/exposure.stet and src/right_routes.stet define a restricted pond and a right route.
+- A pond is restricted on a day exactly if fish from a pond that's in quarantine could have been there by then, going forward in time through the saved moves.
+- Clearing a pond takes away that one quarantine, and leaves the others, the moves and the ponds as they were. A pond then stays restricted exactly if another quarantine reaches it.
+- Setting or re-dating a quarantine touches no other, and recording or removing a move touches no other. A valid new quarantine or move is accepted, and saved with the ponds and the day that were given.
+- A dealer's valid request is accepted, and saved as it was asked. Requesting, changing or canceling a visit touches no other visit, and nothing of the farm's.
+- Looking up a pass by its id, or the form that changes it, tells a dealer nothing of another's visits. It shows nothing of the moves and quarantines but their own route. The day from which the list of ponds calls one closed is right, and never in the past.
+- The compiler also checks that visits and quarantines' reasons are opened nowhere but in src/access.stet and the saving rules.
 
-**Checked on every change,** which is refused if it would break one
-- Each upcoming route has just its open ponds, in the order of their ranks. So no old screen can put a restricted pond on one.
-- A past visit never changes, and a dealer has one visit on a day at most.
+**Proved of every mutation,** including any that's added later, and checked on every change as well
+- An upcoming route has just the open ponds that were asked for, each once, from the most protected to the least. So no old screen can put a restricted pond on one. The proof is that no change saves a wrong route or makes a right one wrong, so it doesn't cover a past visit that's upcoming again because the server's clock was set back.
+- No two ponds come to share a rank, and none is removed. A new move, quarantine or request refers only to saved ponds. A new release also checks the ranks, moves and quarantines that it starts with.
+- Only a keeper sets, changes or lifts a quarantine, edits or ranks a pond, or removes a move. Only the staff record a move.
+- Only a dealer books a visit, in their own name. Only they change its day, ponds or note, and only until the day before.
+- Only the keeper cancels another's visit, or any visit on its day. A canceled or past visit never changes, and a route that's replaced on its own day is remembered.
+
+**Only checked on every change,** which is refused if it would break one
+- A dealer has one visit on a day at most, and only the staff set someone else's name.
 
 **Only tested**
-- Fetching the saved moves and quarantines for the tracing, which that check relies on too. Random histories are compared with a slow model.
-- That no reply tells a dealer about another's visits, why a pond is closed, or where fish were moved. A dealer can still notice which ponds close together.
-- When a visit may be changed or canceled, the farm's midnight, the list of boots, the mail, and everything that the page shows.
-- Requests that race a quarantine, lost replies, crashes and restarts.
+- Which day it is at the farm. The proofs use the same function for that as the code does.
+- That the checks on every change let a valid one through. Also that a valid call is accepted, where that isn't proved above, as for clearing a pond.
+- That a pond is ranked where the keeper put it, and that an edit of a pond, a quarantine or a visit saves what was typed.
+- That no other reply tells a dealer about another's visits, why a pond is closed, or where fish were moved. A dealer can still notice which ponds close together.
+- What the staff are shown of a trace, a clearing and the dealers' boots, the mail, accounts, and everything that the page shows.
+- Races, lost replies, crashes and restarts.
+
+Random histories of moves, quarantines, rankings, visits, midnights and restarts are also played on the server, and compared with a slow model.
 
 ## Stet's parts
 The page uses the starter's look, extra/data_table, extra/sortable, dialogs, menus, toasts, icons and avatars. It leaves these:

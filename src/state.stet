@@ -226,7 +226,7 @@ pub State is saved_state.Stored {
     moves_have_ponds = moves.all_new_values(
       before.moves,
       it => it.move,
-      move => { ponds.has(move.from) and ponds.has(move.to) },
+      move => ponds.has(move.from) and ponds.has(move.to),
     )
 
     ponds_exist = moves_have_ponds and quarantines.all_changes(before.quarantines, (id, was, _) => {
