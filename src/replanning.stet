@@ -46,5 +46,6 @@ spec fn is_only_rerouted(before: Private<Visit>?, after: Private<Visit>?, today:
       and inside(after) is some(now)
       and is_upcoming(was, today)
       and after?.owner == before?.owner
+      and now.status is :booked
       and is_rerouting(was, now, today))
 }

@@ -53,12 +53,11 @@ pub spec fn is_astray(db: State, id: Str, today: Date) -> Bool {
     and not farm_of(db).is_right_route(visit.wanted, visit.day, visit.route)
 }
 
-// Whether only a visit's route has changed, and none that the dealer may have walked is forgotten.
+// Whether the request is the same, and no route that the dealer may have walked is forgotten.
 pub spec fn is_rerouting(was: Visit, now: Visit, today: Date) -> Bool {
   now.day == was.day
     and now.wanted == was.wanted
     and now.note == was.note
-    and now.status == was.status
     and (every route in was.earlier_routes { now.earlier_routes.has(route) })
     and (was.day != today or now.route == was.route or now.earlier_routes.has(was.route))
 }

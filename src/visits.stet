@@ -8,7 +8,7 @@ import server/private_rows { Private }
 import ./access
 import ./calendar
 import ./closures
-import ./right_routes { farm_of, inside, is_astray }
+import ./right_routes { farm_of, inside, is_rerouting, is_upcoming }
 import ./roles { Role }
 import ./state { Note, State, Visit, VisitStatus }
 import ./visit_mail
@@ -26,7 +26,7 @@ export mutation request(_: User, edit db: State, edit tx: Tx, request: Request) 
   }
 
   claim if succeeds {
-    inside(db.visits.row(result)) is some(visit) and is_as_asked(db, visit, request)
+    old tx.role < Role.hand.rank() and is_booked_as_asked(db, old tx, result, request)
   }
 
   claim if succeeds {
@@ -56,19 +56,24 @@ export mutation change(
   id: Text,
   change: Edit<Request>,
 ) -> Request {
-  claim if succeeds {
-    inside(db.visits.row(id)) is some(visit) and is_as_asked(db, visit, result)
-  }
-
-  claim if succeeds { not is_astray(db, id, calendar.today(old tx.now)) }
-
+  claim if succeeds { is_booked_as_asked(db, old tx, id, result) }
   claim if succeeds { changes_only_visit(old db, db, id) }
+  claim if succeeds {
+    user.role < Role.hand.rank()
+      and (old db).visits.row(id)?.owner == user.id
+      and inside((old db).visits.row(id)) is some(was)
+      and was.status is :booked
+      and was.day > calendar.today(old tx.now)
+  }
 
   (_, saved) = access.visit_to(:change, db, user, id, calendar.today(tx.now))
   wish = change.over(Request(saved))
   check_day(db, tx, id, wish.day)
   visit = planned(db, wish)
   db.visits.put(id, Private(tx.user_id, visit))
+  prove identical(inside(db.visits.row(id)), some(visit))
+    and identical(farm_of(db), farm_of(old db))
+  prove every pond in visit.wanted { db.ponds.has(pond) }
   Request(visit)
 }
 
@@ -82,12 +87,9 @@ export mutation cancel(
   seen: Seen<Booking>,
   reason: Note = "",
 ) {
+  spec was = (old db).visits.row(seen.value.id)
   claim if succeeds {
-    inside((old db).visits.row(seen.value.id)) is some(was)
-      and inside(db.visits.row(seen.value.id)) is some(now)
-      and now.status is not :booked
-      and now.day == was.day
-      and now.wanted == was.wanted
+    is_canceling(user, calendar.today(old tx.now), was, db.visits.row(seen.value.id))
   }
 
   claim if succeeds { changes_only_visit(old db, db, seen.value.id) }
@@ -146,6 +148,41 @@ fn planned(db: State, request: Request) -> Visit {
 
   prove request.wanted.has(route[0]) and farm_of(db).is_open(route[0], request.day)
   Visit { day: request.day, wanted, note: request.note, route }
+}
+
+spec fn is_booked_as_asked(db: State, tx: Tx, id: Str, request: Request) -> Bool {
+  db.visits.row(id)?.owner == tx.user_id
+    and inside(db.visits.row(id)) is some(visit)
+    and is_as_asked(db, visit, request)
+    and visit.day >= calendar.today(tx.now)
+    and farm_of(db).is_right_route(visit.wanted, visit.day, visit.route)
+}
+
+// Whether an upcoming visit has only lost its route and been marked with who canceled it, by
+// someone who may.
+spec fn is_canceling(
+  user: User,
+  today: Date,
+  before: Private<Visit>?,
+  after: Private<Visit>?,
+) -> Bool {
+  was = inside(before) else return false
+  now = inside(after) else return false
+  is_own = before?.owner == user.id
+  may_cancel =
+    user.role >= Role.keeper.rank() or (is_own and user.role < Role.hand.rank() and was.day > today)
+  is_marked = if is_own {
+    now.status is :canceled_by_dealer
+  } else {
+    now.status is :canceled_by_farm(_)
+  }
+
+  is_upcoming(was, today)
+    and may_cancel
+    and is_marked
+    and after?.owner == before?.owner
+    and now.route.is_empty()
+    and is_rerouting(was, now, today)
 }
 
 // An id that no pond has is dropped.
