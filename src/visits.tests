@@ -124,6 +124,33 @@ test "on the day only the keeper can cancel a visit, and afterward nobody can" {
   })
 }
 
+test "a dealer whose tour is canceled on its day can't start another that day" {
+  play(() => {
+    (farm, ann) = (open_farm(), joined("ann"))
+    (id, later_id) = (farm.book(ann, march(1), ["Valley"]), farm.book(ann, march(4), ["Spring"]))
+    farm.quarantine("Valley", february(20))
+    farm.keeper.send(canceling(id, march(1)))
+
+    again = farm.request(march(1), ["Spring"])
+    expect ann.send(Server.visits.request(again)) fails e and e.message.contains("another day")
+    sooner = Edit.of(ann.send(Server.visits.to_change(later_id)), again)
+    expect ann.send(Server.visits.change(later_id, sooner)) fails e
+      and e.message.contains("another day")
+    expect farm.book(ann, march(2), ["Spring"]) succeeds
+  })
+}
+
+test "a visit that had no open pond on its day frees the day when it's canceled" {
+  play(() => {
+    (farm, ann) = (open_farm(), joined("ann"))
+    id = farm.book(ann, march(2), ["Valley"])
+    farm.quarantine("Valley", february(20))
+    wait(6h)
+    farm.keeper.send(canceling(id, march(2)))
+    expect farm.route(farm.book(ann, march(2), ["Spring"])) == ["Spring"]
+  })
+}
+
 test "a dealer who becomes a farm hand leaves their visit to the keeper" {
   play(() => {
     (farm, (ann, ann_id)) = (open_farm(), invited("ann"))
