@@ -95,8 +95,8 @@ fn Model.replan(edit self) {
 }
 
 fn Model.may_book(self, dealer: Person, visit_id: Str, day: Int, wanted: Ponds) -> Bool {
-  is_taken =
-    @visits.any(it => it.is_booked and it.dealer == dealer and it.day == day and it.id != visit_id)
+  others = @visits.filter(it => it.dealer == dealer and it.day == day and it.id != visit_id)
+  is_taken = others.any(it => it.is_booked or not it.walked.is_empty())
   dealer is :ann | :bo and day >= @today and not is_taken and not @route(wanted, day).is_empty()
 }
 

@@ -53,6 +53,24 @@ pub spec fn is_astray(db: State, id: Str, today: Date) -> Bool {
     and not farm_of(db).is_right_route(visit.wanted, visit.day, visit.route)
 }
 
+// Whether this visit will take the dealer to some ponds on this day, or may have done already.
+pub spec fn is_tour(db: State, id: Str, dealer_id: Str, day: Date) -> Bool {
+  db.visits.row(id)?.owner == dealer_id
+    and inside(db.visits.row(id)) is some(visit)
+    and visit.day == day
+    and (visit.status is :booked or any route in visit.earlier_routes { not route.is_empty() })
+}
+
+// Whether these are two tours by one dealer on one day, which would take their boots back up the
+// ranking.
+pub spec fn are_on_one_day(db: State, id: Str, other: Str) -> Bool {
+  id != other
+    and db.visits.row(id) is some(stored)
+    and inside(stored) is some(visit)
+    and is_tour(db, id, stored.owner, visit.day)
+    and is_tour(db, other, stored.owner, visit.day)
+}
+
 // Whether the request is the same, and no route that the dealer may have walked is forgotten.
 pub spec fn is_rerouting(was: Visit, now: Visit, today: Date) -> Bool {
   now.day == was.day

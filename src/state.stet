@@ -7,7 +7,7 @@ import server/saved_state
 import server/store
 import ../share/varieties { Variety }
 import ./calendar
-import ./right_routes { inside, is_astray, is_rerouting, is_upcoming }
+import ./right_routes { are_on_one_day, inside, is_astray, is_rerouting, is_upcoming }
 import ./roles { Role }
 import ./tracing { Move }
 import ./visit_rules
@@ -199,11 +199,17 @@ pub State is saved_state.Stored {
       visit_rules.routes_are_safe(before, after, today),
     )
 
-    // No mutation puts a route wrong, or gives two ponds one rank. These go by what NOTES.md says,
-    // and not by the code that the guards run.
+    // No mutation puts a route wrong, gives a dealer two tours on one day, or gives two ponds one
+    // rank. These go by what NOTES.md says, and not by the code that the guards run.
     if not tx.skips_proof {
       proved require every id: Text {
         if not is_astray(before, id, today) { not is_astray(after, id, today) }
+      }
+
+      proved require every id: Text {
+        every other: Text {
+          if are_on_one_day(after, id, other) { are_on_one_day(before, id, other) }
+        }
       }
 
       proved require if before.has_distinct_ranks() { after.has_distinct_ranks() }
