@@ -7,6 +7,7 @@ The brief doesn't settle these. Each says what the app does until the owner deci
 - **Which of two moves on the same day came first?** A move has no time of day, so both orders are assumed. Fish that left a pond on the day that it was quarantined or exposed are traced.
 - **Should boots close ponds, as fish do?** No. The keeper is shown which dealers were at a pond after it was exposed, and decides for herself.
 - **Does a request need the keeper's approval?** No. Anyone can join as a dealer, and gets a route at once. She can cancel a visit, or disable an account, which leaves its visits booked. So anyone can see which ponds are closed. To admit dealers by invitation only, see share/joining.stet.
+- **Can the keeper let a dealer start again on the day?** No. The app can't tell whether they've set out, so once she cancels a route on its day, they have to choose another day.
 - **Should a route be frozen once the dealer has set out?** The app doesn't know when that is, so today's routes follow every change. The pass tells the dealer never to go back up the list, even to a pond that has just reopened.
 
 ## Rules that must always hold
@@ -38,7 +39,7 @@ A pond is *restricted* on a day if, on or before that day, a quarantine that has
 - A route runs from the most protected pond to the least. No two ponds have the same rank.
 - No upcoming route has a restricted pond on it, even if it was requested from an old screen.
 - An upcoming route has every pond that the dealer asked for and that's open on the day, and no others.
-- A dealer has one visit on a day at most, since a second would take their boots back up the ranking.
+- A dealer has one visit on a day at most, since a second would take their boots back up the ranking. One that was canceled on its day still counts, if its route had a pond at any time that day.
 - Nobody but its dealer changes a visit's day, ponds or note.
 - Once it's canceled or its day is over, a visit never changes.
 
@@ -51,7 +52,7 @@ A pond is *restricted* on a day if, on or before that day, a quarantine that has
 - A visit can be requested for today, or up to 365 days ahead.
 - A dealer may ask for a pond that's closed, as long as another that they ask for is open. It's left off the route, and joins it if it reopens by the day.
 - A visit stays booked even if every pond on it closes.
-- A dealer can change or cancel a visit until the day before. On the day, only the keeper can cancel it. Canceling frees the day for a new request.
+- A dealer can change or cancel a visit until the day before. On the day, only the keeper can cancel it. Canceling before the day frees it for a new request.
 - A quarantine's screen lists the dealers whose route had a traced pond on or after the day that it was exposed. Every route that a visit had on its own day counts, even if it was then trimmed or canceled.
 - That screen also lists the fish that left a traced pond in the 14 days before it was exposed, for a pond that isn't traced.
 - When the farm changes a route or cancels a visit, its dealer is mailed a link to the pass. The mail goes two minutes after the last such change, and names no pond.

@@ -24,10 +24,11 @@ NOTES.md has the rules and the open questions. In the code, start with src/traci
 - No two ponds come to share a rank, and none is removed. A new move, quarantine or request refers only to saved ponds. A new release also checks the ranks, moves and quarantines that it starts with.
 - Only a keeper sets, changes or lifts a quarantine, edits or ranks a pond, or removes a move. Only the staff record a move.
 - Only a dealer books a visit, in their own name. Only they change its day, ponds or note, and only until the day before.
+- No dealer comes to have two tours on one day, counting one that was canceled after they could have set out. At run time, only two booked visits are checked for.
 - Only the keeper cancels another's visit, or any visit on its day. A canceled or past visit never changes, and a route that's replaced on its own day is remembered.
 
 **Only checked on every change,** which is refused if it would break one
-- A dealer has one visit on a day at most, and only the staff set someone else's name.
+- Only the staff set someone else's name.
 
 **Only tested**
 - Which day it is at the farm. The proofs use the same function for that as the code does.

@@ -64,11 +64,17 @@ pub fn Visit.rerouted(self, route: List<Text>, today: Date) -> Visit {
   visit
 }
 
+// A visit that was canceled on its day counts, since the dealer may have set out already.
+fn Visit.is_tour(self) -> Bool {
+  @status is :booked or @earlier_routes.any(route => not route.is_empty())
+}
+
 pub data VisitIndexes {
   dealer: store.Index<Text>,
   day: store.Index<Date>,
   booked_day: store.Index<Int>,
   booking: store.Index<(Text, Date)>,
+  tour: store.Index<(Text, Date)>,
 }
 
 pub VisitIndexes is store.Indexes<Text, Private<Visit>> {
@@ -87,9 +93,16 @@ pub VisitIndexes is store.Indexes<Text, Private<Visit>> {
             and key == (stored.owner, it.day)))
     }
 
+    claim every key: (Text, Date) {
+      @tour.has(key)
+        == ((old self).tour.has(key)
+          or (inside(stored) is some(it) and it.is_tour() and key == (stored.owner, it.day)))
+    }
+
     @dealer.add(stored.owner)
     visit = stored.read_for_index(@day)
     @day.add(visit.day)
+    if visit.is_tour() { @tour.add((stored.owner, visit.day)) }
     if visit.status is not :booked { return }
     @booked_day.add(visit.day.day_number())
     @booking.add_unique((stored.owner, visit.day))  // A dealer has one visit on a day at most.

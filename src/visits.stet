@@ -8,7 +8,7 @@ import server/private_rows { Private }
 import ./access
 import ./calendar
 import ./closures
-import ./right_routes { farm_of, inside, is_rerouting, is_upcoming }
+import ./right_routes { farm_of, inside, is_rerouting, is_tour, is_upcoming }
 import ./roles { Role }
 import ./state { Note, State, Visit, VisitStatus }
 import ./visit_mail
@@ -20,7 +20,7 @@ export mutation request(_: User, edit db: State, edit tx: Tx, request: Request) 
   // A dealer is refused only for the day, or if none of the ponds is open.
   claim if old tx.role < Role.hand.rank()
       and is_within_a_year(request.day, calendar.today(old tx.now))
-      and (every id: Text { not is_booking(old db, id, old tx.user_id, request.day) })
+      and (every id: Text { not is_tour(old db, id, old tx.user_id, request.day) })
       and (any pond in request.wanted { farm_of(old db).is_open(pond, request.day) }) {
     succeeds
   }
@@ -111,7 +111,7 @@ export mutation cancel(
 fn check_day(db: State, tx: Tx, visit_id: Str, day: Date) {
   claim succeeds
     == (is_within_a_year(day, calendar.today(tx.now))
-      and every id: Text { id == visit_id or not is_booking(db, id, tx.user_id, day) })
+      and every id: Text { id == visit_id or not is_tour(db, id, tx.user_id, day) })
 
   days_ahead = time.days_between(calendar.today(tx.now), day)
   if days_ahead < 0 {
@@ -124,6 +124,10 @@ fn check_day(db: State, tx: Tx, visit_id: Str, day: Date) {
 
   if db.visits.find(it => it.booking, (tx.user_id, day)) is some((id, _)) and id != visit_id {
     fail calls.invalid("You already have a visit on that day.", field: "day")
+  }
+
+  if db.visits.all_with_key(it => it.tour, (tx.user_id, day)).keys().any(id => id != visit_id) {
+    fail calls.invalid("The farm canceled your tour for today. Choose another day.", field: "day")
   }
 }
 
@@ -203,11 +207,4 @@ spec fn changes_only_visit(before: State, after: State, id: Str) -> Bool {
 
 spec fn is_within_a_year(day: Date, today: Date) -> Bool {
   day >= today and time.days_between(today, day) <= 365
-}
-
-spec fn is_booking(db: State, id: Str, dealer_id: Str, day: Date) -> Bool {
-  db.visits.row(id)?.owner == dealer_id
-    and inside(db.visits.row(id)) is some(visit)
-    and visit.status is :booked
-    and visit.day == day
 }
