@@ -32,8 +32,7 @@ export query one(user: User, now: Now, db: State, id: Text) -> Pass {
 
 // The soonest come first.
 export query mine(user: User, now: Now, db: State) -> List<Pass> {
-  ids = db.visits.all_with_key(it => it.dealer, user.id).keys()
-  ids.map(id => one(user, now, db, id)).sorted_by(pass => pass.day)
+  db.visits.all_by(it => it.dealer_day).under(user.id).keys().map(id => one(user, now, db, id))
 }
 
 pub fn shown(db: State, user: User, now: Moment, id: Str, dealer_id: Str, visit: Visit) -> Pass {

@@ -70,7 +70,7 @@ fn Visit.is_tour(self) -> Bool {
 }
 
 pub data VisitIndexes {
-  dealer: store.Index<Text>,
+  dealer_day: store.Index<(Text, Date)>,
   day: store.Index<Date>,
   booked_day: store.Index<Int>,
   booking: store.Index<(Text, Date)>,
@@ -99,8 +99,8 @@ pub VisitIndexes is store.Indexes<Text, Private<Visit>> {
           or (inside(stored) is some(it) and it.is_tour() and key == (stored.owner, it.day)))
     }
 
-    @dealer.add(stored.owner)
     visit = stored.read_for_index(@day)
+    @dealer_day.add((stored.owner, visit.day))
     @day.add(visit.day)
     if visit.is_tour() { @tour.add((stored.owner, visit.day)) }
     if visit.status is not :booked { return }
@@ -206,6 +206,11 @@ pub State is saved_state.Stored {
       visit_rules.walked_routes_are_kept(before, after, today),
     )
     proved require kept_walks
+
+    tx.guard_rule(
+      "a new visit is within the farm's limits",
+      visit_rules.new_visits_have_room(before, after, today),
+    )
 
     tx.guard_rule(
       "an upcoming route has just its open ponds, the most protected first",

@@ -48,7 +48,10 @@ fn sample_state() -> State {
 
 // Returns the rule that stops Ann from making this edit to the sample, or "" if she may.
 fn broken_rule(role: Role, make_edit: fn(edit State)) -> Text {
-  before = sample_state()
+  broken_rule_from(sample_state(), role, make_edit)
+}
+
+fn broken_rule_from(before: State, role: Role, make_edit: fn(edit State)) -> Text {
   var after = copy before, tx = saved_state.fake_tx("ann", march(5).start_of_day(), role.rank())
   make_edit(edit after)
   saved_state.run_rules(before, after, edit tx)
@@ -169,6 +172,36 @@ test "a route that may have been walked is remembered" {
     it.route = []
     it.status = :canceled_by_farm("")
   })).contains("walked")
+}
+
+// Adds visits from April on, with a day for each.
+fn add_visits(edit db: State, dealer: Str, count: Int, status: VisitStatus) {
+  for i in 0..count {
+    id = "{dealer} {db.visits.size()}"
+    day = march(31).plus_days(1 + i) else never
+    db.visits.insert(id, Private(dealer, Visit { day, wanted: [], note: "", route: [], status }))
+  }
+}
+
+// From today on, the sample has three booked visits. Two are Ann's, and she has a canceled one.
+test "a new visit is within the farm's limits, which don't count the past" {
+  (dealer, room, status) = each(
+    ("ann", 40 - 2, VisitStatus.booked),
+    ("ann", 200 - 3, VisitStatus.canceled_by_dealer),
+    ("bo", 2_000 - 3, VisitStatus.booked),
+  )
+  places_left = each(1, 0)
+  var before = sample_state()
+  add_visits(edit before, dealer, room - places_left, status)
+  rule =
+    broken_rule_from(before, :dealer, db => db.visits.put("new", visit_by("ann", 8, ["c", "d"])))
+  expect rule == if places_left == 0 { "a new visit is within the farm's limits" } else { "" }
+}
+
+test "a farm that's over its limits can still cancel a visit" {
+  var before = sample_state()
+  add_visits(edit before, "ann", 2_001, :booked)
+  expect broken_rule_from(before, :dealer, db => cancel(edit db, "hers", :canceled_by_dealer)) == ""
 }
 
 test "a past visit never changes" {

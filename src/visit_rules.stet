@@ -4,6 +4,7 @@ import time { Date }
 import server/private_rows
 import server/private_rows { Private }
 import server/saved_state { Tx }
+import ./capacity
 import ./closures
 import ./restrictions { Restrictions, is_restricted }
 import ./roles { Role }
@@ -60,6 +61,17 @@ pub fn walked_routes_are_kept(before: State, after: State, today: Date) -> Bool 
     was.day != today
       or (was.earlier_routes.all(route => now.earlier_routes.has(route))
         and (now.route == was.route or now.earlier_routes.has(was.route)))
+  })
+}
+
+// Only a new visit is tested, so a farm that's over a limit can still replan and cancel.
+pub fn new_visits_have_room(before: State, after: State, today: Date) -> Bool {
+  after.visits.all_changes(before.visits, (_, old_visit, new_visit) => {
+    (none, some(stored)) = (old_visit, new_visit) else return true
+    load = capacity.load(after, stored.owner, today)
+    load.farm <= capacity.most_for_the_farm
+      and load.dealer <= capacity.most_for_a_dealer
+      and load.with_canceled <= capacity.most_with_canceled
   })
 }
 
