@@ -15,7 +15,7 @@ NOTES.md has the rules and the open questions. In the code, start with src/traci
 - A pond is restricted on a day exactly if fish from a pond that's in quarantine could have been there by then, going forward in time through the saved moves.
 - Clearing a pond takes away that one quarantine, and leaves the others, the moves and the ponds as they were. A pond then stays restricted exactly if another quarantine reaches it.
 - Setting or re-dating a quarantine touches no other, and recording or removing a move touches no other. A valid new quarantine or move is accepted, and saved with the ponds and the day that were given.
-- A dealer's valid request is accepted, and saved as it was asked. Requesting, changing or canceling a visit touches no other visit, and nothing of the farm's.
+- A dealer's valid request is accepted if the counts of visits are under their limits, and saved as it was asked. Requesting, changing or canceling a visit touches no other visit, and nothing of the farm's.
 - Looking up a pass by its id, or the form that changes it, tells a dealer nothing of another's visits. It shows nothing of the moves and quarantines but their own route. The day from which the list of ponds calls one closed is right, and never in the past.
 - The compiler also checks that visits and quarantines' reasons are opened nowhere but in src/access.stet and the saving rules.
 
@@ -29,9 +29,11 @@ NOTES.md has the rules and the open questions. In the code, start with src/traci
 
 **Only checked on every change,** which is refused if it would break one
 - Only the staff set someone else's name.
+- A new visit is within the farm's limits and its dealer's.
 
 **Only tested**
-- Which day it is at the farm. The proofs use the same function for that as the code does.
+- Which day it is at the farm, and the counts of visits. The proofs use the same functions for those as the code does.
+- That the keeper can set a quarantine when 2,000 visits each ask for 150 ponds.
 - That the checks on every change let a valid one through. Also that a valid call is accepted, where that isn't proved above, as for clearing a pond.
 - That a pond is ranked where the keeper put it, and that an edit of a pond, a quarantine or a visit saves what was typed.
 - That no other reply tells a dealer about another's visits, why a pond is closed, or where fish were moved. A dealer can still notice which ponds close together.

@@ -1,6 +1,7 @@
 // How many visits the farm takes. Anyone can join, and a quarantine has to rewrite every upcoming
 // route in one change, so with no limit, strangers could make it too large to save.
 // test/flood.mjs tries a farm that's full.
+import calls
 import time { Date }
 import ./state { State }
 
@@ -24,3 +25,23 @@ pub fn load(db: State, dealer_id: Text, today: Date) -> Load {
       .count(),
   }
 }
+
+pub fn Load.check_room(self) {
+  claim succeeds == @has_room()
+
+  if @dealer >= most_for_a_dealer {
+    fail calls.invalid(
+      "You have {most_for_a_dealer} visits coming up. Cancel one, or speak to the keeper."
+    )
+  }
+
+  if @with_canceled >= most_with_canceled {
+    fail calls.invalid("You've canceled too many visits. Please speak to the keeper.")
+  }
+
+  if @farm >= most_for_the_farm {
+    fail calls.invalid("The farm is fully booked. Please speak to the keeper.")
+  }
+}
+
+pub spec fn Load.has_room(self) -> Bool { @farm < 2_000 and @dealer < 40 and @with_canceled < 200 }

@@ -7,6 +7,7 @@ import server/backend { Now, Tx, User }
 import server/private_rows { Private }
 import ./access
 import ./calendar
+import ./capacity
 import ./closures
 import ./right_routes { farm_of, inside, is_rerouting, is_tour, is_upcoming }
 import ./roles { Role }
@@ -17,8 +18,11 @@ import ./visit_mail
 pub data Request { day: Date, wanted: List<Text>, note: Note }
 
 export mutation request(_: User, edit db: State, edit tx: Tx, request: Request) -> Text {
-  // A dealer is refused only for the day, or if none of the ponds is open.
+  // A dealer is refused only for the day, for lack of room, or if none of the ponds is open.
+  spec has_room = capacity.load(old db, old tx.user_id, calendar.today(old tx.now)).has_room()
+  claim if succeeds { has_room }
   claim if old tx.role < Role.hand.rank()
+      and has_room
       and is_within_a_year(request.day, calendar.today(old tx.now))
       and (every id: Text { not is_tour(old db, id, old tx.user_id, request.day) })
       and (any pond in request.wanted { farm_of(old db).is_open(pond, request.day) }) {
@@ -36,6 +40,7 @@ export mutation request(_: User, edit db: State, edit tx: Tx, request: Request) 
   access.permit(tx.role, :visit)
   id = tx.new_id()
   check_day(db, tx, id, request.day)
+  capacity.load(db, tx.user_id, calendar.today(tx.now)).check_room()
   db.visits.insert(id, Private(tx.user_id, planned(db, request)))
   id
 }

@@ -52,6 +52,25 @@ test "a dealer has one visit a day, which doesn't stop another dealer" {
   })
 }
 
+test "a dealer can have 40 visits coming up, and still change them" {
+  set_time_limit(2m)
+  play(() => {
+    (farm, ann) = (open_farm(), joined("ann"))
+    days = List.filled_by(42, i => march(1).plus_days(i) else never)
+    ids = days[..40].map(day => farm.book(ann, day, ["Mill"]))
+    expect farm.book(ann, days[40], ["Mill"]) fails e and e.message.contains("You have 40 visits")
+    expect farm.book(joined("bo"), days[40], ["Mill"]) succeeds
+
+    shown = ann.send(Server.visits.to_change(ids[1]))
+    _ = ann.send(Server.visits.change(ids[1], Edit.of(shown, farm.request(days[41], ["Cedar"]))))
+    ann.send(canceling(ids[2], days[2]))
+    expect farm.book(ann, days[1], ["Mill"]) succeeds
+    expect farm.book(ann, days[2], ["Mill"]) fails e and e.kind is :invalid
+    wait(6h)
+    expect farm.book(ann, days[2], ["Mill"]) succeeds
+  })
+}
+
 test "only dealers request visits, and none can open another's pass" {
   play(() => {
     (farm, (hand, _)) = (open_farm(), invited("hana", :hand))

@@ -101,7 +101,7 @@ for (let i = 0; i < strangerCount; i++) {
 await keeper.send("quarantines/set", { pond_id: ponds[0], terms: { since: day(0), reason: "" } });
 assert.deepEqual((await ann.send("passes/one", { id: annsVisit })).left_out, ["Pond 0"]);
 await keeper.send("traces/report", { pond_id: ponds[0] });
-await keeper.send("schedule/all");
+assert.equal((await keeper.send("schedule/all")).length, 2000 + cancelings);
 await keeper.send("schedule/overview");
-assert.ok(cancelings < 1000, "one dealer can save canceled visits without end");
+assert.equal(cancelings, 200);
 process.exit();
