@@ -10,21 +10,32 @@ import ./quarantines
 import ./quarantines { InForce }
 import ./state { State }
 
-// `open_count` is how many ponds a dealer could see today. The soonest visits come first.
+const most_later_visits = 6
+
+// `open_count` is how many ponds a dealer could see today. `next` has the soonest of the later
+// visits.
 pub data Overview {
   pond_count: Int,
   open_count: Int,
-  upcoming: List<Pass>,
+  later_count: Int,
+  trimmed_count: Int,
+  todays: List<Pass>,
+  next: List<Pass>,
   in_force: List<InForce>,
 }
 
 export query overview(staff: Staff, now: Now, db: State) -> Overview {
-  today = calendar.today(now)
+  (user, today) = (User.of_staff(staff), calendar.today(now))
   ids = db.upcoming(today)
+  todays_count = db.visits.count_by(it => it.booked_day, today.day_number())
+  (todays, later) = (ids[..todays_count], ids[todays_count..])
   Overview {
     pond_count: db.ponds.size(),
     open_count: closures.grounds(db).route(db.ranking(), today).size,
-    upcoming: ids.map(id => passes.one(User.of_staff(staff), now, db, id)),
+    later_count: later.size,
+    trimmed_count: ids.count(id => not passes.one(user, now, db, id).left_out.is_empty()),
+    todays: todays.map(id => passes.one(user, now, db, id)),
+    next: later[..min(most_later_visits, later.size)].map(id => passes.one(user, now, db, id)),
     in_force: quarantines.in_force(staff, db),
   }
 }

@@ -1,7 +1,7 @@
 import test_tabs { css }
 import server/scenarios { TestClient, wait }
 import ./account { joined, signed_in }
-import ./farm { Farm, canceling, february, pond_names }
+import ./farm { Farm, canceling, february, open_farm, pond_names }
 import ./main { play }
 import ./people { invited }
 import ./quarantines { farm_with_moves }
@@ -31,6 +31,19 @@ test "the staff's first screen counts only what's booked, from today on" {
     expect tab.texts(css(".quarantine h3")) == ["Lantern", "Valley"]
     expect tab.texts(css(".today .stops")) == ["Spring → Cedar"]
     expect tab.texts(css(".later h3")) == ["ann", "bo"]
+  })
+}
+
+test "the staff's first screen shows the next six visits, and counts them all" {
+  play(() => {
+    (farm, ann) = (open_farm(), joined("ann"))
+    count = each(6, 7)
+    for day in reverse 2..2 + count { _ = farm.book(ann, march(day), ["Mill", "Valley"]) }
+    farm.quarantine("Mill", march(7))
+    tab = farm.keeper.open_tab("/")
+    expect tab.texts(css(".stats dd")) == ["0", "{count}", "{count - 5}", "5 of 5"]
+    expect tab.texts(css(".later .leaf b")) == ["2", "3", "4", "5", "6", "7"]
+    expect tab.is_visible("See every visit") == (count == 7)
   })
 }
 

@@ -5,8 +5,6 @@ import ../../src/schedule { Overview }
 import ./quarantines_screen { QuarantineCards, QuarantineLink }
 import ./visit_cards { VisitCards }
 
-const most_later_visits = 6
-
 pub view FarmHome(me: Me) {
   live loaded = Server.schedule.overview()
 
@@ -17,7 +15,7 @@ pub view FarmHome(me: Me) {
   match @loaded {
     none => <div class="skeleton" style.height="12rem"></div>
     some(overview) if overview.pond_count == 0 => <FirstSteps/>
-    some(overview) => <Sections me={me} overview={overview}/>
+    some(overview) => <Sections overview={overview}/>
   }
 }
 
@@ -28,17 +26,11 @@ view FirstSteps() {
   </div>
 }
 
-view Sections(me: Me, overview: Overview) {
-  live todays = overview.upcoming.filter(pass => pass.day == me.today)
-  live later = overview.upcoming.filter(pass => pass.day > me.today)
-
+view Sections(overview: Overview) {
   <dl class="stats">
-    <div><dt>"Visits today"</dt><dd>"{@todays.size}"</dd></div>
-    <div><dt>"Visits after today"</dt><dd>"{@later.size}"</dd></div>
-    <div>
-      <dt>"Routes trimmed"</dt>
-      <dd>"{overview.upcoming.count(pass => not pass.left_out.is_empty())}"</dd>
-    </div>
+    <div><dt>"Visits today"</dt><dd>"{overview.todays.size}"</dd></div>
+    <div><dt>"Visits after today"</dt><dd>"{overview.later_count}"</dd></div>
+    <div><dt>"Routes trimmed"</dt><dd>"{overview.trimmed_count}"</dd></div>
     <div><dt>"Ponds open"</dt><dd>"{overview.open_count} of {overview.pond_count}"</dd></div>
   </dl>
   if not overview.in_force.is_empty() {
@@ -46,13 +38,13 @@ view Sections(me: Me, overview: Overview) {
   }
   <section class="today">
     <h2>"At the gate today"</h2>
-    if @todays.is_empty() { <p class="muted">"No dealer is expected today."</p> }
-    <VisitCards passes={@todays} shows_dealer/>
+    if overview.todays.is_empty() { <p class="muted">"No dealer is expected today."</p> }
+    <VisitCards passes={overview.todays} shows_dealer/>
   </section>
   <section class="later">
     <h2>"Coming up"</h2>
-    if @later.is_empty() { <p class="muted">"No later visit has been requested."</p> }
-    <VisitCards passes={@later[..min(most_later_visits, @later.size)]} shows_dealer/>
-    if @later.size > most_later_visits { <a href="/visits">"See every visit"</a> }
+    if overview.next.is_empty() { <p class="muted">"No later visit has been requested."</p> }
+    <VisitCards passes={overview.next} shows_dealer/>
+    if overview.later_count > overview.next.size { <a href="/visits">"See every visit"</a> }
   </section>
 }
