@@ -1,6 +1,6 @@
 import calls { Edit, Seen }
 import tasks
-import server/scenarios { wait }
+import server/scenarios { move_clock, wait }
 import ./account { joined }
 import ./farm { february, open_farm, pond_names }
 import ./main { play }
@@ -9,6 +9,8 @@ import ./ponds { Details, pond_named }
 import ./quarantines { Terms, farm_with_moves }
 import ./tracing { march }
 import ./moves
+import ./passes
+import ./schedule
 
 with scenarios
 
@@ -69,6 +71,27 @@ test "a visit that's over keeps the route that was walked" {
     wait(6h)
     farm.quarantine("Spring", february(20))
     expect farm.route(id) == ["Spring", "Mill"]
+  })
+}
+
+test "a pass follows what changed while the server's clock was a day ahead" {
+  play(() => {
+    (farm, ann) = (open_farm(), joined("ann"))
+    id = farm.book(ann, march(1), ["Spring", "Mill", "Valley"])
+    move_clock(9h)
+    farm.quarantine("Mill", february(20))
+    farm.keeper.send(Server.ponds.rank(farm.id("Valley"), farm.id("Spring")))
+    move_clock(-9h)
+
+    pass = match each(0..3) {
+      0 => ann.send(Server.passes.one(id))
+      1 => ann.send(Server.passes.mine())[0]
+      else => farm.keeper.send(Server.schedule.overview()).todays[0]
+    }
+
+    expect not pass.is_past and pass.route.map(stop => stop.name) == ["Valley", "Spring"]
+    expect pass.left_out == ["Mill"]
+    expect farm.keeper.send(Server.schedule.all())[0].route == "Valley → Spring"
   })
 }
 
