@@ -5,6 +5,7 @@ import ../share/varieties { Variety }
 import ./access
 import ./account
 import ./calendar
+import ./right_routes { farm_of, inside }
 import ./state { State, Visit }
 
 pub type Status = state.VisitStatus
@@ -26,13 +27,35 @@ pub data Pass {
 }
 
 export query one(user: User, now: Now, db: State, id: Text) -> Pass {
+  claim if succeeds {
+    result.id == id and has_safe_route(result, db, calendar.today(now))
+  }
+
   (dealer_id, visit) = access.visit(db, user, id)
   shown(db, user, now, id, dealer_id, visit)
 }
 
 // The soonest come first.
 export query mine(user: User, now: Now, db: State) -> List<Pass> {
+  claim if succeeds {
+    every pass in result { has_safe_route(pass, db, calendar.today(now)) }
+  }
+
   db.visits.all_by(it => it.dealer_day).under(user.id).keys().map(id => one(user, now, db, id))
+}
+
+// Whatever was saved, a pass that can still be used has just the open ponds of its route, from the
+// most protected to the least. One that's over has the route that was walked.
+spec fn has_safe_route(pass: Pass, db: State, today: Date) -> Bool {
+  visit = inside(db.visits.row(pass.id)) else return false
+  route = pass.route.map(it => it.id)
+  pass.day == visit.day
+    and pass.is_past == (visit.day < today)
+    and if pass.is_past {
+      route == visit.route
+    } else {
+      farm_of(db).is_right_route(visit.route, visit.day, route)
+    }
 }
 
 pub fn shown(db: State, user: User, now: Moment, id: Str, dealer_id: Str, visit: Visit) -> Pass {
