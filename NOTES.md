@@ -46,6 +46,7 @@ A pond is *restricted* on a day if, on or before that day, a quarantine that has
 
 ## Other rules
 - Days are the farm's, in Japan, wherever the reader is. Today's visits count as upcoming until midnight.
+- If the server's clock is set back, a pass that's upcoming again loses the ponds that closed meanwhile. It gains those that reopened, and its dealer is mailed, only at the farm's next change.
 - A new pond starts as the least protected. No two ponds share a name.
 - A pond is never deleted, since moves and visits refer to it. The keeper takes it off the tour instead, which closes it to dealers, and its fish are still traced.
 - A move can be recorded late, but not before its day.

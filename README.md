@@ -16,11 +16,12 @@ NOTES.md has the rules and the open questions. In the code, start with src/traci
 - Clearing a pond takes away that one quarantine, and leaves the others, the moves and the ponds as they were. A pond then stays restricted exactly if another quarantine reaches it.
 - Setting or re-dating a quarantine touches no other, and recording or removing a move touches no other. A valid new quarantine or move is accepted, and saved with the ponds and the day that were given.
 - A dealer's valid request is accepted if the counts of visits are under their limits, and saved as it was asked. Requesting, changing or canceling a visit touches no other visit, and nothing of the farm's.
-- Looking up a pass by its id, or the form that changes it, tells a dealer nothing of another's visits. It shows nothing of the moves and quarantines but their own route. The day from which the list of ponds calls one closed is right, and never in the past.
+- A pass that isn't over shows just the open ponds of its saved route, from the most protected to the least, whatever was saved and whenever.
+- Looking up a pass by its id, or the form that changes it, tells a dealer nothing of another's visits. It shows nothing of the moves and quarantines but which of their own ponds are closed. The day from which the list of ponds calls one closed is right, and never in the past.
 - The compiler also checks that visits and quarantines' reasons are opened nowhere but in src/access.stet and the saving rules.
 
 **Proved of every mutation,** including any that's added later, and checked on every change as well
-- An upcoming route has just the open ponds that were asked for, each once, from the most protected to the least. So no old screen can put a restricted pond on one. The proof is that no change saves a wrong route or makes a right one wrong, so it doesn't cover a past visit that's upcoming again because the server's clock was set back.
+- An upcoming route is saved with just the open ponds that were asked for, each once, from the most protected to the least. So no old screen can put a restricted pond on one. The proof is that no change saves a wrong route or makes a right one wrong, so it doesn't cover a past visit that's upcoming again because the server's clock was set back. Its pass is still trimmed, as above.
 - No two ponds come to share a rank, and none is removed. A new move, quarantine or request refers only to saved ponds. A new release also checks the ranks, moves and quarantines that it starts with.
 - Only a keeper sets, changes or lifts a quarantine, edits or ranks a pond, or removes a move. Only the staff record a move.
 - Only a dealer books a visit, in their own name. Only they change its day, ponds or note, and only until the day before.

@@ -88,18 +88,20 @@ pub fn restrictions(db: State) -> Restrictions {
   combined(sources(db))
 }
 
-pub fn grounds(db: State) -> Grounds {
-  claim every id: Text {
-    result.ranks.get(id)
+pub spec fn are_grounds_of(it: Grounds, db: State) -> Bool {
+  (every id: Text {
+    it.ranks.get(id)
       == if db.ponds.row(id) is some(pond) and pond.is_on_tour { some(pond.rank) } else { none }
-  }
-
-  claim every pond: Text {
-    every day: Date {
-      is_restricted(result.restrictions, pond, day)
-        == is_closed(db.quarantines, db.moves, pond, day)
+  })
+    and every pond: Text {
+      every day: Date {
+        is_restricted(it.restrictions, pond, day) == is_closed(db.quarantines, db.moves, pond, day)
+      }
     }
-  }
+}
+
+pub fn grounds(db: State) -> Grounds {
+  claim are_grounds_of(result, db)
 
   on_tour = db.ponds.all().to_list().filter(((_, pond)) => pond.is_on_tour)
   Grounds {

@@ -5,8 +5,10 @@ import ../share/varieties { Variety }
 import ./access
 import ./account
 import ./calendar
+import ./closures
 import ./right_routes { farm_of, inside }
-import ./state { State, Visit }
+import ./routing { Grounds }
+import ./state { State }
 
 pub type Status = state.VisitStatus
 
@@ -31,8 +33,7 @@ export query one(user: User, now: Now, db: State, id: Text) -> Pass {
     result.id == id and has_safe_route(result, db, calendar.today(now))
   }
 
-  (dealer_id, visit) = access.visit(db, user, id)
-  shown(db, user, now, id, dealer_id, visit)
+  shown(db, closures.grounds(db), user, now, id)
 }
 
 // The soonest come first.
@@ -41,7 +42,9 @@ export query mine(user: User, now: Now, db: State) -> List<Pass> {
     every pass in result { has_safe_route(pass, db, calendar.today(now)) }
   }
 
-  db.visits.all_by(it => it.dealer_day).under(user.id).keys().map(id => one(user, now, db, id))
+  grounds = closures.grounds(db)
+  ids = db.visits.all_by(it => it.dealer_day).under(user.id).keys()
+  ids.map(id => shown(db, grounds, user, now, id))
 }
 
 // Whatever was saved, a pass that can still be used has just the open ponds of its route, from the
@@ -58,9 +61,20 @@ spec fn has_safe_route(pass: Pass, db: State, today: Date) -> Bool {
     }
 }
 
-pub fn shown(db: State, user: User, now: Moment, id: Str, dealer_id: Str, visit: Visit) -> Pass {
+// The caller passes `grounds`, so that a list of passes traces the fish just once.
+pub fn shown(db: State, grounds: Grounds, user: User, now: Moment, id: Str) -> Pass {
+  proved require closures.are_grounds_of(grounds, db)
+  claim if succeeds {
+    result.id == id and has_safe_route(result, db, calendar.today(now))
+  }
+
+  (dealer_id, visit) = access.visit(db, user, id)
   today = calendar.today(now)
-  closed = visit.wanted.filter(pond_id => not visit.route.has(pond_id))
+
+  // The saved route is out of date if the farm changed while a wrong clock made this visit look
+  // past. No pond is added here, since the keeper's list of boots goes by what's saved.
+  route = if visit.day < today { copy visit.route } else { grounds.route(visit.route, visit.day) }
+  closed = visit.wanted.filter(pond_id => not route.has(pond_id))
   Pass {
     id,
     dealer: account.name_of(db, dealer_id),
@@ -68,7 +82,7 @@ pub fn shown(db: State, user: User, now: Moment, id: Str, dealer_id: Str, visit:
     note: visit.note,
     status: visit.status,
     is_past: visit.day < today,
-    route: visit.route.map(pond_id => stop(db, pond_id)),
+    route: route.map(pond_id => stop(db, pond_id)),
     left_out: if visit.status is :booked { db.pond_names(closed) } else { [] },
     may_change: access.visit_refusal(user, dealer_id, visit, today, :change) is none,
     may_cancel: access.visit_refusal(user, dealer_id, visit, today, :cancel) is none,

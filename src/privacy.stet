@@ -4,8 +4,12 @@ import calls { CallError }
 import error
 import server/backend { Now, User }
 import server/private_rows { Private }
+import ./closures
+import ./exposure { is_closed }
 import ./passes
 import ./passes { Pass }
+import ./right_routes { inside }
+import ./routing { ignores_other_ponds }
 import ./roles { Role }
 import ./state { State, Visit }
 import ./visits
@@ -51,7 +55,8 @@ pub fn hides_other_visits(
   proof_only(identical(before, after))
 }
 
-// Given the same saved route, it makes no difference which quarantines and moves there are.
+// It makes no difference which quarantines and moves there are, if they close the same ponds of the
+// saved route.
 pub fn hides_why_ponds_are_closed(
   edit db: State,
   user: User,
@@ -59,13 +64,28 @@ pub fn hides_why_ponds_are_closed(
   asked_id: Text,
   other: State,
 ) -> ProofOnly<Bool> fails nothing {
-  claim result
+  claim if closes_alike(old db, other, asked_id) { result }
 
   if user.role >= Role.hand.rank() { return proof_only(true) }
   before = replies(user, now, db, asked_id)
+  spec grounds = closures.grounds(db)
   db.moves = copy other.moves
   db.quarantines = copy other.quarantines
   db.cleared = copy other.cleared
+  proof {
+    if inside(db.visits.row(asked_id)) is some(visit) and closes_alike(old db, other, asked_id) {
+      ignores_other_ponds(grounds, closures.grounds(db), visit.route, visit.day)
+    }
+  }
+
   after = replies(user, now, db, asked_id)
   proof_only(identical(before, after))
+}
+
+spec fn closes_alike(db: State, other: State, visit_id: Str) -> Bool {
+  visit = inside(db.visits.row(visit_id)) else return true
+  every pond in visit.route {
+    is_closed(db.quarantines, db.moves, pond, visit.day)
+      == is_closed(other.quarantines, other.moves, pond, visit.day)
+  }
 }

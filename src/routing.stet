@@ -40,3 +40,19 @@ spec fn has_no_ties(ranks: Map<Text, Int>) -> Bool {
     every other, other_rank in ranks { other == pond or other_rank != rank }
   }
 }
+
+// A route depends only on which of its own ponds are restricted on its own day.
+pub proof fn ignores_other_ponds(first: Grounds, second: Grounds, wanted: [Text], day: Date) {
+  require identical(first.ranks, second.ranks)
+  require every pond in wanted {
+    is_restricted(first.restrictions, pond, day) == is_restricted(second.restrictions, pond, day)
+  }
+
+  claim first.route(wanted, day) == second.route(wanted, day)
+
+  proof filter_same(
+    first.ranks.keys(),
+    pond => wanted.has(pond) and not is_restricted(first.restrictions, pond, day),
+    pond => wanted.has(pond) and not is_restricted(second.restrictions, pond, day),
+  )
+}

@@ -26,16 +26,20 @@ pub data Overview {
 
 export query overview(staff: Staff, now: Now, db: State) -> Overview {
   (user, today) = (User.of_staff(staff), calendar.today(now))
-  ids = db.upcoming(today)
+  (ids, grounds) = (db.upcoming(today), closures.grounds(db))
   todays_count = db.visits.count_by(it => it.booked_day, today.day_number())
   (todays, later) = (ids[..todays_count], ids[todays_count..])
   Overview {
     pond_count: db.ponds.size(),
-    open_count: closures.grounds(db).route(db.ranking(), today).size,
+    open_count: grounds.route(db.ranking(), today).size,
     later_count: later.size,
-    trimmed_count: ids.count(id => not passes.one(user, now, db, id).left_out.is_empty()),
-    todays: todays.map(id => passes.one(user, now, db, id)),
-    next: later[..min(most_later_visits, later.size)].map(id => passes.one(user, now, db, id)),
+    trimmed_count: ids.count(
+      id => not passes.shown(db, grounds, user, now, id).left_out.is_empty()
+    ),
+    todays: todays.map(id => passes.shown(db, grounds, user, now, id)),
+    next: later[..min(most_later_visits, later.size)].map(
+      id => passes.shown(db, grounds, user, now, id)
+    ),
     in_force: quarantines.in_force(staff, db),
   }
 }
@@ -54,7 +58,8 @@ pub data ListedVisit {
 pub ListedVisit is fields.Fields
 
 export query all(staff: Staff, now: Now, db: State) -> List<ListedVisit> {
-  db.visits.all().keys().map(id => listed(passes.one(User.of_staff(staff), now, db, id)))
+  (user, grounds) = (User.of_staff(staff), closures.grounds(db))
+  db.visits.all().keys().map(id => listed(passes.shown(db, grounds, user, now, id)))
 }
 
 fn listed(pass: Pass) -> ListedVisit {
