@@ -48,6 +48,18 @@ test "a dealer who came this morning is listed, though their visit is trimmed or
   })
 }
 
+test "a pond that joined the route after the exposed one left it is where they went next" {
+  play(() => {
+    farm = open_farm()
+    farm.quarantine("Valley", february(20))
+    _ = farm.book(joined("ann"), march(1), ["Spring", "Mill", "Valley"])
+    farm.quarantine("Mill", february(20))
+    farm.clear("Valley")
+    tab = farm.keeper.open_tab("/quarantines/{farm.id("Mill")}")
+    expect tab.texts(css(".visitors li small")) == ["Their route had Mill, and went on to Valley."]
+  })
+}
+
 test "a pond that was dropped before the day doesn't count as visited" {
   play(() => {
     farm = open_farm()
