@@ -38,7 +38,7 @@ type Event =
 // Days are counted from March 1, and ponds by their places in `pond_names`.
 data ModelMove { id: Text, from: Int, to: Int, day: Int }
 
-// `walked` has each pond that was on its route at some time on its day.
+// `days_routes` has its route after each event on its own day.
 data ModelVisit {
   id: Text,
   dealer: Person,
@@ -46,7 +46,19 @@ data ModelVisit {
   wanted: Ponds,
   is_booked: Bool = true,
   route: List<Int> = [],
-  walked: Set<Int> = Set(),
+  days_routes: List<List<Int>> = [],
+}
+
+fn ModelVisit.walked(self) -> Set<Int> { Set.of(@days_routes.flat_map(route => copy route)) }
+
+// Whether the dealer could have been at `first`, and then at `second`, which they hadn't passed.
+fn ModelVisit.could_walk(self, first: Int, second: Int) -> Bool {
+  for at, route in @days_routes {
+    passed = route[..route.find(first) else continue]
+    if not passed.has(second) and @days_routes[at..].any(it => it.has(second)) { return true }
+  }
+
+  false
 }
 
 data Model {
@@ -86,17 +98,14 @@ fn Model.replan(edit self) {
     var visit = copy @visits[i]
     if visit.day < @today { continue }
     visit.route = if visit.is_booked { @route(visit.wanted, visit.day) } else { [] }
-    if visit.day == @today {
-      for pond in visit.route { visit.walked.add(pond) }
-    }
-
+    if visit.day == @today { visit.days_routes.push(visit.route) }
     @visits[i] = visit
   }
 }
 
 fn Model.may_book(self, dealer: Person, visit_id: Str, day: Int, wanted: Ponds) -> Bool {
   others = @visits.filter(it => it.dealer == dealer and it.day == day and it.id != visit_id)
-  is_taken = others.any(it => it.is_booked or not it.walked.is_empty())
+  is_taken = others.any(it => it.is_booked or not it.walked().is_empty())
   dealer is :ann | :bo and day >= @today and not is_taken and not @route(wanted, day).is_empty()
 }
 
@@ -234,18 +243,28 @@ fn compare(scene: Scene, model: Model) {
     }
   }
 
-  // Each quarantine lists the dealers who may have stood at a pond that it had reached.
-  for pond, since in model.since {
-    alone = Map.of([pond], it => (it, since))
-    exposed = model.visits.filter(visit => {
-      sick = model.sick_on(visit.day, alone)
-      sick.any(it => visit.walked.has(it))
+  for pond, since in model.since { compare_boots(scene, model, pond, since) }
+}
+
+// A quarantine lists the dealers who may have stood at a pond that it had reached, and every other
+// pond that their boots could have gone on to.
+fn compare_boots(scene: Scene, model: Model, source: Int, since: Int) {
+  visitors = scene.farm.report(pond_names[source]).reach.visitors
+  for visit in model.visits {
+    sick = model.sick_on(visit.day, Map.of([source], it => (it, since)))
+    exposed = model.ranking.filter(it => sick.has(it) and visit.walked().has(it))
+    next = model.ranking.filter(pond => {
+      not sick.has(pond) and exposed.any(it => visit.could_walk(it, pond))
     })
 
-    listed = scene.farm.report(pond_names[pond]).reach.visitors.map(it => it.visit_id)
-    expect listed.sorted() == exposed.map(it => it.id).sorted()
+    listed = visitors.filter(it => it.visit_id == visit.id)
+    expect listed.size == min(1, exposed.size)
+    expect listed.all(it => it.exposed.sorted() == sorted_names(exposed))
+    for visitor in listed { expect visitor.went_on_to.sorted() == sorted_names(next) }
   }
 }
+
+fn sorted_names(ponds: [Int]) -> List<Text> { ponds.map(pond => pond_names[pond]).sorted() }
 
 // Every history begins with these, so that it has visits to spoil and fish to trace.
 const opening: List<Event> = [
@@ -296,5 +315,21 @@ test "a route is trimmed, restored and frozen as the model says" with scenarios 
     :canceled(2, :keeper),
     :requested(:ann, 0, [true; 5]),
     :quarantined(2, 4),
+  ])
+}
+
+// Mill's boots reach Valley only on a route that the visit has had before.
+test "a day's routes come and go, and the boots are where the model says" with scenarios {
+  set_time_limit(2m)
+  play_history([
+    :tour_switched(2),
+    :requested(:bo, 0, [false, false, true, false, true]),
+    :tour_switched(4),
+    :tour_switched(2),
+    :quarantined(2, 0),
+    :tour_switched(4),
+    :tour_switched(4),
+    :quarantined(0, 0),
+    :ranked(3, above: 0),
   ])
 }
