@@ -7,7 +7,7 @@ import ./account
 import ./state { State }
 import ./tracing { Trace, is_exposed }
 
-// `exposed` names the traced ponds, and `went_on_to` the others that came after one on the route.
+// `exposed` names the traced ponds, and `went_on_to` the others that may have come after one.
 pub data Visitor {
   key visit_id: Text,
   dealer: Text,
@@ -53,15 +53,19 @@ pub fn visitors(staff: Staff, db: State, traced: Trace, today: Date) -> List<Vis
     })
 }
 
-// Each pond from the first exposed one on, on any of a visit's routes.
+// `routes` are those that a visit had on its day, in turn. Once a dealer has been at an exposed
+// pond, they may go on to any that they haven't passed, on that route or a later one.
 fn after_contact(routes: [List<Text>], traced: Trace, day: Date) -> List<Text> {
-  var walked = List<Text>()
-  for route in routes {
+  var walked = Set<Text>()
+  for at, route in routes {
     first = route.find_where(id => is_exposed(traced, id, day)) else continue
-    for id in route[first..] {
-      if not walked.has(id) { walked.push(id) }
+    passed = Set.of(route[..first])
+    for later in routes[at..] {
+      for id in later {
+        if not passed.has(id) { walked.add(id) }
+      }
     }
   }
 
-  walked
+  walked.map(id => copy id)
 }

@@ -54,13 +54,13 @@ pub data Visit {
   earlier_routes: List<List<Text>> = [],
 }
 
-// A route that's replaced on its own day is remembered, since the dealer may have walked it
-// already.
+// Each route that's replaced on its own day is remembered in turn, since the dealer may have walked
+// it already.
 pub fn Visit.rerouted(self, route: List<Text>, today: Date) -> Visit {
   claim result.route == route and result.status == @status and is_rerouting(self, result, today)
 
   var visit = Visit { ..self, route }
-  if @day == today and not @earlier_routes.has(@route) { visit.earlier_routes.push(@route) }
+  if @day == today { visit.earlier_routes.push(@route) }
   visit
 }
 
