@@ -72,6 +72,24 @@ test "a pass that's open follows a quarantine, and its clearing" {
   })
 }
 
+test "a pass warns of a pond that joined it after the dealer could have set out" {
+  play(() => {
+    (farm, ann) = (open_farm(), joined("ann"))
+    farm.quarantine("Spring", february(20))
+    ids = [1, 2].map(day => farm.book(ann, march(day), ["Spring", "Valley"]))
+    farm.quarantine("Valley", february(20))
+    farm.clear("Spring")
+    tab = ann.open_tab("/visits/{ids[0]}")
+    expect shown_route(tab) == ["Spring"]
+    expect tab.texts(css(".joined")) == [
+      "Added today: Spring. If you've already been to another pond, ask the keeper before you go there.",
+    ]
+
+    tab.visit("/visits/{ids[1]}")
+    expect shown_route(tab) == ["Spring"] and tab.count(css(".joined")) == 0
+  })
+}
+
 test "a dealer's first screen has their own visits, the soonest first, and then the past ones" {
   play(() => {
     (farm, ann) = (open_farm(), joined("ann"))
