@@ -90,6 +90,34 @@ test "a pass warns of a pond that joined it after the dealer could have set out"
   })
 }
 
+type PondPlace = Int where 0 <= it <= 4
+
+// A dealer may have set out by any route that had a pond on it.
+test "whatever closes and reopens on the day, the pass names just what such a route lacked" (
+  switched: [PondPlace; 8],
+) {
+  set_time_limit(2m)
+  play(() => {
+    (farm, ann) = (open_farm(), joined("ann"))
+    farm.quarantine("Spring", march(1))
+    id = farm.book(ann, march(1), ["Spring", "Mill", "Valley"])
+    tab = ann.open_tab("/visits/{id}")
+    var lacked = Set<Text>()
+    for name in switched.map(place => pond_names[place]) {
+      route = shown_route(tab)
+      for other in pond_names {
+        if not route.is_empty() and not route.has(other) { lacked.add(other) }
+      }
+
+      if farm.closed().has(name) { farm.clear(name) } else { farm.quarantine(name, march(1)) }
+      tab.reload()
+      warning = tab.texts(css(".joined")).join("")
+      expect pond_names.filter(it => warning.contains(it))
+        == shown_route(tab).filter(it => lacked.has(it))
+    }
+  })
+}
+
 test "a dealer's first screen has their own visits, the soonest first, and then the past ones" {
   play(() => {
     (farm, ann) = (open_farm(), joined("ann"))
