@@ -9,7 +9,7 @@ The brief doesn't settle these. Each says what the app does until the owner deci
 - **Does a request need the keeper's approval?** No. Anyone can join as a dealer, and gets a route at once. She can cancel a visit, or disable an account, which leaves its visits booked. So anyone can see which ponds are closed. To admit dealers by invitation only, see share/joining.stet.
 - **Are the limits on visits right?** They're under Other rules. Fifty accounts can fill the farm, and then no dealer can book until the keeper cancels their visits, one at a time. Admitting dealers by invitation would prevent that.
 - **Can the keeper let a dealer start again on the day?** No. The app can't tell whether they've set out, so once she cancels a route on its day, they have to choose another day.
-- **Should a route be frozen once the dealer has set out?** The app doesn't know when that is, so today's routes follow every change. The pass tells the dealer never to go back up the list, even to a pond that has just reopened.
+- **Should a route be frozen once the dealer has set out?** The app doesn't know when that is, so today's routes follow every change. A pond that reopens can thus join the route after the dealer has been at a less protected one, or a sick one. Only the pass's warning stops them: it names each pond that was added that day, and says to ask the keeper first. A change of ranking gets no warning but never to go back up the list. It would be safer if a route only lost ponds on its day, but a pond that was closed by mistake would then be lost to that day's dealers.
 
 ## Rules that must always hold
 A pond is *restricted* on a day if, on or before that day, a quarantine that hasn't been cleared began there or reached it.

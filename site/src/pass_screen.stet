@@ -52,6 +52,10 @@ view Itinerary(pass: Pass) {
     <p class="alert">"This visit is over."</p>
   } else if pass.route.is_empty() {
     <p class="alert danger">"Every pond on this visit is closed for now."</p>
+  } else if not pass.joined.is_empty() {
+    <p class="alert danger joined">
+      "Added today: {locale.list(pass.joined)}. If you've already been to another pond, ask the keeper before you go there."
+    </p>
   }
   <RouteList route={pass.route} has_details/>
   if not pass.is_past {
