@@ -85,7 +85,8 @@ test "a pond has one quarantine at a time, which begins within three weeks" {
       and e.message == "A quarantine has to begin within 21 days."
     farm.quarantine("Mill", march(22))
     expect farm.quarantine("Mill", march(1)) fails e
-      and e.message == "Mill is in quarantine already."
+      and e.message
+        == "Nothing was saved. Mill has a quarantine from 2027-03-22, so change that one."
   })
 }
 
