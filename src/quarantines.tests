@@ -90,6 +90,17 @@ test "a pond has one quarantine at a time, which begins within three weeks" {
   })
 }
 
+test "whether the saved quarantine begins sooner or later, a refusal gives its day" {
+  play(() => {
+    farm = open_farm()
+    saved = each(february(20), march(1), march(9))
+    farm.quarantine("Mill", saved)
+    expect farm.quarantine("Mill", each(february(10), march(1), march(20))) fails e
+      and e.message.contains("from {saved}")
+    expect farm.report("Mill").terms.since == saved
+  })
+}
+
 test "only the keeper sets, changes or clears a quarantine" {
   play(() => {
     farm = open_farm()
