@@ -98,8 +98,11 @@ export mutation set(staff: Staff, edit db: State, edit tx: Tx, pond_id: Text, te
 
   access.permit(tx.role, :quarantine)
   pond = ponds.find(db, pond_id)
-  if db.quarantines.has(pond_id) {
-    fail calls.invalid("{pond.name} is in quarantine already.", field: "pond_id")
+  if db.quarantines.get(pond_id) is some(saved) {
+    fail calls.invalid(
+      "Nothing was saved. {pond.name} has a quarantine from {saved.since}, so change that one.",
+      field: "pond_id",
+    )
   }
 
   db.quarantines.insert(pond_id, terms.saved(tx.now))
