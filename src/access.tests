@@ -1,8 +1,8 @@
 import calls { Edit }
 import server/access_test { Customer }
-import server/scenarios { Reply, anonymous }
+import server/scenarios { Reply, TestClient, anonymous, checkpoint }
 import server/two_worlds
-import ./account { joined, signed_in }
+import ./account { joined, mailed_code, signed_in }
 import ./farm { Farm, february, open_farm }
 import ./main { play }
 import ./people { invited }
@@ -11,6 +11,7 @@ import ./quarantines { Terms }
 import ./tracing { march }
 import ./visits { Request }
 import ./passes
+import ./reset
 
 // This fails if a user can see or change what's another's, or use what's only for staff. It finds
 // each export by itself, so only what's meant to be shared is listed.
@@ -47,6 +48,7 @@ test "a dealer can't tell that another has a visit" with scenarios {
     requesting = Server.visits.request(farm.request(march(4), ["Spring", "Mill"]))
     _ = worlds.secretly(owner: ann, outsiders: [bo, anonymous()], () => ann.post_call(requesting))
     expect farm.book(bo, march(4), ["Mill"]) succeeds
+    reset_a_password_as(bo)
   })
 }
 
@@ -74,7 +76,17 @@ test "a dealer can't tell why a pond is closed, or where its fish went" with sce
       expect ann.send(Server.visits.change(id, Edit.of(shown, request))) fails e
         and e.kind is :invalid
     }
+
+    reset_a_password_as(ann)
   })
+}
+
+// two_worlds can't make up a mailed code. The account is a spare one, since this signs it out.
+fn reset_a_password_as(outsider: TestClient) {
+  _ = joined("spare")
+  since = checkpoint()
+  outsider.send(Server.reset.send_link("spare@example.com"))
+  outsider.send(Server.reset.set_password(mailed_code("spare", since), "another-password"))
 }
 
 fn close_both(farm: Farm, source: Str, contact: Str, terms: Terms) -> Reply {
