@@ -17,7 +17,7 @@ NOTES.md has the rules and the open questions. In the code, start with src/traci
 - Setting or re-dating a quarantine touches no other, and recording or removing a move touches no other. A valid new quarantine or move is accepted, and saved with the ponds and the day that were given.
 - A dealer's valid request is accepted if the counts of visits are under their limits, and saved as it was asked. Requesting, changing or canceling a visit touches no other visit, and nothing of the farm's.
 - A pass that isn't over shows just the open ponds of its saved route, from the most protected to the least, whatever was saved and whenever.
-- Looking up a pass by its id, or the form that changes it, tells a dealer nothing of another's visits. It shows nothing of the moves and quarantines but which of their own ponds are closed. The day from which the list of ponds calls one closed is right, and never in the past.
+- Looking up a pass by its id, or the form that changes it, tells a dealer nothing of another's visits. It shows nothing of the moves and quarantines but which of their own ponds are closed. A dealer's list of ponds has just those on the tour, and the day from which it calls one closed is right, and never in the past.
 - The compiler also checks that visits and quarantines' reasons are opened nowhere but in src/access.stet and the saving rules.
 
 **Proved of every mutation,** including any that's added later, and checked on every change as well
