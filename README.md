@@ -16,9 +16,9 @@ NOTES.md has the rules and the open questions. In the code, start with src/traci
 - Clearing a pond takes away that one quarantine, and leaves the others, the moves and the ponds as they were. A pond then stays restricted exactly if another quarantine reaches it.
 - Setting or re-dating a quarantine touches no other, and recording or removing a move touches no other. A valid new quarantine or move is accepted, and saved with the ponds and the day that were given.
 - A dealer's valid request is accepted if the counts of visits are under their limits, and saved as it was asked. Requesting, changing or canceling a visit touches no other visit, and nothing of the farm's.
-- A pass that isn't over shows just the open ponds of its saved route, from the most protected to the least, whatever was saved and whenever.
+- A pass that isn't over is sent with just the open ponds of its saved route, from the most protected to the least, even if that route is out of date.
 - Looking up a pass by its id, or the form that changes it, tells a dealer nothing of another's visits. It shows nothing of the moves and quarantines but which of their own ponds are closed. A dealer's list of ponds has just those on the tour, and the day from which it calls one closed is right, and never in the past.
-- The compiler also checks that visits and quarantines' reasons are opened nowhere but in src/access.stet and the saving rules.
+- The compiler also checks that visits and quarantines' reasons are opened nowhere but in src/access.stet, the saving rules and the indexes. Any query can read those indexes, which have each visit's dealer and day, and whether it's booked.
 
 **Proved of every mutation,** including any that's added later, and checked on every change as well
 - An upcoming route is saved with just the open ponds that were asked for, each once, from the most protected to the least. So no old screen can put a restricted pond on one. The proof is that no change saves a wrong route or makes a right one wrong, so it doesn't cover a past visit that's upcoming again because the server's clock was set back. Its pass is still trimmed, as above.
@@ -38,6 +38,7 @@ NOTES.md has the rules and the open questions. In the code, start with src/traci
 - That the checks on every change let a valid one through. Also that a valid call is accepted, where that isn't proved above, as for clearing a pond.
 - That a pond is ranked where the keeper put it, and that an edit of a pond, a quarantine or a visit saves what was typed.
 - That no other reply tells a dealer about another's visits, why a pond is closed, or where fish were moved. A dealer can still notice which ponds close together.
+- That a dealer's list has all their passes, and that a pass names the ponds that were added on its day.
 - What the staff are shown of a trace, a clearing and the dealers' boots, the mail, accounts, and everything that the page shows.
 - Races, lost replies, crashes and restarts.
 
