@@ -41,7 +41,12 @@ export mutation request(_: User, edit db: State, edit tx: Tx, request: Request) 
   id = tx.new_id()
   check_day(db, tx, id, request.day)
   capacity.load(db, tx.user_id, calendar.today(tx.now)).check_room()
-  db.visits.insert(id, Private(tx.user_id, planned(db, request)))
+  visit = planned(db, request)
+  spec saved = visit
+  db.visits.insert(id, Private(tx.user_id, visit))
+  prove identical(inside(db.visits.row(id)), some(saved))
+    and identical(farm_of(db), farm_of(old db))
+  prove is_as_asked(db, saved, request)
   id
 }
 
