@@ -6,7 +6,7 @@ A visit planner for a koi farm in Niigata. Dealers choose a day and some ponds, 
 
 Open http://127.0.0.1:8081, sign in as that keeper, and add some ponds. To be a dealer, create an account in another browser. Its code is printed in the terminal, like all mail under `stet run`. The keeper gives out roles under People, and keepers can demote or disable each other. The server also starts with no settings, but then has no keeper. Running and testing it need Node 22.15 or later.
 
-NOTES.md has the rules and the open questions. In the code, start with src/tracing.stet, src/restrictions.stet and src/routing.stet, which are the rules as plain functions. src/state.stet has what's saved, src/access.stet says who may do what, and the page is in site/.
+NOTES.md has the rules. In the code, start with src/tracing.stet, src/restrictions.stet and src/routing.stet, which are the rules as plain functions. src/state.stet has what's saved, src/access.stet says who may do what, and the page is in site/.
 
 ## How sure each rule is
 `stet prove --thorough` and `stet test --thorough --scripts` check all of this.
