@@ -4,7 +4,7 @@ A visit planner for a koi farm in Niigata. Dealers choose a day and some ponds, 
 
     ADMIN_EMAIL=keeper@example.com ADMIN_PASSWORD=a-long-password stet run --watch
 
-Open http://127.0.0.1:8081, sign in as that keeper, and add some ponds. To be a dealer, create an account in another browser. Its code is printed in the terminal, like all mail under `stet run`. The keeper gives out roles under People, and keepers can demote or disable each other. The server also starts with no settings, but then has no keeper. Running and testing it need Node 22.15 or later.
+Open http://127.0.0.1:8081, sign in as that keeper, and add some ponds. Dealers join by invitation only, so invite one under People. The invitation's link is printed in the terminal, like all mail under `stet run`. Open it in another browser, choose a password, and sign in as that dealer. The keeper also gives out roles under People, and keepers can demote or disable each other. The server also starts with no settings, but then has no keeper. Running and testing it need Node 22.15 or later.
 
 NOTES.md has the rules. In the code, start with src/tracing.stet, src/restrictions.stet and src/routing.stet, which are the rules as plain functions. src/state.stet has what's saved, src/access.stet says who may do what, and the page is in site/.
 
@@ -58,4 +58,4 @@ For a hosting service, run `stet release --verify --target x86_64-linux-gnu` and
 - STET_BEHIND_PROXY=https says that a proxy in front of it handles TLS. With no proxy, as on a local network, set it to `none`. Passwords and cookies then travel unencrypted.
 - DATA is the folder that it saves in, which has to be on a disk that lasts. After the first start, set DATA_THERE=1, so that it won't start empty if that disk is missing. Back it up with `out/backup --from FOLDER --to NEW_FOLDER`, and never with cp.
 - ADMIN_EMAIL and ADMIN_PASSWORD add a keeper. Use an address that's yours, since its mail can reset the password. If no keeper can sign in, a new address adds another.
-- SMTP is the mail relay's HOST:PORT, and SMTP_LOGIN is user:password@HOST if it needs a login. MAIL_FROM is the sender's address, and SITE_URL is where a mail's links lead. Without these, nobody can join, and no dealer is mailed.
+- SMTP is the mail relay's HOST:PORT, and SMTP_LOGIN is user:password@HOST if it needs a login. MAIL_FROM is the sender's address, and SITE_URL is where a mail's links lead. Without these, nobody can be invited, and no dealer is mailed.

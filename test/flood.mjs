@@ -1,13 +1,13 @@
 #!/usr/bin/env node
-// Anyone can join, so strangers book as much as the built server lets them, on a large farm. The
-// keeper still has to be able to quarantine a pond, and to open her screens.
+// Dealers book as much as the built server lets them, on a large farm. The keeper still has to be
+// able to quarantine a pond, and to open her screens.
 import assert from "node:assert/strict";
 import { spawn } from "node:child_process";
 import { randomUUID } from "node:crypto";
 import { setTimeout as sleep } from "node:timers/promises";
 
 const pondCount = 150;
-const strangerCount = 60;
+const dealerCount = 60;
 const password = "a-long-password";
 const longestNote = "鯉".repeat(300);
 
@@ -54,13 +54,13 @@ class Person {
   }
 }
 
-async function joined(name) {
-  const person = new Person();
-  const form = { name, email: `${name}@example.com`, password };
-  await person.send("account/join", form);
-  const mail = new RegExp(`to "${form.email}".*\\n.*mail: +(\\S+)`);
-  const code = await waitFor(`${name}'s code`, () => log.match(mail)?.[1]);
-  await person.send("account/join", { ...form, code });
+async function invited(name) {
+  const [person, email] = [new Person(), `${name}@example.com`];
+  await keeper.send("people/invite", { name, email, role: "dealer" });
+  const mail = new RegExp(`to "${email}".*\\n.*/reset#(\\w+)`);
+  const code = await waitFor(`${name}'s invitation`, () => log.match(mail)?.[1]);
+  await person.send("reset/set_password", { code, password });
+  await person.send("account/sign_in", { email, password });
   return person;
 }
 
@@ -85,17 +85,17 @@ async function book(dealer, daysAhead) {
   return null;
 }
 
-const ann = await joined("ann");
+const ann = await invited("ann");
 const annsVisit = await book(ann, 3);
-const fickle = await joined("fickle");
+const fickle = await invited("fickle");
 let cancelings = 0;
 for (let id; cancelings < 1000 && (id = await book(fickle, 3)); cancelings++) {
   await fickle.send("visits/cancel", { seen: { id, day: day(3) } });
 }
 
-for (let i = 0; i < strangerCount; i++) {
-  const stranger = await joined(`stranger${i}`);
-  for (let daysAhead = 2; daysAhead <= 365 && (await book(stranger, daysAhead)); daysAhead++);
+for (let i = 0; i < dealerCount; i++) {
+  const dealer = await invited(`dealer${i}`);
+  for (let daysAhead = 2; daysAhead <= 365 && (await book(dealer, daysAhead)); daysAhead++);
 }
 
 await keeper.send("quarantines/set", { pond_id: ponds[0], terms: { since: day(0), reason: "" } });
