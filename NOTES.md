@@ -18,7 +18,7 @@ A pond is *restricted* on a day if, on or before that day, a quarantine that has
 | Cancel anyone's visit, and give out roles | | | yes |
 
 - Dealers join by invitation only. Accounts that were made without one keep working.
-- Only the keeper lets a disabled account back in.
+- Only the keeper lets a disabled account back in. So only she withdraws its invitation, which frees its address for a new one.
 - A dealer learns nothing about another dealer's visits.
 - A dealer sees that a pond is closed, but is never told why, or where fish were moved.
 

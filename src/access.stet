@@ -17,6 +17,7 @@ pub table Action   | refusal: Str {
   remove_moves     | "Only the keeper can remove a move."
   cancel_any_visit | "Only the keeper can cancel a dealer's visit."
   give_roles       | "Only the keeper can give someone a role."
+  readmit          | "Only the keeper can let a disabled account back in."
 }
 
 table may(role: Role, action: Action) -> Bool {

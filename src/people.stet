@@ -1,6 +1,6 @@
 // What the farm's staff do to other people's accounts. Each can change those of a lower rank, and
 // keepers can also demote or disable each other. Nobody can change their own, so a keeper is always
-// left.
+// left. Only a keeper lets a disabled account back in.
 //
 // Nothing here sets a password or an address, since whoever can do that can sign in as anyone, and
 // read what's private to them. People choose their own passwords, by a link that's mailed to them.
@@ -41,6 +41,7 @@ pub data Person {
 pub Person is fields.Fields
 
 export query list(staff: Staff) -> List<Person> {
+  may_readmit = access.allowed(staff.role).has(:readmit)
   database.members().list().items.map(member => Person {
     id: member.id,
     name: account.name_of(database.state(), member.id),
@@ -48,9 +49,13 @@ export query list(staff: Staff) -> List<Person> {
     role: roles.with_rank(member.role),
     is_invited: member.invited,
     is_disabled: member.disabled,
-    may_change: member.role < staff.role
-      or (member.role == staff.role and staff.role >= Role.keeper.rank() and member.id != staff.id),
+    may_change: has_charge_of(staff, member) and (may_readmit or not member.disabled),
   })
+}
+
+fn has_charge_of(staff: Staff, member: members.Member) -> Bool {
+  member.role < staff.role
+    or (member.role == staff.role and staff.role >= Role.keeper.rank() and member.id != staff.id)
 }
 
 // Adds a member, and mails them a link. Until they've used it, inviting them again sends a new one.
@@ -74,6 +79,12 @@ Invitation is backend.Change {
 
 // Removes someone who hasn't accepted, which ends their link and frees their address.
 export mutation withdraw(staff: Staff, edit db: State, edit tx: Tx, id: Text) {
+  claim if succeeds and (old tx).members.get(id)?.disabled == true {
+    staff.role >= Role.keeper.rank()
+  }
+
+  // Once the address is free, a new invitation would let them in.
+  if tx.members.get(id)?.disabled == true { access.permit(staff.role, :readmit) }
   members.withdraw_invitation(edit tx, id, members.as_staff(staff), database)
   db.names.remove(id)
 }
@@ -91,9 +102,12 @@ export mutation set_disabled(
   id: Text,
   is_disabled: Bool,
 ) {
+  claim before members.enable(_, _, _, _) { staff.role >= Role.keeper.rank() }
+
   if is_disabled {
     members.disable(edit tx, id, members.as_staff(staff), database)
   } else {
+    access.permit(staff.role, :readmit)
     members.enable(edit tx, id, members.as_staff(staff), database)
   }
 }

@@ -1,10 +1,13 @@
-import test_tabs { open_tab }
-import server/scenarios { TestClient, anonymous, checkpoint }
+import test_tabs { css, open_tab }
+import server/scenarios { TestClient, anonymous, checkpoint, wait }
 import ./account { mailed_code, signed_in }
+import ./farm { open_farm }
 import ./main { play }
 import ./people
 import ./reset
 import ./roles { Role }
+import ./tracing { march }
+import ./passes
 
 // Returns someone whom the keeper has invited, and their account's id.
 pub fn invited(name: Str, role: Role = :dealer) -> (TestClient, Text) {
@@ -59,5 +62,68 @@ test "a keeper can disable another, even the first, but not themselves" with sce
     ann.send(Server.people.set_disabled(id_of(ann, "keeper"), true))
     expect first.send(Server.people.list()) fails e and e.kind is :signed_out
     expect ann.send(Server.people.set_disabled(ann_id, true)) fails e and e.kind is :forbidden
+  })
+}
+
+test "a farm hand invites a dealer, and only the keeper enables them again"
+    with scenarios, test_tabs {
+  play(() => {
+    (farm, (hand, _), since) = (open_farm(), invited("hana", :hand), checkpoint())
+    hand.send(Server.people.invite("ann", "ann@example.com", :dealer))
+    anonymous().send(Server.reset.set_password(mailed_code("ann", since), "a-password"))
+    (ann_id, visit_id) = (id_of(hand, "ann"), farm.book(signed_in("ann"), march(4), ["Mill"]))
+    shed = hand.open_tab("/people")
+    expect shed.is_visible("Manage ann@example.com")
+
+    disabler = if each(true, false) { copy farm.keeper } else { copy hand }
+    disabler.send(Server.people.set_disabled(ann_id, true))
+    expect farm.route(visit_id) == ["Mill"]
+    shed.reload()
+    expect shed.is_visible("Disabled") and shed.count(css("tbody button")) == 0
+    expect hand.send(Server.people.set_disabled(ann_id, false)) fails e and e.kind is :forbidden
+    expect anonymous().send(Server.account.sign_in("ann@example.com", "a-password")) fails _
+
+    office = farm.keeper.open_tab("/people")
+    office.click("Manage ann@example.com")
+    office.click("Enable")
+    expect signed_in("ann").send(Server.passes.one(visit_id)).status is :booked
+  })
+}
+
+test "no new invitation or password gets round a disabled account" with scenarios {
+  play(() => {
+    (keeper, (hand, _), since) = (signed_in("keeper"), invited("hana", :hand), checkpoint())
+    inviting = Server.people.invite("ann", "ann@example.com", :dealer)
+    hand.send(inviting)
+    (code, id) = (mailed_code("ann", since), id_of(hand, "ann"))
+    if each(true, false) {
+      anonymous().send(Server.reset.set_password(code, "a-password"))
+    }
+
+    keeper.send(Server.people.set_disabled(id, true))
+
+    disabled = checkpoint()
+    expect hand.send(Server.people.withdraw(id)) fails e and e.kind is :forbidden
+    expect hand.send(inviting) fails _
+    expect anonymous().send(Server.reset.set_password(code, "another-password")) fails _
+    wait(10m)
+    anonymous().send(Server.reset.send_link("ann@example.com"))
+    wait(1m)
+    expect disabled.outgoing_calls("MAIL").is_empty()
+    expect keeper.send(Server.people.list()).any(it => it.id == id and it.is_disabled)
+  })
+}
+
+test "a farm hand withdraws an invitation, and the keeper one that's disabled" with scenarios {
+  play(() => {
+    (keeper, (hand, _)) = (signed_in("keeper"), invited("hana", :hand))
+    for name in ["ann", "bo"] {
+      hand.send(Server.people.invite(name, "{name}@example.com", :dealer))
+    }
+
+    hand.send(Server.people.withdraw(id_of(hand, "ann")))
+    hand.send(Server.people.set_disabled(id_of(hand, "bo"), true))
+    keeper.send(Server.people.withdraw(id_of(hand, "bo")))
+    expect keeper.send(Server.people.list()).size == 2
   })
 }
