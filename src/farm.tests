@@ -1,12 +1,13 @@
 // A small farm for scenes to start from. They start on March 1, 2027, at 18:00 in Japan.
-import calls { ExportCall, Seen }
+import calls { Edit, ExportCall, Seen }
 import time { Date }
 import server/scenarios { TestClient }
 import ./account { signed_in }
 import ./moves { NewMove }
 import ./passes
-import ./ponds { pond_named }
+import ./ponds { Details, pond_named }
 import ./quarantines { Terms }
+import ./state { PondName }
 import ./traces { Report }
 import ./visits { Booking, Request }
 
@@ -47,6 +48,11 @@ pub fn Farm.report(self, name: Str) -> Report { @keeper.send(Server.traces.repor
 
 pub fn Farm.clear(self, name: Str) {
   @keeper.send(Server.quarantines.clear(Seen.of(@report(name).clearing)))
+}
+
+pub fn Farm.set_on_tour(self, name: PondName, is_on_tour: Bool) {
+  shown = Details { ..pond_named(name), is_on_tour: not is_on_tour }
+  _ = @keeper.send(Server.ponds.update(@id(name), Edit.of(shown, Details { ..shown, is_on_tour })))
 }
 
 // The names of the restricted ponds, in the order of their ranks.

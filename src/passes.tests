@@ -72,21 +72,45 @@ test "a pass that's open follows a quarantine, and its clearing" {
   })
 }
 
-test "a pass warns of a pond that joined it after the dealer could have set out" {
+test "a pond that reopens stays off today's route, and joins later and new ones" {
   play(() => {
     (farm, ann) = (open_farm(), joined("ann"))
-    farm.quarantine("Spring", february(20))
-    ids = [1, 2].map(day => farm.book(ann, march(day), ["Spring", "Valley"]))
-    farm.quarantine("Valley", february(20))
+    wanted: List<Text> = ["Spring", "Mill", "Valley"]
+    farm.quarantine("Spring", february(28))
+    (anns, bos) = (farm.book(ann, march(1), wanted), farm.book(joined("bo"), march(2), wanted))
+    expect farm.route(anns) == ["Mill", "Valley"] and farm.route(bos) == ["Mill", "Valley"]
+    farm.quarantine("Valley", march(1))
     farm.clear("Spring")
-    tab = ann.open_tab("/visits/{ids[0]}")
-    expect shown_route(tab) == ["Spring"]
-    expect tab.texts(css(".joined")) == [
-      "Added today: Spring. If you've already been to another pond, ask the keeper before you go there.",
-    ]
 
-    tab.visit("/visits/{ids[1]}")
-    expect shown_route(tab) == ["Spring"] and tab.count(css(".joined")) == 0
+    tab = ann.open_tab("/visits/{anns}")
+    expect shown_route(tab) == ["Mill"]
+    expect tab.texts(css(".left-out"))
+      == ["Left out: Spring and Valley. A route gains no ponds on its own day."]
+    expect farm.route(bos) == ["Spring", "Mill"]
+    expect farm.keeper.open_tab("/quarantines/{farm.id("Valley")}").texts(css(".visitors li"))
+      == ["ann, Mar 1 Their route had Valley."]
+    expect farm.route(farm.book(joined("cy"), march(1), wanted)) == ["Spring", "Mill"]
+  })
+}
+
+test "neither the planner nor a pass promises a pond for today" {
+  play(() => {
+    (farm, ann) = (open_farm(), joined("ann"))
+    farm.quarantine("Spring", march(1))
+    tab = ann.open_tab("/plan")
+    choose(tab, "2027-03-02", ["Spring", "Mill"])
+    expect tab.texts(css(".left-out"))
+      == ["Left out while closed: Spring. Any that reopens in time will join the route."]
+    choose(tab, "2027-03-01", [])
+    expect tab.texts(css(".left-out"))
+      == ["Left out: Spring. A route gains no ponds on its own day."]
+
+    tab.click("Get my pass")
+    farm.quarantine("Mill", march(1))
+    farm.clear("Mill")
+    tab.reload()
+    expect tab.is_visible("No pond is left on today's route.") and shown_route(tab).is_empty()
+    expect not tab.screen().contains("join")
   })
 }
 

@@ -1,13 +1,14 @@
 import calls { Edit, Seen }
 import tasks
-import server/scenarios { move_clock, wait }
+import server/scenarios { checkpoint, kill, move_clock, start, wait }
 import ./account { joined }
 import ./farm { february, open_farm, pond_names }
 import ./main { play }
 import ./people { invited }
-import ./ponds { Details, pond_named }
+import ./ponds
 import ./quarantines { Terms, farm_with_moves }
 import ./tracing { march }
+import ./visit_mail { mail_count }
 import ./moves
 import ./passes
 import ./schedule
@@ -17,13 +18,14 @@ with scenarios
 test "a quarantine trims upcoming routes, and clearing it gives back only its own ponds" {
   play(() => {
     farm = farm_with_moves()
-    id = farm.book(joined("ann"), march(each(1, 20)), pond_names)
+    day = each(1, 20)
+    id = farm.book(joined("ann"), march(day), pond_names)
     farm.quarantine("Spring", february(20))
     expect farm.route(id) == ["Lantern", "Valley"]
     farm.quarantine("Lantern", february(20))
     expect farm.route(id) == ["Valley"]
     farm.clear("Spring")
-    expect farm.route(id) == ["Spring", "Cedar", "Valley"]
+    expect farm.route(id).join(" ") == if day == 1 { "Valley" } else { "Spring Cedar Valley" }
   })
 }
 
@@ -58,9 +60,61 @@ test "routes follow the ranking, and lose a pond that's taken off the tour" {
     id = farm.book(joined("ann"), march(4), ["Spring", "Mill", "Valley"])
     farm.keeper.send(Server.ponds.rank(farm.id("Valley"), farm.id("Spring")))
     expect farm.route(id) == ["Valley", "Spring", "Mill"]
-    hiding = Edit.of(pond_named("Mill"), Details { ..pond_named("Mill"), is_on_tour: false })
-    _ = farm.keeper.send(Server.ponds.update(farm.id("Mill"), hiding))
+    farm.set_on_tour("Mill", false)
     expect farm.route(id) == ["Valley", "Spring"]
+  })
+}
+
+test "no kind of reopening adds to today's route or sends mail, and it still follows the ranking" {
+  play(() => {
+    (farm, ann, (hand, _)) = (open_farm(), joined("ann"), invited("hana", :hand))
+    (id, since) = (farm.book(ann, march(1), pond_names), checkpoint())
+    farm.quarantine("Spring", february(20))
+    _ = hand.send(Server.moves.record(farm.new_move("Spring", "Cedar", february(25))))
+    farm.set_on_tour("Lantern", false)
+    expect farm.route(id) == ["Mill", "Valley"] and mail_count("ann", since) == 1
+
+    removal = farm.keeper.send(Server.moves.removal(hand.send(Server.moves.list())[0].id))
+    farm.keeper.send(Server.moves.remove(Seen.of(removal)))
+    terms = farm.report("Spring").terms
+    later = Edit.of(terms, Terms { ..terms, since: march(5) })
+    _ = farm.keeper.send(Server.quarantines.change(farm.id("Spring"), later))
+    farm.set_on_tour("Lantern", true)
+    expect farm.route(id) == ["Mill", "Valley"] and mail_count("ann", since) == 1
+
+    farm.keeper.send(Server.ponds.rank(farm.id("Valley"), farm.id("Spring")))
+    expect farm.route(id) == ["Valley", "Mill"]
+  })
+}
+
+test "a route gains ponds until the midnight that begins its day" {
+  play(() => {
+    farm = open_farm()
+    for name in ["Spring", "Cedar"] { farm.quarantine(name, march(1)) }
+    id = farm.book(joined("ann"), march(2), ["Spring", "Cedar", "Mill"])
+    wait(5h + 59m)
+    expect farm.keeper.send(Server.account.me()).today == march(1)
+    farm.clear("Spring")
+    expect farm.route(id) == ["Spring", "Mill"]
+    wait(2m)
+    farm.clear("Cedar")
+    expect farm.route(id) == ["Spring", "Mill"]
+    kill()
+    start([])
+    expect farm.route(id) == ["Spring", "Mill"]
+  })
+}
+
+test "a pond that left today's pass while the clock was ahead doesn't come back" {
+  play(() => {
+    farm = open_farm()
+    id = farm.book(joined("ann"), march(1), ["Spring", "Mill"])
+    move_clock(9h)
+    farm.quarantine("Spring", february(20))
+    move_clock(-9h)
+    expect farm.route(id) == ["Mill"]
+    farm.clear("Spring")
+    expect farm.route(id) == ["Mill"]
   })
 }
 

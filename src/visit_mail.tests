@@ -6,7 +6,7 @@ import ./tracing { march }
 
 with scenarios
 
-fn mail_count(name: Str, since: Checkpoint) -> Int {
+pub fn mail_count(name: Str, since: Checkpoint) -> Int {
   wait(10m)
   since.outgoing_calls("MAIL {name}@example.com").size
 }
