@@ -98,7 +98,11 @@ fn Model.replan(edit self) {
     var visit = copy @visits[i]
     if visit.day < @today { continue }
     visit.route = if visit.is_booked { @route(visit.wanted, visit.day) } else { [] }
-    if visit.day == @today { visit.days_routes.push(visit.route) }
+    if visit.day == @today {
+      visit.route.retain(pond => visit.days_routes.all(earlier => earlier.has(pond)))
+      visit.days_routes.push(visit.route)
+    }
+
     @visits[i] = visit
   }
 }
@@ -240,6 +244,8 @@ fn compare(scene: Scene, model: Model) {
       pass = passes.first_where(it => it.id == visit.id) else panic("a pass is missing")
       expect pass.day == date(visit.day) and (pass.status is :booked) == visit.is_booked
       expect pass.route.map(stop => stop.name) == visit.route.map(pond => pond_names[pond])
+      left_out = [0, 1, 2, 3, 4].filter(it => visit.wanted[it] and not visit.route.has(it))
+      if visit.is_booked { expect pass.left_out.sorted() == sorted_names(left_out) }
     }
   }
 
@@ -318,8 +324,7 @@ test "a route is trimmed, restored and frozen as the model says" with scenarios 
   ])
 }
 
-// Mill's boots reach Valley only on a route that the visit has had before.
-test "a day's routes come and go, and the boots are where the model says" with scenarios {
+test "a day's ponds come and go, and the boots are where the model says" with scenarios {
   set_time_limit(2m)
   play_history([
     :tour_switched(2),

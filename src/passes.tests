@@ -116,28 +116,22 @@ test "neither the planner nor a pass promises a pond for today" {
 
 type PondPlace = Int where 0 <= it <= 4
 
-// A dealer may have set out by any route that had a pond on it.
-test "whatever closes and reopens on the day, the pass names just what such a route lacked" (
+test "whatever closes and reopens on the day, the pass has just the ponds that were never closed" (
   switched: [PondPlace; 8],
 ) {
   set_time_limit(2m)
   play(() => {
     (farm, ann) = (open_farm(), joined("ann"))
     farm.quarantine("Spring", march(1))
-    id = farm.book(ann, march(1), ["Spring", "Mill", "Valley"])
-    tab = ann.open_tab("/visits/{id}")
-    var lacked = Set<Text>()
+    tab = ann.open_tab("/visits/{farm.book(ann, march(1), pond_names)}")
+    var lost: List<Text> = ["Spring"]
     for name in switched.map(place => pond_names[place]) {
-      route = shown_route(tab)
-      for other in pond_names {
-        if not route.is_empty() and not route.has(other) { lacked.add(other) }
-      }
-
       if farm.closed().has(name) { farm.clear(name) } else { farm.quarantine(name, march(1)) }
+      lost.push(name)
       tab.reload()
-      warning = tab.texts(css(".joined")).join("")
-      expect pond_names.filter(it => warning.contains(it))
-        == shown_route(tab).filter(it => lacked.has(it))
+      expect shown_route(tab) == pond_names.filter(it => not lost.has(it))
+      left_out = tab.texts(css(".left-out"))[0]
+      expect pond_names.all(it => left_out.contains(it) == lost.has(it))
     }
   })
 }

@@ -46,11 +46,30 @@ pub spec fn is_upcoming(visit: Visit, today: Date) -> Bool {
   visit.status is :booked and visit.day >= today
 }
 
-// Whether this is an upcoming visit whose route is wrong.
+// Whether this is an upcoming visit whose route is wrong. Which ponds one should have on its own
+// day depends on what it had before, so that's left to `has_todays_ponds`.
 pub spec fn is_astray(db: State, id: Str, today: Date) -> Bool {
+  visit = inside(db.visits.row(id)) else return false
+  choices = if visit.day == today { visit.route } else { visit.wanted }
+  is_upcoming(visit, today) and not farm_of(db).is_right_route(choices, visit.day, visit.route)
+}
+
+// A saved route can have a pond that's closed, after a wrong clock, but its pass doesn't show that.
+pub spec fn is_on_pass(db: State, id: Str, pond: Str) -> Bool {
   inside(db.visits.row(id)) is some(visit)
-    and is_upcoming(visit, today)
-    and not farm_of(db).is_right_route(visit.wanted, visit.day, visit.route)
+    and visit.route.has(pond)
+    and farm_of(db).is_open(pond, visit.day)
+}
+
+// Whether a change leaves a visit for today with just the open ponds that its pass had before, or
+// if it has only now been booked for today, those that it asks for.
+pub spec fn has_todays_ponds(before: State, after: State, id: Str, today: Date) -> Bool {
+  visit = inside(after.visits.row(id)) else return true
+  has_begun = inside(before.visits.row(id))?.day == today
+  visit.status is not :booked or visit.day != today or every pond: Text {
+    is_choice = if has_begun { is_on_pass(before, id, pond) } else { visit.wanted.has(pond) }
+    is_on_pass(after, id, pond) == (is_choice and farm_of(after).is_open(pond, today))
+  }
 }
 
 // Whether this visit will take the dealer to some ponds on this day, or may have done already.

@@ -7,7 +7,9 @@ import server/saved_state
 import server/store
 import ../share/varieties { Variety }
 import ./calendar
-import ./right_routes { are_on_one_day, inside, is_astray, is_rerouting, is_upcoming }
+import ./right_routes {
+  are_on_one_day, has_todays_ponds, inside, is_astray, is_rerouting, is_upcoming,
+}
 import ./roles { Role }
 import ./tracing { Move }
 import ./visit_rules
@@ -207,6 +209,12 @@ pub State is saved_state.Stored {
     )
     proved require kept_walks
 
+    kept_losses = tx.keeps_rule(
+      "on its own day, a route gains no pond",
+      visit_rules.todays_routes_gain_nothing(before, after, today),
+    )
+    proved require kept_losses
+
     tx.guard_rule(
       "a new visit is within the farm's limits",
       visit_rules.new_visits_have_room(before, after, today),
@@ -223,6 +231,8 @@ pub State is saved_state.Stored {
       proved require every id: Text {
         if not is_astray(before, id, today) { not is_astray(after, id, today) }
       }
+
+      proved require every id: Text { has_todays_ponds(before, after, id, today) }
 
       proved require every id: Text {
         every other: Text {

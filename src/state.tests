@@ -174,6 +174,28 @@ test "a route that may have been walked is remembered" {
   })).contains("walked")
 }
 
+fn clear_a(edit db: State, todays_route: List<Text>) {
+  db.quarantines.remove("a")
+  for id in ["soon", "hers"] { amend(edit db, id, it => it.route.insert(0, "a")) }
+  amend(edit db, "today", it => { it = it.rerouted(todays_route, march(5)) })
+}
+
+test "on its own day, a route gains no pond, and keeps those that stay open" {
+  expect broken_rule(:keeper, db => clear_a(edit db, ["c", "d"])) == ""
+  expect broken_rule(:keeper, db => clear_a(edit db, ["a", "c", "d"])).contains("gains no pond")
+  expect broken_rule(:keeper, db => clear_a(edit db, ["c"])).contains("upcoming route")
+}
+
+test "a visit that's booked for today starts with every open pond" {
+  var before = sample_state()
+  before.visits.remove("today")
+  id = each("new", "hers")
+  expect broken_rule_from(before, :dealer, db => db.visits.put(id, visit_by("ann", 5, ["c", "d"])))
+    == ""
+  expect broken_rule_from(before, :dealer, db => db.visits.put(id, visit_by("ann", 5, ["c"])))
+    .contains("upcoming route")
+}
+
 // Adds visits from April on, with a day for each.
 fn add_visits(edit db: State, dealer: Str, count: Int, status: VisitStatus) {
   for i in 0..count {

@@ -64,6 +64,15 @@ pub fn walked_routes_are_kept(before: State, after: State, today: Date) -> Bool 
   })
 }
 
+// The dealer may have set out, and would bring their boots from any pond to the one that joined.
+pub fn todays_routes_gain_nothing(before: State, after: State, today: Date) -> Bool {
+  after.visits.all_changes(before.visits, (_, old_visit, new_visit) => {
+    (some(earlier), some(stored)) = (old_visit, new_visit) else return true
+    (was, now) = (opened(earlier), opened(stored))
+    was.day != today or now.route.all(id => was.route.has(id))
+  })
+}
+
 // Only a new visit is tested, so a farm that's over a limit can still replan and cancel.
 pub fn new_visits_have_room(before: State, after: State, today: Date) -> Bool {
   after.visits.all_changes(before.visits, (_, old_visit, new_visit) => {
@@ -80,22 +89,46 @@ pub fn routes_are_safe(before: State, after: State, today: Date) -> Bool {
     and after.moves.all_changes(before.moves, (_, _, _) => false)
     and after.quarantines.all_changes(before.quarantines, (_, _, _) => false)
   if is_same_farm {
-    return after.visits.all_changes(before.visits, (_, _, visit) => {
-      visit is not some(stored) or is_safe(after, closures.restrictions(after), opened(stored))
+    return after.visits.all_changes(before.visits, (id, _, row) => {
+      visit = opened(row else return true)
+      restrictions = closures.restrictions(after)
+      is_safe(after, restrictions, visit, choices(before, restrictions, id, visit, today))
     })
   }
 
-  restrictions = closures.restrictions(after)
-  upcoming = after.visits.all_by(it => it.booked_day).from(today.day_number()).values()
-  upcoming.all(stored => is_safe(after, restrictions, opened(stored)))
+  (were_closed, restrictions) = (closures.restrictions(before), closures.restrictions(after))
+  upcoming = after.visits.all_by(it => it.booked_day).from(today.day_number()).to_list()
+  upcoming.all(((id, stored)) => {
+    visit = opened(stored)
+    is_safe(after, restrictions, visit, choices(before, were_closed, id, visit, today))
+  })
 }
 
-fn is_safe(db: State, restrictions: Restrictions, visit: Visit) -> Bool {
-  if visit.status is not :booked { return visit.route.is_empty() }
-  open = visit.wanted.filter(id => {
-    db.ponds.get(id)?.is_on_tour == true and not is_restricted(restrictions, id, visit.day)
-  })
+// The ponds that a visit's route should have after a change, if they're open then.
+fn choices(
+  before: State,
+  were_closed: Restrictions,
+  id: Str,
+  visit: Visit,
+  today: Date,
+) -> List<Text> {
+  if visit.day == today and before.visits.get(id) is some(earlier) {
+    was = opened(earlier)
+    if was.day == today { return open_among(was.route, before, were_closed, today) }
+  }
 
+  visit.wanted
+}
+
+fn open_among(ids: [Text], db: State, restrictions: Restrictions, day: Date) -> List<Text> {
+  ids.filter(
+    id => db.ponds.get(id)?.is_on_tour == true and not is_restricted(restrictions, id, day)
+  )
+}
+
+fn is_safe(db: State, restrictions: Restrictions, visit: Visit, choices: [Text]) -> Bool {
+  if visit.status is not :booked { return visit.route.is_empty() }
+  open = open_among(choices, db, restrictions, visit.day)
   if visit.route.sorted() != open.sorted() { return false }
   ranks = visit.route.map(id => db.pond(id).rank)
   ranks == ranks.sorted() and Set.of(ranks).size == ranks.size
