@@ -32,14 +32,15 @@ A pond is *restricted* on a day if, on or before that day, a quarantine that has
 ### Routes
 - A route runs from the most protected pond to the least. No two ponds have the same rank.
 - No upcoming route has a restricted pond on it, even if it was requested from an old screen.
-- An upcoming route has every pond that the dealer asked for and that's open on the day, and no others.
+- Before its day, a route has every pond that the dealer asked for and that's open on that day, and no others.
+- On its own day, a route only loses ponds. It starts with those that were open at midnight, or when the visit was booked for that day, if that's later. Nothing that reopens a pond adds it, even one that was closed by mistake. The route still follows the ranking.
 - A dealer has one visit on a day at most, since a second would take their boots back up the ranking. One that was canceled on its day still counts, if its route had a pond at any time that day. Not even the keeper can let them start again.
 - Nobody but its dealer changes a visit's day, ponds or note.
 - Once it's canceled or its day is over, a visit never changes.
 
 ## Other rules
 - Days are the farm's, in Japan, wherever the reader is. Today's visits count as upcoming until midnight.
-- If the server's clock is set back, a pass that's upcoming again loses the ponds that closed meanwhile. It gains those that reopened, and its dealer is mailed, only at the farm's next change.
+- If the server's clock is set back, a pass that's upcoming again loses the ponds that closed meanwhile. Its dealer is mailed, and a later day's pass gains the ponds that reopened, only at the farm's next change.
 - A new pond starts as the least protected. No two ponds share a name.
 - A pond is never deleted, since moves and visits refer to it. The keeper takes it off the tour instead, which closes it to dealers, and its fish are still traced.
 - A move can be recorded late, but not before its day.
@@ -48,9 +49,9 @@ A pond is *restricted* on a day if, on or before that day, a quarantine that has
 - Boots close no pond. The keeper is shown whose boots were where, and decides for herself.
 - A visit can be requested for today, or up to 365 days ahead. A request needs no approval, and gets its route at once.
 - The farm takes 2,000 upcoming visits, so that a quarantine can trim them all at once. A dealer can have 40 of those, and 200 counting the canceled visits whose day hasn't passed.
-- A dealer may ask for a pond that's closed, as long as another that they ask for is open. It's left off the route, and joins it if it reopens by the day.
+- A dealer may ask for a pond that's closed, as long as another that they ask for is open. It's left off the route, and joins it if it reopens before the day. Neither the planner nor the pass promises that for today.
 - A visit stays booked even if every pond on it closes, or its dealer is disabled.
 - A dealer can change or cancel a visit until the day before. On the day, only the keeper can cancel it. Canceling before the day frees it for a new request.
-- A quarantine's screen lists the dealers whose route had a traced pond on or after the day that it was exposed. Every route that a visit had on its own day counts, even if it was then trimmed or canceled. It also names the ponds that they may have gone on to, including any that joined the route afterward.
+- A quarantine's screen lists the dealers whose route had a traced pond on or after the day that it was exposed. Every route that a visit had on its own day counts, even if it was then trimmed or canceled. It also names the ponds that they may have gone on to, by any of those routes.
 - That screen also lists the fish that left a traced pond in the 14 days before it was exposed, for a pond that isn't traced.
-- When the farm changes a route or cancels a visit, its dealer is mailed a link to the pass. The mail goes two minutes after the last such change, and names no pond.
+- When the farm changes a route or cancels a visit, its dealer is mailed a link to the pass. The mail goes two minutes after the last such change, and names no pond. A change that leaves a route as it was sends none.

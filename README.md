@@ -22,7 +22,8 @@ NOTES.md has the rules. In the code, start with src/tracing.stet, src/restrictio
 - The compiler also checks that visits and quarantines' reasons are opened nowhere but in src/access.stet, the saving rules and the indexes. Any query can read those indexes, which have each visit's dealer and day, and whether it's booked.
 
 **Proved of every mutation,** including any that's added later, and checked on every change as well
-- An upcoming route is saved with just the open ponds that were asked for, each once, from the most protected to the least. So no old screen can put a restricted pond on one. The proof is that no change saves a wrong route or makes a right one wrong, so it doesn't cover a past visit that's upcoming again because the server's clock was set back. Its pass is still trimmed, as above.
+- An upcoming route is saved with only open ponds, each once, from the most protected to the least. So no old screen can put a restricted pond on one. Before its day, and when it's booked for today, it has just the open ponds that were asked for. The proof is that no change saves a wrong route or makes a right one wrong, so it doesn't cover a past visit that's upcoming again because the server's clock was set back. Its pass is still trimmed, as above.
+- On its own day, neither a route nor its pass gains a pond, and it keeps those that stay open until it's canceled.
 - No two ponds come to share a rank, and none is removed. A new move, quarantine or request refers only to saved ponds. A new release also checks the ranks, moves and quarantines that it starts with.
 - Only a keeper sets, changes or lifts a quarantine, edits or ranks a pond, or removes a move. Only the staff record a move.
 - Only a dealer books a visit, in their own name. Only they change its day, ponds or note, and only until the day before.
@@ -39,7 +40,7 @@ NOTES.md has the rules. In the code, start with src/tracing.stet, src/restrictio
 - That the checks on every change let a valid one through. Also that a valid call is accepted, where that isn't proved above, as for clearing a pond.
 - That a pond is ranked where the keeper put it, and that an edit of a pond, a quarantine or a visit saves what was typed.
 - That no other reply tells a dealer about another's visits, why a pond is closed, or where fish were moved. A dealer can still notice which ponds close together.
-- That a dealer's list has all their passes, and that a pass names the ponds that were added on its day.
+- That a dealer's list has all their passes, and that a pass names the ponds that were left out.
 - What the staff are shown of a trace, a clearing and the dealers' boots, the mail, accounts, and everything that the page shows.
 - Races, lost replies, crashes and restarts.
 

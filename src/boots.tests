@@ -48,7 +48,7 @@ test "a dealer who came this morning is listed, though their visit is trimmed or
   })
 }
 
-test "a pond that joined the route after the exposed one left it is where they went next" {
+test "a pond that reopens after the exposed one left the route isn't where they went next" {
   play(() => {
     farm = open_farm()
     farm.quarantine("Valley", february(20))
@@ -56,7 +56,7 @@ test "a pond that joined the route after the exposed one left it is where they w
     farm.quarantine("Mill", february(20))
     farm.clear("Valley")
     tab = farm.keeper.open_tab("/quarantines/{farm.id("Mill")}")
-    expect tab.texts(css(".visitors li small")) == ["Their route had Mill, and went on to Valley."]
+    expect tab.texts(css(".visitors li small")) == ["Their route had Mill."]
   })
 }
 

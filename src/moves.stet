@@ -78,11 +78,11 @@ export mutation record(staff: Staff, edit db: State, edit tx: Tx, entry: NewMove
     fail calls.invalid("That day hasn't come yet. Record a move once it's made.", field: "day")
   }
 
-  before = closures.restrictions(db)
+  before = closures.grounds(db)
   move = Move { from, to, day }
   db.moves.insert(tx.new_id(), LoggedMove { move, fish_count, note, recorder_id: tx.user_id })
-  replan(staff, edit db, edit tx)
-  closed_only_by(closures.restrictions(db), before, db, calendar.today(tx.now))
+  replan(staff, edit db, edit tx, before)
+  closed_only_by(closures.restrictions(db), before.restrictions, db, calendar.today(tx.now))
 }
 
 // `freed` names the ponds that are closed only because of this move.
@@ -111,8 +111,9 @@ export mutation remove(staff: Staff, edit db: State, edit tx: Tx, seen: Seen<Rem
 
   access.permit(tx.role, :remove_moves)
   seen.check_unchanged(removal_of(db, seen.value.id, calendar.today(tx.now)))
+  before = closures.grounds(db)
   db.moves.remove(seen.value.id)
-  replan(staff, edit db, edit tx)
+  replan(staff, edit db, edit tx, before)
 }
 
 fn closed_only_by(wider: Restrictions, narrower: Restrictions, db: State, day: Date) -> List<Text> {

@@ -14,8 +14,7 @@ pub type Status = state.VisitStatus
 
 pub data Stop { key id: Text, name: Text, variety: Variety, about: Text }
 
-// `left_out` names the ponds that were asked for and are closed. It never says why. `joined`
-// names those on the route that weren't on one that the dealer may have set out by.
+// `left_out` names the ponds that were asked for and aren't on the route. It never says why.
 pub data Pass {
   key id: Text,
   dealer: Text,
@@ -25,7 +24,6 @@ pub data Pass {
   is_past: Bool,
   route: List<Stop>,
   left_out: List<Text>,
-  joined: List<Text>,
   may_change: Bool,
   may_cancel: Bool,
 }
@@ -74,13 +72,9 @@ pub fn shown(db: State, grounds: Grounds, user: User, now: Moment, id: Str) -> P
   today = calendar.today(now)
 
   // The saved route is out of date if the farm changed while a wrong clock made this visit look
-  // past. No pond is added here, since the keeper's list of boots goes by what's saved.
+  // past. No pond is added here, since a route gains none on its own day.
   route = if visit.day < today { copy visit.route } else { grounds.route(visit.route, visit.day) }
-  closed = visit.wanted.filter(pond_id => not route.has(pond_id))
-  joined = route.filter(pond_id => {
-    visit.earlier_routes.any(earlier => not earlier.is_empty() and not earlier.has(pond_id))
-  })
-
+  left_out = visit.wanted.filter(pond_id => not route.has(pond_id))
   Pass {
     id,
     dealer: account.name_of(db, dealer_id),
@@ -89,8 +83,7 @@ pub fn shown(db: State, grounds: Grounds, user: User, now: Moment, id: Str) -> P
     status: visit.status,
     is_past: visit.day < today,
     route: route.map(pond_id => stop(db, pond_id)),
-    left_out: if visit.status is :booked { db.pond_names(closed) } else { [] },
-    joined: db.pond_names(joined),
+    left_out: if visit.status is :booked { db.pond_names(left_out) } else { [] },
     may_change: access.visit_refusal(user, dealer_id, visit, today, :change) is none,
     may_cancel: access.visit_refusal(user, dealer_id, visit, today, :cancel) is none,
   }

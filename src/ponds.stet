@@ -58,8 +58,9 @@ export mutation add(staff: Staff, edit db: State, edit tx: Tx, details: Details)
   id = tx.new_id()
   check_name_is_free(db, id, details.name)
   last_rank = db.ponds.all().values().map(pond => pond.rank).max() else -1
+  before = closures.grounds(db)
   db.ponds.insert(id, details.at_rank(last_rank + 1))
-  replan(staff, edit db, edit tx)
+  replan(staff, edit db, edit tx, before)
   id
 }
 
@@ -74,8 +75,9 @@ export mutation update(
   saved = find(db, id)
   details = change.over(Details(saved))
   check_name_is_free(db, id, details.name)
+  before = closures.grounds(db)
   db.ponds.put(id, details.at_rank(saved.rank))
-  replan(staff, edit db, edit tx)
+  replan(staff, edit db, edit tx, before)
   details
 }
 
@@ -90,6 +92,7 @@ export mutation rank(staff: Staff, edit db: State, edit tx: Tx, id: Text, above:
     none => ranking.size
   }
 
+  before = closures.grounds(db)
   ranking.insert(place, id)
   for rank, pond_id in ranking {
     invariant every i in 0..rank { db.ponds.row(ranking[i])?.rank == i }
@@ -98,7 +101,7 @@ export mutation rank(staff: Staff, edit db: State, edit tx: Tx, id: Text, above:
     _ = db.ponds.update(pond_id, pond => { pond.rank = rank })
   }
 
-  replan(staff, edit db, edit tx)
+  replan(staff, edit db, edit tx, before)
 }
 
 // For an id that came from a caller.

@@ -105,8 +105,9 @@ export mutation set(staff: Staff, edit db: State, edit tx: Tx, pond_id: Text, te
     )
   }
 
+  before = closures.grounds(db)
   db.quarantines.insert(pond_id, terms.saved(tx.now))
-  replan(staff, edit db, edit tx)
+  replan(staff, edit db, edit tx, before)
 }
 
 // To correct the date by clearing the pond and starting again would open it for a moment.
@@ -122,8 +123,9 @@ export mutation change(
 
   access.permit(tx.role, :quarantine)
   terms = change.over(terms_of(staff, find(db, pond_id)))
+  before = closures.grounds(db)
   db.quarantines.put(pond_id, terms.saved(tx.now))
-  replan(staff, edit db, edit tx)
+  replan(staff, edit db, edit tx, before)
   terms
 }
 
@@ -166,6 +168,7 @@ export mutation clear(staff: Staff, edit db: State, edit tx: Tx, seen: Seen<Clea
   pond_id = seen.value.pond_id
   seen.check_unchanged(clearing(db, pond_id, tx.now))
   quarantine = find(db, pond_id)
+  before = closures.grounds(db)
   db.quarantines.remove(pond_id)
   db.cleared.insert(tx.new_id(), ClearedQuarantine {
     pond_id,
@@ -173,5 +176,5 @@ export mutation clear(staff: Staff, edit db: State, edit tx: Tx, seen: Seen<Clea
     cleared_on: calendar.today(tx.now),
   })
 
-  replan(staff, edit db, edit tx)
+  replan(staff, edit db, edit tx, before)
 }

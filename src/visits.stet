@@ -142,7 +142,7 @@ fn check_day(db: State, tx: Tx, visit_id: Str, day: Date) {
 }
 
 // The page never sends a route. It's planned from the farm as it is now, whatever the dealer's
-// screen showed, and a pond that's closed stays in `wanted` in case it reopens.
+// screen showed, and a pond that's closed stays in `wanted` in case it reopens before the day.
 fn planned(db: State, request: Request) -> Visit {
   claim succeeds == any pond in request.wanted { farm_of(db).is_open(pond, request.day) }
   claim if succeeds { is_as_asked(db, result, request) }

@@ -25,7 +25,7 @@ view PassScreen(id: Text) at "/visits/{id}" in Shell {
       </header>
       <div class="stack body">
         match @pass.status {
-          :booked => <Itinerary pass={@pass}/>
+          :booked => <Itinerary pass={@pass} is_today={@pass.day == @me.today}/>
           :canceled_by_dealer => <p class="alert">"{@pass.dealer} canceled this visit."</p>
           :canceled_by_farm(why) => <p class="alert danger">
             "The farm canceled this visit. {why}"
@@ -47,21 +47,19 @@ view PassScreen(id: Text) at "/visits/{id}" in Shell {
   </div>
 }
 
-view Itinerary(pass: Pass) {
+view Itinerary(pass: Pass, is_today: Bool) {
   if pass.is_past {
     <p class="alert">"This visit is over."</p>
+  } else if pass.route.is_empty() and is_today {
+    <p class="alert danger">"No pond is left on today's route."</p>
   } else if pass.route.is_empty() {
     <p class="alert danger">"Every pond on this visit is closed for now."</p>
-  } else if not pass.joined.is_empty() {
-    <p class="alert danger joined">
-      "Added today: {locale.list(pass.joined)}. If you've already been to another pond, ask the keeper before you go there."
-    </p>
   }
   <RouteList route={pass.route} has_details/>
   if not pass.is_past {
-    <LeftOut names={pass.left_out}/>
+    <LeftOut names={pass.left_out} is_today={is_today}/>
     <p class="muted">
-      "The route can change, so look again when you arrive. Then walk it in order, and never go back up the list, even to a pond that has just joined it."
+      "The route can change, so look again when you arrive. Then walk it in order, and never go back up the list."
     </p>
   }
   if not pass.note.is_blank() { <p class="note">"Note: {pass.note}"</p> }

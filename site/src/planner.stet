@@ -46,7 +46,7 @@ pub view Planner(edit request: Draft<Request>, tour: [TourPond], today: Date, ch
         <p class="muted">"Choose some ponds, and we'll put them in the safest order."</p>
       }
       <RouteList route={@route}/>
-      <LeftOut names={@left_out}/>
+      <LeftOut names={@left_out} is_today={@day == today}/>
       if @request.day.value() == today {
         <p class="muted">"That's today in Japan, so you won't be able to change this afterward."</p>
       }
@@ -65,12 +65,15 @@ view PondChoice(pond: TourPond, day: Date) {
   </span>
 }
 
-pub view LeftOut(names: [Text]) {
-  if not names.is_empty() {
-    <p class="alert warning left-out">
+pub view LeftOut(names: [Text], is_today: Bool) {
+  if names.is_empty() { return }
+  <p class="alert warning left-out">
+    if is_today {
+      "Left out: {locale.list(names)}. A route gains no ponds on its own day."
+    } else {
       "Left out while closed: {locale.list(names)}. Any that reopens in time will join the route."
-    </p>
-  }
+    }
+  </p>
 }
 
 fn is_closed(pond: TourPond, day: Date) -> Bool { pond.closed_from is some(first) and first <= day }
