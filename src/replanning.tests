@@ -1,6 +1,6 @@
 import calls { Edit, Seen }
 import tasks
-import server/scenarios { checkpoint, kill, move_clock, start, wait }
+import server/scenarios { checkpoint, kill, move_clock, start, stored_rows, wait }
 import ./account { joined }
 import ./farm { february, open_farm, pond_names }
 import ./main { play }
@@ -146,6 +146,37 @@ test "a pass follows what changed while the server's clock was a day ahead" {
     expect not pass.is_past and pass.route.map(stop => stop.name) == ["Valley", "Spring"]
     expect pass.left_out == ["Mill"]
     expect farm.keeper.send(Server.schedule.all())[0].route == "Valley → Spring"
+  })
+}
+
+type Place = Int where 0 <= it <= 4
+type FarmChange = ranked(Place, above: Place?) | closed_and_reopened(Place)
+
+// A quarantine writes every visit that it trims, so only a limit on each keeps it from being
+// refused. That leaves room for the route as booked, and for where the dealer may have walked.
+test "however often today's route changes, the saved visit stays under three times its first size" (
+  changes: [FarmChange; 6],
+) {
+  set_time_limit(2m)
+  play(() => {
+    farm = open_farm()
+    _ = farm.book(joined("ann"), march(1), pond_names)
+    first_size = stored_rows("visits")[0].value.size
+    ids = pond_names.map(name => farm.id(name))
+    for change in changes {
+      match change {
+        :ranked(place, above) => if above != place {
+          farm.keeper.send(Server.ponds.rank(ids[place], above.map(it => copy ids[it])))
+        }
+        :closed_and_reopened(place) => {
+          farm.quarantine(pond_names[place], march(1))
+          farm.clear(pond_names[place])
+        }
+      }
+
+      for id in ids { farm.keeper.send(Server.ponds.rank(id, none)) }
+      expect stored_rows("visits")[0].value.size < 3 * first_size
+    }
   })
 }
 
