@@ -28,6 +28,7 @@ A pond is *restricted* on a day if, on or before that day, a quarantine that has
 - A move has no time of day, so two on one day count in both orders. Fish that left a pond on the day that it was quarantined or exposed are traced.
 - Clearing a pond lifts only the restrictions that came from it alone.
 - Only the keeper sets or lifts a quarantine.
+- Nothing that dealers have booked stops her setting one, however often today's routes have changed.
 
 ### Routes
 - A route runs from the most protected pond to the least. No two ponds have the same rank.

@@ -28,7 +28,7 @@ NOTES.md has the rules. In the code, start with src/tracing.stet, src/restrictio
 - Only a keeper sets, changes or lifts a quarantine, edits or ranks a pond, or removes a move. Only the staff record a move.
 - Only a dealer books a visit, in their own name. Only they change its day, ponds or note, and only until the day before.
 - No dealer comes to have two tours on one day, counting one that was canceled after they could have set out. At run time, only two booked visits are checked for.
-- Only the keeper cancels another's visit, or any visit on its day. A canceled or past visit never changes, and a route that's replaced on its own day is remembered.
+- Only the keeper cancels another's visit, or any visit on its day. A canceled or past visit never changes, and of a route that's replaced on its own day, it's remembered which ponds it had, and which came after which.
 
 **Only checked on every change,** which is refused if it would break one
 - Only the staff set someone else's name.
@@ -36,7 +36,7 @@ NOTES.md has the rules. In the code, start with src/tracing.stet, src/restrictio
 
 **Only tested**
 - Which day it is at the farm, and the counts of visits. The proofs use the same functions for those as the code does.
-- That the keeper can set a quarantine when 2,000 visits each ask for 150 ponds.
+- That the keeper can set a quarantine when 2,000 visits each ask for 150 ponds, or after 300 changes to 100 such routes on their day. Also that a visit doesn't keep growing as its route changes, and that one from an earlier release leads to the same list of boots.
 - That the checks on every change let a valid one through. Also that a valid call is accepted, where that isn't proved above, as for clearing a pond.
 - That a pond is ranked where the keeper put it, and that an edit of a pond, a quarantine or a visit saves what was typed.
 - That no other reply tells a dealer about another's visits, why a pond is closed, or where fish were moved. A dealer can still notice which ponds close together.

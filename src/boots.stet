@@ -4,7 +4,7 @@ import time { Date }
 import server/backend { Staff }
 import ./access
 import ./account
-import ./state { State }
+import ./state { State, Visit }
 import ./tracing { Trace, is_exposed }
 
 // `exposed` names the traced ponds, and `went_on_to` the others that may have come after one.
@@ -41,7 +41,7 @@ pub fn visitors(staff: Staff, db: State, traced: Trace, today: Date) -> List<Vis
     .to_list()
     .filter_map(((visit_id, stored)) => {
       visit = access.any_visit(staff, stored)
-      walked = after_contact(visit.earlier_routes + [visit.route], traced, visit.day)
+      walked = after_contact(visit, traced)
       if walked.is_empty() { return none }
       some(Visitor {
         visit_id,
@@ -53,18 +53,11 @@ pub fn visitors(staff: Staff, db: State, traced: Trace, today: Date) -> List<Vis
     })
 }
 
-// `routes` are those that a visit had on its day, in turn. Once a dealer has been at an exposed
-// pond, they may go on to any that they haven't passed, on that route or a later one.
-fn after_contact(routes: [List<Text>], traced: Trace, day: Date) -> List<Text> {
-  var walked = Set<Text>()
-  for at, route in routes {
-    first = route.find_where(id => is_exposed(traced, id, day)) else continue
-    passed = Set.of(route[..first])
-    for later in routes[at..] {
-      for id in later {
-        if not passed.has(id) { walked.add(id) }
-      }
-    }
+// The exposed ponds on any route that a visit had on its day, and those that came after one.
+fn after_contact(visit: Visit, traced: Trace) -> List<Text> {
+  var walked = Set.of(visit.trail.onward_from(id => is_exposed(traced, id, visit.day)))
+  if visit.route.find_where(id => is_exposed(traced, id, visit.day)) is some(first) {
+    for id in visit.route[first..] { walked.add(id) }
   }
 
   walked.map(id => copy id)

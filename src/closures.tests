@@ -338,3 +338,20 @@ test "a day's ponds come and go, and the boots are where the model says" with sc
     :ranked(3, above: 0),
   ])
 }
+
+// Boots go from one pond to another only by an order that the route had while both were on it.
+test "a day's ranking changes, and the boots are where the model says" with scenarios {
+  set_time_limit(2m)
+  play_history([
+    :quarantined(2, 0),
+    :ranked(0, above: none),
+    :requested(:bo, 0, [true; 5]),
+    :ranked(4, above: 1),
+    :quarantined(3, 0),
+    :ranked(1, above: none),
+    :quarantined(4, 0),
+    :canceled(0, :keeper),
+    :midnight,
+    :quarantined(1, 1),
+  ])
+}

@@ -77,7 +77,7 @@ pub spec fn is_tour(db: State, id: Str, dealer_id: Str, day: Date) -> Bool {
   db.visits.row(id)?.owner == dealer_id
     and inside(db.visits.row(id)) is some(visit)
     and visit.day == day
-    and (visit.status is :booked or any route in visit.earlier_routes { not route.is_empty() })
+    and (visit.status is :booked or not visit.trail.stops.is_empty())
 }
 
 // Whether these are two tours by one dealer on one day, which would take their boots back up the
@@ -95,6 +95,6 @@ pub spec fn is_rerouting(was: Visit, now: Visit, today: Date) -> Bool {
   now.day == was.day
     and now.wanted == was.wanted
     and now.note == was.note
-    and (every route in was.earlier_routes { now.earlier_routes.has(route) })
-    and (was.day != today or now.route == was.route or now.earlier_routes.has(was.route))
+    and now.trail.has_trail(was.trail)
+    and (was.day != today or now.route == was.route or now.trail.has_route(was.route))
 }

@@ -7,11 +7,13 @@ import server/saved_state
 import server/store
 import ../share/varieties { Variety }
 import ./calendar
+import ./old_visits { VisitV1 }
 import ./right_routes {
   are_on_one_day, has_todays_ponds, inside, is_astray, is_rerouting, is_upcoming,
 }
 import ./roles { Role }
 import ./tracing { Move }
+import ./trails { Trail }
 import ./visit_rules
 
 // A form shows the message that follows each `where`.
@@ -53,23 +55,37 @@ pub data Visit {
   note: Note,
   route: List<Text>,
   status: VisitStatus = :booked,
-  earlier_routes: List<List<Text>> = [],
+  trail: Trail = Trail {},
 }
 
-// Each route that's replaced on its own day is remembered in turn, since the dealer may have walked
-// it already.
+pub Visit is store.Row {
+  version = 2
+
+  fn upgrade(take old: VisitV1) -> Visit {
+    trail = old.trail()
+    Visit {
+      day: old.day,
+      wanted: old.wanted,
+      note: old.note,
+      route: old.route,
+      status: old.status,
+      trail,
+    }
+  }
+}
+
+// A route that's replaced on its own day goes on the trail, since the dealer may have walked it
+// already.
 pub fn Visit.rerouted(self, route: List<Text>, today: Date) -> Visit {
   claim result.route == route and result.status == @status and is_rerouting(self, result, today)
 
   var visit = Visit { ..self, route }
-  if @day == today { visit.earlier_routes.push(@route) }
+  if @day == today { visit.trail.add(@route) }
   visit
 }
 
 // A visit that was canceled on its day counts, since the dealer may have set out already.
-fn Visit.is_tour(self) -> Bool {
-  @status is :booked or @earlier_routes.any(route => not route.is_empty())
-}
+fn Visit.is_tour(self) -> Bool { @status is :booked or not @trail.stops.is_empty() }
 
 pub data VisitIndexes {
   dealer_day: store.Index<(Text, Date)>,
@@ -203,11 +219,10 @@ pub State is saved_state.Stored {
     )
     proved require kept_cancelings
 
-    kept_walks = tx.keeps_rule(
+    tx.guard_rule(
       "a route that may have been walked is remembered",
       visit_rules.walked_routes_are_kept(before, after, today),
     )
-    proved require kept_walks
 
     kept_losses = tx.keeps_rule(
       "on its own day, a route gains no pond",
@@ -225,14 +240,21 @@ pub State is saved_state.Stored {
       visit_rules.routes_are_safe(before, after, today),
     )
 
-    // No mutation puts a route wrong, gives a dealer two tours on one day, or gives two ponds one
-    // rank. These go by what NOTES.md says, and not by the code that the guards run.
+    // No mutation puts a route wrong, forgets one that may have been walked, gives a dealer two
+    // tours on one day, or gives two ponds one rank. These go by what NOTES.md says, and not by the
+    // code that the guards run.
     if not tx.skips_proof {
       proved require every id: Text {
         if not is_astray(before, id, today) { not is_astray(after, id, today) }
       }
 
       proved require every id: Text { has_todays_ponds(before, after, id, today) }
+
+      proved require every id: Text {
+        if inside(before.visits.row(id)) is some(was) and was.day == today {
+          inside(after.visits.row(id)) is some(now) and is_rerouting(was, now, today)
+        }
+      }
 
       proved require every id: Text {
         every other: Text {

@@ -42,7 +42,7 @@ fn sample_state() -> State {
   sample.visits.insert("today", visit_by("ann", 5, ["c", "d"]))
   sample.visits.insert("canceled", visit_by("ann", 11, []))
   amend(edit sample, "canceled", it => { it.status = :canceled_by_farm("Snow") })
-  amend(edit sample, "today", it => it.earlier_routes.push(["a", "c", "d"]))
+  amend(edit sample, "today", it => it.trail.add(["a", "d", "c"]))
   sample
 }
 
@@ -166,7 +166,9 @@ test "a canceled visit has no route, and stays canceled" {
 }
 
 test "a route that may have been walked is remembered" {
-  expect broken_rule(:hand, db => amend(edit db, "today", it => it.earlier_routes.clear()))
+  expect broken_rule(:hand, db => amend(edit db, "today", it => { it.trail = Trail {} }))
+    .contains("walked")
+  expect broken_rule(:hand, db => amend(edit db, "today", it => it.trail.stops[0].onward.remove(2)))
     .contains("walked")
   expect broken_rule(:keeper, db => amend(edit db, "today", it => {
     it.route = []

@@ -9,6 +9,7 @@ import ./closures
 import ./restrictions { Restrictions, is_restricted }
 import ./roles { Role }
 import ./state { State, Visit }
+import ./trails { Trail }
 
 pub fn past_is_untouched(before: State, after: State, today: Date) -> Bool {
   after.visits.all_changes(before.visits, (_, old_visit, new_visit) => {
@@ -59,9 +60,29 @@ pub fn walked_routes_are_kept(before: State, after: State, today: Date) -> Bool 
     (some(earlier), some(stored)) = (old_visit, new_visit) else return true
     (was, now) = (opened(earlier), opened(stored))
     was.day != today
-      or (was.earlier_routes.all(route => now.earlier_routes.has(route))
-        and (now.route == was.route or now.earlier_routes.has(was.route)))
+      or (keeps_trail(now.trail, was.trail)
+        and (now.route == was.route or has_route(now.trail, was.route)))
   })
+}
+
+fn keeps_trail(now: Trail, was: Trail) -> Bool {
+  for place, stop in was.stops {
+    kept = now.stops.get(place) else return false
+    if kept.pond != stop.pond or not kept.onward.has_all(stop.onward) { return false }
+  }
+
+  true
+}
+
+fn has_route(trail: Trail, route: [Text]) -> Bool {
+  var places = List<Int>()
+  for pond in route {
+    place = trail.stops.find_where(stop => stop.pond == pond) else return false
+    places.push(place)
+    if not places.all(sooner => trail.stops[sooner].onward.has(place)) { return false }
+  }
+
+  true
 }
 
 // The dealer may have set out, and would bring their boots from any pond to the one that joined.

@@ -204,7 +204,7 @@ spec fn is_as_asked(db: State, visit: Visit, request: Request) -> Bool {
   visit.status is :booked
     and visit.day == request.day
     and visit.note == request.note
-    and visit.earlier_routes.is_empty()
+    and visit.trail.stops.is_empty()
     and every pond: Text {
       visit.wanted.has(pond) == (request.wanted.has(pond) and db.ponds.has(pond))
     }
