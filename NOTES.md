@@ -19,7 +19,7 @@ A pond is *restricted* on a day if, on or before that day, a quarantine that has
 
 - Dealers join by invitation only. Accounts that were made without one keep working.
 - Only the keeper lets a disabled account back in. So only she withdraws its invitation, which frees its address for a new one.
-- A dealer learns nothing about another dealer's visits.
+- A dealer learns nothing about another dealer's visits, except that a day or the farm is full.
 - A dealer sees that a pond is closed, but is never told why, or where fish were moved.
 
 ### Tracing
@@ -50,6 +50,7 @@ A pond is *restricted* on a day if, on or before that day, a quarantine that has
 - Boots close no pond. The keeper is shown whose boots were where, and decides for herself.
 - A visit can be requested for today, or up to 365 days ahead. A request needs no approval, and gets its route at once.
 - The farm takes 2,000 upcoming visits, so that a quarantine can trim them all at once. A dealer can have 40 of those, and 200 counting the canceled visits whose day hasn't passed.
+- The farm takes 100 booked visits for one day. Beyond that, a request or a change of day is refused because the day is full. Visits that are booked already stay, and can still be changed.
 - A dealer may ask for a pond that's closed, as long as another that they ask for is open. It's left off the route, and joins it if it reopens before the day. Neither the planner nor the pass promises that for today.
 - A visit stays booked even if every pond on it closes, or its dealer is disabled.
 - A dealer can change or cancel a visit until the day before. On the day, only the keeper can cancel it. Canceling before the day frees it for a new request.

@@ -27,6 +27,7 @@ NOTES.md has the rules. In the code, start with src/tracing.stet, src/restrictio
 - No two ponds come to share a rank, and none is removed. A new move, quarantine or request refers only to saved ponds. A new release also checks the ranks, moves and quarantines that it starts with.
 - Only a keeper sets, changes or lifts a quarantine, edits or ranks a pond, or removes a move. Only the staff record a move.
 - Only a dealer books a visit, in their own name. Only they change its day, ponds or note, and only until the day before.
+- No visit is booked for a day that has 100, or moved to one.
 - No dealer comes to have two tours on one day, counting one that was canceled after they could have set out. At run time, only two booked visits are checked for.
 - Only the keeper cancels another's visit, or any visit on its day. A canceled or past visit never changes, and of a route that's replaced on its own day, it's remembered which ponds it had, and which came after which.
 

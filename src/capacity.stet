@@ -6,6 +6,8 @@ import ./state { State }
 
 pub const most_for_the_farm = 2_000
 
+pub const most_for_a_day = 100
+
 // These keep one dealer from taking all the room, and from filling the store with canceled visits.
 pub const most_for_a_dealer = 40
 pub const most_with_canceled = 200
@@ -44,3 +46,16 @@ pub fn Load.check_room(self) {
 }
 
 pub spec fn Load.has_room(self) -> Bool { @farm < 2_000 and @dealer < 40 and @with_canceled < 200 }
+
+pub fn booked_on(db: State, day: Date) -> Int {
+  db.visits.count_by(it => it.booked_day, day.day_number())
+}
+
+// For a visit that isn't booked for that day yet.
+pub fn check_room_on(db: State, day: Date) {
+  claim succeeds == (booked_on(db, day) < 100)
+
+  if booked_on(db, day) >= most_for_a_day {
+    fail calls.invalid("That day is full. Please choose another.", field: "day")
+  }
+}

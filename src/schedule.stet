@@ -3,6 +3,7 @@ import fields
 import time { Date }
 import server/backend { Now, Staff, User }
 import ./calendar
+import ./capacity
 import ./closures
 import ./passes
 import ./passes { Pass }
@@ -27,7 +28,7 @@ pub data Overview {
 export query overview(staff: Staff, now: Now, db: State) -> Overview {
   (user, today) = (User.of_staff(staff), calendar.today(now))
   (ids, grounds) = (db.upcoming(today), closures.grounds(db))
-  todays_count = db.visits.count_by(it => it.booked_day, today.day_number())
+  todays_count = capacity.booked_on(db, today)
   (todays, later) = (ids[..todays_count], ids[todays_count..])
   Overview {
     pond_count: db.ponds.size(),

@@ -235,6 +235,10 @@ pub State is saved_state.Stored {
       visit_rules.new_visits_have_room(before, after, today),
     )
 
+    kept_days =
+      tx.keeps_rule("no visit is added to a full day", visit_rules.days_have_room(before, after))
+    proved require kept_days
+
     tx.guard_rule(
       "an upcoming route has just its open ponds, the most protected first",
       visit_rules.routes_are_safe(before, after, today),

@@ -222,6 +222,34 @@ test "a new visit is within the farm's limits, which don't count the past" {
   expect rule == if places_left == 0 { "a new visit is within the farm's limits" } else { "" }
 }
 
+// Adds other dealers' visits on March 10, which has Ann's already.
+fn sample_with_busy_day(count: Int) -> State {
+  var sample = sample_state()
+  for i in 1..count {
+    sample.visits.insert("{i}", visit_by("dealer {i}", 10, ["c", "d"]))
+  }
+
+  sample
+}
+
+test "no visit is booked for a day that has 100, or moved to it" {
+  (count, id) = (each(99, 100), each("new", "hers"))
+  var before = sample_with_busy_day(count + 1)
+  amend(edit before, "hers", it => { it.day = march(20) })
+  rule = broken_rule_from(before, :dealer, db => db.visits.put(id, visit_by("ann", 10, ["c", "d"])))
+  expect rule == if count == 100 { "no visit is added to a full day" } else { "" }
+}
+
+test "a visit on a day that's over its limit can still be changed or canceled" {
+  before = sample_with_busy_day(280)
+  expect broken_rule_from(
+    before,
+    :dealer,
+    db => amend(edit db, "hers", it => ask_for_something_else(edit it)),
+  ) == ""
+  expect broken_rule_from(before, :dealer, db => cancel(edit db, "hers", :canceled_by_dealer)) == ""
+}
+
 test "a farm that's over its limits can still cancel a visit" {
   var before = sample_state()
   add_visits(edit before, "ann", 2_001, :booked)

@@ -105,6 +105,15 @@ pub fn new_visits_have_room(before: State, after: State, today: Date) -> Bool {
   })
 }
 
+// Only a visit that comes to a day is tested, so those on a day that's over the limit can stay.
+pub fn days_have_room(before: State, after: State) -> Bool {
+  after.visits.all_new_values(
+    before.visits,
+    it => opened(it).day,
+    day => capacity.booked_on(after, day) <= capacity.most_for_a_day,
+  )
+}
+
 pub fn routes_are_safe(before: State, after: State, today: Date) -> Bool {
   is_same_farm = after.ponds.all_changes(before.ponds, (_, _, _) => false)
     and after.moves.all_changes(before.moves, (_, _, _) => false)

@@ -20,6 +20,7 @@ pub data Request { day: Date, wanted: List<Text>, note: Note }
 export mutation request(_: User, edit db: State, edit tx: Tx, request: Request) -> Text {
   // A dealer is refused only for the day, for lack of room, or if none of the ponds is open.
   spec has_room = capacity.load(old db, old tx.user_id, calendar.today(old tx.now)).has_room()
+    and capacity.booked_on(old db, request.day) < 100
   claim if succeeds { has_room }
   claim if old tx.role < Role.hand.rank()
       and has_room
@@ -41,6 +42,7 @@ export mutation request(_: User, edit db: State, edit tx: Tx, request: Request) 
   id = tx.new_id()
   check_day(db, tx, id, request.day)
   capacity.load(db, tx.user_id, calendar.today(tx.now)).check_room()
+  capacity.check_room_on(db, request.day)
   visit = planned(db, request)
   spec saved = visit
   db.visits.insert(id, Private(tx.user_id, visit))
@@ -79,6 +81,7 @@ export mutation change(
   (_, saved) = access.visit_to(:change, db, user, id, calendar.today(tx.now))
   wish = change.over(Request(saved))
   check_day(db, tx, id, wish.day)
+  if wish.day != saved.day { capacity.check_room_on(db, wish.day) }
   visit = planned(db, wish)
   db.visits.put(id, Private(tx.user_id, visit))
   prove identical(inside(db.visits.row(id)), some(visit))

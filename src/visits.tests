@@ -1,3 +1,5 @@
+import tasks
+import test_tabs { css }
 import server/scenarios { wait }
 import ./account { joined }
 import ./farm { canceling, february, open_farm }
@@ -68,6 +70,43 @@ test "a dealer can have 40 visits coming up, and still change them" {
     expect farm.book(ann, days[2], ["Mill"]) fails e and e.kind is :invalid
     wait(6h)
     expect farm.book(ann, days[2], ["Mill"]) succeeds
+  })
+}
+
+test "a day takes 100 visits, and one of those who race for the last place gets it" with test_tabs {
+  set_time_limit(5m)
+  play(() => {
+    farm = open_farm()
+    dealers = List.filled_by(102, i => joined("dealer{i}"))
+    ids = dealers[..99].map(dealer => farm.book(dealer, march(4), ["Mill"]))
+    (mover, request) = (dealers[99], farm.request(march(4), ["Mill"]))
+    moved_id = farm.book(mover, march(5), ["Mill"])
+    moving = Edit.of(mover.send(Server.visits.to_change(moved_id)), request)
+    replies = tasks.map_index(3, i => {
+      if i == 0 {
+        return mover.post_call(Server.visits.change(moved_id, moving))
+      }
+
+      dealers[99 + i].post_call(Server.visits.request(request))
+    })
+
+    expect replies.count(it => it.status() == 200) == 1
+    expect replies.count(it => it.contains("That day is full.")) == 2
+
+    // A visit that has its place can still change its ponds.
+    shown = dealers[0].send(Server.visits.to_change(ids[0]))
+    _ = dealers[0].send(Server.visits.change(ids[0], Edit.of(shown, farm.request(march(4), [
+      "Cedar",
+    ]))))
+
+    tab = joined("ann").open_tab("/plan")
+    tab.type("Day of your visit", "2027-03-04")
+    tab.click("Mill")
+    tab.click("Get my pass")
+    expect tab.texts(css(".day")) == ["Day of your visit That day is full. Please choose another."]
+    dealers[1].send(canceling(ids[1], march(4)))
+    tab.click("Get my pass")
+    expect tab.texts(css("h1")) == ["Thursday, March 4, 2027"]
   })
 }
 

@@ -11,7 +11,11 @@ for (const dealer of await invitedDealers(100)) {
 }
 
 const [late] = await invitedDealers(1);
+const dayIsFull = "That day is full. Please choose another.";
+assert.equal((await late.post("visits/request", { request: request(0) })).body.message, dayIsFull);
 const lateVisit = await late.send("visits/request", { request: request(1) });
+const change = { was: request(1), now: request(0) };
+assert.equal((await late.post("visits/change", { id: lateVisit, change })).body.message, dayIsFull);
 
 for (let i = 0; i < 300; i++) await keeper.send("ponds/rank", { id: ponds[i % ponds.length] });
 
@@ -33,7 +37,10 @@ async function expectEveryonesBoots(place) {
 
 await expectEveryonesBoots(0);
 
-// Each pond has been first, so boots could have gone from the last to close to any other.
-for (const pond of ponds.slice(1)) await quarantine(pond);
-await expectEveryonesBoots(ponds.length - 1);
+// Each pond has been first, so boots could have gone from the last that closes to any other.
+for (const pond of ponds.slice(1, -1)) await quarantine(pond);
+await expectEveryonesBoots(ponds.length - 2);
+
+await keeper.send("visits/cancel", { seen: { id: visits[0], day: day(0) } });
+await late.send("visits/request", { request: request(0) });
 process.exit();
