@@ -46,6 +46,31 @@ test "a move needs two ponds, and a day that has come" {
   })
 }
 
+test "a move with last year's date is refused beside the date" {
+  play(() => {
+    farm = open_farm()
+    farm.quarantine("Spring", february(28))
+    tab = invited("hana", :hand).0.open_tab("/moves")
+    record_by_form(tab, "Spring", "Mill", each("2026-03-01", "2026-09-01"))
+    expect tab.texts(css(".field-pair > :nth-child(3)"))
+      == ["Day of the move That's more than 180 days ago. Please check the month and year."]
+    expect farm.keeper.send(Server.moves.list()).is_empty()
+    tab.type("Day of the move", "2027-03-01")
+    tab.click("Record move")
+    expect farm.closed() == ["Spring", "Mill"]
+  })
+}
+
+test "a move can be recorded 180 days late, and is still traced once it's older" {
+  play(() => {
+    farm = open_farm()
+    farm.move("Spring", "Mill", Date.of(2026, 9, 2) else never)
+    wait(6h)
+    farm.quarantine("Spring", Date.of(2026, 8, 1) else never)
+    expect farm.closed() == ["Spring", "Mill"]
+  })
+}
+
 test "the day turns at midnight in Japan" {
   play(() => {
     farm = open_farm()
