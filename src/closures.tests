@@ -16,12 +16,14 @@ import ./visits
 type Pond = Int where 0 <= it <= 4
 type Ponds = [Bool; 5]
 type DaysAgo = Int where -1 <= it <= 4
+type LongAgo = Int where 179 <= it <= 182
 type DaysAhead = Int where -1 <= it <= 3
 type Pick = Int where 0 <= it <= 5  // This chooses among the rows that there are.
 type Person = ann | bo | hand | keeper
 
 type Event =
   | moved(Pond, Pond, DaysAgo)
+  | moved_long_ago(Pond, Pond, LongAgo)
   | move_removed(Pick)
   | quarantined(Pond, DaysAgo)
   | quarantined_ahead(Pond, DaysAhead)
@@ -143,15 +145,8 @@ fn accepts(call: fn() fails calls.CallError) -> Bool {
 fn apply(scene: Scene, edit model: Model, event: Event) {
   (farm, keeper, today) = (scene.farm, scene.farm.keeper, copy model.today)
   match event {
-    :moved(from, to, days_ago) => {
-      entry = farm.new_move(pond_names[from], pond_names[to], date(today - days_ago))
-      is_valid = from != to and days_ago >= 0
-      expect accepts(() => { _ = scene.client(:hand).send(Server.moves.record(entry)) }) == is_valid
-      if not is_valid { return }
-      ids = keeper.send(Server.moves.list()).map(it => it.id)
-      id = ids.first_where(id => not model.moves.any(it => it.id == id)) else panic("not listed")
-      model.moves.push(ModelMove { id, from, to, day: today - days_ago })
-    }
+    :moved(from, to, days_ago) => record(scene, edit model, from, to, days_ago)
+    :moved_long_ago(from, to, days_ago) => record(scene, edit model, from, to, days_ago)
     :move_removed(pick) => if not model.moves.is_empty() {
       move = model.moves.remove(pick % model.moves.size)
       keeper.send(Server.moves.remove(Seen.of(keeper.send(Server.moves.removal(move.id)))))
@@ -228,6 +223,17 @@ fn apply(scene: Scene, edit model: Model, event: Event) {
       start([])
     }
   }
+}
+
+fn record(scene: Scene, edit model: Model, from: Int, to: Int, days_ago: Int) {
+  day = model.today - days_ago
+  entry = scene.farm.new_move(pond_names[from], pond_names[to], date(day))
+  is_valid = from != to and 0 <= days_ago <= 180
+  expect accepts(() => { _ = scene.client(:hand).send(Server.moves.record(entry)) }) == is_valid
+  if not is_valid { return }
+  ids = scene.farm.keeper.send(Server.moves.list()).map(it => it.id)
+  id = ids.first_where(id => not model.moves.any(it => it.id == id)) else panic("not listed")
+  model.moves.push(ModelMove { id, from, to, day })
 }
 
 fn quarantine(farm: Farm, edit model: Model, pond: Int, since: Int) {

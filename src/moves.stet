@@ -2,6 +2,7 @@
 import calls
 import calls { Seen }
 import fields
+import time
 import time { Date }
 import server/backend { Now, Staff, Tx }
 import ./access
@@ -59,7 +60,7 @@ export mutation record(staff: Staff, edit db: State, edit tx: Tx, entry: NewMove
     == ((old db).ponds.has(entry.from)
       and (old db).ponds.has(entry.to)
       and entry.from != entry.to
-      and entry.day <= calendar.today(old tx.now))
+      and 0 <= time.days_between(entry.day, calendar.today(old tx.now)) <= 180)
   claim if succeeds {
     any id: Text {
       not (old db).moves.has(id)

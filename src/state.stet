@@ -1,5 +1,6 @@
 // What the server saves, and the rules that it follows. Rows are held in memory, and each change is
 // synced to a log on disk before the reply is sent.
+import time
 import time { Date }
 import server/members
 import server/private_rows { Private }
@@ -185,6 +186,17 @@ pub State is saved_state.Stored {
       tx.keeps_rule("staff record moves, and only the keeper removes one", staff_log_moves)
     proved require kept_moves
 
+    // A move with a slip in its year would fall before any quarantine, and never be traced. Those
+    // that are saved already may be any age.
+    today = calendar.today(tx.now)
+    moves_are_recent = moves.all_new_values(
+      before.moves,
+      it => it.move.day,
+      day => 0 <= time.days_between(day, today) <= 180,
+    )
+    kept_recent = tx.keeps_rule("a new move was made in the last 180 days", moves_are_recent)
+    proved require kept_recent
+
     keeper_quarantines = quarantines.all_changes(before.quarantines, (_, _, _) => is_keeper)
       and cleared.all_changes(before.cleared, (_, _, _) => is_keeper)
     kept_quarantines =
@@ -196,7 +208,6 @@ pub State is saved_state.Stored {
     kept_visits = tx.keeps_rule("a dealer books and changes only their own visits", own_visits)
     proved require kept_visits
 
-    today = calendar.today(tx.now)
     kept_past = tx.keeps_rule(
       "a past visit never changes",
       visit_rules.past_is_untouched(before, after, today),

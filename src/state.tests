@@ -98,6 +98,23 @@ test "staff record moves, and only the keeper removes one" {
   expect broken_rule(:hand, db => db.moves.put("a to b", logged("c", "a"))).contains("record moves")
 }
 
+fn logged_ago(days: Int) -> LoggedMove {
+  var row = logged("c", "a")
+  row.move.day = march(5).plus_days(-days) else never
+  row
+}
+
+test "a new move was made in the last 180 days, and an older one can stay or be removed" {
+  expect broken_rule(:hand, db => db.moves.put("new", logged_ago(each(0, 180)))) == ""
+  expect broken_rule(:hand, db => db.moves.put("new", logged_ago(each(-1, 181))))
+    .contains("180 days")
+
+  var before = sample_state()
+  before.moves.put("old", logged_ago(400))
+  expect broken_rule_from(before, :hand, db => db.moves.put("new", logged_ago(0))) == ""
+  expect broken_rule_from(before, :keeper, db => db.moves.remove("old")) == ""
+}
+
 test "only the keeper sets or lifts a quarantine" {
   other = each(Role.dealer, Role.hand)
   expect broken_rule(:keeper, db => db.quarantines.put("a", quarantine_from(3))) == ""
