@@ -44,7 +44,7 @@ A pond is *restricted* on a day if, on or before that day, a quarantine that has
 - If the server's clock is set back, a pass that's upcoming again loses the ponds that closed meanwhile. Its dealer is mailed, and a later day's pass gains the ponds that reopened, only at the farm's next change.
 - A new pond starts as the least protected. No two ponds share a name.
 - A pond is never deleted, since moves and visits refer to it. The keeper takes it off the tour instead, which closes it to dealers, and its fish are still traced.
-- A move can be recorded late, but not before its day.
+- A move can be recorded up to 180 days late, but not before its day. One that's dated earlier is refused beside the date, with a request to check the month and year. Older moves that are saved already stay, and are still traced.
 - A pond has one quarantine at a time. It can begin on any past day, or up to 21 days ahead, and the pond stays open until then.
 - A traced pond can't be cleared by itself. It reopens when every quarantine that reaches it has been cleared. To keep it closed for longer, the keeper gives it a quarantine of its own.
 - Boots close no pond. The keeper is shown whose boots were where, and decides for herself.

@@ -6,6 +6,8 @@ A visit planner for a koi farm in Niigata. Dealers choose a day and some ponds, 
 
 Open http://127.0.0.1:8081, sign in as that keeper, and add some ponds. Dealers join by invitation only, so invite one under People. The invitation's link is printed in the terminal, like all mail under `stet run`. Open it in another browser, choose a password, and sign in as that dealer. The keeper also gives out roles under People, and keepers can demote or disable each other. The server also starts with no settings, but then has no keeper. Running and testing it need Node 22.15 or later.
 
+A move can be recorded up to 180 days late. That catches a slip in the year, but not a smaller one. A move with the wrong month can still fall before a quarantine, and then isn't traced.
+
 NOTES.md has the rules. In the code, start with src/tracing.stet, src/restrictions.stet and src/routing.stet, which are the rules as plain functions. src/state.stet has what's saved, src/access.stet says who may do what, and the page is in site/.
 
 ## How sure each rule is
@@ -24,7 +26,7 @@ NOTES.md has the rules. In the code, start with src/tracing.stet, src/restrictio
 **Proved of every mutation,** including any that's added later, and checked on every change as well
 - An upcoming route is saved with only open ponds, each once, from the most protected to the least. So no old screen can put a restricted pond on one. Before its day, and when it's booked for today, it has just the open ponds that were asked for. The proof is that no change saves a wrong route or makes a right one wrong, so it doesn't cover a past visit that's upcoming again because the server's clock was set back. Its pass is still trimmed, as above.
 - On its own day, neither a route nor its pass gains a pond, and it keeps those that stay open until it's canceled.
-- No two ponds come to share a rank, and none is removed. A new move, quarantine or request refers only to saved ponds. A new release also checks the ranks, moves and quarantines that it starts with.
+- No two ponds come to share a rank, and none is removed. A new move, quarantine or request refers only to saved ponds. A new move is dated within the last 180 days. A new release also checks the ranks, moves and quarantines that it starts with.
 - Only a keeper sets, changes or lifts a quarantine, edits or ranks a pond, or removes a move. Only the staff record a move.
 - Only a dealer books a visit, in their own name. Only they change its day, ponds or note, and only until the day before.
 - No visit is booked for a day that has 100, or moved to one.

@@ -164,6 +164,7 @@ pub State is saved_state.Stored {
     State { names, ponds, moves, quarantines, cleared, visits } = after
     is_staff = tx.role >= Role.hand.rank()
     is_keeper = tx.role >= Role.keeper.rank()
+    today = calendar.today(tx.now)
 
     only_own_name = names.all_changes(before.names, (id, _, _) => id == tx.user_id or is_staff)
     tx.guard_rule("only staff can set someone else's name", only_own_name)
@@ -186,9 +187,7 @@ pub State is saved_state.Stored {
       tx.keeps_rule("staff record moves, and only the keeper removes one", staff_log_moves)
     proved require kept_moves
 
-    // A move with a slip in its year would fall before any quarantine, and never be traced. Those
-    // that are saved already may be any age.
-    today = calendar.today(tx.now)
+    // Only a new move is tested, so those that are saved may be any age.
     moves_are_recent = moves.all_new_values(
       before.moves,
       it => it.move.day,
