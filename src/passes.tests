@@ -195,3 +195,21 @@ test "the planner doesn't offer a pond that's off the tour, and isn't for the st
     expect farm.keeper.open_tab("/plan").is_visible("Only dealers can request a visit.")
   })
 }
+
+test "a dealer drops a pond that has left the tour" {
+  play(() => {
+    (farm, ann) = (open_farm(), joined("ann"))
+    id = farm.book(ann, march(4), ["Spring", "Mill"])
+    for name in ["Mill", "Lantern"] { farm.set_on_tour(name, false) }
+    tab = ann.open_tab("/visits/{id}/change")
+    expect tab.texts(css(".choice strong")) == ["Spring", "Cedar", "Mill", "Valley"]
+    expect tab.is_checked("Mill") and tab.texts(css(".closed strong")) == ["Mill"]
+    expect tab.is_visible("Closed that day") and not tab.received_text().contains("Lantern")
+
+    tab.click("Mill")
+    tab.click("Save")
+    expect shown_route(tab) == ["Spring"] and tab.count(css(".left-out")) == 0
+    farm.set_on_tour("Mill", true)
+    expect farm.route(id) == ["Spring"] and ann.send(Server.passes.one(id)).left_out.is_empty()
+  })
+}
