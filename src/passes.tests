@@ -4,7 +4,9 @@ import ./account { joined }
 import ./farm { canceling, february, open_farm, pond_names }
 import ./main { play }
 import ./ponds { Details, pond_named }
+import ./state { PondName }
 import ./tracing { march }
+import ./visits
 
 with scenarios, test_tabs
 
@@ -211,5 +213,37 @@ test "a dealer drops a pond that has left the tour" {
     expect shown_route(tab) == ["Spring"] and tab.count(css(".left-out")) == 0
     farm.set_on_tour("Mill", true)
     expect farm.route(id) == ["Spring"] and ann.send(Server.passes.one(id)).left_out.is_empty()
+  })
+}
+
+type PondUse = open | quarantined | off_tour
+
+// Spring is always open and asked for, so that there's a visit to save.
+test "the form for a visit has a tick for each of its ponds, and hides the others off the tour" (
+  others: [(Bool, PondUse); 4],
+) {
+  set_time_limit(2m)
+  play(() => {
+    (farm, ann) = (open_farm(), joined("ann"))
+    ponds = List.filled_by(5, i => if i == 0 { (true, PondUse.open) } else { others[i - 1] })
+    wanted = [0, 1, 2, 3, 4].filter(i => ponds[i].0).map(i => pond_names[i])
+    id = farm.book(ann, march(4), wanted)
+    _ = farm.book(ann, march(5), pond_names)
+    var shown = List<Text>(), closed = List<Text>()
+    for i, (is_wanted, use) in ponds {
+      name = PondName.of(pond_names[i]) else never
+      if use is :quarantined { farm.quarantine(name, march(1)) }
+      if use is :off_tour { farm.set_on_tour(name, false) }
+      if use is :off_tour and not is_wanted { continue }
+      shown.push(name)
+      if use is not :open { closed.push(name) }
+    }
+
+    tab = ann.open_tab("/visits/{id}/change")
+    expect tab.texts(css(".choice strong")) == shown and tab.texts(css(".closed strong")) == closed
+    expect shown.filter(name => tab.is_checked(name)) == wanted
+    for name in wanted[1..] { tab.click(name) }
+    tab.click("Save")
+    expect ann.send(Server.visits.to_change(id)).wanted == [farm.id("Spring")]
   })
 }
