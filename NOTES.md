@@ -52,6 +52,7 @@ A pond is *restricted* on a day if, on or before that day, a quarantine that has
 - The farm takes 2,000 upcoming visits, so that a quarantine can trim them all at once. A dealer can have 40 of those, and 200 counting the canceled visits whose day hasn't passed.
 - The farm takes 100 booked visits for one day. Beyond that, a request or a change of day is refused because the day is full. Visits that are booked already stay, and can still be changed.
 - A dealer may ask for a pond that's closed, as long as another that they ask for is open. It's left off the route, and joins it if it reopens before the day. Neither the planner nor the pass promises that for today.
+- The form for changing a visit shows any of its ponds that have left the tour, ticked and marked closed, so that the dealer can drop them. Other ponds that are off the tour stay hidden.
 - A visit stays booked even if every pond on it closes, or its dealer is disabled.
 - A dealer can change or cancel a visit until the day before. On the day, only the keeper can cancel it. Canceling before the day frees it for a new request.
 - A quarantine's screen lists the dealers whose route had a traced pond on or after the day that it was exposed. Every route that a visit had on its own day counts, even if it was then trimmed or canceled. It also names the ponds that they may have gone on to, by any of those routes.

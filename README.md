@@ -19,7 +19,7 @@ NOTES.md has the rules. In the code, start with src/tracing.stet, src/restrictio
 - Setting or re-dating a quarantine touches no other, and recording or removing a move touches no other. A valid new quarantine or move is accepted, and saved with the ponds and the day that were given.
 - A dealer's valid request is accepted if the counts of visits are under their limits, and saved as it was asked. Requesting, changing or canceling a visit touches no other visit, and nothing of the farm's.
 - A pass that isn't over is sent with just the open ponds of its saved route, from the most protected to the least, even if that route is out of date.
-- Looking up a pass by its id, or the form that changes it, tells a dealer nothing of another's visits. It shows nothing of the moves and quarantines but which of their own ponds are closed. A dealer's list of ponds has just those on the tour, and the day from which it calls one closed is right, and never in the past.
+- Looking up a pass by its id, or its request in order to change it, tells a dealer nothing of another's visits. It shows nothing of the moves and quarantines but which of their own ponds are closed. A dealer's list of ponds has just those on the tour, and when they change their own visit, the others that it asks for. The day from which it calls one closed is right, and never in the past.
 - Only a keeper enables an account, or withdraws the invitation of one that's disabled. That a new invitation or password doesn't get round that is only tested.
 - The compiler also checks that visits and quarantines' reasons are opened nowhere but in src/access.stet, the saving rules and the indexes. Any query can read those indexes, which have each visit's dealer and day, and whether it's booked.
 

@@ -21,6 +21,7 @@ test "each route keeps users apart" with scenarios {
     :shared("/_calls/account/join"),
     :shared("/_calls/reset/*"),
     :shared_reply("/_calls/tour/ponds"),
+    :shared_reply("/_calls/tour/ponds_to_change"),
     :shared_input("/_calls/visits/request", "wanted"),  // Any dealer may ask for any pond.
     :shared_input("/_calls/visits/request", "note"),    // This is free text, and finds nothing.
   ])

@@ -5,6 +5,7 @@ import ./farm { canceling, february, open_farm, pond_names }
 import ./main { play }
 import ./ponds { Details, pond_named }
 import ./state { PondName }
+import ./tour
 import ./tracing { march }
 import ./visits
 
@@ -207,6 +208,7 @@ test "a dealer drops a pond that has left the tour" {
     expect tab.texts(css(".choice strong")) == ["Spring", "Cedar", "Mill", "Valley"]
     expect tab.is_checked("Mill") and tab.texts(css(".closed strong")) == ["Mill"]
     expect tab.is_visible("Closed that day") and not tab.received_text().contains("Lantern")
+    expect joined("bo").send(Server.tour.ponds_to_change(id)) fails e and e.kind is :not_found
 
     tab.click("Mill")
     tab.click("Save")

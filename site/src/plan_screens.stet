@@ -41,7 +41,7 @@ view PlanScreen() at "/plan" in Shell {
 
 view ChangeScreen(id: Text) at "/visits/{id}/change" in Shell {
   live me = await Server.account.me()
-  live tour = await Server.tour.ponds()
+  live tour = await Server.tour.ponds_to_change(id)
   live request = await Server.visits.to_change(id)
   var draft = Draft.of(@request)
 
