@@ -1,8 +1,10 @@
-import server/scenarios { Checkpoint, checkpoint, kill, last_as_reply, start, wait }
+import calls { Edit }
+import server/scenarios { Checkpoint, TestClient, checkpoint, kill, last_as_reply, start, wait }
 import ./account { joined }
 import ./farm { canceling, february, open_farm }
 import ./main { play }
 import ./tracing { march }
+import ./visits { Request }
 
 with scenarios
 
@@ -39,5 +41,26 @@ test "a dealer is mailed if the farm cancels, and not if they do" {
     expect mail_count("ann", since) == 0
     farm.keeper.send(canceling(farm.book(ann, march(4), ["Mill"]), march(4)))
     expect mail_count("ann", since) == 1
+  })
+}
+
+fn move_visit(dealer: TestClient, id: Str, day: Date) {
+  shown = dealer.send(Server.visits.to_change(id))
+  _ = dealer.send(Server.visits.change(id, Edit.of(shown, Request { ..shown, day })))
+}
+
+fn last_header(name: Str, since: Checkpoint) -> Text {
+  last_as_reply(since.outgoing_calls("MAIL bo@example.com")).header(name)
+}
+
+test "a mail gives the day that the dealer has moved the visit to since" {
+  play(() => {
+    (farm, bo) = (open_farm(), joined("bo"))
+    (id, since) = (farm.book(bo, march(6), ["Spring", "Mill"]), checkpoint())
+    farm.quarantine("Spring", march(1))
+    wait(1m)
+    move_visit(bo, id, march(10))
+    expect mail_count("bo", since) == 1
+    expect last_header("subject", since) == "Your visit on 2027-03-10 has changed"
   })
 }
