@@ -1,5 +1,7 @@
 import calls { Edit }
-import server/scenarios { Checkpoint, TestClient, checkpoint, kill, last_as_reply, start, wait }
+import server/scenarios {
+  Checkpoint, TestClient, checkpoint, kill, last_as_reply, set_peer, start, wait,
+}
 import ./account { joined }
 import ./farm { canceling, february, open_farm }
 import ./main { play }
@@ -62,5 +64,65 @@ test "a mail gives the day that the dealer has moved the visit to since" {
     move_visit(bo, id, march(10))
     expect mail_count("bo", since) == 1
     expect last_header("subject", since) == "Your visit on 2027-03-10 has changed"
+  })
+}
+
+type Day = Int where 2 <= it <= 9
+type Minutes = Int where 1 <= it <= 3
+type Step = rerouted | moved(Day) | waited(Minutes) | relay_set(is_up: Bool) | restarted
+
+// Each history begins with a mail that's waiting and a visit that moves, and ends when it has gone.
+test "however long a mail is held up, it gives the visit's day as it's sent" (steps: [Step; 8]) {
+  set_time_limit(2m)
+  play(() => {
+    (farm, bo) = (open_farm(), joined("bo"))
+    (id, first) = (farm.book(bo, march(20), ["Spring", "Mill"]), checkpoint())
+    var day = march(20), is_on_tour = true
+    opening: List<Step> = [:rerouted, :moved(2)]
+    ending: List<Step> = [:relay_set(is_up: true)] + List.filled(5, Step.waited(3))
+    for step in opening + steps + ending {
+      since = checkpoint()
+      match step {
+        :rerouted => {
+          is_on_tour = not is_on_tour
+          farm.set_on_tour("Spring", is_on_tour)
+        }
+        :moved(to) => {
+          day = march(to)
+          move_visit(bo, id, day)
+        }
+        :waited(minutes) => wait(1m * minutes + 7s)
+        :relay_set(is_up) => set_peer("smtp", if is_up { :ok } else { :down })
+        :restarted => {
+          kill()
+          start([])
+        }
+      }
+
+      if step is :moved(_) or since.outgoing_calls("MAIL").is_empty() { continue }
+      expect last_header("subject", since) == "Your visit on {day} has changed"
+    }
+
+    expect not first.outgoing_calls("MAIL").is_empty()
+  })
+}
+
+// A mailbox hides a mail whose id it has seen.
+test "a mail that's sent again keeps its id, unless it now gives another day" {
+  play(() => {
+    (farm, bo) = (open_farm(), joined("bo"))
+    (id, since) = (farm.book(bo, march(6), ["Spring", "Mill"]), checkpoint())
+    set_peer("smtp", :drop)
+    farm.quarantine("Spring", march(1))
+    wait(3m)
+    first_id = last_header("message-id", since)
+    day = march(each(6, 10))
+    move_visit(bo, id, day)
+
+    retried = checkpoint()
+    set_peer("smtp", :ok)
+    wait(15m)
+    expect last_header("subject", retried) == "Your visit on {day} has changed"
+    expect (last_header("message-id", retried) == first_id) == (day == march(6))
   })
 }
