@@ -57,4 +57,4 @@ A pond is *restricted* on a day if, on or before that day, a quarantine that has
 - A dealer can change or cancel a visit until the day before. On the day, only the keeper can cancel it. Canceling before the day frees it for a new request.
 - A quarantine's screen lists the dealers whose route had a traced pond on or after the day that it was exposed. Every route that a visit had on its own day counts, even if it was then trimmed or canceled. It also names the ponds that they may have gone on to, by any of those routes.
 - That screen also lists the fish that left a traced pond in the 14 days before it was exposed, for a pond that isn't traced.
-- When the farm changes a route or cancels a visit, its dealer is mailed a link to the pass. The mail goes two minutes after the last such change, and names no pond. A change that leaves a route as it was sends none.
+- When the farm changes a route or cancels a visit, its dealer is mailed a link to the pass. The mail goes two minutes after the last such change, and names no pond. Its subject gives the visit's day at the time of sending. A change that leaves a route as it was sends none.

@@ -60,6 +60,11 @@ pub fn any_visit(_: Staff, stored: Private<Visit>) -> Visit {
   stored.read(private_rows.read_as(stored.owner)) else panic("its owner can read it")
 }
 
+// For its dealer's mail, which no user sends. The indexes give any code a visit's day too.
+pub fn day_of(stored: Private<Visit>) -> Date {
+  (stored.read(private_rows.read_as(stored.owner)) else panic("its owner can read it")).day
+}
+
 pub type VisitAction = change | cancel
 
 // Returns why `user` may not do this to a dealer's visit, or none if they may.

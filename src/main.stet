@@ -24,6 +24,7 @@ claim never uses private_rows.read_as except [
   access.reason,
   access.visit,
   access.any_visit,
+  access.day_of,
   state.State.rules,
 ]
 

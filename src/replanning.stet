@@ -62,7 +62,7 @@ pub fn replan(staff: Staff, edit db: State, edit tx: Tx, before: Grounds) {
     db.visits.put(id, Private(stored.owner, visit.rerouted(route, today)))
     prove is_only_rerouted((old db).visits.row(id), db.visits.row(id), today)
     prove is_only_trimmed((old db).visits.row(id), db.visits.row(id), before, farm, today)
-    visit_mail.notify(edit tx, stored.owner, id, visit.day)
+    visit_mail.notify(edit tx, stored.owner, id)
   }
 }
 

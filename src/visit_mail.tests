@@ -1,4 +1,5 @@
 import calls { Edit }
+import time { Date }
 import server/scenarios {
   Checkpoint, TestClient, checkpoint, kill, last_as_reply, set_peer, start, wait,
 }

@@ -118,7 +118,7 @@ export mutation cancel(
   }
 
   db.visits.put(id, Private(dealer_id, Visit { ..saved.rerouted([], today), status }))
-  if dealer_id != user.id { visit_mail.notify(edit tx, dealer_id, id, saved.day) }
+  if dealer_id != user.id { visit_mail.notify(edit tx, dealer_id, id) }
 }
 
 fn check_day(db: State, tx: Tx, visit_id: Str, day: Date) {
