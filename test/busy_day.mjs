@@ -2,8 +2,9 @@
 // A hundred dealers are touring a large farm, and their routes change hundreds of times. The keeper
 // still has to be able to quarantine a pond, and to see whose boots were there.
 import assert from "node:assert/strict";
-import { day, invitedDealers, keeper, longestNote, ponds } from "./large_farm.mjs";
+import { addPonds, day, invitedDealers, keeper, longestNote } from "./large_farm.mjs";
 
+const ponds = await addPonds(150);
 const request = (daysAhead) => ({ day: day(daysAhead), wanted: ponds, note: longestNote });
 const visits = [];
 for (const dealer of await invitedDealers(100)) {

@@ -2,7 +2,9 @@
 // Dealers book as much as the built server lets them, on a large farm. The keeper still has to be
 // able to quarantine a pond, and to open her screens.
 import assert from "node:assert/strict";
-import { day, invitedDealers, keeper, longestNote, ponds } from "./large_farm.mjs";
+import { addPonds, day, invitedDealers, keeper, longestNote } from "./large_farm.mjs";
+
+const ponds = await addPonds(150);
 
 // Returns the visit's id, or null if the dealer is told why they can't have it.
 async function book(dealer, daysAhead) {

@@ -1,10 +1,9 @@
-// For the scripts beside it: starts the built server, signs the keeper in, and adds 150 ponds.
+// For the scripts beside it: starts the built server, and signs the keeper in.
 import assert from "node:assert/strict";
 import { spawn } from "node:child_process";
 import { randomUUID } from "node:crypto";
 import { setTimeout as sleep } from "node:timers/promises";
 
-const pondCount = 150;
 const password = "a-long-password";
 export const longestNote = "鯉".repeat(300);
 
@@ -86,8 +85,13 @@ await keeper.send("account/sign_in", { email: settings.ADMIN_EMAIL, password });
 const today = Date.parse((await keeper.send("account/me")).today);
 export const day = (daysAhead) => new Date(today + daysAhead * 86_400_000).toISOString().slice(0, 10);
 
-export const ponds = [];
-for (let i = 0; i < pondCount; i++) {
-  const details = { name: `Pond ${i}`, variety: "kohaku", about: longestNote, is_on_tour: true };
-  ponds.push(await keeper.send("ponds/add", { details }));
+// Returns their ids, from the most protected to the least.
+export async function addPonds(count) {
+  const ids = [];
+  for (let i = 0; i < count; i++) {
+    const details = { name: `Pond ${i}`, variety: "kohaku", about: longestNote, is_on_tour: true };
+    ids.push(await keeper.send("ponds/add", { details }));
+  }
+
+  return ids;
 }

@@ -1,0 +1,22 @@
+#!/usr/bin/env node
+// Nothing limits the number of ponds, and a dealer can ask for them all. Even with 2,000 such
+// visits, the staff still have to be able to close a pond in each of the three ways.
+import assert from "node:assert/strict";
+import { addPonds, day, invitedDealers, keeper, longestNote } from "./large_farm.mjs";
+
+const ponds = await addPonds(600);
+let id;
+for (const dealer of await invitedDealers(50)) {
+  for (let daysAhead = 0; daysAhead < 40; daysAhead++) {
+    const request = { day: day(daysAhead), wanted: ponds, note: longestNote };
+    id = await dealer.send("visits/request", { request });
+  }
+}
+
+await keeper.send("quarantines/set", { pond_id: ponds[0], terms: { since: day(0), reason: "" } });
+const entry = { from: ponds[0], to: ponds[1], day: day(0), fish_count: 1, note: "" };
+await keeper.send("moves/record", { entry });
+const was = { name: "Pond 2", variety: "kohaku", about: longestNote, is_on_tour: true };
+await keeper.send("ponds/update", { id: ponds[2], change: { was, now: { ...was, is_on_tour: false } } });
+assert.deepEqual((await keeper.send("passes/one", { id })).left_out, ["Pond 0", "Pond 1", "Pond 2"]);
+process.exit();
