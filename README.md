@@ -39,7 +39,7 @@ NOTES.md has the rules. In the code, start with src/tracing.stet, src/restrictio
 
 **Only tested**
 - Which day it is at the farm, and the counts of visits. The proofs use the same functions for those as the code does.
-- That the keeper can set a quarantine when 2,000 visits each ask for 150 ponds, or after 300 changes to 100 such routes on their day. Also that a visit doesn't keep growing as its route changes, and that one from an earlier release leads to the same list of boots.
+- That the keeper can set a quarantine when 2,000 visits each ask for 600 ponds, or after 300 changes to 100 routes of 150 ponds on their day. Also that a visit doesn't keep growing as its route changes, and that one from an earlier release leads to the same list of boots.
 - That the checks on every change let a valid one through. Also that a valid call is accepted, where that isn't proved above, as for clearing a pond.
 - That a pond is ranked where the keeper put it, and that an edit of a pond, a quarantine or a visit saves what was typed.
 - That no other reply tells a dealer about another's visits, why a pond is closed, or where fish were moved. A dealer can still notice which ponds close together.
@@ -57,6 +57,8 @@ The page uses the starter's look, extra/data_table, extra/sortable, dialogs, men
 
 ## Putting it online
 Stet's pages are experimental.
+
+A change to the ponds, moves or quarantines rewrites every route that it affects, so only the machine limits its memory. With 2,000 visits that each ask for 150 ponds, allow the server 1 GB.
 
 For a hosting service, run `stet release --verify --target x86_64-linux-gnu` and then `stet deploy docker`, which adds a Dockerfile and out/backup. Ship everything in out/, and give it these settings. `stet doc DEPLOY BACKUPS` has the rest.
 - HOST=0.0.0.0 serves other machines, and PORT is 8080 by default. HOSTS lists the names that people call it by, separated by commas, such as koi.example.com or a router's nas.lan or nas.fritz.box. The server refuses any other, apart from an address or a local name such as localhost.

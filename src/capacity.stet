@@ -1,5 +1,5 @@
 // How many visits the farm takes. A quarantine has to rewrite every upcoming route in one change,
-// so with no limit, dealers could make it too large to save. test/flood.mjs tries a full farm.
+// so with no limit, dealers could make it outgrow the server. test/flood.mjs tries a full farm.
 import calls
 import time { Date }
 import ./state { State }

@@ -1,5 +1,6 @@
 // What the server saves, and the rules that it follows. Rows are held in memory, and each change is
 // synced to a log on disk before the reply is sent.
+import system
 import time
 import time { Date }
 import server/members
@@ -151,6 +152,7 @@ pub const store_options: saved_state.Options = saved_state.Options {
     names: :confirmed_emails,
     top_role: Role.keeper.rank(),  // so that a keeper who leaves can be removed by another
   },
+  max_change_bytes: system.no_limit,  // so that no quarantine is too large to save
 }
 
 pub State is saved_state.Stored {
