@@ -72,14 +72,14 @@ type Day = Int where 2 <= it <= 9
 type Minutes = Int where 1 <= it <= 3
 type Step = rerouted | moved(Day) | waited(Minutes) | relay_set(is_up: Bool) | restarted
 
-// Each history begins with a mail that's waiting and a visit that moves, and ends when it has gone.
+// Each history begins with a mail that's held up and a visit that moves, and ends when it has gone.
 test "however long a mail is held up, it gives the visit's day as it's sent" (steps: [Step; 8]) {
   set_time_limit(2m)
   play(() => {
     (farm, bo) = (open_farm(), joined("bo"))
     (id, first) = (farm.book(bo, march(20), ["Spring", "Mill"]), checkpoint())
     var day = march(20), is_on_tour = true
-    opening: List<Step> = [:rerouted, :moved(2)]
+    opening: List<Step> = [:rerouted, :relay_set(is_up: false), :waited(3), :moved(2)]
     ending: List<Step> = [:relay_set(is_up: true)] + List.filled(5, Step.waited(3))
     for step in opening + steps + ending {
       since = checkpoint()
@@ -93,7 +93,7 @@ test "however long a mail is held up, it gives the visit's day as it's sent" (st
           move_visit(bo, id, day)
         }
         :waited(minutes) => wait(1m * minutes + 7s)
-        :relay_set(is_up) => set_peer("smtp", if is_up { :ok } else { :down })
+        :relay_set(is_up) => set_peer("smtp", if is_up { :ok } else { :drop })
         :restarted => {
           kill()
           start([])
