@@ -21,7 +21,7 @@ NOTES.md has the rules. In the code, start with src/tracing.stet, src/restrictio
 - A pass that isn't over is sent with just the open ponds of its saved route, from the most protected to the least, even if that route is out of date.
 - Looking up a pass by its id, or its request in order to change it, tells a dealer nothing of another's visits. It shows nothing of the moves and quarantines but which of their own ponds are closed. A dealer's list of ponds has just those on the tour, and when they change their own visit, the others that it asks for. The day from which it calls one closed is right, and never in the past.
 - Only a keeper enables an account, or withdraws the invitation of one that's disabled. That a new invitation or password doesn't get round that is only tested.
-- The compiler also checks that visits and quarantines' reasons are opened nowhere but in src/access.stet, the saving rules and the indexes. Any query can read those indexes, which have each visit's dealer and day, and whether it's booked.
+- The compiler also checks that visits and quarantines' reasons are opened nowhere but in src/access.stet, the saving rules, the indexes and the upgrade of an old visit. Any query can read those indexes, which have each visit's dealer and day, and whether it's booked.
 
 **Proved of every mutation,** including any that's added later, and checked on every change as well
 - An upcoming route is saved with only open ponds, each once, from the most protected to the least. So no old screen can put a restricted pond on one. Before its day, and when it's booked for today, it has just the open ponds that were asked for. The proof is that no change saves a wrong route or makes a right one wrong, so it doesn't cover a past visit that's upcoming again because the server's clock was set back. Its pass is still trimmed, as above.
@@ -42,7 +42,7 @@ NOTES.md has the rules. In the code, start with src/tracing.stet, src/restrictio
 - That the keeper can set a quarantine when 2,000 visits each ask for 600 ponds, or after 300 changes to 100 routes of 150 ponds on their day. Also that a visit doesn't keep growing as its route changes, and that one from an earlier release leads to the same list of boots.
 - That the checks on every change let a valid one through. Also that a valid call is accepted, where that isn't proved above, as for clearing a pond.
 - That a pond is ranked where the keeper put it, and that an edit of a pond, a quarantine or a visit saves what was typed.
-- That no other reply tells a dealer about another's visits, why a pond is closed, or where fish were moved. A dealer can still notice which ponds close together.
+- That no other reply tells a dealer about another's visits, why a pond is closed, or where fish were moved. A dealer can still notice which ponds close together, or that a day or the farm is full.
 - That a dealer's list has all their passes, and that a pass names the ponds that were left out.
 - What the staff are shown of a trace, a clearing and the dealers' boots, the mail, accounts, and everything that the page shows.
 - Races, lost replies, crashes and restarts.
@@ -59,6 +59,8 @@ The page uses the starter's look, extra/data_table, extra/sortable, dialogs, men
 Stet's pages are experimental.
 
 A change to the ponds, moves or quarantines rewrites every route that it affects, so only the machine limits its memory. With 2,000 visits that each ask for 150 ponds, allow the server 1 GB.
+
+If you're replacing a release whose routes could gain ponds on their own day, back up first, since it can't open the data afterward. Do it outside visiting hours, since a pond that has already joined one of today's routes stays on it, with no warning.
 
 For a hosting service, run `stet release --verify --target x86_64-linux-gnu` and then `stet deploy docker`, which adds a Dockerfile and out/backup. Ship everything in out/, and give it these settings. `stet doc DEPLOY BACKUPS` has the rest.
 - HOST=0.0.0.0 serves other machines, and PORT is 8080 by default. HOSTS lists the names that people call it by, separated by commas, such as koi.example.com or a router's nas.lan or nas.fritz.box. The server refuses any other, apart from an address or a local name such as localhost.

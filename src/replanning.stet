@@ -78,6 +78,7 @@ spec fn is_only_rerouted(before: Private<Visit>?, after: Private<Visit>?, today:
       and (was.day != today or every pond in now.route { was.route.has(pond) }))
 }
 
+// Whether a booked visit for today has lost just the ponds that are closed, or were.
 spec fn is_only_trimmed(
   was: Private<Visit>?,
   now: Private<Visit>?,
