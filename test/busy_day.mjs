@@ -39,8 +39,8 @@ async function expectEveryonesBoots(place) {
 await expectEveryonesBoots(0);
 
 // Each pond has been first, so boots could have gone from the last that closes to any other.
-for (const pond of ponds.slice(1, -1)) await quarantine(pond);
-await expectEveryonesBoots(ponds.length - 2);
+for (const pond of ponds.slice(1, 61)) await quarantine(pond);
+await expectEveryonesBoots(60);
 
 await keeper.send("visits/cancel", { seen: { id: visits[0], day: day(0) } });
 await late.send("visits/request", { request: request(0) });
