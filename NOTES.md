@@ -1,34 +1,41 @@
 # Notes
 
 ## Rules that must always hold
-A pond is *restricted* on a day if, on or before that day, a quarantine that hasn't been cleared began there or reached it.
+A pond is *restricted* on a day if, on or before that day, a quarantine that hasn't been cleared began there or reached it. The one exception is exposed fish that a release covers. From the day of its sample, they don't restrict that pond, and aren't traced out of it.
 
 ### Who may do what
 | | Dealer | Farm hand | Keeper |
 |-|-|-|-|
 | See the ponds that are on the tour, and which are closed | yes | yes | yes |
 | Request a visit, and change or cancel their own | yes | | |
-| See every visit, fish move and quarantine | | yes | yes |
+| See every visit, fish move, quarantine and test | | yes | yes |
 | Record a fish move | | yes | yes |
 | Invite and disable dealers | | yes | yes |
 | Enable a disabled account | | | yes |
 | Add, edit and rank ponds | | | yes |
 | Remove a fish move | | | yes |
 | Set, change or clear a quarantine | | | yes |
+| Record or remove a test, and release a pond | | | yes |
 | Cancel anyone's visit, and give out roles | | | yes |
 
 - Dealers join by invitation only. Accounts that were made without one keep working.
 - Only the keeper lets a disabled account back in. So only she withdraws its invitation, which frees its address for a new one.
 - A dealer learns nothing about another dealer's visits, except that a day or the farm is full.
-- A dealer sees that a pond is closed, but is never told why, or where fish were moved.
+- A dealer sees that a pond is closed, but is never told why, or where fish were moved, or anything of tests or releases.
 
 ### Tracing
 - Tracing follows fish moves only forward in time. Fish that left a pond before it was exposed close nothing, and nor does a pond close for having sent fish to a quarantined one.
-- Tracing misses no pond that the fish could have reached, however many moves it took, and in whatever order they were recorded.
+- Tracing misses no pond that the fish could have reached, however many moves it took, and in whatever order they were recorded. Only a release stops it.
 - A move has no time of day, so two on one day count in both orders. Fish that left a pond on the day that it was quarantined or exposed are traced.
 - Clearing a pond lifts only the restrictions that came from it alone.
 - Only the keeper sets or lifts a quarantine.
 - Nothing that dealers have booked stops her setting one, however often today's routes have changed.
+
+### Tests and releases
+- A release never covers exposed fish that arrived after its sample, or under 21 days before it, in whatever order things were recorded. They expose the pond again from their arrival.
+- Only the keeper releases a pond, and that lifts nothing that came from another quarantine, the pond's own included.
+- A release rests on a saved, clean test of its pond. Removing the test undoes it.
+- Once a sick result is saved, its pond is on no upcoming route until the keeper changes or clears its quarantine.
 
 ### Routes
 - A route runs from the most protected pond to the least. No two ponds have the same rank.
@@ -46,7 +53,17 @@ A pond is *restricted* on a day if, on or before that day, a quarantine that has
 - A pond is never deleted, since moves and visits refer to it. The keeper takes it off the tour instead, which closes it to dealers, and its fish are still traced.
 - A move can be recorded up to 180 days late, but not before its day. One that's dated earlier is refused beside the date, with a request to check the month and year. Older moves that are saved already stay, and are still traced.
 - A pond has one quarantine at a time. It can begin on any past day, or up to 21 days ahead, and the pond stays open until then.
-- A traced pond can't be cleared by itself. It reopens when every quarantine that reaches it has been cleared. To keep it closed for longer, the keeper gives it a quarantine of its own.
+- A traced pond reopens when every quarantine that reaches it has been cleared or has released it. To keep it closed for longer, the keeper gives it a quarantine of its own.
+- A test has a pond, the sample's day, a clean or sick result, and an optional note. The day has the same limits as a move's. A clean result opens nothing by itself.
+- Tests are listed with the latest sample first. On one day a sick sample outranks a clean one, and otherwise the one that was recorded last comes first.
+- A sick result quarantines its pond, with the note as the reason. That begins on the sample's day, or the first day that any quarantine in force reached the pond, released or not, whichever is earlier. The form gives that day, and it's worked out again as the test is saved. A quarantine that the pond has already moves back to it, keeps its reason and its releases, and can't be cleared from a screen that's older than the result. Removing the test leaves the quarantine.
+- The keeper can release a pond that a quarantine is keeping closed, other than its own. Its latest sample must be clean, and taken at least 21 days after that quarantine's exposed fish last arrived there. Otherwise she's told why not. That goes by what's saved as she asks, so even the pond's own fish count if they have come back from a pond that they exposed.
+- A release rests on that latest sample, and belongs to one quarantine, though one test can serve several. It survives a change of the quarantine's first day, a later release and a later sick result, and ends when the quarantine is cleared.
+- Fish that left a released pond before the sample's day stay traced, and earlier boots stay listed.
+- Before she removes a test, the keeper is shown which ponds would close. If that has changed by the time she agrees, nothing is removed.
+- For each traced pond, a quarantine's screen says that it's released, that it's ready to release, or from which day a sample would count. That day is after the pond's last sick sample. The chart shows where an exposure ended and another began, and draws those that overlap as one. A released pond isn't listed anywhere as closed by that quarantine.
+- The Today screen lists the traced ponds that are ready to release, and the other traced, closed ones where a sample taken today would count. It names the quarantines, so a pond that two keep closed can be on both lists.
+- Before she clears a quarantine, the keeper is told which traced ponds would reopen without being ready to release. She can still go ahead.
 - Boots close no pond. The keeper is shown whose boots were where, and decides for herself.
 - A visit can be requested for today, or up to 365 days ahead. A request needs no approval, and gets its route at once.
 - The farm takes 2,000 upcoming visits, so that a quarantine can trim them all at once. A dealer can have 40 of those, and 200 counting the canceled visits whose day hasn't passed.
@@ -55,6 +72,6 @@ A pond is *restricted* on a day if, on or before that day, a quarantine that has
 - The form for changing a visit shows any of its ponds that have left the tour, ticked and marked closed, so that the dealer can drop them. Other ponds that are off the tour stay hidden.
 - A visit stays booked even if every pond on it closes, or its dealer is disabled.
 - A dealer can change or cancel a visit until the day before. On the day, only the keeper can cancel it. Canceling before the day frees it for a new request.
-- A quarantine's screen lists the dealers whose route had a traced pond on or after the day that it was exposed. Every route that a visit had on its own day counts, even if it was then trimmed or canceled. It also names the ponds that they may have gone on to, by any of those routes.
-- That screen also lists the fish that left a traced pond in the 14 days before it was exposed, for a pond that isn't traced.
+- A quarantine's screen lists the dealers whose route had a traced pond on a day when it was exposed. Every route that a visit had on its own day counts, even if it was then trimmed or canceled. It also names the ponds that they may have gone on to, by any of those routes.
+- That screen also lists the fish that left a traced pond in the 14 days before it was exposed, or exposed again, for a pond that isn't traced.
 - When the farm changes a route or cancels a visit, its dealer is mailed a link to the pass. The mail goes two minutes after the last such change, and names no pond. Its subject gives the visit's day at the time of sending. A change that leaves a route as it was sends none.
