@@ -8,13 +8,14 @@ import server/private_rows { Private }
 import ./right_routes { inside }
 import ./roles
 import ./roles { Role }
-import ./state { Note, Quarantine, State, Visit }
+import ./state { Note, PondTest, Quarantine, State, Visit }
 
 pub table Action   | refusal: Str {
   keep_ponds       | "Only the keeper can add, edit or rank ponds."
   quarantine       | "Only the keeper can set or lift a quarantine."
   visit            | "Only dealers can request a visit."
   remove_moves     | "Only the keeper can remove a move."
+  keep_tests       | "Only the keeper can record or remove a test."
   cancel_any_visit | "Only the keeper can cancel a dealer's visit."
   give_roles       | "Only the keeper can give someone a role."
   readmit          | "Only the keeper can let a disabled account back in."
@@ -41,6 +42,10 @@ pub const farm_id = "farm"
 
 pub fn reason(_: Staff, quarantine: Quarantine) -> Note {
   quarantine.reason.read(private_rows.read_as(farm_id)) else panic("the farm owns every reason")
+}
+
+pub fn test_note(_: Staff, saved: PondTest) -> Note {
+  saved.note.read(private_rows.read_as(farm_id)) else panic("the farm owns every test's note")
 }
 
 // Returns a visit and its dealer's id. To another dealer, it's as if it didn't exist.

@@ -5,6 +5,7 @@ import server/scenarios { TestClient }
 import ./account { signed_in }
 import ./moves { NewMove }
 import ./passes
+import ./pond_tests { Finding, NewTest }
 import ./ponds { Details, pond_named }
 import ./quarantines { Terms }
 import ./state { PondName }
@@ -44,6 +45,14 @@ pub fn Farm.quarantine(self, name: Str, since: Date) {
   @keeper.send(Server.quarantines.set(@id(name), Terms { since, reason: "Gill sores" }))
 }
 
+pub fn Farm.new_test(self, name: Str, day: Date, finding: Finding) -> NewTest {
+  NewTest { pond_id: @id(name), day, finding, note: "Gill swab" }
+}
+
+pub fn Farm.sample(self, name: Str, day: Date, finding: Finding) {
+  _ = @keeper.send(Server.pond_tests.record(@new_test(name, day, finding)))
+}
+
 pub fn Farm.report(self, name: Str) -> Report { @keeper.send(Server.traces.report(@id(name))) }
 
 pub fn Farm.clear(self, name: Str) {
@@ -77,5 +86,7 @@ pub fn canceling(id: Str, day: Date) -> ExportCall<()> {
 pub fn Farm.route(self, visit_id: Str) -> List<Text> {
   @keeper.send(Server.passes.one(visit_id)).route.map(stop => stop.name)
 }
+
+pub fn january(day: Int) -> Date { Date.of(2027, 1, day) else panic("January has no such day") }
 
 pub fn february(day: Int) -> Date { Date.of(2027, 2, day) else panic("February has no such day") }

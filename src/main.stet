@@ -22,6 +22,7 @@ import ./state { database }
 // Only these can look inside a private row.
 claim never uses private_rows.read_as except [
   access.reason,
+  access.test_note,
   access.visit,
   access.any_visit,
   access.day_of,

@@ -45,9 +45,6 @@ fn listed(db: State, id: Str, logged: LoggedMove) -> ListedMove {
   }
 }
 
-// A slip in the year mustn't hide a move from tracing.
-const most_days_ago = 180
-
 // `from` and `to` are ponds' ids.
 pub data NewMove { from: Text, to: Text, day: Date, fish_count: FishCount, note: Note }
 
@@ -78,18 +75,7 @@ export mutation record(staff: Staff, edit db: State, edit tx: Tx, entry: NewMove
     fail calls.invalid("Choose a different pond from the one they left.", field: "to")
   }
 
-  days_ago = time.days_between(day, calendar.today(tx.now))
-  if days_ago < 0 {
-    fail calls.invalid("That day hasn't come yet. Record a move once it's made.", field: "day")
-  }
-
-  if days_ago > most_days_ago {
-    fail calls.invalid(
-      "That's more than {most_days_ago} days ago. Please check the month and year.",
-      field: "day",
-    )
-  }
-
+  calendar.check_is_recent(day, tx.now, "Record a move once it's made.")
   before = closures.grounds(db)
   move = Move { from, to, day }
   db.moves.insert(tx.new_id(), LoggedMove { move, fish_count, note, recorder_id: tx.user_id })

@@ -81,7 +81,7 @@ export query candidates(staff: Staff, db: State) -> List<RankedPond> {
   ponds.ranked(db)
 }
 
-spec fn changes_only_quarantine(before: State, after: State, pond_id: Str) -> Bool {
+pub spec fn changes_only_quarantine(before: State, after: State, pond_id: Str) -> Bool {
   after.quarantines.differs_only_at(before.quarantines, pond_id)
     and identical(after.moves, before.moves)
     and identical(after.ponds, before.ponds)

@@ -7,6 +7,7 @@ import ./account_mail
 import ./moves
 import ./passes
 import ./people
+import ./pond_tests
 import ./ponds
 import ./quarantines
 import ./reset
@@ -39,6 +40,7 @@ pub fn add(edit router: backend.Router) {
   visits.add_routes(edit router)
   router.with(replanning_limits, group => {
     moves.add_routes(edit group)
+    pond_tests.add_routes(edit group)
     ponds.add_routes(edit group)
     quarantines.add_routes(edit group)
   })

@@ -47,6 +47,17 @@ pub data Quarantine { since: Date, reason: Private<Note>, set_at: Moment }
 
 pub data ClearedQuarantine { pond_id: Text, quarantine: Quarantine, cleared_on: Date }
 
+pub type Finding = clean | sick
+
+// `day` is the sample's. Only `access.test_note` can read the note, which may name a disease.
+pub data PondTest { pond_id: Text, day: Date, finding: Finding, note: Private<Note> }
+
+pub data TestIndexes { pond: store.Index<Text> }
+
+pub TestIndexes is store.Indexes<Text, PondTest> {
+  fn add_keys(edit self, _id: Text, saved: PondTest) { @pond.add(saved.pond_id) }
+}
+
 pub type VisitStatus = booked | canceled_by_dealer | canceled_by_farm(Note)
 
 // `wanted` and `route` have ponds' ids. The route is saved so that it's still known once it has
@@ -136,6 +147,7 @@ pub type State {
   pub moves: store.Table<Text, LoggedMove, store.InMemory, MoveIndexes> = store.Table(),
   pub quarantines: store.Table<Text, Quarantine> = store.Table(),  // by pond id, while in force
   pub cleared: store.Table<Text, ClearedQuarantine> = store.Table(),
+  pub tests: store.Table<Text, PondTest, store.InMemory, TestIndexes> = store.Table(),
 
   // Dealers compete, so each visit is private to its own.
   pub visits: store.Table<Text, Private<Visit>, store.InMemory, VisitIndexes> = store.Table(),
@@ -163,7 +175,7 @@ pub State is saved_state.Stored {
   // This runs after every change. If a rule is broken, nothing is saved. Those that are followed by
   // `proved require` are also proved for every mutation.
   fn rules(before: State, after: State, edit tx: saved_state.Tx) {
-    State { names, ponds, moves, quarantines, cleared, visits } = after
+    State { names, ponds, moves, quarantines, cleared, tests, visits } = after
     is_staff = tx.role >= Role.hand.rank()
     is_keeper = tx.role >= Role.keeper.rank()
     today = calendar.today(tx.now)
@@ -175,7 +187,7 @@ pub State is saved_state.Stored {
     kept_ponds = tx.keeps_rule("only the keeper adds, edits or ranks a pond", keeper_has_ponds)
     proved require kept_ponds
 
-    // Moves, quarantines and visits refer to ponds, and `State.pond` panics without one.
+    // Most other rows refer to ponds, and `State.pond` panics without one.
     ponds_stay = ponds.all_changes(before.ponds, (_, _, new_pond) => new_pond is not none)
     kept_ponds_stay = tx.keeps_rule("no pond is ever removed", ponds_stay)
     proved require kept_ponds_stay
@@ -203,6 +215,27 @@ pub State is saved_state.Stored {
     kept_quarantines =
       tx.keeps_rule("only the keeper sets or lifts a quarantine", keeper_quarantines)
     proved require kept_quarantines
+
+    keeper_has_tests = tests.all_changes(before.tests, (_, _, _) => is_keeper)
+    kept_tests = tx.keeps_rule("only the keeper records or removes a test", keeper_has_tests)
+    proved require kept_tests
+
+    samples_are_recent = tests.all_new_values(
+      before.tests,
+      it => it.day,
+      day => 0 <= time.days_between(day, today) <= 180,
+    )
+    kept_samples = tx.keeps_rule("a new sample was taken in the last 180 days", samples_are_recent)
+    proved require kept_samples
+
+    sick_ponds_close = tests.all_changes(before.tests, (_, _, new_test) => {
+      saved = new_test else return true
+      saved.finding is :clean
+        or (quarantines.get(saved.pond_id) is some(it) and it.since <= saved.day)
+    })
+
+    kept_sick = tx.keeps_rule("a sick result is saved with a quarantine", sick_ponds_close)
+    proved require kept_sick
 
     own_visits = visits.all_new_values(before.visits, it => it.owner, id => id == tx.user_id)
       and visits.all_old_rows(before.visits, it => it.owner == tx.user_id or is_staff)
@@ -284,7 +317,7 @@ pub State is saved_state.Stored {
 
   // These run after every change too, and on all the rows when a new release starts.
   fn invariants(before: State, after: State, edit checks: saved_state.Checks) {
-    State { ponds, moves, quarantines, .. } = after
+    State { ponds, moves, quarantines, tests, .. } = after
 
     // Of two ponds with one rank, a route could take either first. At a start, `before` is empty.
     is_same_ponds = before.ponds.size() > 0 and ponds.all_changes(before.ponds, (_, _, _) => false)
@@ -307,6 +340,10 @@ pub State is saved_state.Stored {
 
     kept_ponds_exist = checks.keeps_rule("moves and quarantines are of saved ponds", ponds_exist)
     proved require kept_ponds_exist
+
+    tests_have_ponds = tests.all_new_values(before.tests, it => it.pond_id, id => ponds.has(id))
+    kept_tested_ponds = checks.keeps_rule("tests are of saved ponds", tests_have_ponds)
+    proved require kept_tested_ponds
   }
 }
 

@@ -123,6 +123,34 @@ test "only the keeper sets or lifts a quarantine" {
     .contains("a quarantine")
 }
 
+fn tested(pond_id: Str, days_ago: Int, finding: Finding) -> PondTest {
+  day = march(5).plus_days(-days_ago) else never
+  PondTest { pond_id, day, finding, note: Private("farm", "") }
+}
+
+test "only the keeper records or removes a test" {
+  (role, clean) = (each(Role.dealer, Role.hand, Role.keeper), tested("c", 0, :clean))
+  var before = sample_state()
+  before.tests.put("old", tested("c", 400, :sick))
+  rule = if role is :keeper { "" } else { "only the keeper records or removes a test" }
+  expect broken_rule_from(before, role, db => db.tests.put("new", clean)) == rule
+  expect broken_rule_from(before, role, db => db.tests.remove("old")) == rule
+}
+
+test "a new test is of a saved pond, from the last 180 days" {
+  expect broken_rule(:keeper, db => db.tests.put("new", tested("c", each(0, 180), :clean))) == ""
+  expect broken_rule(:keeper, db => db.tests.put("new", tested("c", each(-1, 181), :clean)))
+    .contains("180 days")
+  expect broken_rule(:keeper, db => db.tests.put("new", tested("nowhere", 0, :clean)))
+    .contains("saved ponds")
+}
+
+test "a sick result is saved with a quarantine that has begun by its day" {
+  expect broken_rule(:keeper, db => db.tests.put("new", tested("a", 4, :sick))) == ""
+  sick = each(tested("a", 5, :sick), tested("b", 0, :sick), tested("c", 0, :sick))
+  expect broken_rule(:keeper, db => db.tests.put("new", sick)).contains("sick result")
+}
+
 test "a dealer books and changes only their own visits" {
   (anns, bos) = (visit_by("ann", 8, ["c", "d"]), visit_by("bo", 8, ["c", "d"]))
   expect broken_rule(:dealer, db => db.visits.put("new", anns)) == ""

@@ -1,0 +1,113 @@
+// The results of testing a pond's fish.
+import fields
+import time
+import time { Date }
+import server/backend { Staff, Tx }
+import server/private_rows { Private }
+import ./access
+import ./calendar
+import ./closures
+import ./exposure { is_closed }
+import ./ponds
+import ./quarantines
+import ./replanning { replan }
+import ./right_routes { inside, is_upcoming }
+import ./roles { Role }
+import ./state { Note, PondTest, Quarantine, State }
+
+pub type Finding = state.Finding
+
+pub data ListedTest { key id: Text, day: Date, pond: Text, finding: Finding, note: Text }
+
+pub ListedTest is fields.Fields
+
+// The latest sample comes first.
+export query list(staff: Staff, db: State) -> List<ListedTest> {
+  rows = db.tests.all().to_list().sorted_by(((_, saved)) => recency(saved))
+  rows.reversed().map(((id, saved)) => ListedTest {
+    id,
+    day: saved.day,
+    pond: db.pond(saved.pond_id).name,
+    finding: saved.finding,
+    note: access.test_note(staff, saved),
+  })
+}
+
+// On one day, a sick sample outranks a clean one.
+fn recency(saved: PondTest) -> (Date, Bool) { (saved.day, saved.finding is :sick) }
+
+// The day from which a sick sample would quarantine a pond.
+export query quarantine_day(staff: Staff, db: State, pond_id: Text, day: Date) -> Date {
+  access.permit(staff.role, :keep_tests)
+  _ = ponds.find(db, pond_id)
+  first_sick_day(db, pond_id, day)
+}
+
+// The pond's own quarantine is among those that reach it, so that never moves to a later day.
+fn first_sick_day(db: State, pond_id: Str, sample_day: Date) -> Date {
+  claim result <= sample_day
+  claim result == sample_day or is_closed(db.quarantines, db.moves, pond_id, result)
+  claim every day: Date {
+    if is_closed(db.quarantines, db.moves, pond_id, day) { result <= day }
+  }
+
+  min(sample_day, closures.restrictions(db).get(pond_id) else sample_day)
+}
+
+pub data NewTest { pond_id: Text, day: Date, finding: Finding, note: Note }
+
+// Returns the first day of the pond's quarantine, if the result is sick.
+export mutation record(staff: Staff, edit db: State, edit tx: Tx, entry: NewTest) -> Date? {
+  spec today = calendar.today(old tx.now)
+  claim succeeds
+    == (old tx.role >= Role.keeper.rank()
+      and (old db).ponds.has(entry.pond_id)
+      and 0 <= time.days_between(entry.day, today) <= 180)
+  claim if succeeds {
+    any id: Text {
+      not (old db).tests.has(id)
+        and db.tests.differs_only_at((old db).tests, id)
+        and db.tests.row(id) is some(saved)
+        and (saved.pond_id, saved.day, saved.finding) == (entry.pond_id, entry.day, entry.finding)
+    }
+  }
+
+  // A clean result opens nothing by itself.
+  claim if succeeds and entry.finding is :clean {
+    identical(db, State { ..old db, tests: db.tests })
+  }
+
+  claim if succeeds and entry.finding is :sick {
+    quarantines.changes_only_quarantine(old db, db, entry.pond_id)
+      and db.quarantines.row(entry.pond_id)?.since
+        == first_sick_day(old db, entry.pond_id, entry.day)
+  }
+
+  // No dealer is still on their way to a sick pond.
+  claim if succeeds and entry.finding is :sick {
+    every id: Text {
+      if inside(db.visits.row(id)) is some(visit) and is_upcoming(visit, today) {
+        not visit.route.has(entry.pond_id)
+      }
+    }
+  }
+
+  NewTest { pond_id, day, finding, note } = entry
+  access.permit(tx.role, :keep_tests)
+  _ = ponds.find(db, pond_id)
+  calendar.check_is_recent(day, tx.now, "Record a test once it's done.")
+  private_note = Private(access.farm_id, note)
+  db.tests.insert(tx.new_id(), PondTest { pond_id, day, finding, note: private_note })
+  if finding is :clean { return none }
+
+  // With a new `set_at`, a screen from before this result can't clear the pond.
+  since = first_sick_day(db, pond_id, day)
+  before = closures.grounds(db)
+  db.quarantines.put(pond_id, match db.quarantines.get(pond_id) {
+    some(saved) => Quarantine { ..saved, since, set_at: tx.now }
+    none => Quarantine { since, reason: private_note, set_at: tx.now }
+  })
+
+  replan(staff, edit db, edit tx, before)
+  since
+}

@@ -1,0 +1,100 @@
+import calls { Seen }
+import server/scenarios { wait }
+import ./account { joined }
+import ./farm { Farm, february, january, open_farm }
+import ./main { play }
+import ./people { invited }
+import ./tracing { march }
+import ./visit_mail { mail_count }
+
+with scenarios
+
+// Spring is in quarantine, and its fish went to Cedar and on to Lantern, so those three are closed.
+pub fn farm_with_outbreak() -> Farm {
+  farm = open_farm()
+  farm.quarantine("Spring", january(20))
+  farm.move("Spring", "Cedar", february(1))
+  farm.move("Cedar", "Lantern", february(10))
+  farm
+}
+
+test "the staff see the latest sample first, and on one day a sick one before a clean one" {
+  play(() => {
+    farm = open_farm()
+    farm.sample("Mill", february(25), :clean)
+    farm.sample("Mill", february(25), :sick)
+    farm.sample("Cedar", february(27), :clean)
+    farm.sample("Valley", february(25), :clean)
+    farm.sample("Mill", february(3), :sick)
+    listed = invited("hana", :hand).0.send(Server.pond_tests.list())
+    expect listed.map(it => "{it.pond} {it.day.day} {it.finding.name}")
+      == ["Cedar 27 clean", "Mill 25 sick", "Valley 25 clean", "Mill 25 clean", "Mill 3 sick"]
+    expect listed.all(it => it.note == "Gill swab")
+  })
+}
+
+test "a clean result opens nothing" {
+  play(() => {
+    farm = farm_with_outbreak()
+    for name in ["Spring", "Cedar", "Mill"] { farm.sample(name, march(1), :clean) }
+    expect farm.closed() == ["Spring", "Cedar", "Lantern"]
+  })
+}
+
+test "a sick result quarantines its pond from the sample's day, and traces its fish" {
+  play(() => {
+    farm = open_farm()
+    id = farm.book(joined("bo"), march(4), ["Cedar", "Mill", "Lantern", "Valley"])
+    farm.move("Mill", "Cedar", february(26))
+    farm.move("Mill", "Valley", february(27))
+    since = scenarios.checkpoint()
+    farm.sample("Mill", february(27), :sick)
+    terms = farm.report("Mill").terms
+    expect terms.since == february(27) and terms.reason == "Gill swab"
+    expect farm.route(id) == ["Cedar", "Lantern"] and mail_count("bo", since) == 1
+  })
+}
+
+test "a sick pond's quarantine begins when another first reached it, if that's earlier" {
+  play(() => {
+    farm = farm_with_outbreak()
+    (day, since) = each((february(25), february(1)), (january(30), january(30)))
+    expect farm.keeper.send(Server.pond_tests.quarantine_day(farm.id("Cedar"), day)) == since
+    farm.sample("Cedar", day, :sick)
+    expect farm.report("Cedar").terms.since == since
+  })
+}
+
+test "a sick result moves a pond's own quarantine back, never forward, and keeps its reason" {
+  play(() => {
+    farm = open_farm()
+    (saved, since) = each((march(10), march(1)), (february(5), february(5)))
+    farm.quarantine("Mill", saved)
+    old_screen = Seen.of(farm.report("Mill").clearing)
+    wait(1m)
+    farm.sample("Mill", march(1), :sick)
+    terms = farm.report("Mill").terms
+    expect terms.since == since and terms.reason == "Gill sores"
+    expect farm.keeper.send(Server.quarantines.clear(old_screen)) fails e
+      and e.code == "changed_elsewhere"
+  })
+}
+
+test "a test is of a saved pond, from the last 180 days, and only the keeper records one" {
+  play(() => {
+    farm = open_farm()
+    entry = farm.new_test("Mill", Date.of(2026, 9, 2) else never, each(:clean, :sick))
+    for day in [march(2), Date.of(2026, 9, 1) else never] {
+      expect farm.sample("Mill", day, entry.finding) fails e and e.kind is :invalid
+    }
+
+    expect farm.keeper.send(Server.pond_tests.record(NewTest { ..entry, pond_id: "none" })) fails e
+      and e.kind is :not_found
+    for other in [invited("hana", :hand).0, joined("ann")] {
+      expect other.send(Server.pond_tests.record(entry)) fails e and e.kind is :forbidden
+    }
+
+    expect farm.keeper.send(Server.pond_tests.list()).is_empty() and farm.closed().is_empty()
+    expect farm.keeper.send(Server.pond_tests.record(entry)) succeeds
+  })
+}
