@@ -1,4 +1,5 @@
 import calls { Seen }
+import test_tabs { BrowserTab, css }
 import server/scenarios { wait }
 import ./account { joined }
 import ./farm { Farm, february, january, open_farm }
@@ -7,7 +8,7 @@ import ./people { invited }
 import ./tracing { march }
 import ./visit_mail { mail_count }
 
-with scenarios
+with scenarios, test_tabs
 
 // Spring is in quarantine, and its fish went to Cedar and on to Lantern, so those three are closed.
 pub fn farm_with_outbreak() -> Farm {
@@ -96,5 +97,66 @@ test "a test is of a saved pond, from the last 180 days, and only the keeper rec
 
     expect farm.keeper.send(Server.pond_tests.list()).is_empty() and farm.closed().is_empty()
     expect farm.keeper.send(Server.pond_tests.record(entry)) succeeds
+  })
+}
+
+fn fill_in(tab: BrowserTab, pond: Str, day: Str, finding: Str) {
+  tab.click("Record a test")
+  tab.type("Pond tested", pond)
+  tab.type("Day of the sample", day)
+  tab.type("Clean or sick", finding)
+}
+
+test "the keeper records tests by the form, and a farm hand reads them" {
+  play(() => {
+    farm = open_farm()
+    tab = farm.keeper.open_tab("/tests")
+    expect tab.is_visible("No tests have been recorded yet.")
+    farm.sample("Cedar", february(22), :sick)
+    farm.sample("Mill", february(23), :clean)
+    fill_in(tab, "Cedar", "2027-02-22", "Clean")
+    expect tab.count(css("dialog .alert")) == 0
+    tab.type("Note (optional)", "Second lab")
+    tab.click("Record test")
+
+    hands_tab = invited("hana", :hand).0.open_tab("/")
+    hands_tab.click("Tests")
+    expect hands_tab.texts(css("tbody td:nth-child(-n+4)")).chunks(4).map(row => row.join(" | "))
+      == [
+        "Feb 23, 2027 | Mill | clean | Gill swab",
+        "Feb 22, 2027 | Cedar | sick | Gill swab",
+        "Feb 22, 2027 | Cedar | clean | Second lab",
+      ]
+
+    expect not hands_tab.is_visible("Record a test")
+  })
+}
+
+test "the form gives the day of a sick pond's quarantine before it's saved" {
+  play(() => {
+    farm = farm_with_outbreak()
+    tab = farm.keeper.open_tab("/tests")
+    fill_in(tab, "Spring", "2027-02-25", "Sick")
+    expect tab.is_visible("Spring's quarantine will run from Jan 20, 2027, and keep its reason.")
+    tab.type("Pond tested", "Mill")
+    expect tab.is_visible("This quarantines Mill from Feb 25, 2027, with the note as its reason.")
+    tab.type("Pond tested", "Cedar")
+    expect tab.is_visible("This quarantines Cedar from Feb 1, 2027, with the note as its reason.")
+    expect farm.keeper.send(Server.quarantines.in_force()).size == 1
+    tab.click("Record test")
+    expect tab.is_visible("The pond is in quarantine from Feb 1, 2027.")
+  })
+}
+
+test "a sample from tomorrow, or from over 180 days ago, is refused beside the date" {
+  play(() => {
+    tab = open_farm().keeper.open_tab("/tests")
+    (day, message) = each(
+      ("2027-03-02", "That day hasn't come yet. Record a test once it's done."),
+      ("2026-09-01", "That's more than 180 days ago. Please check the month and year."),
+    )
+    fill_in(tab, "Cedar", day, each("Clean", "Sick"))
+    tab.click("Record test")
+    expect tab.texts(css(".field-pair > :first-child")) == ["Day of the sample {message}"]
   })
 }

@@ -71,8 +71,9 @@ test "every screen fits a phone" {
   set_time_limit(3m)
   play(() => {
     farm = busy_farm()
+    farm.sample("Mill", march(1), :clean)
     staff_paths: List<Text> = [
-      "/", "/visits", "/ponds", "/moves", "/people", "/quarantines", "/quarantines/new",
+      "/", "/visits", "/ponds", "/moves", "/tests", "/people", "/quarantines", "/quarantines/new",
     ]
     expect_fit(farm.keeper, staff_paths + ["/quarantines/{farm.id("Lantern")}"])
     ann = signed_in("ann")

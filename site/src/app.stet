@@ -14,6 +14,7 @@ import ./quarantine_screen
 import ./quarantines_screen
 import ./reset_screens
 import ./sign_in { Welcome }
+import ./tests_screen
 import ./visits_screen
 
 const config = site.Config {}

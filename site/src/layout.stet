@@ -43,6 +43,7 @@ pub view Shell(children: view()) in Layout {
           <NavLink href="/visits"><Icon name={icons.ticket}/>"Visits"</NavLink>
           <NavLink href="/ponds"><Icon name={icons.waves}/>"Ponds"</NavLink>
           <NavLink href="/moves"><Icon name={icons.arrow_right_left}/>"Moves"</NavLink>
+          <NavLink href="/tests"><Icon name={icons.flask_conical}/>"Tests"</NavLink>
           <NavLink href="/quarantines"><Icon name={icons.shield_alert}/>"Quarantines"</NavLink>
           <NavLink href="/people"><Icon name={icons.users}/>"People"</NavLink>
         }
