@@ -31,9 +31,9 @@ pub fn trimmed(staff: Staff, db: State, traced: Trace, today: Date) -> List<Visi
     })
 }
 
-// The dealers who may have stood at a pond after it was exposed, the earliest first.
+// The dealers who may have stood at a pond while it was exposed, the earliest first.
 pub fn visitors(staff: Staff, db: State, traced: Trace, today: Date) -> List<Visitor> {
-  since = traced.map((_, exposure) => exposure.day).min() else return []
+  since = traced.map((_, exposures) => exposures[0].period.from).min() else return []
   db.visits
     .all_by(it => it.day)
     .from(since)

@@ -4,7 +4,7 @@ import ./exposure { closes, is_closed, logged }
 import ./restrictions { Restrictions, Source, combined, is_restricted }
 import ./routing { Grounds }
 import ./state { State }
-import ./tracing { Move, could_reach, is_exposed, needs_only_recent_moves, trace }
+import ./tracing { Move, Origin, could_reach, is_exposed, needs_only_recent_moves, trace }
 
 // The earliest come first.
 pub fn moves_since(db: State, day: Date) -> List<Move> {
@@ -27,23 +27,22 @@ spec fn lets_none_escape(db: State, it: Source, since: Date) -> Bool {
   }
 }
 
-pub fn source(db: State, pond: Str, since: Date) -> Source {
-  claim result.pond == pond and lets_none_escape(db, result, since)
+pub fn source(db: State, origin: Origin) -> Source {
+  claim result.pond == origin.pond and lets_none_escape(db, result, origin.since)
   claim every other: Text {
     every day: Date {
-      is_exposed(result.traced, other, day)
-        == could_reach(pond, since, logged(db.moves), other, day)
+      is_exposed(result.traced, other, day) == could_reach(origin, logged(db.moves), other, day)
     }
   }
 
-  recent = moves_since(db, since)
-  proof needs_only_recent_moves(pond, since, logged(db.moves), recent)
-  traced = trace(pond, since, recent)
+  recent = moves_since(db, origin.since)
+  proof needs_only_recent_moves(origin, logged(db.moves), recent)
+  traced = trace(origin, recent)
   prove every move in logged(db.moves) {
     if is_exposed(traced, move.from, move.day) { recent.has(move) }
   }
 
-  Source { pond, traced }
+  Source { pond: origin.pond, traced }
 }
 
 // One for each quarantine that's in force.
@@ -64,7 +63,7 @@ pub fn sources(db: State) -> List<Source> {
     }
   }
 
-  db.quarantines.all().map(row => source(db, row.key(), row.value().since))
+  db.quarantines.all().map(row => source(db, row.value().origin(row.key())))
 }
 
 pub fn restrictions(db: State) -> Restrictions {

@@ -3,14 +3,15 @@
 import time { Date }
 import server/store
 import ./state { LoggedMove, MoveIndexes, Quarantine }
-import ./tracing { Move, could_reach }
+import ./tracing { Move, Origin, could_reach }
 
 pub type MoveTable = store.Table<Text, LoggedMove, store.InMemory, MoveIndexes>
 pub type QuarantineTable = store.Table<Text, Quarantine>
 
 pub spec fn logged(moves: MoveTable) -> List<Move> { moves.entries().map(row => row.1.move) }
 
-// Whether the quarantine on `source`, if there is one, has reached `pond` by `day`.
+// Whether the quarantine on `source`, if there is one, has reached `pond` by `day`, with fish that
+// no release covers by then.
 pub spec fn closes(
   quarantines: QuarantineTable,
   moves: MoveTable,
@@ -18,8 +19,9 @@ pub spec fn closes(
   pond: Str,
   day: Date,
 ) -> Bool {
-  quarantines.row(source) is some(quarantine)
-    and could_reach(source, quarantine.since, logged(moves), pond, day)
+  quarantine = quarantines.row(source) else return false
+  origin = Origin { pond: source, since: quarantine.since, releases: quarantine.releases }
+  could_reach(origin, logged(moves), pond, day)
 }
 
 pub spec fn is_closed(

@@ -11,6 +11,7 @@ import ./exposure { is_closed }
 import ./ponds
 import ./quarantines
 import ./replanning { replan }
+import ./restrictions { first_closed }
 import ./right_routes { inside, is_upcoming }
 import ./roles { Role }
 import ./state { Note, PondTest, Quarantine, State }
@@ -51,7 +52,7 @@ fn first_sick_day(db: State, pond_id: Str, sample_day: Date) -> Date {
     if is_closed(db.quarantines, db.moves, pond_id, day) { result <= day }
   }
 
-  min(sample_day, closures.restrictions(db).get(pond_id) else sample_day)
+  min(sample_day, first_closed(closures.restrictions(db), pond_id) else sample_day)
 }
 
 pub data NewTest { pond_id: Text, day: Date, finding: Finding, note: Note }

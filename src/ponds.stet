@@ -3,17 +3,19 @@ import calls
 import calls { Edit }
 import time { Date }
 import unicode
-import server/backend { Staff, Tx }
+import server/backend { Now, Staff, Tx }
 import ../share/varieties { Variety }
 import ./access
+import ./calendar
 import ./closures
 import ./replanning { replan }
-import ./restrictions { combined }
+import ./restrictions { closed_from, combined }
 import ./state { Note, Pond, PondName, State }
+import ./tracing { keeps_closed }
 
 pub data Details { name: PondName, variety: Variety, about: Note, is_on_tour: Bool }
 
-// `traced_from` names the other ponds whose quarantines reach this one.
+// `traced_from` names the other ponds whose quarantines keep this one closed.
 pub data RankedPond {
   key id: Text,
   details: Details,
@@ -30,18 +32,20 @@ fn Details.at_rank(self, rank: Int) -> Pond {
   Pond { name: @name, variety: @variety, about: @about, is_on_tour: @is_on_tour, rank }
 }
 
-export query list(_: Staff, db: State) -> List<RankedPond> { ranked(db) }
+export query list(_: Staff, now: Now, db: State) -> List<RankedPond> {
+  ranked(db, calendar.today(now))
+}
 
-pub fn ranked(db: State) -> List<RankedPond> {
+pub fn ranked(db: State, today: Date) -> List<RankedPond> {
   sources = closures.sources(db)
   restrictions = combined(sources)
   db.ranking().map(id => RankedPond {
     id,
     details: Details(db.pond(id)),
-    closed_from: restrictions.get(id),
+    closed_from: closed_from(restrictions, id, today),
     is_quarantined: db.quarantines.has(id),
     traced_from: db.pond_names(
-      sources.filter(it => it.pond != id and it.traced.has(id)).map(it => it.pond)
+      sources.filter(it => it.pond != id and keeps_closed(it.traced, id, today)).map(it => it.pond)
     ),
   })
 }

@@ -4,7 +4,7 @@ import calls { Edit, Seen }
 import fields
 import time
 import time { Date }
-import server/backend { Staff, Tx }
+import server/backend { Now, Staff, Tx }
 import server/private_rows { Private }
 import ../share/varieties { Variety }
 import ./access
@@ -17,6 +17,7 @@ import ./replanning { replan }
 import ./restrictions { after_clearing, is_restricted }
 import ./roles { Role }
 import ./state { ClearedQuarantine, Note, Quarantine, State }
+import ./tracing { keeps_closed }
 
 // A slip in the month or the year mustn't leave a sick pond open.
 const most_days_ahead = 21
@@ -48,13 +49,16 @@ pub data InForce {
   traced: List<Text>,
 }
 
-export query in_force(staff: Staff, db: State) -> List<InForce> {
+export query in_force(staff: Staff, now: Now, db: State) -> List<InForce> {
+  today = calendar.today(now)
   found = closures.sources(db).map(source => InForce {
     pond_id: source.pond,
     name: db.pond(source.pond).name,
     variety: db.pond(source.pond).variety,
     terms: terms_of(staff, find(db, source.pond)),
-    traced: db.pond_names(db.ranking().filter(id => id != source.pond and source.traced.has(id))),
+    traced: db.pond_names(
+      db.ranking().filter(id => id != source.pond and keeps_closed(source.traced, id, today))
+    ),
   })
 
   found.sorted_by(it => it.terms.since)
@@ -76,9 +80,9 @@ export query history(staff: Staff, db: State) -> List<Cleared> {
 }
 
 // The ponds for the keeper's form, which nobody else can open.
-export query candidates(staff: Staff, db: State) -> List<RankedPond> {
+export query candidates(staff: Staff, now: Now, db: State) -> List<RankedPond> {
   access.permit(staff.role, :quarantine)
-  ponds.ranked(db)
+  ponds.ranked(db, calendar.today(now))
 }
 
 pub spec fn changes_only_quarantine(before: State, after: State, pond_id: Str) -> Bool {
@@ -93,7 +97,10 @@ export mutation set(staff: Staff, edit db: State, edit tx: Tx, pond_id: Text, te
       and (old db).ponds.has(pond_id)
       and not (old db).quarantines.has(pond_id)
       and time.days_between(calendar.today(old tx.now), terms.since) <= 21)
-  claim if succeeds { db.quarantines.row(pond_id)?.since == terms.since }
+  claim if succeeds {
+    db.quarantines.row(pond_id) is some(it) and it.since == terms.since and it.releases.is_empty()
+  }
+
   claim if succeeds { changes_only_quarantine(old db, db, pond_id) }
 
   access.permit(tx.role, :quarantine)
@@ -119,12 +126,17 @@ export mutation change(
   change: Edit<Terms>,
 ) -> Terms {
   claim if succeeds { db.quarantines.row(pond_id)?.since == result.since }
+  claim if succeeds {
+    db.quarantines.row(pond_id)?.releases == (old db).quarantines.row(pond_id)?.releases
+  }
+
   claim if succeeds { changes_only_quarantine(old db, db, pond_id) }
 
   access.permit(tx.role, :quarantine)
-  terms = change.over(terms_of(staff, find(db, pond_id)))
+  saved = find(db, pond_id)
+  terms = change.over(terms_of(staff, saved))
   before = closures.grounds(db)
-  db.quarantines.put(pond_id, terms.saved(tx.now))
+  db.quarantines.put(pond_id, Quarantine { ..terms.saved(tx.now), releases: saved.releases })
   replan(staff, edit db, edit tx, before)
   terms
 }
@@ -135,10 +147,10 @@ pub data Clearing { pond_id: Text, set_at: Moment, freed: List<Text>, still_clos
 
 pub fn clearing(db: State, pond_id: Str, now: Moment) -> Clearing {
   quarantine = find(db, pond_id)
-  traced = closures.source(db, pond_id, quarantine.since).traced
+  traced = closures.source(db, quarantine.origin(pond_id)).traced
   left = after_clearing(closures.sources(db), pond_id)
   day = max(calendar.today(now), quarantine.since)
-  reached = db.ranking().filter(id => traced.has(id))
+  reached = db.ranking().filter(id => keeps_closed(traced, id, day))
   Clearing {
     pond_id,
     set_at: quarantine.set_at,

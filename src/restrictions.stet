@@ -1,18 +1,38 @@
 // Puts all the quarantines together. Restrictions are never saved, but always worked out from the
 // quarantines that are in force, so clearing one can't disturb another.
 import time { Date }
-import ./tracing { Trace, is_exposed }
+import ./tracing { Period, Trace, is_exposed }
 
 // A quarantined pond, and where its fish went.
 pub data Source { pond: Text, traced: Trace }
 
-// The first day on which each restricted pond is closed, by its id.
-pub type Restrictions = Map<Text, Date>
+// When each restricted pond is closed, by its id. The periods may overlap.
+pub type Restrictions = Map<Text, List<Period>>
 
 pub fn is_restricted(restrictions: Restrictions, pond: Str, day: Date) -> Bool {
-  claim result == (restrictions.get(pond) is some(first_day) and first_day <= day)
+  (restrictions.get(pond) else return false).any(period => period.has(day))
+}
 
-  (restrictions.get(pond) else return false) <= day
+// The first day on which a pond was closed or will be, even if it has been released since.
+pub fn first_closed(restrictions: Restrictions, pond: Str) -> Date? {
+  claim if result is some(first) { is_restricted(restrictions, pond, first) }
+  claim every day: Date {
+    if is_restricted(restrictions, pond, day) { result is some(first) and first <= day }
+  }
+
+  (try restrictions.get(pond)).map(period => period.from).min()
+}
+
+// The same, but leaving out the periods that are over.
+pub fn closed_from(restrictions: Restrictions, pond: Str, today: Date) -> Date? {
+  claim if result is some(first) { is_restricted(restrictions, pond, max(first, today)) }
+  claim every day: Date {
+    if day >= today and is_restricted(restrictions, pond, day) {
+      result is some(first) and first <= day
+    }
+  }
+
+  (try restrictions.get(pond)).filter(it => not it.is_over(today)).map(it => it.from).min()
 }
 
 pub fn combined(sources: [Source]) -> Restrictions {
@@ -39,21 +59,23 @@ pub fn combined(sources: [Source]) -> Restrictions {
 
 fn add_trace(edit restrictions: Restrictions, traced: Trace) {
   claim every pond: Text {
-    restrictions.get(pond) == earlier((old restrictions).get(pond), traced.get(pond)?.day)
+    every day: Date {
+      is_restricted(restrictions, pond, day)
+        == (is_restricted(old restrictions, pond, day) or is_exposed(traced, pond, day))
+    }
   }
 
-  for pond, exposure in traced {
+  for pond, exposures in traced {
     invariant every other: Text {
-      added = if _rest.has(other) { none } else { traced.get(other)?.day }
-      restrictions.get(other) == earlier((old restrictions).get(other), added)
+      every day: Date {
+        is_added = not _rest.has(other) and is_exposed(traced, other, day)
+        is_restricted(restrictions, other, day)
+          == (is_restricted(old restrictions, other, day) or is_added)
+      }
     }
 
-    if not is_restricted(restrictions, pond, exposure.day) { restrictions[pond] = exposure.day }
+    restrictions.get_or_insert(pond, []).append(exposures.map(it => it.period))
   }
-}
-
-spec fn earlier(first: Date?, second: Date?) -> Date? {
-  if first is some(a) and (second is not some(b) or a <= b) { first } else { second }
 }
 
 // What would be left if this pond were cleared.

@@ -1,10 +1,13 @@
-import ./tracing { march }
+import ./tracing { Period, march }
 
 // B closes on March 5, and D is off the tour.
 fn route_for(wanted: [Text], day: Int) -> List<Text> {
   grounds = Grounds {
     ranks: Map.of([("A", 2), ("B", 1), ("C", 0)], it => it),
-    restrictions: Map.of(["B"], pond => (pond, march(5))),
+    restrictions: Map.of(
+      ["B"],
+      pond => (pond, List.filled(1, Period { from: march(5), until: none })),
+    ),
   }
 
   grounds.route(wanted, march(day))

@@ -41,7 +41,7 @@ export query overview(staff: Staff, now: Now, db: State) -> Overview {
     next: later[..min(most_later_visits, later.size)].map(
       id => passes.shown(db, grounds, user, now, id)
     ),
-    in_force: quarantines.in_force(staff, db),
+    in_force: quarantines.in_force(staff, now, db),
   }
 }
 

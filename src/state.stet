@@ -14,7 +14,7 @@ import ./right_routes {
   are_on_one_day, has_todays_ponds, inside, is_astray, is_rerouting, is_upcoming,
 }
 import ./roles { Role }
-import ./tracing { Move }
+import ./tracing { Move, Origin, Release }
 import ./trails { Trail }
 import ./visit_rules
 
@@ -43,7 +43,16 @@ pub MoveIndexes is store.Indexes<Text, LoggedMove> {
 }
 
 // Word of a disease could ruin the farm, so only `access.reason` can read why a pond is closed.
-pub data Quarantine { since: Date, reason: Private<Note>, set_at: Moment }
+pub data Quarantine {
+  since: Date,
+  reason: Private<Note>,
+  set_at: Moment,
+  releases: List<Release> = [],
+}
+
+pub fn Quarantine.origin(self, pond: Str) -> Origin {
+  Origin { pond, since: @since, releases: @releases }
+}
 
 pub data ClearedQuarantine { pond_id: Text, quarantine: Quarantine, cleared_on: Date }
 

@@ -6,6 +6,7 @@ import ./calendar
 import ./closures
 import ./passes
 import ./passes { Stop }
+import ./restrictions { closed_from }
 import ./right_routes { farm_of, inside }
 import ./roles { Role }
 import ./state { State }
@@ -45,7 +46,7 @@ fn offered(db: State, wanted: [Text], today: Date) -> List<TourPond> {
   ids.map(id => TourPond {
     stop: passes.stop(db, id),
     closed_from: if db.pond(id).is_on_tour {
-      restrictions.get(id).map(day => max(day, today))
+      closed_from(restrictions, id, today).map(day => max(day, today))
     } else {
       some(today)
     },
@@ -56,17 +57,30 @@ spec fn is_offered(db: State, wanted: [Text], id: Str) -> Bool {
   db.ponds.row(id) is some(pond) and (pond.is_on_tour or wanted.has(id))
 }
 
-// Each day says just when the pond is closed from today on, and so nothing about the past.
+// Each day is the first on which the pond is closed from today on, and so says nothing about the
+// past. The pond stays closed after it, unless a clock that was ahead dated a release in the
+// future.
 spec fn is_offer(listed: [TourPond], db: State, wanted: [Text], today: Date) -> Bool {
   (every id: Text {
     (any pond in listed { pond.stop.id == id }) == is_offered(db, wanted, id)
   })
     and every pond in listed {
       (pond.closed_from is not some(first) or first >= today) and every day: Date {
-        if day >= today {
-          (pond.closed_from is some(first) and first <= day)
-            == (not farm_of(db).is_open(pond.stop.id, day))
+        is_shown_closed = pond.closed_from is some(first) and first <= day
+        if day >= today
+            and (not is_shown_closed
+              or pond.closed_from == day
+              or has_no_release_after(db, today)) {
+          is_shown_closed == (not farm_of(db).is_open(pond.stop.id, day))
         }
       }
     }
+}
+
+spec fn has_no_release_after(db: State, day: Date) -> Bool {
+  every source: Text {
+    if db.quarantines.row(source) is some(quarantine) {
+      every release in quarantine.releases { release.day <= day }
+    }
+  }
 }

@@ -12,10 +12,10 @@ import ./quarantines
 import ./quarantines { Clearing, Terms }
 import ./restrictions { Source }
 import ./state { State }
-import ./tracing { Move }
+import ./tracing { Move, Origin, keeps_closed }
 
 // A pond that a quarantine reaches. `via` has ponds' names in place of their ids, and `also_from`
-// names the other quarantines that reach it.
+// names the other quarantines that keep it closed.
 pub data Contact {
   key pond_id: Text,
   name: Text,
@@ -40,36 +40,39 @@ export query report(staff: Staff, now: Now, db: State, pond_id: Text) -> Report 
   Report {
     name: db.pond(pond_id).name,
     terms: quarantines.terms_of(staff, quarantine),
-    reach: reach(staff, now, db, closures.source(db, pond_id, quarantine.since)),
+    reach: reach(staff, now, db, closures.source(db, quarantine.origin(pond_id))),
     clearing: quarantines.clearing(db, pond_id, now),
   }
 }
 
-// What a quarantine would do, if it were set.
+// What a quarantine would do, if it were set or had this first day.
 export query preview(staff: Staff, now: Now, db: State, pond_id: Text, since: Date) -> Reach {
   _ = ponds.find(db, pond_id)
-  reach(staff, now, db, closures.source(db, pond_id, since))
+  releases = db.quarantines.get(pond_id)?.releases else []
+  reach(staff, now, db, closures.source(db, Origin { pond: pond_id, since, releases }))
 }
 
 fn reach(staff: Staff, now: Moment, db: State, source: Source) -> Reach {
   today = calendar.today(now)
   Reach {
-    contacts: contacts(db, source),
+    contacts: contacts(db, source, today),
     near_misses: near_misses(db, source),
     trimmed: boots.trimmed(staff, db, source.traced, today),
     visitors: boots.visitors(staff, db, source.traced, today),
   }
 }
 
-fn contacts(db: State, source: Source) -> List<Contact> {
+fn contacts(db: State, source: Source, today: Date) -> List<Contact> {
   others = closures.sources(db).filter(other => other.pond != source.pond)
-  found = source.traced.map((id, exposure) => Contact {
+  found = source.traced.map((id, exposures) => Contact {
     pond_id: id,
     name: db.pond(id).name,
     variety: db.pond(id).variety,
-    day: exposure.day,
-    via: exposure.via.map(move => by_names(db, move)),
-    also_from: db.pond_names(others.filter(it => it.traced.has(id)).map(it => it.pond)),
+    day: exposures[0].period.from,
+    via: exposures[0].via.map(move => by_names(db, move)),
+    also_from: db.pond_names(
+      others.filter(it => keeps_closed(it.traced, id, today)).map(it => it.pond)
+    ),
   })
 
   found.sorted_by(contact => (contact.day, contact.via.size))
@@ -79,11 +82,12 @@ const near_miss_days = 14
 
 // The moves that would close another pond if the fish had been exposed a little sooner.
 fn near_misses(db: State, source: Source) -> List<Move> {
-  since = source.traced[source.pond].day
+  since = source.traced[source.pond][0].period.from
   recent = closures.moves_since(db, since.plus_days(-near_miss_days) else since)
   missed = recent.filter(move => {
-    exposure = source.traced.get(move.from) else return false
-    not source.traced.has(move.to) and time.days_between(move.day, exposure.day) <= near_miss_days
+    exposures = source.traced.get(move.from) else return false
+    not source.traced.has(move.to)
+      and exposures.any(it => 0 < time.days_between(move.day, it.period.from) <= near_miss_days)
   })
 
   missed.map(move => by_names(db, move))

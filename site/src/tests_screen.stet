@@ -108,6 +108,7 @@ view QuarantineWarning(pond: RankedPond, day: Date) {
   live first_day = Server.pond_tests.quarantine_day(pond.id, day)
 
   since = @first_day else return
+
   <p class="alert warning" role="status">
     if pond.is_quarantined {
       "{pond.details.name}'s quarantine will run from {locale.date(since)}, and keep its reason."
