@@ -16,6 +16,7 @@ pub table Action   | refusal: Str {
   visit            | "Only dealers can request a visit."
   remove_moves     | "Only the keeper can remove a move."
   keep_tests       | "Only the keeper can record or remove a test."
+  release          | "Only the keeper can release a pond."
   cancel_any_visit | "Only the keeper can cancel a dealer's visit."
   give_roles       | "Only the keeper can give someone a role."
   readmit          | "Only the keeper can let a disabled account back in."

@@ -98,6 +98,7 @@ fn close_both(farm: Farm, source: Str, contact: Str, terms: Terms) -> Reply {
 // List what a lower role may use after `except`, so that a route that's added later is refused too.
 const only_for_keepers = """
   /_calls/moves/* /_calls/people/* /_calls/pond_tests/* /_calls/ponds/* /_calls/quarantines/*
+  /_calls/releases/*
   except /_calls/people/list /_calls/people/invite /_calls/people/withdraw
   /_calls/people/set_disabled /_calls/pond_tests/list /_calls/ponds/list
   /_calls/quarantines/in_force /_calls/quarantines/history /_calls/moves/list /_calls/moves/record
@@ -116,9 +117,9 @@ fn set_up_users(name: Str) -> Customer {
   Customer {
     people: [user],
     staff: [copy keeper, copy hand],  // They may see every user's data.
-    staff_only: ["moves", "people", "pond_tests", "ponds", "quarantines", "schedule", "traces"].map(
-      file => "/_calls/{file}/*"
-    ),
+    staff_only: [
+      "moves", "people", "pond_tests", "ponds", "quarantines", "releases", "schedule", "traces",
+    ].map(file => "/_calls/{file}/*"),
     refused: [(signed_out, "/_calls/account/me"), (hand, only_for_keepers)],
     leavers: [(leaver, keeper.new_call(Server.people.set_disabled(leaver_id, true)))],
   }

@@ -108,3 +108,16 @@ pub fn grounds(db: State) -> Grounds {
     restrictions: restrictions(db),
   }
 }
+
+// The names of the ponds that only the `wider` restrictions close on that day.
+pub fn closed_only_by(
+  wider: Restrictions,
+  narrower: Restrictions,
+  db: State,
+  day: Date,
+) -> List<Text> {
+  db.pond_names(
+    db.ranking()
+      .filter(id => is_restricted(wider, id, day) and not is_restricted(narrower, id, day))
+  )
+}

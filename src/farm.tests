@@ -11,6 +11,7 @@ import ./quarantines { Terms }
 import ./state { PondName }
 import ./traces { Report }
 import ./visits { Booking, Request }
+import ./releases
 
 // `pond_ids` is by name.
 pub data Farm { keeper: TestClient, pond_ids: Map<Text, Text> }
@@ -51,6 +52,11 @@ pub fn Farm.new_test(self, name: Str, day: Date, finding: Finding) -> NewTest {
 
 pub fn Farm.sample(self, name: Str, day: Date, finding: Finding) {
   _ = @keeper.send(Server.pond_tests.record(@new_test(name, day, finding)))
+}
+
+// Returns the names of the ponds that reopen.
+pub fn Farm.release(self, name: Str, from: Str = "Spring") -> List<Text> {
+  @keeper.send(Server.releases.release(@id(from), @id(name)))
 }
 
 pub fn Farm.report(self, name: Str) -> Report { @keeper.send(Server.traces.report(@id(name))) }

@@ -9,9 +9,9 @@ import ./access
 import ./account
 import ./calendar
 import ./closures
+import ./closures { closed_only_by }
 import ./ponds
 import ./replanning { replan }
-import ./restrictions { Restrictions, is_restricted }
 import ./state { FishCount, LoggedMove, Note, State }
 import ./tracing { Move }
 
@@ -112,11 +112,4 @@ export mutation remove(staff: Staff, edit db: State, edit tx: Tx, seen: Seen<Rem
   before = closures.grounds(db)
   db.moves.remove(seen.value.id)
   replan(staff, edit db, edit tx, before)
-}
-
-fn closed_only_by(wider: Restrictions, narrower: Restrictions, db: State, day: Date) -> List<Text> {
-  db.pond_names(
-    db.ranking()
-      .filter(id => is_restricted(wider, id, day) and not is_restricted(narrower, id, day))
-  )
 }

@@ -24,7 +24,7 @@ pub ListedTest is fields.Fields
 
 // The latest sample comes first.
 export query list(staff: Staff, db: State) -> List<ListedTest> {
-  rows = db.tests.all().to_list().sorted_by(((_, saved)) => recency(saved))
+  rows = db.tests.all().to_list().sorted_by(((id, saved)) => recency(id, saved))
   rows.reversed().map(((id, saved)) => ListedTest {
     id,
     day: saved.day,
@@ -34,8 +34,37 @@ export query list(staff: Staff, db: State) -> List<ListedTest> {
   })
 }
 
-// On one day, a sick sample outranks a clean one.
-fn recency(saved: PondTest) -> (Date, Bool) { (saved.day, saved.finding is :sick) }
+// On one day, a sick sample outranks a clean one. Ids are in the order that tests were recorded.
+fn recency(id: Text, saved: PondTest) -> (Date, Bool, Text) {
+  (saved.day, saved.finding is :sick, id)
+}
+
+// A pond's tests and their ids.
+pub fn of_pond(db: State, pond_id: Text) -> List<(Text, PondTest)> {
+  db.tests.all_with_key(it => it.pond, pond_id).to_list()
+}
+
+pub fn latest(db: State, pond_id: Text) -> (Text, PondTest)? {
+  claim if result is some((id, saved)) {
+    identical(db.tests.row(id), some(saved)) and is_latest(db, id, pond_id)
+  }
+
+  claim every id: Text {
+    if db.tests.row(id)?.pond_id == pond_id { result is not none }
+  }
+
+  of_pond(db, pond_id).max_by(((id, saved)) => recency(id, saved))
+}
+
+// Whether this is a test of the pond that no other outranks.
+pub spec fn is_latest(db: State, id: Str, pond_id: Str) -> Bool {
+  db.tests.row(id) is some(saved) and saved.pond_id == pond_id and every other_id: Text {
+    if db.tests.row(other_id) is some(other) and other.pond_id == pond_id {
+      other.day < saved.day
+        or (other.day == saved.day and (other.finding is :clean or saved.finding is :sick))
+    }
+  }
+}
 
 // The day from which a sick sample would quarantine a pond.
 export query quarantine_day(staff: Staff, db: State, pond_id: Text, day: Date) -> Date {

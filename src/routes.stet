@@ -10,6 +10,7 @@ import ./people
 import ./pond_tests
 import ./ponds
 import ./quarantines
+import ./releases
 import ./reset
 import ./schedule
 import ./state { database }
@@ -43,6 +44,7 @@ pub fn add(edit router: backend.Router) {
     pond_tests.add_routes(edit group)
     ponds.add_routes(edit group)
     quarantines.add_routes(edit group)
+    releases.add_routes(edit group)
   })
 
   backend.add_sign_out(edit router, database)

@@ -54,6 +54,10 @@ pub fn Quarantine.origin(self, pond: Str) -> Origin {
   Origin { pond, since: @since, releases: @releases }
 }
 
+pub fn Quarantine.rests_on(self, test_id: Str) -> Bool {
+  @releases.any(it => it.test_id == test_id)
+}
+
 pub data ClearedQuarantine { pond_id: Text, quarantine: Quarantine, cleared_on: Date }
 
 pub type Finding = clean | sick
@@ -353,7 +357,41 @@ pub State is saved_state.Stored {
     tests_have_ponds = tests.all_new_values(before.tests, it => it.pond_id, id => ponds.has(id))
     kept_tested_ponds = checks.keeps_rule("tests are of saved ponds", tests_have_ponds)
     proved require kept_tested_ponds
+
+    releases_have_tests = quarantines.all_changes(before.quarantines, (id, was, now) => {
+      releases = now?.releases else return true
+      releases.all(it => {
+        (was is some(earlier) and earlier.releases.has(it)) or (it.pond != id and after.backs(it))
+      })
+    })
+
+    kept_releases =
+      checks.keeps_rule("a release is of another pond, on its clean test", releases_have_tests)
+    proved require kept_releases
+
+    needed_tests_stay = tests.all_changes(before.tests, (id, was, _) => {
+      was is none or after.released_by(id).is_empty()
+    })
+
+    kept_needed_tests = checks.keeps_rule("no release outlasts its test", needed_tests_stay)
+    proved require kept_needed_tests
   }
+}
+
+fn State.backs(self, release: Release) -> Bool {
+  @tests.get(release.test_id) is some(saved)
+    and saved.finding is :clean
+    and saved.pond_id == release.pond
+    and saved.day == release.day
+}
+
+// The ids of the ponds whose quarantines have a release that rests on this test.
+pub fn State.released_by(self, test_id: Str) -> List<Text> {
+  claim every id: Text {
+    result.has(id) == (@quarantines.row(id) is some(it) and it.rests_on(test_id))
+  }
+
+  @quarantines.all().to_list().filter(((_, it)) => it.rests_on(test_id)).map(((id, _)) => copy id)
 }
 
 fn State.ranks_differ(self) -> Bool {

@@ -151,6 +151,33 @@ test "a sick result is saved with a quarantine that has begun by its day" {
   expect broken_rule(:keeper, db => db.tests.put("new", sick)).contains("sick result")
 }
 
+fn release_from_a(edit db: State, release: Release) {
+  db.quarantines.put("a", Quarantine { ..quarantine_from(1), releases: [release] })
+}
+
+test "a release is of another pond, and rests on its clean test of that day" {
+  var before = sample_state()
+  for pond in ["a", "b"] { before.tests.put(pond, tested(pond, 0, :clean)) }
+  before.tests.put("sick", tested("b", 0, :sick))
+  valid = Release { pond: "b", day: march(5), test_id: "b" }
+  expect broken_rule_from(before, :keeper, db => release_from_a(edit db, valid)) == ""
+  expect broken_rule_from(before, :hand, db => release_from_a(edit db, valid))
+    .contains("a quarantine")
+  invalid = each(
+    Release { ..valid, pond: "a", test_id: "a" },
+    Release { ..valid, day: march(4) },
+    Release { ..valid, test_id: "a" },
+    Release { ..valid, test_id: "sick" },
+    Release { ..valid, test_id: "none" },
+  )
+  expect broken_rule_from(before, :keeper, db => release_from_a(edit db, invalid))
+    .contains("clean test")
+
+  release_from_a(edit before, valid)
+  expect broken_rule_from(before, :keeper, db => db.tests.remove("a")) == ""
+  expect broken_rule_from(before, :keeper, db => db.tests.remove("b")).contains("outlasts its test")
+}
+
 test "a dealer books and changes only their own visits" {
   (anns, bos) = (visit_by("ann", 8, ["c", "d"]), visit_by("bo", 8, ["c", "d"]))
   expect broken_rule(:dealer, db => db.visits.put("new", anns)) == ""

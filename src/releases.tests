@@ -1,0 +1,167 @@
+import calls { Edit }
+import server/scenarios { checkpoint, kill, start, wait }
+import ./account { joined }
+import ./farm { Farm, february, january }
+import ./main { play }
+import ./people { invited }
+import ./pond_tests { farm_with_outbreak }
+import ./quarantines { Terms }
+import ./tracing { march }
+import ./visit_mail { mail_count }
+import ./moves
+
+with scenarios
+
+pub fn release_cedar(farm: Farm) {
+  farm.sample("Cedar", february(22), :clean)
+  _ = farm.release("Cedar")
+}
+
+test "a pond is released on a clean sample from 21 days after the fish arrived, and not 20" {
+  play(() => {
+    farm = farm_with_outbreak()
+    expect farm.release("Lantern") fails e
+      and e.message == "Lantern hasn't been tested. A sample would count from March 3, 2027."
+    farm.sample("Cedar", february(21), :clean)
+    expect farm.release("Cedar") fails e
+      and e.message
+        == "Cedar's latest sample was taken too soon, since exposed fish last arrived on February 1, 2027. A sample would count from February 22, 2027."
+    farm.sample("Cedar", february(22), :clean)
+    expect farm.closed() == ["Spring", "Cedar", "Lantern"]
+    expect farm.release("Cedar") == ["Cedar"]
+    expect farm.closed() == ["Spring", "Lantern"]
+  })
+}
+
+test "only a pond that the quarantine keeps closed is released, and never its own" {
+  play(() => {
+    farm = farm_with_outbreak()
+    release_cedar(farm)
+    for name in ["Spring", "Cedar", "Mill"] { farm.sample(name, march(1), :clean) }
+    expect farm.release("Spring") fails e and e.message.contains("its own quarantine")
+    for name in ["Cedar", "Mill"] {
+      expect farm.release(name) fails e
+        and e.message == "This quarantine isn't keeping {name} closed."
+    }
+
+    expect farm.release("Lantern", from: "Cedar") fails e and e.kind is :not_found
+    expect farm.closed() == ["Spring", "Lantern"]
+  })
+}
+
+test "a sick sample stops a release until a clean one from a later day" {
+  play(() => {
+    farm = farm_with_outbreak()
+    for finding in each([pond_tests.Finding.clean, :sick], [:sick, :clean]) {
+      farm.sample("Cedar", february(25), finding)
+    }
+
+    farm.sample("Cedar", february(23), :clean)
+    expect farm.release("Cedar") fails e
+      and e.message
+        == "Cedar's latest sample was sick. A sample would count from February 26, 2027."
+    farm.sample("Cedar", february(26), :clean)
+    expect farm.release("Cedar").is_empty()
+    expect farm.closed() == ["Spring", "Cedar", "Lantern"]
+    farm.clear("Cedar")
+    expect farm.closed() == ["Spring", "Lantern"]
+  })
+}
+
+test "moves that are recorded after a release expose the pond again, unless it covers them" {
+  play(() => {
+    (farm, (hand, _)) = (farm_with_outbreak(), invited("hana", :hand))
+    release_cedar(farm)
+    for entry in [
+      farm.new_move("Cedar", "Valley", february(24)),
+      farm.new_move("Spring", "Cedar", january(25)),
+    ] {
+      expect hand.send(Server.moves.record(entry)).is_empty()
+    }
+
+    expect farm.closed() == ["Spring", "Lantern"]
+    expect hand.send(Server.moves.record(farm.new_move("Lantern", "Cedar", february(26))))
+      == ["Cedar"]
+    expect hand.send(Server.ponds.list()).map(it => it.closed_from)
+      == [some(january(20)), some(february(26)), none, some(february(10)), none]
+    expect farm.release("Cedar") fails e and e.message.ends_with("from March 19, 2027.")
+    expect hand.send(Server.moves.record(farm.new_move("Spring", "Cedar", february(2))))
+      == ["Valley"]
+  })
+}
+
+test "a release belongs to one quarantine, outlasts a change of its day, and ends with it" {
+  play(() => {
+    farm = farm_with_outbreak()
+    farm.quarantine("Mill", january(25))
+    farm.move("Mill", "Cedar", january(28))
+    release_cedar(farm)
+    expect farm.keeper.send(Server.ponds.list())[1].traced_from == ["Mill"]
+    expect farm.release("Cedar", from: "Mill") == ["Cedar"]
+
+    terms = farm.report("Spring").terms
+    earlier = Edit.of(terms, Terms { ..terms, since: january(10) })
+    _ = farm.keeper.send(Server.quarantines.change(farm.id("Spring"), earlier))
+    farm.sample("Spring", january(5), :sick)
+    expect farm.closed() == ["Spring", "Mill", "Lantern"]
+
+    farm.clear("Spring")
+    farm.quarantine("Spring", january(20))
+    expect farm.closed() == ["Spring", "Cedar", "Mill", "Lantern"]
+  })
+}
+
+test "routes, mail and boots follow a release, and the fish that arrive after it" {
+  play(() => {
+    farm = farm_with_outbreak()
+    anns = farm.book(joined("ann"), march(1), ["Cedar", "Mill"])
+    bos = farm.book(joined("bo"), march(4), ["Cedar", "Mill"])
+    since = checkpoint()
+    release_cedar(farm)
+    expect farm.route(anns) == ["Mill"] and mail_count("ann", since) == 0
+    expect farm.route(bos) == ["Cedar", "Mill"] and mail_count("bo", since) == 1
+
+    cys = farm.book(joined("cy"), march(1), ["Cedar", "Mill"])
+    reach = farm.report("Spring").reach
+    expect farm.route(cys) == ["Cedar", "Mill"]
+      and reach.visitors.is_empty()
+      and reach.trimmed.is_empty()
+
+    farm.move("Spring", "Cedar", march(1))
+    expect farm.route(bos) == ["Mill"] and farm.route(cys) == ["Mill"]
+    expect farm.report("Spring").reach.visitors.map(it => it.dealer) == ["cy"]
+  })
+}
+
+test "only the keeper releases a pond" {
+  play(() => {
+    farm = farm_with_outbreak()
+    farm.sample("Cedar", february(22), :clean)
+    (other, _) = invited("hana", each(:hand, :dealer))
+    expect other.send(Server.releases.release(farm.id("Spring"), farm.id("Cedar"))) fails e
+      and e.kind is :forbidden
+    expect farm.closed().has("Cedar")
+  })
+}
+
+// It's March 19. Cedar was released, exposed again on February 26, and has been released again.
+pub fn farm_released_twice() -> Farm {
+  farm = farm_with_outbreak()
+  release_cedar(farm)
+  farm.move("Cedar", "Valley", february(24))
+  farm.move("Spring", "Cedar", february(26))
+  wait(18 * 24h)
+  farm.sample("Cedar", march(19), :clean)
+  _ = farm.release("Cedar")
+  farm
+}
+
+test "an earlier release still counts after a later one, and both last through a restart" {
+  play(() => {
+    farm = farm_released_twice()
+    expect farm.closed() == ["Spring", "Lantern"]
+    kill()
+    start([])
+    expect farm.closed() == ["Spring", "Lantern"]
+  })
+}
