@@ -5,7 +5,7 @@ import server/scenarios { TestClient }
 import ./account { signed_in }
 import ./moves { NewMove }
 import ./passes
-import ./pond_tests { Finding, NewTest }
+import ./pond_tests { Finding, NewTest, Removal }
 import ./ponds { Details, pond_named }
 import ./quarantines { Terms }
 import ./state { PondName }
@@ -52,6 +52,11 @@ pub fn Farm.new_test(self, name: Str, day: Date, finding: Finding) -> NewTest {
 
 pub fn Farm.sample(self, name: Str, day: Date, finding: Finding) {
   _ = @keeper.send(Server.pond_tests.record(@new_test(name, day, finding)))
+}
+
+// What removing the test that's listed first would do.
+pub fn Farm.removal_of_latest(self) -> Removal {
+  @keeper.send(Server.pond_tests.removal(@keeper.send(Server.pond_tests.list())[0].id))
 }
 
 // Returns the names of the ponds that reopen.

@@ -1,12 +1,15 @@
 // The results of testing a pond's fish.
+import calls
+import calls { Seen }
 import fields
 import time
 import time { Date }
-import server/backend { Staff, Tx }
+import server/backend { Now, Staff, Tx }
 import server/private_rows { Private }
 import ./access
 import ./calendar
 import ./closures
+import ./closures { closed_only_by }
 import ./exposure { is_closed }
 import ./ponds
 import ./quarantines
@@ -15,6 +18,7 @@ import ./restrictions { first_closed }
 import ./right_routes { inside, is_upcoming }
 import ./roles { Role }
 import ./state { Note, PondTest, Quarantine, State }
+import ./tracing { Release }
 
 pub type Finding = state.Finding
 
@@ -140,4 +144,64 @@ export mutation record(staff: Staff, edit db: State, edit tx: Tx, entry: NewTest
 
   replan(staff, edit db, edit tx, before)
   since
+}
+
+// By ponds' names, `undone` has the quarantines that lose a release, and `closed` what then closes.
+pub data Removal { id: Text, undone: List<Text>, closed: List<Text> }
+
+export query removal(staff: Staff, now: Now, db: State, id: Text) -> Removal {
+  access.permit(staff.role, :keep_tests)
+  removal_of(db, id, calendar.today(now))
+}
+
+fn removal_of(db: State, id: Str, today: Date) -> Removal {
+  if not db.tests.has(id) { fail calls.not_found("That test has already been removed.") }
+  var without = copy db
+
+  // allow(lost-edit): This is a dry run.
+  undo_releases(edit without, id)
+  Removal {
+    id,
+    undone: db.pond_names(db.released_by(id)),
+    closed: closed_only_by(closures.restrictions(without), closures.restrictions(db), db, today),
+  }
+}
+
+// For a test that was recorded by mistake. A quarantine that it set stays.
+export mutation remove(staff: Staff, edit db: State, edit tx: Tx, seen: Seen<Removal>) {
+  spec removed = seen.value.id
+  claim if succeeds {
+    not db.tests.has(removed)
+      and db.tests.differs_only_at((old db).tests, removed)
+      and identical(db.moves, (old db).moves)
+      and identical(db.ponds, (old db).ponds)
+      and every pond: Text {
+        has_undone((old db).quarantines.row(pond), db.quarantines.row(pond), removed)
+      }
+  }
+
+  access.permit(tx.role, :keep_tests)
+  id = seen.value.id
+  seen.check_unchanged(removal_of(db, id, calendar.today(tx.now)))
+  before = closures.grounds(db)
+  undo_releases(edit db, id)
+  db.tests.remove(id)
+  replan(staff, edit db, edit tx, before)
+}
+
+fn undo_releases(edit db: State, test_id: Str) {
+  for pond_id in db.released_by(test_id) {
+    _ = db.quarantines.update(
+      pond_id,
+      it => it.releases.retain(release => release.test_id != test_id),
+    )
+  }
+}
+
+// Whether a quarantine, if there is one, has lost just the releases that rest on this test.
+spec fn has_undone(before: Quarantine?, after: Quarantine?, test_id: Str) -> Bool {
+  was = before else return after is none
+  after is some(now) and now.since == was.since and every release: Release {
+    now.releases.has(release) == (was.releases.has(release) and release.test_id != test_id)
+  }
 }

@@ -2,9 +2,10 @@ import calls { Seen }
 import test_tabs { BrowserTab, css }
 import server/scenarios { wait }
 import ./account { joined }
-import ./farm { Farm, february, january, open_farm }
+import ./farm { Farm, february, january, open_farm, pond_names }
 import ./main { play }
 import ./people { invited }
+import ./releases { release_cedar }
 import ./tracing { march }
 import ./visit_mail { mail_count }
 
@@ -128,7 +129,7 @@ test "the keeper records tests by the form, and a farm hand reads them" {
         "Feb 22, 2027 | Cedar | clean | Second lab",
       ]
 
-    expect not hands_tab.is_visible("Record a test")
+    expect not hands_tab.is_visible("Record a test") and hands_tab.count(css("tbody button")) == 0
   })
 }
 
@@ -158,5 +159,83 @@ test "a sample from tomorrow, or from over 180 days ago, is refused beside the d
     fill_in(tab, "Cedar", day, each("Clean", "Sick"))
     tab.click("Record test")
     expect tab.texts(css(".field-pair > :first-child")) == ["Day of the sample {message}"]
+  })
+}
+
+test "removing a test undoes its release, once the keeper is told what would close" {
+  play(() => {
+    farm = farm_with_outbreak()
+    farm.move("Cedar", "Mill", february(21))
+    farm.move("Cedar", "Valley", february(22))
+    expect farm.closed() == pond_names
+    release_cedar(farm)
+    expect farm.closed() == ["Spring", "Mill", "Lantern"]
+
+    id = farm.book(joined("bo"), march(4), ["Valley"])
+    (tab, since) = (farm.keeper.open_tab("/tests"), scenarios.checkpoint())
+    tab.click("Remove Cedar's clean test of Feb 22, 2027")
+    expect tab.is_visible(
+      "This undoes its release from Spring's quarantine. Cedar and Valley would close."
+    )
+    expect farm.route(id) == ["Valley"]
+    tab.click("Remove it")
+    expect tab.is_visible("No tests have been recorded yet.")
+    expect farm.closed() == pond_names
+      and farm.route(id).is_empty()
+      and mail_count("bo", since) == 1
+  })
+}
+
+test "removing a test undoes its releases from every quarantine, and no other test's" {
+  play(() => {
+    farm = farm_with_outbreak()
+    farm.quarantine("Mill", january(25))
+    farm.move("Mill", "Cedar", january(28))
+    farm.move("Mill", "Valley", january(28))
+    farm.sample("Valley", february(20), :clean)
+    _ = farm.release("Valley", from: "Mill")
+    release_cedar(farm)
+    _ = farm.release("Cedar", from: "Mill")
+    shown = farm.removal_of_latest()
+    expect shown.undone.sorted() == ["Mill", "Spring"] and shown.closed == ["Cedar"]
+    farm.keeper.send(Server.pond_tests.remove(Seen.of(shown)))
+    expect farm.keeper.send(Server.ponds.list()).map(it => it.traced_from.sorted().join(" "))
+      == ["", "Mill Spring", "", "Mill Spring", ""]
+  })
+}
+
+test "a test isn't removed by a farm hand, or if more would close than was shown" {
+  play(() => {
+    (farm, (hand, _)) = (farm_with_outbreak(), invited("hana", :hand))
+    release_cedar(farm)
+    shown = farm.removal_of_latest()
+    expect hand.send(Server.pond_tests.remove(Seen.of(shown))) fails e and e.kind is :forbidden
+    farm.move("Cedar", "Valley", february(24))
+    expect farm.keeper.send(Server.pond_tests.remove(Seen.of(shown))) fails e
+      and e.code == "changed_elsewhere"
+    expect farm.closed() == ["Spring", "Lantern"]
+  })
+}
+
+test "sick ponds keep their quarantines when a test is removed, or the source is cleared" {
+  play(() => {
+    farm = farm_with_outbreak()
+    farm.quarantine("Mill", march(10))
+    id = farm.book(joined("bo"), march(4), ["Mill", "Valley"])
+    for finding in [Finding.clean, :sick] { farm.sample("Cedar", february(25), finding) }
+    expect farm.release("Cedar") fails e and e.message.contains("was sick")
+    farm.sample("Mill", march(1), :sick)
+    farm.sample("Valley", february(27), :sick)
+    expect ["Cedar", "Mill", "Valley"].map(name => farm.report(name).terms.since)
+      == [february(1), march(1), february(27)]
+    expect farm.route(id).is_empty()
+
+    tab = farm.keeper.open_tab("/tests")
+    tab.click("Remove Valley's sick test of Feb 27, 2027")
+    expect tab.is_visible("This doesn't lift or change any quarantine.")
+    tab.click("Remove it")
+    expect tab.count(css("tbody tr")) == 3 and farm.report("Valley").terms.since == february(27)
+    farm.clear("Spring")
+    expect farm.closed() == ["Cedar", "Mill", "Lantern", "Valley"]
   })
 }

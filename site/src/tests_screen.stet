@@ -1,4 +1,6 @@
 // The ponds' tests, and the keeper's form that records one.
+import calls { Seen }
+import icons { Icon }
 import locale
 import time { Date }
 import extra/data_table
@@ -6,7 +8,7 @@ import extra/data_table { DataTable }
 import widgets/dialog
 import widgets/toasts
 import ../../src/account
-import ../../src/pond_tests { Finding }
+import ../../src/pond_tests { Finding, ListedTest, Removal }
 import ../../src/ponds { RankedPond }
 import ./layout { Field, Shell }
 import ./pond_forms { PondSelect }
@@ -20,6 +22,7 @@ view TestsScreen() at "/tests" in Shell {
     data_table.column("pond", "Pond", filter: true),
     data_table.column("finding", "Result", filter: true),
     data_table.column("note", "Note", sortable: false, cell_class: "wrap"),
+    data_table.actions_column("Remove"),
   ]
   live table = data_table.table(@tests, row => row.id, @columns, default_sort: "-day")
   var is_recording = false
@@ -41,6 +44,7 @@ view TestsScreen() at "/tests" in Shell {
       match field {
         "day" => "{locale.date(row.day)}"
         "finding" => <span class={badge(row.finding)}>{row.finding.name}</span>
+        "actions" => if @me.may.has(:keep_tests) { <RemoveButton row={row}/> }
         else => "{@table.cell_text(row, field)}"
       }
     }
@@ -53,6 +57,37 @@ view TestsScreen() at "/tests" in Shell {
 table badge(finding: Finding) -> Literal {
   :clean => "badge success"
   :sick  => "badge danger"
+}
+
+view RemoveButton(row: ListedTest) {
+  live described = "{row.pond}'s {row.finding.name} test of {locale.date(row.day)}"
+
+  action remove() {
+    skip if running
+
+    removal = await Server.pond_tests.removal(row.id)
+    if await dialog.confirm(
+      "Remove {@described}?",
+      detail: effect(row.finding, removal),
+      accept: "Remove it",
+      is_destructive: true,
+    ) {
+      // allow(unchecked-edit): No refresh changes `removal`, which is just what the question said.
+      await Server.pond_tests.remove(Seen.of(removal))
+    }
+  }
+
+  <button class="ghost icon small" aria-label="Remove {@described}" on.click={remove()}>
+    <Icon name={icons.trash_2}/>
+  </button>
+}
+
+fn effect(finding: Finding, removal: Removal) -> Text {
+  if finding is :sick { return "This doesn't lift or change any quarantine." }
+  if removal.undone.is_empty() { return "No release rests on it, so no pond would close." }
+  undone = locale.list(removal.undone.map(name => "{name}'s quarantine"))
+  closed = if removal.closed.is_empty() { "No open pond" } else { locale.list(removal.closed) }
+  "This undoes its release from {undone}. {closed} would close."
 }
 
 fn announce(quarantined_from: Date?) {
