@@ -78,3 +78,17 @@ test "a quarantine that hasn't begun has no visitors" {
     expect farm.report("Mill").reach.visitors.is_empty()
   })
 }
+
+test "boots from before a release's sample stay listed, and those from its day on don't" {
+  play(() => {
+    (farm, ann) = (open_farm(), joined("ann"))
+    for day in [1, 2, 3] { _ = farm.book(ann, march(day), ["Cedar"]) }
+    wait(72h)
+    farm.move("Spring", "Cedar", february(1))
+    farm.quarantine("Spring", february(1))
+    farm.sample("Cedar", march(2), :clean)
+    expect farm.report("Spring").reach.visitors.size == 3
+    _ = farm.release("Cedar")
+    expect farm.report("Spring").reach.visitors.map(it => it.day) == [march(1)]
+  })
+}

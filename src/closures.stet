@@ -21,14 +21,14 @@ pub fn moves_since(db: State, day: Date) -> List<Move> {
   rows.map(it => it.1.move)
 }
 
-spec fn lets_none_escape(db: State, it: Source, since: Date) -> Bool {
-  is_exposed(it.traced, it.pond, since) and every move in logged(db.moves) {
+spec fn lets_none_escape(db: State, it: Source) -> Bool {
+  is_exposed(it.traced, it.pond, it.since) and every move in logged(db.moves) {
     if is_exposed(it.traced, move.from, move.day) { is_exposed(it.traced, move.to, move.day) }
   }
 }
 
 pub fn source(db: State, origin: Origin) -> Source {
-  claim result.pond == origin.pond and lets_none_escape(db, result, origin.since)
+  claim result.pond == origin.pond and result.since == origin.since and lets_none_escape(db, result)
   claim every other: Text {
     every day: Date {
       is_exposed(result.traced, other, day) == could_reach(origin, logged(db.moves), other, day)
@@ -42,7 +42,7 @@ pub fn source(db: State, origin: Origin) -> Source {
     if is_exposed(traced, move.from, move.day) { recent.has(move) }
   }
 
-  Source { pond: origin.pond, traced }
+  Source { pond: origin.pond, since: origin.since, traced }
 }
 
 // One for each quarantine that's in force.
@@ -52,7 +52,7 @@ pub fn sources(db: State) -> List<Source> {
   }
 
   claim every it in result {
-    db.quarantines.row(it.pond) is some(quarantine) and lets_none_escape(db, it, quarantine.since)
+    db.quarantines.row(it.pond)?.since == it.since and lets_none_escape(db, it)
   }
 
   claim every it in result {

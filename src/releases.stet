@@ -20,10 +20,30 @@ import ./roles { Role }
 import ./state { State }
 import ./tracing { Release, days_to_show, is_exposed, keeps_closed }
 
+// `waiting` has the first day on which a clean sample would count.
+pub type Standing = released | ready | waiting(Date)
+
+// Where each pond that a quarantine has traced stands, by its id. Its own pond is left out.
+pub fn standings(db: State, source: Source, today: Date) -> Map<Text, Standing> {
+  var found = Map<Text, Standing>()
+  for id, arrived in last_arrivals(db, source) {
+    if id == source.pond { continue }
+    found[id] = if not keeps_closed(source.traced, id, today) {
+      :released
+    } else if earned(db, id, arrived) is not none {
+      :ready
+    } else {
+      :waiting(counts_from(db, id, arrived))
+    }
+  }
+
+  found
+}
+
 // The last day on which a quarantine's exposed fish arrived at each pond, by its id.
-fn last_arrivals(db: State, source: Source, since: Date) -> Map<Text, Date> {
+fn last_arrivals(db: State, source: Source) -> Map<Text, Date> {
   var last = Map<Text, Date>()
-  for move in closures.moves_since(db, since) {
+  for move in closures.moves_since(db, source.since) {
     if is_exposed(source.traced, move.from, move.day) {
       last[move.to] = max(move.day, last.get(move.to) else move.day)
     }
@@ -120,7 +140,7 @@ export mutation release(
     fail calls.invalid("This quarantine isn't keeping {name} closed.")
   }
 
-  arrived = last_arrivals(db, source, quarantine.since)[pond_id]
+  arrived = last_arrivals(db, source)[pond_id]
   quarantine.releases.push(
     earned(db, pond_id, arrived) else fail calls.invalid(refusal(db, pond_id, arrived))
   )

@@ -3,8 +3,8 @@
 import time { Date }
 import ./tracing { Period, Trace, is_exposed }
 
-// A quarantined pond, and where its fish went.
-pub data Source { pond: Text, traced: Trace }
+// A quarantined pond, its first day, and where its fish went.
+pub data Source { pond: Text, since: Date, traced: Trace }
 
 // When each restricted pond is closed, by its id. The periods may overlap.
 pub type Restrictions = Map<Text, List<Period>>

@@ -3,7 +3,11 @@ import ./tracing { Origin, march, moved, trace }
 // A's fish went to B and on to C. D's went to C as well, a day later.
 fn quarantined(ponds: [Str]) -> List<Source> {
   moves = [moved("A", "B", 6), moved("B", "C", 7), moved("D", "C", 8)]
-  ponds.map(pond => Source { pond, traced: trace(Origin { pond, since: march(5) }, moves) })
+  ponds.map(pond => Source {
+    pond,
+    since: march(5),
+    traced: trace(Origin { pond, since: march(5) }, moves),
+  })
 }
 
 fn listed(restrictions: Restrictions) -> Text {

@@ -10,19 +10,22 @@ import ./closures
 import ./ponds
 import ./quarantines
 import ./quarantines { Clearing, Terms }
+import ./releases
+import ./releases { Standing }
 import ./restrictions { Source }
 import ./state { State }
-import ./tracing { Move, Origin, keeps_closed }
+import ./tracing { Exposure, Move, Origin, keeps_closed }
 
-// A pond that a quarantine reaches. `via` has ponds' names in place of their ids, and `also_from`
-// names the other quarantines that keep it closed.
+// A pond that a quarantine reaches. Its exposures don't overlap, and have ponds' names in place of
+// their ids. `also_from` names the other quarantines that keep it closed. The quarantined pond has
+// no `standing`.
 pub data Contact {
   key pond_id: Text,
   name: Text,
   variety: Variety,
-  day: Date,
-  via: List<Move>,
+  exposures: List<Exposure>,
   also_from: List<Text>,
+  standing: Standing?,
 }
 
 // The quarantined pond is the first contact, and each other comes after the one that exposed it.
@@ -48,8 +51,8 @@ export query report(staff: Staff, now: Now, db: State, pond_id: Text) -> Report 
 // What a quarantine would do, if it were set or had this first day.
 export query preview(staff: Staff, now: Now, db: State, pond_id: Text, since: Date) -> Reach {
   _ = ponds.find(db, pond_id)
-  releases = db.quarantines.get(pond_id)?.releases else []
-  reach(staff, now, db, closures.source(db, Origin { pond: pond_id, since, releases }))
+  origin = Origin { pond: pond_id, since, releases: db.quarantines.get(pond_id)?.releases else [] }
+  reach(staff, now, db, closures.source(db, origin))
 }
 
 fn reach(staff: Staff, now: Moment, db: State, source: Source) -> Reach {
@@ -64,26 +67,41 @@ fn reach(staff: Staff, now: Moment, db: State, source: Source) -> Reach {
 
 fn contacts(db: State, source: Source, today: Date) -> List<Contact> {
   others = closures.sources(db).filter(other => other.pond != source.pond)
+  standings = releases.standings(db, source, today)
   found = source.traced.map((id, exposures) => Contact {
     pond_id: id,
     name: db.pond(id).name,
     variety: db.pond(id).variety,
-    day: exposures[0].period.from,
-    via: exposures[0].via.map(move => by_names(db, move)),
+    exposures: merged(exposures)
+      .map(it => Exposure { ..it, via: it.via.map(move => by_names(db, move)) }),
+    standing: standings.get(id),
     also_from: db.pond_names(
       others.filter(it => keeps_closed(it.traced, id, today)).map(it => it.pond)
     ),
   })
 
-  found.sorted_by(contact => (contact.day, contact.via.size))
+  found.sorted_by(contact => (contact.exposures[0].period.from, contact.exposures[0].via.size))
+}
+
+// A release ends no exposure if other fish, which it doesn't cover, have arrived by then.
+fn merged(exposures: [Exposure]) -> List<Exposure> {
+  var apart = List<Exposure>()
+  for exposure in exposures {
+    if apart.last() is some(last) and not last.period.is_over(exposure.period.from) {
+      apart[apart.size - 1].period.until = exposure.period.until
+    } else {
+      apart.push(exposure)
+    }
+  }
+
+  apart
 }
 
 const near_miss_days = 14
 
 // The moves that would close another pond if the fish had been exposed a little sooner.
 fn near_misses(db: State, source: Source) -> List<Move> {
-  since = source.traced[source.pond][0].period.from
-  recent = closures.moves_since(db, since.plus_days(-near_miss_days) else since)
+  recent = closures.moves_since(db, source.since.plus_days(-near_miss_days) else source.since)
   missed = recent.filter(move => {
     exposures = source.traced.get(move.from) else return false
     not source.traced.has(move.to)

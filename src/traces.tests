@@ -1,10 +1,14 @@
 import test_tabs { css }
-import server/scenarios
-import ./farm { february }
+import server/scenarios { wait }
+import ./account { joined }
+import ./farm { february, january }
 import ./main { play }
 import ./people { invited }
+import ./pond_tests { farm_with_outbreak }
 import ./quarantines { farm_with_moves }
+import ./releases { release_cedar }
 import ./tracing { march }
+import ./moves
 
 with scenarios, test_tabs
 
@@ -116,5 +120,78 @@ test "a pond shows as quarantined on the very day that it closes" {
     farm.quarantine("Cedar", march(2))
     expect farm.keeper.open_tab("/ponds").texts(css(".pond-status"))[..2]
       == ["Quarantined", "Closes Mar 2"]
+  })
+}
+
+test "a quarantine's screen says where each traced pond stands, and releases one that's ready" {
+  play(() => {
+    farm = farm_with_outbreak()
+    farm.sample("Cedar", february(21), :clean)
+    tab = farm.keeper.open_tab("/quarantines/{farm.id("Spring")}")
+    expect tab.texts(css(".release .badge"))
+      == ["A sample counts from Feb 22", "A sample counts from Mar 3"]
+    tab.click("Release Cedar")
+    expect tab.screen().contains("A sample would count from February 22, 2027.")
+
+    farm.sample("Cedar", february(22), :clean)
+    hands_tab = invited("hana", :hand).0.open_tab("/quarantines/{farm.id("Spring")}")
+    expect hands_tab.texts(css(".release")) == ["Ready to release", "A sample counts from Mar 3"]
+    tab.click("Release Cedar")
+    expect tab.is_visible("Cedar is released. This lifts the restriction on Cedar.")
+    expect tab.texts(css(".release")) == ["Released", "A sample counts from Mar 3 Release"]
+    expect tab.is_visible("From Spring to Cedar on Feb 1, and released from Feb 22")
+  })
+}
+
+test "a screen that still shows a pond as ready can't release it once more fish have come" {
+  play(() => {
+    (farm, (hand, _)) = (farm_with_outbreak(), invited("hana", :hand))
+    farm.sample("Cedar", february(22), :clean)
+    tab = farm.keeper.open_tab("/quarantines/{farm.id("Spring")}")
+    tab.set_network(:late_request(5s))
+    _ = hand.send(Server.moves.record(farm.new_move("Spring", "Cedar", february(15))))
+    expect tab.is_visible("Ready to release")
+    tab.click("Release Cedar")
+    wait(7s)
+    expect tab.screen().contains("A sample would count from March 8, 2027.")
+    expect farm.closed().has("Cedar")
+    expect farm.report("Spring").reach.contacts[1].standing == some(:waiting(march(8)))
+  })
+}
+
+test "no screen lists a released pond as closed by that quarantine" {
+  play(() => {
+    farm = farm_with_outbreak()
+    farm.quarantine("Mill", january(25))
+    farm.move("Mill", "Cedar", january(28))
+    _ = farm.book(joined("bo"), march(4), ["Cedar", "Valley"])
+    release_cedar(farm)
+    tab = farm.keeper.open_tab("/ponds")
+    expect tab.texts(css(".pond-status"))[1] == "Traced from Mill"
+    tab.click("Quarantines")
+    expect tab.texts(css(".traced")) == ["Traced to Lantern.", "Traced to Cedar and Lantern."]
+    tab.click("Spring's quarantine")
+    expect tab.texts(css(".also")) == ["Still closed by Mill", "Also closed by Mill"]
+    expect tab.is_visible("No upcoming visit is affected.")
+    shown = farm.report("Spring").clearing
+    expect shown.freed == ["Spring"] and shown.still_closed == ["Lantern"]
+
+    tab.visit("/quarantines/{farm.id("Mill")}")
+    expect tab.texts(css(".also")) == ["Also closed by Spring"]
+    expect farm.report("Mill").clearing.freed == ["Cedar", "Mill"]
+    expect farm.keeper.send(Server.traces.preview(farm.id("Spring"), january(10))).trimmed
+      .is_empty()
+  })
+}
+
+test "fish that leave a released pond are a near miss only if it's exposed again within two weeks" {
+  play(() => {
+    farm = farm_with_outbreak()
+    release_cedar(farm)
+    farm.move("Cedar", "Valley", february(24))
+    expect farm.report("Spring").reach.near_misses.is_empty()
+    farm.move("Spring", "Cedar", february(26))
+    expect farm.report("Spring").reach.near_misses
+      == [Move { from: "Cedar", to: "Valley", day: february(24) }]
   })
 }

@@ -7,6 +7,7 @@ import widgets/dialog
 import widgets/toasts
 import ../../src/account
 import ../../src/quarantines { Clearing, Terms }
+import ../../src/releases { Standing }
 import ../../src/traces
 import ./layout { Field, Shell }
 import ./reach { ReachSections }
@@ -30,10 +31,48 @@ view QuarantineScreen(pond_id: Text) at "/quarantines/{pond_id}" in Shell {
       <ClearButton name={@report.name} clearing={@report.clearing}/>
     }
   </header>
-  <ReachSections reach={@report.reach}/>
+  <ReachSections reach={@report.reach}>
+    view beside(contact) {
+      standing = contact.standing else return
+      <span class="release row">
+        <StandingBadge standing={standing}/>
+        if @me.may.has(:release) and standing is not :released {
+          <button
+            class="small"
+            class.ghost={standing is not :ready}
+            aria-label="Release {contact.name}"
+            on.click={await release(pond_id, contact.pond_id, contact.name)}
+          >
+            "Release"
+          </button>
+        }
+      </span>
+    }
+  </ReachSections>
   if @is_editing {
     <TermsDialog pond_id={pond_id} terms={@report.terms} on.close={@is_editing = false}/>
   }
+}
+
+view StandingBadge(standing: Standing) {
+  match standing {
+    :released => <span class="badge success">"Released"</span>
+    :ready => <span class="badge primary">"Ready to release"</span>
+    :waiting(day) => <span class="badge">
+      "A sample counts from {locale.date(day, :month_and_day)}"
+    </span>
+  }
+}
+
+fn release(source_id: Text, pond_id: Text, name: Text) {
+  freed = await Server.releases.release(source_id, pond_id)
+  var message = "{name} is released."
+  if not freed.has(name) { message.add(" Another quarantine keeps it closed.") }
+  if not freed.is_empty() {
+    message.add(" This lifts the restriction on {locale.list(freed)}.")
+  }
+
+  toasts.show(message, kind: :success)
 }
 
 view ClearButton(name: Str, clearing: Clearing) {

@@ -2,16 +2,17 @@
 import locale
 import ../../src/boots { Visitor }
 import ../../src/traces { Contact, Reach }
-import ../../src/tracing { Move }
+import ../../src/tracing { Exposure, Move }
 import ./pond_picture { PondPicture }
 import ./trace_chart { TraceChart }
 
-pub view ReachSections(reach: Reach) {
+// `beside` draws whatever goes at the end of a pond's row.
+pub view ReachSections(reach: Reach, beside: view(Contact) = view(_) {}) {
   <section>
     <h2>"Where the fish went"</h2>
     if reach.contacts.size > 1 { <TraceChart contacts={reach.contacts}/> }
     <ul class="list">
-      for contact in reach.contacts { <ContactRow contact={contact}/> }
+      for contact in reach.contacts { <ContactRow contact={contact}>beside(contact)</ContactRow> }
     </ul>
     if reach.contacts.size == 1 {
       <p class="muted">"No move of fish out of this pond has been recorded from that day on."</p>
@@ -26,7 +27,7 @@ pub view ReachSections(reach: Reach) {
     </section>
     <section class="visitors">
       <hgroup>
-        <h2>"Boots"</h2><p>"Dealers who may have been at a pond since it was exposed."</p>
+        <h2>"Boots"</h2><p>"Dealers who may have been at a pond while it was exposed."</p>
       </hgroup>
       <VisitorList visitors={reach.visitors} empty="No dealer has been there since.">
         view detail(visitor) { "{footsteps(visitor)}" }
@@ -36,23 +37,29 @@ pub view ReachSections(reach: Reach) {
   if not reach.near_misses.is_empty() { <NearMisses moves={reach.near_misses}/> }
 }
 
-view ContactRow(contact: Contact) {
+view ContactRow(contact: Contact, children: view()) {
   <li>
     <PondPicture variety={contact.variety}/>
     <div class="contact">
       <strong>{contact.name}</strong>
-      <small>{journey(contact)}</small>
+      for i, exposure in contact.exposures key i { <small>{journey(exposure)}</small> }
       if not contact.also_from.is_empty() {
-        <span class="also warning">"Also closed by {locale.list(contact.also_from)}"</span>
+        <span class="also warning">
+          if contact.standing is some(:released) { "Still" } else { "Also" }
+          " closed by {locale.list(contact.also_from)}"
+        </span>
       }
     </div>
+    children()
   </li>
 }
 
-fn journey(contact: Contact) -> Text {
-  first = contact.via.first() else return "Quarantined from {locale.date(contact.day)}"
-  legs = contact.via.map(move => "{move.to} on {locale.date(move.day, :month_and_day)}")
-  "From {first.from} to {legs.join(", then ")}"
+fn journey(exposure: Exposure) -> Text {
+  first = exposure.via.first() else return "Quarantined from {locale.date(exposure.period.from)}"
+  legs = exposure.via.map(move => "{move.to} on {locale.date(move.day, :month_and_day)}")
+  arrival = "From {first.from} to {legs.join(", then ")}"
+  end = exposure.period.until else return arrival
+  "{arrival}, and released from {locale.date(end, :month_and_day)}"
 }
 
 view VisitorList(visitors: [Visitor], empty: Str, detail: view(Visitor)) {

@@ -19,7 +19,7 @@ pub view TraceChart(contacts: [Contact]) {
         <Lane contact={contact} lane={lane} percent={start(lane, contacts.size)}/>
       }
       for lane, contact in contacts {
-        move = contact.via.last() else continue
+        move = contact.exposures[0].via.last() else continue
         from_lane = contacts.find_where(other => other.name == move.from) else continue
         <Arrow from_lane={from_lane} to_lane={lane} percent={start(lane, contacts.size)}/>
       }
@@ -30,11 +30,13 @@ pub view TraceChart(contacts: [Contact]) {
 view Lane(contact: Contact, lane: Int, percent: Int) {
   live y = middle(lane)
 
-  <g class="lane" class.source={contact.via.is_empty()}>
+  <g class="lane" class.source={contact.standing is none}>
     <line class="before" x1="0" x2="{percent}%" y1={@y} y2={@y}/>
     <line class="exposed" x1="{percent}%" x2="99%" y1={@y} y2={@y}/>
     <circle cx="{percent}%" cy={@y} r="7"/>
-    <text x="{percent}%" dx="-12" y={@y - 8}>{locale.date(contact.day, :month_and_day)}</text>
+    <text x="{percent}%" dx="-12" y={@y - 8}>
+      {locale.date(contact.exposures[0].period.from, :month_and_day)}
+    </text>
   </g>
 }
 
