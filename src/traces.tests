@@ -1,4 +1,4 @@
-import test_tabs { css }
+import test_tabs { BrowserTab, css }
 import server/scenarios { wait }
 import ./account { joined }
 import ./farm { february, january }
@@ -6,7 +6,7 @@ import ./main { play }
 import ./people { invited }
 import ./pond_tests { farm_with_outbreak }
 import ./quarantines { farm_with_moves }
-import ./releases { release_cedar }
+import ./releases { farm_released_twice, release_cedar }
 import ./tracing { march }
 import ./moves
 
@@ -193,5 +193,47 @@ test "fish that leave a released pond are a near miss only if it's exposed again
     farm.move("Spring", "Cedar", february(26))
     expect farm.report("Spring").reach.near_misses
       == [Move { from: "Cedar", to: "Valley", day: february(24) }]
+  })
+}
+
+// Where each of a lane's bars begins and ends.
+fn bars(tab: BrowserTab, lane: Int) -> List<Text> {
+  List.filled_by(tab.count(css(".lane:nth-child({lane}) .exposed")), i => {
+    bar = css(".lane:nth-child({lane}) .exposed:nth-child({2 * i + 2})")
+    "{tab.attribute(bar, "x1") else ""} to {tab.attribute(bar, "x2") else ""}"
+  })
+}
+
+test "the chart shows where an exposure ended, and where another began" {
+  play(() => {
+    farm = farm_released_twice()
+    tab = farm.keeper.open_tab("/quarantines/{farm.id("Spring")}")
+    expect tab.texts(css("figure span")) == ["Spring", "Cedar", "Lantern"]
+    expect tab.texts(css(".lane:nth-child(2) text"))
+      == ["Feb 1", "until Feb 22", "Feb 26", "until Mar 19"]
+
+    // Its six marks are at 24, 37, 50, 63, 76 and 90 percent.
+    expect [1, 2, 3].map(lane => bars(tab, lane).join(", "))
+      == ["24% to 99%", "37% to 63%, 76% to 90%", "50% to 99%"]
+    expect tab.count(css(".arrow")) == 3
+    tab.resize(360, 800)
+    expect not tab.overflows_horizontally(css("html"))
+  })
+}
+
+test "the chart shows no end to an exposure if uncovered fish had come by then" {
+  play(() => {
+    farm = farm_with_outbreak()
+    release_cedar(farm)
+    (day, labels) = each((21, "Feb 1"), (22, "Feb 1, until Feb 22, Feb 22"))
+    farm.move("Lantern", "Cedar", february(day))
+    tab = farm.keeper.open_tab("/quarantines/{farm.id("Spring")}")
+    expect tab.texts(css(".lane:nth-child(2) text")).join(", ") == labels
+    expect bars(tab, 2).last()?.ends_with("99%") == true
+
+    // The arrow from Lantern's lane points up to Cedar's.
+    if day == 22 {
+      expect tab.attribute(css("figure > svg > :nth-child(5) line"), "y2") == "92"
+    }
   })
 }
