@@ -14,7 +14,7 @@ import ./exposure { closes, is_closed }
 import ./ponds
 import ./ponds { RankedPond }
 import ./replanning { replan }
-import ./restrictions { after_clearing, is_restricted }
+import ./restrictions { Source, after_clearing, is_restricted }
 import ./roles { Role }
 import ./state { ClearedQuarantine, Note, Quarantine, State }
 import ./tracing { keeps_closed }
@@ -50,8 +50,11 @@ pub data InForce {
 }
 
 export query in_force(staff: Staff, now: Now, db: State) -> List<InForce> {
-  today = calendar.today(now)
-  found = closures.sources(db).map(source => InForce {
+  listed(staff, db, closures.sources(db), calendar.today(now))
+}
+
+pub fn listed(staff: Staff, db: State, sources: [Source], today: Date) -> List<InForce> {
+  found = sources.map(source => InForce {
     pond_id: source.pond,
     name: db.pond(source.pond).name,
     variety: db.pond(source.pond).variety,

@@ -40,6 +40,36 @@ pub fn standings(db: State, source: Source, today: Date) -> Map<Text, Standing> 
   found
 }
 
+pub data NamedPond { key id: Text, name: Text }
+
+// A traced pond, and the quarantines that it could be released from.
+pub data Prospect { key name: Text, sources: List<NamedPond> }
+
+// The ponds that are ready to release, and those where a sample taken today would count. The most
+// protected come first.
+pub data Prospects { ready: List<Prospect>, to_test: List<Prospect> }
+
+pub fn prospects(db: State, sources: [Source], today: Date) -> Prospects {
+  var ready = Map<Text, List<NamedPond>>(), to_test = Map<Text, List<NamedPond>>()
+  for source in sources.sorted_by(it => it.since) {
+    named = NamedPond { id: source.pond, name: db.pond(source.pond).name }
+    for id, standing in standings(db, source, today) {
+      match standing {
+        :ready => ready.get_or_insert(id, []).push(named)
+        :waiting(day) if day <= today => to_test.get_or_insert(id, []).push(named)
+        :waiting(_) | :released => {}
+      }
+    }
+  }
+
+  Prospects { ready: by_rank(db, ready), to_test: by_rank(db, to_test) }
+}
+
+fn by_rank(db: State, sources: Map<Text, List<NamedPond>>) -> List<Prospect> {
+  ids = sources.keys().sorted_by(id => db.pond(id).rank)
+  ids.map(id => Prospect { name: db.pond(id).name, sources: sources[id] })
+}
+
 // The last day on which a quarantine's exposed fish arrived at each pond, by its id.
 fn last_arrivals(db: State, source: Source) -> Map<Text, Date> {
   var last = Map<Text, Date>()

@@ -9,6 +9,8 @@ import ./passes
 import ./passes { Pass }
 import ./quarantines
 import ./quarantines { InForce }
+import ./releases
+import ./releases { Prospects }
 import ./state { State }
 
 const most_later_visits = 6
@@ -23,6 +25,7 @@ pub data Overview {
   todays: List<Pass>,
   next: List<Pass>,
   in_force: List<InForce>,
+  prospects: Prospects,
 }
 
 export query overview(staff: Staff, now: Now, db: State) -> Overview {
@@ -30,6 +33,7 @@ export query overview(staff: Staff, now: Now, db: State) -> Overview {
   (ids, grounds) = (db.upcoming(today), closures.grounds(db))
   todays_count = capacity.booked_on(db, today)
   (todays, later) = (ids[..todays_count], ids[todays_count..])
+  sources = closures.sources(db)
   Overview {
     pond_count: db.ponds.size(),
     open_count: grounds.route(db.ranking(), today).size,
@@ -41,7 +45,8 @@ export query overview(staff: Staff, now: Now, db: State) -> Overview {
     next: later[..min(most_later_visits, later.size)].map(
       id => passes.shown(db, grounds, user, now, id)
     ),
-    in_force: quarantines.in_force(staff, now, db),
+    in_force: quarantines.listed(staff, db, sources, today),
+    prospects: releases.prospects(db, sources, today),
   }
 }
 

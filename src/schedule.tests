@@ -1,9 +1,10 @@
 import test_tabs { css }
 import server/scenarios { TestClient, wait }
 import ./account { joined, signed_in }
-import ./farm { Farm, canceling, february, open_farm, pond_names }
+import ./farm { Farm, canceling, february, january, open_farm, pond_names }
 import ./main { play }
 import ./people { invited }
+import ./pond_tests { farm_with_outbreak }
 import ./quarantines { farm_with_moves }
 import ./tracing { march }
 
@@ -44,6 +45,44 @@ test "the staff's first screen shows the next six visits, and counts them all" {
     expect tab.texts(css(".stats dd")) == ["0", "{count}", "{count - 5}", "5 of 5"]
     expect tab.texts(css(".later .leaf b")) == ["2", "3", "4", "5", "6", "7"]
     expect tab.is_visible("See every visit") == (count == 7)
+  })
+}
+
+test "the first screen lists the ponds to release, and those where today's sample would count" {
+  play(() => {
+    farm = farm_with_outbreak()
+    tab = invited("hana", :hand).0.open_tab("/")
+    expect tab.texts(css(".to-test strong")) == ["Cedar"] and not tab.is_visible("Ready to release")
+
+    farm.sample("Cedar", february(22), :clean)
+    wait(24h)
+    tab.reload()
+    expect tab.texts(css(".ready strong")) == ["Cedar"] and not tab.is_visible("Ready for a test")
+
+    _ = farm.release("Cedar")
+    wait(24h)
+    tab.reload()
+    expect tab.texts(css(".to-test strong")) == ["Lantern"]
+      and not tab.is_visible("Ready to release")
+    tab.click(css(".to-test a"))
+    expect tab.is_visible("Spring in quarantine")
+  })
+}
+
+test "a pond is listed for each quarantine as it stands there, and not for a test on a sick day" {
+  play(() => {
+    farm = farm_with_outbreak()
+    farm.quarantine("Mill", january(25))
+    farm.move("Mill", "Cedar", february(5))
+    for name in ["Mill", "Spring"] { farm.move(name, "Valley", february(2)) }
+    farm.sample("Cedar", february(22), :clean)
+    tab = farm.keeper.open_tab("/")
+    expect tab.texts(css(".ready li")) == ["Cedar Traced from Spring"]
+    expect tab.texts(css(".to-test li"))
+      == ["Cedar Traced from Mill", "Valley Traced from Spring, Mill"]
+    farm.sample("Valley", march(1), :sick)
+    tab.reload()
+    expect tab.texts(css(".to-test strong")) == ["Cedar"]
   })
 }
 

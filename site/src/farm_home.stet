@@ -1,6 +1,7 @@
 // The staff's first screen: who's coming, and what's closed.
 import locale
 import ../../src/account { Me }
+import ../../src/releases { Prospect }
 import ../../src/schedule { Overview }
 import ./quarantines_screen { QuarantineCards, QuarantineLink }
 import ./visit_cards { VisitCards }
@@ -36,6 +37,21 @@ view Sections(overview: Overview) {
   if not overview.in_force.is_empty() {
     <section><h2>"In quarantine"</h2><QuarantineCards in_force={overview.in_force}/></section>
   }
+  if not overview.prospects.ready.is_empty() {
+    <section class="ready">
+      <hgroup>
+        <h2>"Ready to release"</h2>
+        <p>"These have tested clean, and stay closed until the keeper releases them."</p>
+      </hgroup>
+      <ProspectList prospects={overview.prospects.ready}/>
+    </section>
+  }
+  if not overview.prospects.to_test.is_empty() {
+    <section class="to-test">
+      <hgroup><h2>"Ready for a test"</h2><p>"A sample that's taken today would count."</p></hgroup>
+      <ProspectList prospects={overview.prospects.to_test}/>
+    </section>
+  }
   <section class="today">
     <h2>"At the gate today"</h2>
     if overview.todays.is_empty() { <p class="muted">"No dealer is expected today."</p> }
@@ -47,4 +63,23 @@ view Sections(overview: Overview) {
     <VisitCards passes={overview.next} shows_dealer/>
     if overview.later_count > overview.next.size { <a href="/visits">"See every visit"</a> }
   </section>
+}
+
+view ProspectList(prospects: [Prospect]) {
+  <ul class="list">
+    for prospect in prospects {
+      <li>
+        <div>
+          <strong>{prospect.name}</strong>
+          <small>
+            "Traced from "
+            for i, source in prospect.sources {
+              if i > 0 { ", " }
+              <a href="/quarantines/{source.id}">{source.name}</a>
+            }
+          </small>
+        </div>
+      </li>
+    }
+  </ul>
 }
