@@ -13,6 +13,7 @@ import ./closures
 import ./exposure { closes, is_closed }
 import ./ponds
 import ./ponds { RankedPond }
+import ./releases
 import ./replanning { replan }
 import ./restrictions { Source, after_clearing, is_restricted }
 import ./roles { Role }
@@ -145,19 +146,29 @@ export mutation change(
 }
 
 // What clearing a pond would do, by ponds' names. The keeper sends back what she was shown, so she
-// can't clear a newer quarantine, or free a pond that has been traced since.
-pub data Clearing { pond_id: Text, set_at: Moment, freed: List<Text>, still_closed: List<Text> }
+// can't clear a newer quarantine, or free a pond that has been traced since. `not_ready` has those
+// of the traced ponds in `freed` that she couldn't release.
+pub data Clearing {
+  pond_id: Text,
+  set_at: Moment,
+  freed: List<Text>,
+  not_ready: List<Text>,
+  still_closed: List<Text>,
+}
 
 pub fn clearing(db: State, pond_id: Str, now: Moment) -> Clearing {
   quarantine = find(db, pond_id)
-  traced = closures.source(db, quarantine.origin(pond_id)).traced
+  source = closures.source(db, quarantine.origin(pond_id))
   left = after_clearing(closures.sources(db), pond_id)
   day = max(calendar.today(now), quarantine.since)
-  reached = db.ranking().filter(id => keeps_closed(traced, id, day))
+  reached = db.ranking().filter(id => keeps_closed(source.traced, id, day))
+  freed = reached.filter(id => not is_restricted(left, id, day))
+  standings = releases.standings(db, source, day)
   Clearing {
     pond_id,
     set_at: quarantine.set_at,
-    freed: db.pond_names(reached.filter(id => not is_restricted(left, id, day))),
+    freed: db.pond_names(freed),
+    not_ready: db.pond_names(freed.filter(id => standings.get(id) is some(:waiting(_)))),
     still_closed: db.pond_names(reached.filter(id => is_restricted(left, id, day))),
   }
 }

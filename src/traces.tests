@@ -58,11 +58,26 @@ test "the keeper is told what will stay closed, and a cleared pond goes into the
     expect tab.texts(css(".also")) == ["Also closed by Lantern"]
     tab.click("Clear this pond")
     expect tab.is_visible(
-      "This lifts the restriction on Spring and Cedar. Another quarantine keeps Mill closed."
+      "This lifts the restriction on Spring and Cedar. Cedar would reopen without being ready to release. Another quarantine keeps Mill closed."
     )
     tab.click("Clear it")
     expect tab.texts(css(".quarantine h3")) == ["Lantern"]
     expect tab.texts(css("tbody td")) == ["Spring", "Feb 20, 2027", "Mar 1, 2027", "Gill sores"]
+  })
+}
+
+test "before a clearing, the ponds that aren't ready to release are marked, and she can go ahead" {
+  play(() => {
+    farm = farm_with_outbreak()
+    farm.sample("Cedar", february(22), :clean)
+    tab = farm.keeper.open_tab("/quarantines/{farm.id("Spring")}")
+    tab.click("Clear this pond")
+    expect tab.is_visible(
+      "This lifts the restriction on Spring, Cedar, and Lantern. Lantern would reopen without being ready to release."
+    )
+    goes_ahead = each(true, false)
+    tab.click(if goes_ahead { "Clear it" } else { "Cancel" })
+    expect farm.closed().size == if goes_ahead { 0 } else { 3 }
   })
 }
 

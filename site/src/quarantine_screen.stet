@@ -97,6 +97,10 @@ fn outcome(clearing: Clearing) -> Text {
     sentences.push("This lifts the restriction on {locale.list(clearing.freed)}.")
   }
 
+  if not clearing.not_ready.is_empty() {
+    sentences.push("{locale.list(clearing.not_ready)} would reopen without being ready to release.")
+  }
+
   if not clearing.still_closed.is_empty() {
     sentences.push("Another quarantine keeps {locale.list(clearing.still_closed)} closed.")
   }

@@ -33,7 +33,11 @@ pub view TraceChart(contacts: [Contact]) {
     </div>
     <svg width="100%" height={contacts.size * lane_height} style.min-width="{@least_width}px">
       for lane, contact in contacts {
-        <Lane bars={@bars.filter(it => it.lane == lane)} lane={lane} is_source={contact.standing is none}/>
+        <Lane
+          bars={@bars.filter(it => it.lane == lane)}
+          lane={lane}
+          is_source={contact.standing is none}
+        />
       }
       for i, bar in @bars key i {
         from_lane = bar.from_lane else continue
@@ -66,7 +70,8 @@ fn bars_of(contacts: [Contact], marks: [Mark]) -> List<Bar> {
         from: period.from,
         start: across(marks, Mark { day: period.from, is_start: true, legs, lane }),
         until: period.until,
-        end: period.until.map(day => across(marks, Mark { day, is_start: false, legs, lane })) else 99,
+        end: period.until.map(day => across(marks, Mark { day, is_start: false, legs, lane }))
+          else 99,
         from_lane: contacts.find_where(other => exposure.via.last()?.from == other.name),
       })
     }
@@ -80,7 +85,13 @@ view Lane(bars: [Bar], lane: Int, is_source: Bool) {
 
   <g class="lane" class.source={is_source}>
     for i, bar in bars key i {
-      <line class="clear" x1="{if i == 0 { 0 } else { bars[i - 1].end }}%" x2="{bar.start}%" y1={@y} y2={@y}/>
+      <line
+        class="clear"
+        x1="{if i == 0 { 0 } else { bars[i - 1].end }}%"
+        x2="{bar.start}%"
+        y1={@y}
+        y2={@y}
+      />
       <line class="exposed" x1="{bar.start}%" x2="{bar.end}%" y1={@y} y2={@y}/>
     }
     if bars.last() is some(last) and last.until is not none {
