@@ -8,9 +8,12 @@ import ./main { play }
 import ./people { invited }
 import ./ponds { Details, pond_named }
 import ./quarantines { Terms }
+import ./releases { Standing }
+import ./traces { Report }
 import ./tracing { march }
 import ./moves
 import ./passes
+import ./pond_tests
 import ./visits
 
 type Pond = Int where 0 <= it <= 4
@@ -18,7 +21,8 @@ type Ponds = [Bool; 5]
 type DaysAgo = Int where -1 <= it <= 4
 type LongAgo = Int where 179 <= it <= 182
 type DaysAhead = Int where -1 <= it <= 3
-type Pick = Int where 0 <= it <= 5  // This chooses among the rows that there are.
+type WeeksAgo = Int where 20 <= it <= 25  // in days, on both sides of 21 before a sample
+type Pick = Int where 0 <= it <= 5        // This chooses among the rows that there are.
 type Person = ann | bo | hand | keeper
 
 type Event =
@@ -36,9 +40,21 @@ type Event =
   | canceled(Pick, Person?)
   | midnight
   | restarted
+  | lab(LabEvent)
+
+// The events that bear most on a release. `cured` is a clean sample, and then a try at a release.
+type LabEvent =
+  | tested(Pond, DaysAgo, is_sick: Bool)
+  | released(Pick, Pond)
+  | cured(Pick, Pond, DaysAgo)
+  | test_removed(Pick)
+  | moved_weeks_ago(Pond, Pond, WeeksAgo)
+  | quarantined_weeks_ago(Pond, WeeksAgo)
 
 // Days are counted from March 1, and ponds by their places in `pond_names`.
 data ModelMove { id: Text, from: Int, to: Int, day: Int }
+
+data ModelTest { id: Text, pond: Int, day: Int, is_sick: Bool }
 
 // `days_routes` has its route after each event on its own day.
 data ModelVisit {
@@ -69,29 +85,72 @@ data Model {
   is_on_tour: Ponds = [true; 5],
   moves: List<ModelMove> = [],
   since: Map<Int, Int> = Map(),
+  tests: List<ModelTest> = [],
+  releases: List<(Int, ModelTest)> = [],  // with the quarantined pond that each is from
   visits: List<ModelVisit> = [],
 }
 
-// Lives through the days, letting the sickness spread as far as it can on each.
-fn Model.sick_on(self, last_day: Int, since: Map<Int, Int>) -> Set<Int> {
-  var sick = Set<Int>()
-  for today in -4..=last_day {
-    for pond, day in since {
-      if day == today { sick.add(pond) }
-    }
+// A pond, and the day on which some exposed fish came to it.
+type Arrival = (Int, Int)
 
-    for _ in 0..5 {
-      for move in @moves {
-        if move.day == today and sick.has(move.from) { sick.add(move.to) }
+// Lives through the days, letting one quarantine's fish spread as far as they can on each. Returns
+// all their arrivals, and those that no release has covered.
+fn Model.spread(self, source: Int, last_day: Int) -> (Set<Arrival>, Set<Arrival>) {
+  var all = Set<Arrival>(), held = Set<Arrival>()
+  for today in @since[source]..=last_day {
+    for (from, sample) in @releases {
+      if from == source and sample.day == today {
+        for day in @since[source]..=today - 21 { _ = held.swap_remove((sample.pond, day)) }
       }
     }
+
+    if today == @since[source] { held.add((source, today)) }
+    todays = @moves.filter(it => it.day == today)
+    for _ in todays {
+      for move in todays {
+        if held.any(it => it.0 == move.from) { held.add((move.to, today)) }
+      }
+    }
+
+    for arrival in held { all.add(arrival) }
   }
 
-  sick
+  (all, held)
+}
+
+fn Model.sick_on(self, day: Int, sources: [Int]) -> Set<Int> {
+  Set.of(sources.flat_map(source => @spread(source, day).1.map(it => it.0)))
+}
+
+fn Model.closed(self) -> List<Int> {
+  sick = @sick_on(@today, @since.keys())
+  @ranking.filter(pond => sick.has(pond))
+}
+
+// The test that a release would rest on, if the keeper may release this pond after these tests.
+fn Model.release_by(self, tests: [ModelTest], source: Int, pond: Int) -> ModelTest? {
+  (all, held) = @spread(source, @today)
+  if pond == source or not held.any(it => it.0 == pond) { return none }
+  last_day = try tests.filter(it => it.pond == pond).map(it => it.day).max()
+  latest = tests.filter(it => it.pond == pond and it.day == last_day)
+  is_too_soon = all.any(it => it.0 == pond and last_day - it.1 < 21)
+  if is_too_soon or latest.any(it => it.is_sick) { none } else { latest.last() }
+}
+
+// Tries a clean sample on each day in turn.
+fn Model.standing(self, source: Int, pond: Int) -> Standing {
+  if not @sick_on(@today, [source]).has(pond) { return :released }
+  if @release_by(@tests, source, pond) is not none { return :ready }
+  for day in @since[source]..=@today + 21 {
+    sample = ModelTest { id: "", pond, day, is_sick: false }
+    if @release_by(@tests + [sample], source, pond) is not none { return :waiting(date(day)) }
+  }
+
+  panic("no sample would count")
 }
 
 fn Model.route(self, wanted: Ponds, day: Int) -> List<Int> {
-  sick = @sick_on(day, @since)
+  sick = @sick_on(day, @since.keys())
   @ranking.filter(pond => wanted[pond] and @is_on_tour[pond] and not sick.has(pond))
 }
 
@@ -164,6 +223,7 @@ fn apply(scene: Scene, edit model: Model, event: Event) {
       pond = model.since.keys()[pick % model.since.size]
       farm.clear(pond_names[pond])
       _ = model.since.swap_remove(pond)
+      model.releases.retain(it => it.0 != pond)
     }
     :ranked(pond, above) => {
       ranking = Server.ponds.rank(scene.pond_id(pond), above.map(it => scene.pond_id(it)))
@@ -222,7 +282,55 @@ fn apply(scene: Scene, edit model: Model, event: Event) {
       kill()
       start([])
     }
+    :lab(lab_event) => apply_in_lab(scene, edit model, lab_event)
   }
+}
+
+fn apply_in_lab(scene: Scene, edit model: Model, event: LabEvent) {
+  match event {
+    :tested(pond, days_ago, is_sick) => take_sample(scene.farm, edit model, pond, days_ago, is_sick)
+    :released(pick, pond) => release(scene.farm, edit model, pick, pond)
+    :cured(pick, pond, days_ago) => {
+      take_sample(scene.farm, edit model, pond, days_ago, false)
+      release(scene.farm, edit model, pick, pond)
+    }
+    :test_removed(pick) => if not model.tests.is_empty() {
+      were_closed = model.closed()
+      removed = model.tests.remove(pick % model.tests.size)
+      model.releases.retain(it => it.1.id != removed.id)
+      shown = scene.farm.keeper.send(Server.pond_tests.removal(removed.id))
+      expect shown.closed == names(model.closed().filter(it => not were_closed.has(it)))
+      scene.farm.keeper.send(Server.pond_tests.remove(Seen.of(shown)))
+    }
+    :moved_weeks_ago(from, to, days_ago) => record(scene, edit model, from, to, days_ago)
+    :quarantined_weeks_ago(pond, days_ago) => {
+      since = model.today - days_ago
+      quarantine(scene.farm, edit model, pond, since)
+    }
+  }
+}
+
+fn take_sample(farm: Farm, edit model: Model, pond: Int, days_ago: Int, is_sick: Bool) {
+  day = model.today - days_ago
+  expect accepts(
+    () => farm.sample(pond_names[pond], date(day), if is_sick { :sick } else { :clean })
+  ) == (days_ago >= 0)
+  if days_ago < 0 { return }
+  ids = farm.keeper.send(Server.pond_tests.list()).map(it => it.id)
+  id = ids.first_where(id => not model.tests.any(it => it.id == id)) else panic("not listed")
+  model.tests.push(ModelTest { id, pond, day, is_sick })
+  if not is_sick { return }
+  arrivals = model.since.keys().flat_map(source => model.spread(source, day).0.map(it => it))
+  model.since[pond] = arrivals.filter(it => it.0 == pond).map(it => it.1).min() else day
+}
+
+fn release(farm: Farm, edit model: Model, pick: Int, pond: Int) {
+  if model.since.is_empty() { return }
+  source = model.since.keys()[pick % model.since.size]
+  sample = model.release_by(model.tests, source, pond)
+  expect accepts(() => { _ = farm.release(pond_names[pond], from: pond_names[source]) })
+    == (sample is not none)
+  if sample is some(clean) { model.releases.push((source, clean)) }
 }
 
 fn record(scene: Scene, edit model: Model, from: Int, to: Int, days_ago: Int) {
@@ -255,15 +363,34 @@ fn compare(scene: Scene, model: Model) {
     }
   }
 
-  for pond, since in model.since { compare_boots(scene, model, pond, since) }
+  for pond, since in model.since {
+    report = scene.farm.report(pond_names[pond])
+    expect report.terms.since == date(since)
+    compare_boots(report, model, pond)
+    compare_standings(report, model, pond)
+  }
+}
+
+fn compare_standings(report: Report, model: Model, source: Int) {
+  arrivals = model.spread(source, model.today).0
+  traced = model.ranking.filter(pond => pond != source and arrivals.any(it => it.0 == pond))
+  expect report.reach.contacts.size == 1 + traced.size
+  for pond in traced {
+    contact = report.reach.contacts.first_where(it => it.name == pond_names[pond])
+    expect contact?.standing == model.standing(source, pond)
+  }
+
+  left = model.sick_on(model.today, model.since.keys().filter(it => it != source))
+  not_ready = traced.filter(it => not left.has(it) and model.standing(source, it) is :waiting(_))
+  expect report.clearing.not_ready == names(not_ready)
 }
 
 // A quarantine lists the dealers who may have stood at a pond that it had reached, and every other
 // pond that their boots could have gone on to.
-fn compare_boots(scene: Scene, model: Model, source: Int, since: Int) {
-  visitors = scene.farm.report(pond_names[source]).reach.visitors
+fn compare_boots(report: Report, model: Model, source: Int) {
+  visitors = report.reach.visitors
   for visit in model.visits {
-    sick = model.sick_on(visit.day, Map.of([source], it => (it, since)))
+    sick = model.sick_on(visit.day, [source])
     exposed = model.ranking.filter(it => sick.has(it) and visit.walked().has(it))
     next = model.ranking.filter(pond => {
       not sick.has(pond) and exposed.any(it => visit.could_walk(it, pond))
@@ -276,7 +403,9 @@ fn compare_boots(scene: Scene, model: Model, source: Int, since: Int) {
   }
 }
 
-fn sorted_names(ponds: [Int]) -> List<Text> { ponds.map(pond => pond_names[pond]).sorted() }
+fn names(ponds: [Int]) -> List<Text> { ponds.map(pond => pond_names[pond]) }
+
+fn sorted_names(ponds: [Int]) -> List<Text> { names(ponds).sorted() }
 
 // Every history begins with these, so that it has visits to spoil and fish to trace.
 const opening: List<Event> = [
@@ -304,6 +433,26 @@ fn play_history(events: [Event]) {
 test "after any history, every pass is what the model says" (events: [Event; 24]) with scenarios {
   set_time_limit(5m)
   play_history(events)
+}
+
+// Spring's and Valley's fish have been in Cedar for weeks, and Cedar is released from Spring's.
+const outbreak: List<Event> = [
+  :move_removed(0),
+  :lab(:quarantined_weeks_ago(0, 25)),
+  :lab(:quarantined_weeks_ago(4, 25)),
+  :lab(:moved_weeks_ago(0, 1, 25)),
+  :lab(:moved_weeks_ago(4, 1, 23)),
+  :lab(:moved_weeks_ago(1, 3, 22)),
+  :lab(:cured(0, 1, 2)),
+]
+
+test "after an outbreak, tests and releases do what the model says" (
+  rounds: [(LabEvent, LabEvent, Event); 6],
+) with scenarios {
+  set_time_limit(5m)
+  play_history(
+    outbreak + rounds.flat_map(((first, second, other)) => [Event.lab(first), :lab(second), other])
+  )
 }
 
 // Random histories seldom bring all of these together.
