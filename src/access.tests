@@ -6,12 +6,16 @@ import ./account { joined, mailed_code, signed_in }
 import ./farm { Farm, february, open_farm }
 import ./main { play }
 import ./people { invited }
+import ./pond_tests { farm_with_outbreak }
 import ./ponds { pond_named }
 import ./quarantines { Terms }
+import ./releases { release_cedar }
 import ./tracing { march }
 import ./visits { Request }
 import ./passes
 import ./reset
+import ./traces
+import ./moves
 
 // This fails if a user can see or change what's another's, or use what's only for staff. It finds
 // each export by itself, so only what's meant to be shared is listed.
@@ -78,6 +82,33 @@ test "a dealer can't tell why a pond is closed, or where its fish went" with sce
         and e.kind is :invalid
     }
 
+    reset_a_password_as(ann)
+  })
+}
+
+// Cedar closes again in one, and was never released in the other.
+test "a dealer can't tell that a pond has been tested or released" with scenarios {
+  set_time_limit(5m)
+  two_worlds.run(play, worlds => {
+    (farm, ann) = (farm_with_outbreak(), joined("ann"))
+    _ = worlds.secretly_either(
+      owner: farm.keeper,
+      outsiders: [ann, anonymous()],
+      () => {
+        release_cedar(farm)
+        farm.keeper.post_call(Server.moves.record(farm.new_move("Spring", "Cedar", february(26))))
+      },
+      () => farm.keeper.post_call(
+        Server.pond_tests.record(farm.new_test("Cedar", march(1), :sick))
+      ),
+    )
+
+    _ = farm.book(ann, march(4), ["Cedar", "Mill"])
+    cedar = farm.id("Cedar")
+    expect ann.send(Server.pond_tests.list()) fails e and e.kind is :forbidden
+    expect ann.send(Server.pond_tests.quarantine_day(cedar, march(1))) fails e
+      and e.kind is :forbidden
+    expect ann.send(Server.traces.preview(cedar, february(1))) fails e and e.kind is :forbidden
     reset_a_password_as(ann)
   })
 }

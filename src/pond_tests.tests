@@ -239,3 +239,14 @@ test "sick ponds keep their quarantines when a test is removed, or the source is
     expect farm.closed() == ["Cedar", "Mill", "Lantern", "Valley"]
   })
 }
+
+test "a crash never saves a sick result without its quarantine, or that without the routes" {
+  play(() => {
+    farm = open_farm()
+    id = farm.book(joined("ann"), march(4), ["Spring", "Mill"])
+    recording = Server.pond_tests.record(farm.new_test("Spring", march(1), :sick))
+    _ = simulate(() => farm.keeper.post_call(recording))
+    is_saved = not farm.keeper.send(Server.pond_tests.list()).is_empty()
+    expect farm.closed().has("Spring") == is_saved and farm.route(id).has("Spring") != is_saved
+  })
+}

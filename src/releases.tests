@@ -1,5 +1,6 @@
-import calls { Edit }
-import server/scenarios { checkpoint, kill, start, wait }
+import calls { Edit, Seen }
+import tasks
+import server/scenarios { checkpoint, kill, move_clock, start, wait }
 import ./account { joined }
 import ./farm { Farm, february, january }
 import ./main { play }
@@ -163,5 +164,61 @@ test "an earlier release still counts after a later one, and both last through a
     kill()
     start([])
     expect farm.closed() == ["Spring", "Lantern"]
+  })
+}
+
+test "a release that races a late move and a request leaves the pond off the route" {
+  play(() => {
+    (farm, bo) = (farm_with_outbreak(), joined("bo"))
+    farm.sample("Cedar", february(22), :clean)
+    simulate(only: [], () => {
+      ids = tasks.map_index(3, i => {
+        if i == 0 { return farm.book(bo, march(4), ["Cedar", "Mill"]) }
+        if i == 1 { farm.move("Spring", "Cedar", february(15)) }
+        if i == 2 {
+          _ = farm.release("Cedar") catch e { expect e.message.ends_with("from March 8, 2027.") }
+        }
+
+        ""
+      })
+
+      expect farm.route(ids[0]) == ["Mill"]
+    })
+  })
+}
+
+test "of a release and its test's removal that race, just one is saved" {
+  play(() => {
+    farm = farm_with_outbreak()
+    farm.sample("Cedar", february(22), :clean)
+    removing = Server.pond_tests.remove(Seen.of(farm.removal_of_latest()))
+    releasing = Server.releases.release(farm.id("Spring"), farm.id("Cedar"))
+    simulate(only: [], () => {
+      are_saved = tasks.map_index(2, i => {
+        reply = if i == 0 {
+          farm.keeper.post_call(releasing)
+        } else {
+          farm.keeper.post_call(removing)
+        }
+
+        expect reply.status() < 500
+        reply.status() < 300
+      })
+
+      expect are_saved[0] != are_saved[1] and farm.closed().has("Cedar") == are_saved[1]
+    })
+  })
+}
+
+test "if the clock is set back to before a release's sample, the pond is closed until that day" {
+  play(() => {
+    (farm, bo) = (farm_with_outbreak(), joined("bo"))
+    move_clock(72h)
+    farm.sample("Cedar", march(4), :clean)
+    _ = farm.release("Cedar")
+    move_clock(-72h)
+    ids = [3, 4].map(day => farm.book(bo, march(day), ["Cedar", "Mill"]))
+    expect farm.route(ids[0]) == ["Mill"] and farm.route(ids[1]) == ["Cedar", "Mill"]
+    expect farm.closed().has("Cedar")
   })
 }
