@@ -32,21 +32,21 @@ view QuarantineScreen(pond_id: Text) at "/quarantines/{pond_id}" in Shell {
     }
   </header>
   <ReachSections reach={@report.reach}>
-    view beside(contact) {
+    view footer(contact) {
       standing = contact.standing else return
-      <span class="release row">
+      <div class="release row">
         <StandingBadge standing={standing}/>
         if @me.may.has(:release) and standing is not :released {
           <button
             class="small"
-            class.ghost={standing is not :ready}
+            class.primary={standing is :ready}
             aria-label="Release {contact.name}"
             on.click={await release(pond_id, contact.pond_id, contact.name)}
           >
             "Release"
           </button>
         }
-      </span>
+      </div>
     }
   </ReachSections>
   if @is_editing {

@@ -6,13 +6,13 @@ import ../../src/tracing { Exposure, Move }
 import ./pond_picture { PondPicture }
 import ./trace_chart { TraceChart }
 
-// `beside` draws whatever goes at the end of a pond's row.
-pub view ReachSections(reach: Reach, beside: view(Contact) = view(_) {}) {
+// `footer` draws whatever goes at the foot of a pond's row.
+pub view ReachSections(reach: Reach, footer: view(Contact) = view(_) {}) {
   <section>
     <h2>"Where the fish went"</h2>
     if reach.contacts.size > 1 { <TraceChart contacts={reach.contacts}/> }
     <ul class="list">
-      for contact in reach.contacts { <ContactRow contact={contact}>beside(contact)</ContactRow> }
+      for contact in reach.contacts { <ContactRow contact={contact}>footer(contact)</ContactRow> }
     </ul>
     if reach.contacts.size == 1 {
       <p class="muted">"No move of fish out of this pond has been recorded from that day on."</p>
@@ -49,8 +49,8 @@ view ContactRow(contact: Contact, children: view()) {
           " closed by {locale.list(contact.also_from)}"
         </span>
       }
+      children()
     </div>
-    children()
   </li>
 }
 

@@ -7,8 +7,8 @@ import ../../src/traces { Contact }
 
 const lane_height = 52
 
-// In pixels. Two dates on one side of a lane are two columns apart at least, and need this much.
-const least_column_width = 48
+// In pixels, so that the dates of a pond's exposures don't run together. The chart scrolls instead.
+const least_column_width = 28
 
 // A column of the chart, where an exposure begins or ends. `legs` counts the moves that led to it.
 // They sort so that fish leave a pond while it's exposed, even if all that happens on one day.
@@ -102,7 +102,7 @@ view Lane(bars: [Bar], lane: Int, is_source: Bool) {
       <text x="{bar.start}%" dx="-12" y={@y - 8}>{locale.date(bar.from, :month_and_day)}</text>
       until = bar.until else continue
       <circle class="ring" cx="{bar.end}%" cy={@y} r="6"/>
-      <text x="{bar.end}%" dx="8" y={@y + 22}>"until {locale.date(until, :month_and_day)}"</text>
+      <text x="{bar.end}%" dx="8" y={@y + 22}><tspan class="wide-only">"until "</tspan>{locale.date(until, :month_and_day)}</text>
     }
   </g>
 }

@@ -1,0 +1,1 @@
+.release { margin-top: 0.4rem }
