@@ -1,6 +1,6 @@
 #!/usr/bin/env node
 // Nothing limits the number of ponds, and a dealer can ask for them all. Even with 2,000 such
-// visits, the staff still have to be able to close a pond in each of the three ways.
+// visits, the staff still have to be able to close a pond in each of the five ways, and release one.
 import assert from "node:assert/strict";
 import { addPonds, day, invitedDealers, keeper, longestNote } from "./large_farm.mjs";
 
@@ -13,10 +13,21 @@ for (const dealer of await invitedDealers(50)) {
   }
 }
 
-await keeper.send("quarantines/set", { pond_id: ponds[0], terms: { since: day(0), reason: "" } });
-const entry = { from: ponds[0], to: ponds[1], day: day(0), fish_count: 1, note: "" };
+await keeper.send("quarantines/set", { pond_id: ponds[0], terms: { since: day(-21), reason: "" } });
+const entry = { from: ponds[0], to: ponds[1], day: day(-21), fish_count: 1, note: "" };
 await keeper.send("moves/record", { entry });
 const was = { name: "Pond 2", variety: "kohaku", about: longestNote, is_on_tour: true };
 await keeper.send("ponds/update", { id: ponds[2], change: { was, now: { ...was, is_on_tour: false } } });
 assert.deepEqual((await keeper.send("passes/one", { id })).left_out, ["Pond 0", "Pond 1", "Pond 2"]);
+
+const leftOut = async () => (await keeper.send("passes/one", { id })).left_out;
+const sample = (pond_id, finding) =>
+  keeper.send("pond_tests/record", { entry: { pond_id, day: day(0), finding, note: longestNote } });
+await sample(ponds[1], "clean");
+await keeper.send("releases/release", { source_id: ponds[0], pond_id: ponds[1] });
+assert.deepEqual(await leftOut(), ["Pond 0", "Pond 2"]);
+const [clean] = await keeper.send("pond_tests/list");
+await keeper.send("pond_tests/remove", { seen: await keeper.send("pond_tests/removal", { id: clean.id }) });
+await sample(ponds[3], "sick");
+assert.deepEqual(await leftOut(), ["Pond 0", "Pond 1", "Pond 2", "Pond 3"]);
 process.exit();
