@@ -22,9 +22,12 @@ pub fn moves_since(db: State, day: Date) -> List<Move> {
 }
 
 spec fn lets_none_escape(db: State, it: Source) -> Bool {
-  is_exposed(it.traced, it.pond, it.since) and every move in logged(db.moves) {
-    if is_exposed(it.traced, move.from, move.day) { is_exposed(it.traced, move.to, move.day) }
-  }
+  (every day: Date {
+    if day >= it.since { is_exposed(it.traced, it.pond, day) }
+  })
+    and every move in logged(db.moves) {
+      if is_exposed(it.traced, move.from, move.day) { is_exposed(it.traced, move.to, move.day) }
+    }
 }
 
 pub fn source(db: State, origin: Origin) -> Source {
@@ -32,6 +35,12 @@ pub fn source(db: State, origin: Origin) -> Source {
   claim every other: Text {
     every day: Date {
       is_exposed(result.traced, other, day) == could_reach(origin, logged(db.moves), other, day)
+    }
+  }
+
+  claim every other: Text {
+    every day: Date {
+      if is_exposed(result.traced, other, day) { day >= origin.since }
     }
   }
 
@@ -76,7 +85,9 @@ pub fn restrictions(db: State) -> Restrictions {
   // Sick fish are never in an open pond, whether they were found there or taken there.
   claim every pond: Text {
     if db.quarantines.row(pond) is some(quarantine) {
-      is_restricted(result, pond, quarantine.since)
+      every day: Date {
+        if day >= quarantine.since { is_restricted(result, pond, day) }
+      }
     }
   }
 

@@ -32,3 +32,26 @@ pub spec fn is_closed(
 ) -> Bool {
   any source: Text { closes(quarantines, moves, source, pond, day) }
 }
+
+pub spec fn has_no_release_after(quarantines: QuarantineTable, day: Date) -> Bool {
+  every source: Text {
+    if quarantines.row(source) is some(quarantine) {
+      every release in quarantine.releases { release.day <= day }
+    }
+  }
+}
+
+// From the last release on, no pond reopens by itself.
+pub proof fn stays_closed(quarantines: QuarantineTable, moves: MoveTable, today: Date) {
+  claim every pond: Text {
+    every day: Date {
+      every later: Date {
+        if has_no_release_after(quarantines, today)
+            and today <= day <= later
+            and is_closed(quarantines, moves, pond, day) {
+          is_closed(quarantines, moves, pond, later)
+        }
+      }
+    }
+  }
+}

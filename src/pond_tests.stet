@@ -15,7 +15,7 @@ import ./ponds
 import ./quarantines
 import ./replanning { replan }
 import ./restrictions { first_closed }
-import ./right_routes { inside, is_upcoming }
+import ./right_routes { inside, is_upcoming, keeps_routes_out }
 import ./roles { Role }
 import ./state { Note, PondTest, Quarantine, State }
 import ./tracing { Release }
@@ -117,6 +117,10 @@ export mutation record(staff: Staff, edit db: State, edit tx: Tx, entry: NewTest
         == first_sick_day(old db, entry.pond_id, entry.day)
   }
 
+  claim if succeeds and db.quarantines.row(entry.pond_id) is some(now) {
+    now.releases == ((old db).quarantines.row(entry.pond_id)?.releases else [])
+  }
+
   // No dealer is still on their way to a sick pond.
   claim if succeeds and entry.finding is :sick {
     every id: Text {
@@ -143,6 +147,7 @@ export mutation record(staff: Staff, edit db: State, edit tx: Tx, entry: NewTest
   })
 
   replan(staff, edit db, edit tx, before)
+  proof keeps_routes_out(db, pond_id, calendar.today(tx.now))
   since
 }
 
@@ -187,10 +192,25 @@ export mutation remove(staff: Staff, edit db: State, edit tx: Tx, seen: Seen<Rem
   undo_releases(edit db, id)
   db.tests.remove(id)
   replan(staff, edit db, edit tx, before)
+  prove every pond: Text {
+    db.quarantines.row(pond) is not some(it) or not it.rests_on(id)
+  }
 }
 
 fn undo_releases(edit db: State, test_id: Str) {
-  for pond_id in db.released_by(test_id) {
+  claim identical(db, State { ..old db, quarantines: db.quarantines })
+  claim every id: Text {
+    has_undone((old db).quarantines.row(id), db.quarantines.row(id), test_id)
+  }
+
+  ids = db.released_by(test_id)
+  for done, pond_id in ids {
+    invariant identical(db, State { ..old db, quarantines: db.quarantines })
+    invariant every id: Text {
+      (was, now) = ((old db).quarantines.row(id), db.quarantines.row(id))
+      has_undone(was, now, test_id) or (identical(now, was) and ids[done..].has(id))
+    }
+
     _ = db.quarantines.update(
       pond_id,
       it => it.releases.retain(release => release.test_id != test_id),

@@ -55,8 +55,8 @@ pub fn hides_other_visits(
   proof_only(identical(before, after))
 }
 
-// It makes no difference which quarantines and moves there are, if they close the same ponds of the
-// saved route.
+// It makes no difference which quarantines, releases, tests and moves there are, if they close the
+// same ponds of the saved route.
 pub fn hides_why_ponds_are_closed(
   edit db: State,
   user: User,
@@ -72,6 +72,7 @@ pub fn hides_why_ponds_are_closed(
   db.moves = copy other.moves
   db.quarantines = copy other.quarantines
   db.cleared = copy other.cleared
+  db.tests = copy other.tests
   proof {
     if inside(db.visits.row(asked_id)) is some(visit) and closes_alike(old db, other, asked_id) {
       ignores_other_ponds(grounds, closures.grounds(db), visit.route, visit.day)

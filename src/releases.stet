@@ -18,7 +18,7 @@ import ./replanning { replan }
 import ./restrictions { Source }
 import ./roles { Role }
 import ./state { State }
-import ./tracing { Release, days_to_show, is_exposed, keeps_closed }
+import ./tracing { Move, Release, days_to_show, is_exposed, keeps_closed }
 
 // `waiting` has the first day on which a clean sample would count.
 pub type Standing = released | ready | waiting(Date)
@@ -72,8 +72,27 @@ fn by_rank(db: State, sources: Map<Text, List<NamedPond>>) -> List<Prospect> {
 
 // The last day on which a quarantine's exposed fish arrived at each pond, by its id.
 fn last_arrivals(db: State, source: Source) -> Map<Text, Date> {
+  claim every id, day in result {
+    any move in logged(db.moves) { brings(source, move, id) and move.day == day }
+  }
+
+  claim every move in logged(db.moves) {
+    if brings(source, move, move.to) { result.get(move.to) is some(day) and move.day <= day }
+  }
+
   var last = Map<Text, Date>()
-  for move in closures.moves_since(db, source.since) {
+  moves = closures.moves_since(db, source.since)
+  for done, move in moves {
+    invariant every id, day in last {
+      any i in 0..done { brings(source, moves[i], id) and moves[i].day == day }
+    }
+
+    invariant every i in 0..done {
+      if brings(source, moves[i], moves[i].to) {
+        last.get(moves[i].to) is some(day) and moves[i].day <= day
+      }
+    }
+
     if is_exposed(source.traced, move.from, move.day) {
       last[move.to] = max(move.day, last.get(move.to) else move.day)
     }
@@ -82,11 +101,32 @@ fn last_arrivals(db: State, source: Source) -> Map<Text, Date> {
   last
 }
 
+spec fn brings(source: Source, move: Move, pond: Str) -> Bool {
+  move.to == pond and move.day >= source.since and is_exposed(source.traced, move.from, move.day)
+}
+
 // The release that a pond's latest sample allows, if exposed fish last `arrived` on that day.
 fn earned(db: State, pond_id: Text, arrived: Date) -> Release? {
+  claim if result is some(it) {
+    it.pond == pond_id
+      and db.tests.row(it.test_id)?.day == it.day
+      and is_good(db, it.test_id, pond_id, arrived)
+  }
+
+  claim every id: Text {
+    if is_good(db, id, pond_id, arrived) { result is not none }
+  }
+
   (test_id, saved) = try pond_tests.latest(db, pond_id)
   if saved.finding is :sick or time.days_between(arrived, saved.day) < days_to_show { return none }
   Release { pond: pond_id, day: saved.day, test_id }
+}
+
+spec fn is_good(db: State, test_id: Str, pond: Str, arrived: Date) -> Bool {
+  saved = db.tests.row(test_id) else return false
+  saved.finding is :clean
+    and is_latest(db, test_id, pond)
+    and time.days_between(arrived, saved.day) >= 21
 }
 
 // The first day on which a clean sample would allow one. It has to outrank the sick samples too.
@@ -171,6 +211,10 @@ export mutation release(
   }
 
   arrived = last_arrivals(db, source)[pond_id]
+  prove every id: Text {
+    allows(db, id, source_id, pond_id) == is_good(db, id, pond_id, arrived)
+  }
+
   quarantine.releases.push(
     earned(db, pond_id, arrived) else fail calls.invalid(refusal(db, pond_id, arrived))
   )

@@ -10,6 +10,8 @@ pub data Source { pond: Text, since: Date, traced: Trace }
 pub type Restrictions = Map<Text, List<Period>>
 
 pub fn is_restricted(restrictions: Restrictions, pond: Str, day: Date) -> Bool {
+  claim result == (restrictions.get(pond) is some(all) and any it in all { it.has(day) })
+
   (restrictions.get(pond) else return false).any(period => period.has(day))
 }
 

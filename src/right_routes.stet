@@ -3,8 +3,9 @@ import time { Date }
 import server/private_rows
 import server/private_rows { Private }
 import server/store
-import ./exposure { MoveTable, QuarantineTable, is_closed }
+import ./exposure { MoveTable, QuarantineTable, closes, is_closed, logged }
 import ./state { Pond, State, Visit }
+import ./tracing { reaches_own_pond }
 
 // The tables that a route depends on.
 pub spec data Farm {
@@ -52,6 +53,26 @@ pub spec fn is_astray(db: State, id: Str, today: Date) -> Bool {
   visit = inside(db.visits.row(id)) else return false
   choices = if visit.day == today { visit.route } else { visit.wanted }
   is_upcoming(visit, today) and not farm_of(db).is_right_route(choices, visit.day, visit.route)
+}
+
+// Whatever has been released, no right route has a pond whose own quarantine has begun.
+pub proof fn keeps_routes_out(db: State, pond: Str, today: Date) {
+  require db.quarantines.row(pond) is some(quarantine) and quarantine.since <= today
+  claim every id: Text {
+    if inside(db.visits.row(id)) is some(visit)
+        and is_upcoming(visit, today)
+        and not is_astray(db, id, today) {
+      not visit.route.has(pond)
+    }
+  }
+
+  prove every day: Date {
+    if day >= today { closes(db.quarantines, db.moves, pond, pond, day) }
+  } by {
+    if db.quarantines.row(pond) is some(it) and day >= today {
+      reaches_own_pond(it.origin(pond), logged(db.moves), day)
+    }
+  }
 }
 
 // A saved route can have a pond that's closed, after a wrong clock, but its pass doesn't show that.

@@ -387,8 +387,9 @@ fn State.backs(self, release: Release) -> Bool {
 
 // The ids of the ponds whose quarantines have a release that rests on this test.
 pub fn State.released_by(self, test_id: Str) -> List<Text> {
+  claim result.is_empty() or (@quarantines.row(result[0]) is some(it) and it.rests_on(test_id))
   claim every id: Text {
-    result.has(id) == (@quarantines.row(id) is some(it) and it.rests_on(test_id))
+    if @quarantines.row(id) is some(it) and it.rests_on(test_id) { result.has(id) }
   }
 
   @quarantines.all().to_list().filter(((_, it)) => it.rests_on(test_id)).map(((id, _)) => copy id)

@@ -4,6 +4,7 @@ import server/backend { Now, User }
 import ./access
 import ./calendar
 import ./closures
+import ./exposure { has_no_release_after, stays_closed }
 import ./passes
 import ./passes { Stop }
 import ./restrictions { closed_from }
@@ -43,6 +44,7 @@ fn offered(db: State, wanted: [Text], today: Date) -> List<TourPond> {
   restrictions = closures.restrictions(db)
   ids = db.ranking().filter(id => db.ponds.get(id)?.is_on_tour == true or wanted.has(id))
   prove every id: Text { ids.has(id) == is_offered(db, wanted, id) }
+  proof stays_closed(db.quarantines, db.moves, today)
   ids.map(id => TourPond {
     stop: passes.stop(db, id),
     closed_from: if db.pond(id).is_on_tour {
@@ -70,17 +72,9 @@ spec fn is_offer(listed: [TourPond], db: State, wanted: [Text], today: Date) -> 
         if day >= today
             and (not is_shown_closed
               or pond.closed_from == day
-              or has_no_release_after(db, today)) {
+              or has_no_release_after(db.quarantines, today)) {
           is_shown_closed == (not farm_of(db).is_open(pond.stop.id, day))
         }
       }
     }
-}
-
-spec fn has_no_release_after(db: State, day: Date) -> Bool {
-  every source: Text {
-    if db.quarantines.row(source) is some(quarantine) {
-      every release in quarantine.releases { release.day <= day }
-    }
-  }
 }

@@ -19,7 +19,11 @@ pub data Period { from: Date, until: Date? } where until is not some(end) or fro
 
 pub fn Period.is_over(self, day: Date) -> Bool { @until is some(end) and end <= day }
 
-pub fn Period.has(self, day: Date) -> Bool { @from <= day and not @is_over(day) }
+pub fn Period.has(self, day: Date) -> Bool {
+  claim result == (@from <= day and (@until is not some(end) or day < end))
+
+  @from <= day and not @is_over(day)
+}
 
 // When a pond may have held some exposed fish, and the moves that brought them. The quarantined
 // pond itself has no moves.
@@ -69,9 +73,10 @@ pub spec fn explains(origin: Origin, moves: [Move], pond: Str, exposure: Exposur
 }
 
 spec fn is_first_cover(origin: Origin, pond: Str, arrived: Date, until: Date?) -> Bool {
-  every day: Date {
-    is_covered(origin, pond, arrived, day) == (until is some(end) and end <= day)
-  }
+  (until is not some(last) or any it in origin.releases { it.pond == pond and it.day == last })
+    and every day: Date {
+      is_covered(origin, pond, arrived, day) == (until is some(end) and end <= day)
+    }
 }
 
 // Whether the origin's fish could be in `pond` on `day`, with no release to cover them.
@@ -82,12 +87,21 @@ pub spec fn could_reach(origin: Origin, moves: [Move], pond: Str, day: Date) -> 
 }
 
 pub fn is_exposed(traced: Trace, pond: Str, day: Date) -> Bool {
+  claim result == (traced.get(pond) is some(all) and any it in all { it.period.has(day) })
+
   (traced.get(pond) else return false).any(it => it.period.has(day))
 }
 
 // Whether a pond is exposed today, or will be.
 pub fn keeps_closed(traced: Trace, pond: Str, today: Date) -> Bool {
-  (traced.get(pond) else return false).any(it => not it.period.is_over(today))
+  claim result == any day: Date { day >= today and is_exposed(traced, pond, day) }
+
+  exposures = traced.get(pond) else return false
+  prove every it in exposures {
+    if not it.period.is_over(today) { is_exposed(traced, pond, max(it.period.from, today)) }
+  }
+
+  exposures.any(it => not it.period.is_over(today))
 }
 
 pub fn trace(origin: Origin, moves: [Move]) -> Trace {
@@ -102,9 +116,25 @@ pub fn trace(origin: Origin, moves: [Move]) -> Trace {
   claim is_explained(origin, moves, result)
 
   // No exposed fish get away.
-  claim is_exposed(result, origin.pond, origin.since)
+  claim every day: Date {
+    if day >= origin.since { is_exposed(result, origin.pond, day) }
+  }
+
   claim every move in moves {
     if is_exposed(result, move.from, move.day) { is_exposed(result, move.to, move.day) }
+  }
+
+  // No release covers fish that arrived after its sample, or under 21 days before it.
+  claim every move in moves {
+    every day: Date {
+      if is_exposed(result, move.from, move.day)
+          and day >= move.day
+          and not is_exposed(result, move.to, day) {
+        any it in origin.releases {
+          it.pond == move.to and it.day <= day and time.days_between(move.day, it.day) >= 21
+        }
+      }
+    }
   }
 
   // Fish that go round in a circle can't keep it going.
@@ -123,15 +153,38 @@ pub fn trace(origin: Origin, moves: [Move]) -> Trace {
     left = traced[move.from].first_where(it => it.period.has(move.day)) else never
     period = Period { from: move.day, until: origin.first_cover(move.to, move.day) }
     exposure = Exposure { period, via: left.via + [move] }
+    prove explains(origin, moves, move.from, left)
+    prove explains(origin, moves, move.to, exposure)
+    spec before = traced
     traced.get_or_insert(move.to, []).push(exposure)
+    prove accounts_for(traced, move.to, move.day)
+    prove every it in moves {
+      if accounts_for(before, it.to, it.day) { accounts_for(traced, it.to, it.day) }
+    }
   }
 
   prove every via: List<Move> {
-    if is_journey(origin, moves, via) {
-      accounts_for(traced, pond_after(origin, via, via.size), day_after(origin, via, via.size))
+    every day: Date {
+      pond = pond_after(origin, via, via.size)
+      if is_journey(origin, moves, via) and is_still_in(origin, via, via.size, pond, day) {
+        is_exposed(traced, pond, day)
+      }
     }
   } by {
     if is_journey(origin, moves, via) { misses_no_journey(traced, origin, moves, via, via.size) }
+  }
+
+  proof lasts_until_covered(traced, origin, moves, origin.pond, origin.since)
+  prove every move in moves {
+    every day: Date {
+      if is_exposed(traced, move.from, move.day) and day >= move.day {
+        is_exposed(traced, move.to, day) or is_covered(origin, move.to, move.day, day)
+      }
+    }
+  } by {
+    if is_exposed(traced, move.from, move.day) {
+      lasts_until_covered(traced, origin, moves, move.to, move.day)
+    }
   }
 
   traced
@@ -176,9 +229,41 @@ proof fn misses_no_journey(traced: Trace, origin: Origin, moves: [Move], via: [M
   require is_explained(origin, moves, traced) and accounts_for(traced, origin.pond, origin.since)
   require every move in moves { not spreads(traced, move) }
   require is_journey(origin, moves, via) and 0 <= count <= via.size
-  claim accounts_for(traced, pond_after(origin, via, count), day_after(origin, via, count))
+  claim every day: Date {
+    pond = pond_after(origin, via, count)
+    if is_still_in(origin, via, count, pond, day) { is_exposed(traced, pond, day) }
+  }
 
-  if count > 0 { misses_no_journey(traced, origin, moves, via, count - 1) }
+  if count > 0 {
+    misses_no_journey(traced, origin, moves, via, count - 1)
+    move = via[count - 1]
+    prove is_still_in(origin, via, count - 1, move.from, move.day)
+    prove accounts_for(traced, move.to, move.day)
+  }
+
+  lasts_until_covered(
+    traced,
+    origin,
+    moves,
+    pond_after(origin, via, count),
+    day_after(origin, via, count),
+  )
+}
+
+// Fish that are accounted for expose their pond until a release covers them.
+proof fn lasts_until_covered(
+  traced: Trace,
+  origin: Origin,
+  moves: [Move],
+  pond: Str,
+  arrived: Date,
+) {
+  require is_explained(origin, moves, traced) and accounts_for(traced, pond, arrived)
+  claim every day: Date {
+    if day >= arrived and not is_covered(origin, pond, arrived, day) {
+      is_exposed(traced, pond, day)
+    }
+  }
 }
 
 // Leaving out the moves from before the quarantine changes nothing.
@@ -200,4 +285,13 @@ pub proof fn needs_only_recent_moves(origin: Origin, all: [Move], recent: [Move]
       prove every i in 0..via.size { via[i].day >= origin.since }
     }
   }
+}
+
+// No release opens the quarantined pond itself.
+pub proof fn reaches_own_pond(origin: Origin, moves: [Move], day: Date) {
+  require day >= origin.since
+  claim could_reach(origin, moves, origin.pond, day)
+
+  via = List<Move>()
+  prove is_journey(origin, moves, via) and is_still_in(origin, via, via.size, origin.pond, day)
 }

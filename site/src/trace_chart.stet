@@ -102,7 +102,9 @@ view Lane(bars: [Bar], lane: Int, is_source: Bool) {
       <text x="{bar.start}%" dx="-12" y={@y - 8}>{locale.date(bar.from, :month_and_day)}</text>
       until = bar.until else continue
       <circle class="ring" cx="{bar.end}%" cy={@y} r="6"/>
-      <text x="{bar.end}%" dx="8" y={@y + 22}><tspan class="wide-only">"until "</tspan>{locale.date(until, :month_and_day)}</text>
+      <text x="{bar.end}%" dx="8" y={@y + 22}>
+        <tspan class="wide-only">"until "</tspan>{locale.date(until, :month_and_day)}
+      </text>
     }
   </g>
 }
