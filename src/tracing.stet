@@ -140,7 +140,7 @@ pub fn trace(origin: Origin, moves: [Move]) -> Trace {
   // Fish that go round in a circle can't keep it going.
   claim terminates
 
-  var traced = Trace()
+  var traced = Trace(), reached = origin.since
   traced[origin.pond] = [Exposure { period: Period { from: origin.since, until: none }, via: [] }]
 
   // Taking the earliest move first settles one more exposure each time round.
@@ -148,8 +148,11 @@ pub fn trace(origin: Origin, moves: [Move]) -> Trace {
     decreases moves.count(it => not accounts_for(traced, it.to, it.day))
     invariant accounts_for(traced, origin.pond, origin.since)
     invariant is_explained(origin, moves, traced)
+    invariant every it in moves { it.day >= reached or not spreads(traced, it) }
 
-    move = moves.filter(it => spreads(traced, it)).min_by(it => it.day) else break
+    move =
+      moves.filter(it => it.day >= reached and spreads(traced, it)).min_by(it => it.day) else break
+    reached = move.day
     left = traced[move.from].first_where(it => it.period.has(move.day)) else never
     period = Period { from: move.day, until: origin.first_cover(move.to, move.day) }
     exposure = Exposure { period, via: left.via + [move] }
