@@ -1,7 +1,10 @@
 # Notes
 
+## Open question
+- Should a quarantine that's put back have a release whose test was removed while it was cleared? The ticket says "all its releases", but a release always rests on a saved test. So that one stays undone, and the keeper is told before she agrees.
+
 ## Rules that must always hold
-A pond is *restricted* on a day if, on or before that day, a quarantine that hasn't been cleared began there or reached it. The one exception is exposed fish that a release covers. From the day of its sample, they don't restrict that pond, and aren't traced out of it.
+A pond is *restricted* on a day if, on or before that day, a quarantine that's in force began there or reached it. One is in force until it's cleared, and again once it's put back. The one exception is exposed fish that a release covers. From the day of its sample, they don't restrict that pond, and aren't traced out of it.
 
 ### Who may do what
 | | Dealer | Farm hand | Keeper |
@@ -14,7 +17,7 @@ A pond is *restricted* on a day if, on or before that day, a quarantine that has
 | Enable a disabled account | | | yes |
 | Add, edit and rank ponds | | | yes |
 | Remove a fish move | | | yes |
-| Set, change or clear a quarantine | | | yes |
+| Set, change, clear or put back a quarantine | | | yes |
 | Record or remove a test, and release a pond | | | yes |
 | Cancel anyone's visit, and give out roles | | | yes |
 
@@ -29,12 +32,14 @@ A pond is *restricted* on a day if, on or before that day, a quarantine that has
 - A move has no time of day, so two on one day count in both orders. Fish that left a pond on the day that it was quarantined or exposed are traced.
 - Clearing a pond lifts only the restrictions that came from it alone.
 - Only the keeper sets or lifts a quarantine.
+- Only the keeper puts a quarantine back, and that changes no other quarantine and opens no pond.
+- Clearing a quarantine and putting it straight back leaves the same ponds closed, on the same days, as before.
 - Nothing that dealers have booked stops her setting one, however often today's routes have changed.
 
 ### Tests and releases
 - A release never covers exposed fish that arrived after its sample, or under 21 days before it, in whatever order things were recorded. They expose the pond again from their arrival.
 - Only the keeper releases a pond, and that lifts nothing that came from another quarantine, the pond's own included.
-- A release rests on a saved, clean test of its pond. Removing the test undoes it.
+- A release rests on a saved, clean test of its pond. Removing the test undoes it, even while its quarantine is cleared.
 - Once a sick result is saved, its pond is on no upcoming route until the keeper changes or clears its quarantine.
 
 ### Routes
@@ -58,12 +63,15 @@ A pond is *restricted* on a day if, on or before that day, a quarantine that has
 - Tests are listed with the latest sample first. On one day a sick sample outranks a clean one, and otherwise the one that was recorded last comes first.
 - A sick result quarantines its pond, with the note as the reason. That begins on the sample's day, or the first day that any quarantine in force reached the pond, released or not, whichever is earlier. The form gives that day, and it's worked out again as the test is saved. A quarantine that the pond has already moves back to it, keeps its reason and its releases, and can't be cleared from a screen that's older than the result. Removing the test leaves the quarantine.
 - The keeper can release a pond that a quarantine is keeping closed, other than its own. Its latest sample must be clean, and taken at least 21 days after that quarantine's exposed fish last arrived there. Otherwise she's told why not. That goes by what's saved as she asks, so even the pond's own fish count if they have come back from a pond that they exposed.
-- A release rests on that latest sample, and belongs to one quarantine, though one test can serve several. It survives a change of the quarantine's first day, a later release and a later sick result, and ends when the quarantine is cleared.
+- A release rests on that latest sample, and belongs to one quarantine, though one test can serve several. It survives a change of the quarantine's first day, a later release and a later sick result, and ends when the quarantine is cleared, unless that's put back. A quarantine that's set afresh has none.
 - Fish that left a released pond before the sample's day stay traced, and earlier boots stay listed.
 - Before she removes a test, the keeper is shown which ponds would close. If that has changed by the time she agrees, nothing is removed.
 - For each traced pond, a quarantine's screen says that it's released, that it's ready to release, or from which day a sample would count. That day is after the pond's last sick sample. The chart shows where an exposure ended and another began, and draws those that overlap as one. A released pond isn't listed anywhere as closed by that quarantine.
 - The Today screen lists the traced ponds that are ready to release, and the other traced, closed ones where a sample taken today would count. It names the quarantines, so a pond that two keep closed can be on both lists.
 - Before she clears a quarantine, the keeper is told which traced ponds would reopen without being ready to release. She can still go ahead.
+- The keeper can put back the quarantine that a pond had last, while the pond has none. Every cleared one has the button, and the others are refused with the reason. It leaves the list of cleared ones, and has the first day, the reason and the releases that it had when it was cleared. Its fish and the dealers' boots are traced as if it had never been cleared.
+- Before she puts one back, she's shown which ponds would close today, leaving out those that are restricted already. When she agrees, it goes by what's saved then, and she's told which ponds it closed.
+- A question about clearing a quarantine can't clear it once it has been put back. Nor can a question about putting it back be used again after a later clearing.
 - Boots close no pond. The keeper is shown whose boots were where, and decides for herself.
 - A visit can be requested for today, or up to 365 days ahead. A request needs no approval, and gets its route at once.
 - The farm takes 2,000 upcoming visits, so that a quarantine can trim them all at once. A dealer can have 40 of those, and 200 counting the canceled visits whose day hasn't passed.
