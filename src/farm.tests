@@ -70,6 +70,14 @@ pub fn Farm.clear(self, name: Str) {
   @keeper.send(Server.quarantines.clear(Seen.of(@report(name).clearing)))
 }
 
+// The ids of the cleared quarantines, the latest first.
+pub fn Farm.cleared(self) -> List<Text> {
+  @keeper.send(Server.quarantines.history()).map(it => it.id)
+}
+
+// Returns the names of the ponds that close.
+pub fn Farm.put_back(self, id: Str) -> List<Text> { @keeper.send(Server.quarantines.put_back(id)) }
+
 pub fn Farm.set_on_tour(self, name: PondName, is_on_tour: Bool) {
   shown = Details { ..pond_named(name), is_on_tour: not is_on_tour }
   _ = @keeper.send(Server.ponds.update(@id(name), Edit.of(shown, Details { ..shown, is_on_tour })))

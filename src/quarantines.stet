@@ -1,4 +1,4 @@
-// Listing, setting, changing and clearing a quarantine.
+// Listing, setting, changing, clearing and putting back a quarantine.
 import calls
 import calls { Edit, Seen }
 import fields
@@ -10,6 +10,7 @@ import ../share/varieties { Variety }
 import ./access
 import ./calendar
 import ./closures
+import ./closures { closed_only_by }
 import ./exposure { closes, is_closed }
 import ./ponds
 import ./ponds { RankedPond }
@@ -203,4 +204,44 @@ export mutation clear(staff: Staff, edit db: State, edit tx: Tx, seen: Seen<Clea
   })
 
   replan(staff, edit db, edit tx, before)
+}
+
+// Returns a cleared quarantine, if it can be put back.
+fn find_to_put_back(db: State, id: Str) -> ClearedQuarantine {
+  saved = db.cleared.get(id) else fail calls.not_found("That quarantine has already been put back.")
+  name = ponds.find(db, saved.pond_id).name
+  if db.quarantines.has(saved.pond_id) {
+    fail calls.invalid("That can't be put back, since {name} has another quarantine now.")
+  }
+
+  // Ids are in the order that quarantines were cleared.
+  if db.cleared.all().to_list().any(((other, it)) => it.pond_id == saved.pond_id and other > id) {
+    fail calls.invalid("{name} has had another quarantine since. Only its last can be put back.")
+  }
+
+  saved
+}
+
+// A release doesn't come back if its test has been removed.
+fn restored(db: State, saved: ClearedQuarantine, now: Moment) -> Quarantine {
+  was = saved.quarantine
+  Quarantine {
+    ..was,
+    releases: was.releases.filter(it => it.pond != saved.pond_id and db.backs(it)),
+
+    // Whatever the clock says, this changes, so that a screen from before can't clear the pond.
+    set_at: max(now, was.set_at + 1ms),
+  }
+}
+
+// This takes no `Seen`, since it goes by what's saved now, however old the keeper's screen is.
+// Returns the names of the ponds that it closes.
+export mutation put_back(staff: Staff, edit db: State, edit tx: Tx, id: Text) -> List<Text> {
+  access.permit(tx.role, :quarantine)
+  saved = find_to_put_back(db, id)
+  before = closures.grounds(db)
+  db.quarantines.insert(saved.pond_id, restored(db, saved, tx.now))
+  db.cleared.remove(id)
+  replan(staff, edit db, edit tx, before)
+  closed_only_by(closures.restrictions(db), before.restrictions, db, calendar.today(tx.now))
 }

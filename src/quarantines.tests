@@ -1,8 +1,12 @@
-import server/scenarios { kill, start }
-import ./farm { Farm, february, open_farm }
+import server/scenarios { checkpoint, kill, move_clock, start, wait }
+import ./account { joined }
+import ./farm { Farm, february, january, open_farm }
 import ./main { play }
 import ./people { invited }
+import ./pond_tests { farm_with_outbreak }
+import ./releases { release_cedar }
 import ./tracing { march }
+import ./visit_mail { mail_count }
 
 with scenarios
 
@@ -115,5 +119,108 @@ test "only the keeper sets, changes or clears a quarantine" {
     expect other.send(Server.quarantines.clear(Seen.of(shown.clearing))) fails e
       and e.kind is :forbidden
     expect farm.closed() == ["Mill"]
+  })
+}
+
+// Spring's quarantine kept Lantern closed and had released Cedar. It has just been cleared, so
+// every pond is open. Also returns its id among the cleared ones.
+pub fn farm_cleared_too_soon() -> (Farm, Text) {
+  farm = farm_with_outbreak()
+  release_cedar(farm)
+  farm.clear("Spring")
+  id = farm.cleared()[0]
+  (farm, id)
+}
+
+test "a quarantine is put back with its day, its reason and its release, and lasts a restart" {
+  play(() => {
+    (farm, id) = farm_cleared_too_soon()
+    expect farm.closed().is_empty()
+    expect farm.put_back(id) == ["Spring", "Lantern"]
+    kill()
+    start([])
+    report = farm.report("Spring")
+    expect report.terms == Terms { since: january(20), reason: "Gill sores" }
+    expect report.reach.contacts[1].name == "Cedar"
+      and report.reach.contacts[1].exposures.map(it => it.period.until) == [some(february(22))]
+    expect farm.closed() == ["Spring", "Lantern"] and farm.cleared().is_empty()
+  })
+}
+
+test "routes, mail and boots follow a quarantine that's put back" {
+  play(() => {
+    (farm, id) = farm_cleared_too_soon()
+    anns = farm.book(joined("ann"), march(1), ["Spring", "Mill"])
+    bos = farm.book(joined("bo"), march(4), ["Cedar", "Lantern"])
+    since = checkpoint()
+    _ = farm.put_back(id)
+    expect farm.route(anns) == ["Mill"] and mail_count("ann", since) == 1
+    expect farm.route(bos) == ["Cedar"] and mail_count("bo", since) == 1
+    [ann] = farm.report("Spring").reach.visitors else panic("only Ann has come")
+    expect ann.dealer == "ann" and ann.exposed == ["Spring"] and ann.went_on_to == ["Mill"]
+  })
+}
+
+test "only a pond's last quarantine is put back, and only while it has none" {
+  play(() => {
+    (farm, first) = farm_cleared_too_soon()
+    farm.quarantine("Spring", february(25))
+    expect farm.put_back(first) fails e
+      and e.message == "That can't be put back, since Spring has another quarantine now."
+    expect farm.report("Spring").terms.since == february(25)
+
+    // A wrong clock doesn't change which was last.
+    move_clock(each(0h, -72h))
+    farm.clear("Spring")
+    expect farm.put_back(first) fails e
+      and e.message == "Spring has had another quarantine since. Only its last can be put back."
+    expect farm.put_back(farm.cleared()[0]) == ["Spring"]
+    expect farm.closed() == ["Spring"] and farm.cleared() == [first]
+    expect farm.put_back(first) fails e and e.message.contains("another quarantine now")
+  })
+}
+
+test "only the keeper puts a quarantine back, only once, and no earlier screen then clears it" {
+  play(() => {
+    farm = farm_with_outbreak()
+    old_screen = Seen.of(farm.report("Spring").clearing)
+    farm.clear("Spring")
+    id = farm.cleared()[0]
+    (other, _) = invited("hana", each(:hand, :dealer))
+    expect other.send(Server.quarantines.put_back(id)) fails e and e.kind is :forbidden
+    expect farm.closed().is_empty()
+
+    _ = farm.put_back(id)
+    expect farm.put_back(id) fails e and e.message == "That quarantine has already been put back."
+    expect farm.keeper.send(Server.quarantines.clear(old_screen)) fails e
+      and e.code == "changed_elsewhere"
+    expect farm.closed() == ["Spring", "Cedar", "Lantern"]
+
+    farm.clear("Spring")
+    expect farm.put_back(id) fails e and e.kind is :not_found
+    expect farm.cleared().size == 1 and farm.closed().is_empty()
+  })
+}
+
+test "a release doesn't come back if its test was removed while the quarantine was cleared" {
+  play(() => {
+    farm = farm_with_outbreak()
+    farm.move("Spring", "Mill", january(25))
+    farm.sample("Mill", february(20), :clean)
+    _ = farm.release("Mill")
+    release_cedar(farm)
+    farm.clear("Spring")
+    farm.keeper.send(Server.pond_tests.remove(Seen.of(farm.removal_of_latest())))
+    expect farm.put_back(farm.cleared()[0]) == ["Spring", "Cedar", "Lantern"]
+  })
+}
+
+test "a sick pond's first day stays as saved, whatever shows an earlier arrival afterward" {
+  play(() => {
+    (farm, id) = farm_cleared_too_soon()
+    farm.sample("Lantern", february(27), :sick)
+    expect farm.put_back(id) == ["Spring"]
+    farm.move("Spring", "Lantern", january(25))
+    expect farm.report("Lantern").terms.since == february(27)
   })
 }

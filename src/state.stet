@@ -58,6 +58,7 @@ pub fn Quarantine.rests_on(self, test_id: Str) -> Bool {
   @releases.any(it => it.test_id == test_id)
 }
 
+// This is as it was when it was cleared, so a release's test may have been removed since.
 pub data ClearedQuarantine { pond_id: Text, quarantine: Quarantine, cleared_on: Date }
 
 pub type Finding = clean | sick
@@ -378,7 +379,7 @@ pub State is saved_state.Stored {
   }
 }
 
-fn State.backs(self, release: Release) -> Bool {
+pub fn State.backs(self, release: Release) -> Bool {
   @tests.get(release.test_id) is some(saved)
     and saved.finding is :clean
     and saved.pond_id == release.pond
