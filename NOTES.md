@@ -71,7 +71,8 @@ A pond is *restricted* on a day if, on or before that day, a quarantine that's i
 - Before she clears a quarantine, the keeper is told which traced ponds would reopen without being ready to release. She can still go ahead.
 - The keeper can put back the quarantine that a pond had last, while the pond has none. Every cleared one has the button, and the others are refused with the reason. It leaves the list of cleared ones, and has the first day, the reason and the releases that it had when it was cleared. Its fish and the dealers' boots are traced as if it had never been cleared.
 - Before she puts one back, she's shown which ponds would close today, leaving out those that are restricted already. When she agrees, it goes by what's saved then, and she's told which ponds it closed.
-- A question about clearing a quarantine can't clear it once it has been put back. Nor can a question about putting it back be used again after a later clearing.
+- A question about clearing a quarantine can't clear it once it has been put back. A screen that hears of the clearing withdraws the question, and on any other, agreeing is refused.
+- Once a quarantine has been put back, an older screen can't put it back again, even if it has been cleared again since.
 - Boots close no pond. The keeper is shown whose boots were where, and decides for herself.
 - A visit can be requested for today, or up to 365 days ahead. A request needs no approval, and gets its route at once.
 - The farm takes 2,000 upcoming visits, so that a quarantine can trim them all at once. A dealer can have 40 of those, and 200 counting the canceled visits whose day hasn't passed.

@@ -16,7 +16,7 @@ import ./ponds
 import ./ponds { RankedPond }
 import ./releases
 import ./replanning { replan }
-import ./restrictions { Source, after_clearing, is_restricted }
+import ./restrictions { Source, after_clearing, combined, is_restricted }
 import ./roles { Role }
 import ./state { ClearedQuarantine, Note, Quarantine, State }
 import ./tracing { keeps_closed }
@@ -231,6 +231,22 @@ fn restored(db: State, saved: ClearedQuarantine, now: Moment) -> Quarantine {
 
     // Whatever the clock says, this changes, so that a screen from before can't clear the pond.
     set_at: max(now, was.set_at + 1ms),
+  }
+}
+
+// What putting a quarantine back would do, by ponds' names. `closed` has those that would close
+// today, and `unreleased` those that lose a release.
+pub data PuttingBack { closed: List<Text>, unreleased: List<Text> }
+
+export query putting_back(staff: Staff, now: Now, db: State, id: Text) -> PuttingBack {
+  access.permit(staff.role, :quarantine)
+  saved = find_to_put_back(db, id)
+  quarantine = restored(db, saved, now)
+  added = combined([closures.source(db, quarantine.origin(saved.pond_id))])
+  lost = saved.quarantine.releases.filter(it => not quarantine.releases.has(it))
+  PuttingBack {
+    closed: closed_only_by(added, closures.restrictions(db), db, calendar.today(now)),
+    unreleased: db.pond_names(db.ranking().filter(pond => lost.any(it => it.pond == pond))),
   }
 }
 

@@ -1,3 +1,4 @@
+import test_tabs { BrowserTab, css }
 import server/scenarios { checkpoint, kill, move_clock, start, wait }
 import ./account { joined }
 import ./farm { Farm, february, january, open_farm }
@@ -7,8 +8,9 @@ import ./pond_tests { farm_with_outbreak }
 import ./releases { release_cedar }
 import ./tracing { march }
 import ./visit_mail { mail_count }
+import ./moves
 
-with scenarios
+with scenarios, test_tabs
 
 // Spring's fish reach Mill through Cedar, and Lantern's go there too. Valley's left Cedar in time.
 pub fn farm_with_moves() -> Farm {
@@ -188,6 +190,7 @@ test "only the keeper puts a quarantine back, only once, and no earlier screen t
     id = farm.cleared()[0]
     (other, _) = invited("hana", each(:hand, :dealer))
     expect other.send(Server.quarantines.put_back(id)) fails e and e.kind is :forbidden
+    expect other.send(Server.quarantines.putting_back(id)) fails e and e.kind is :forbidden
     expect farm.closed().is_empty()
 
     _ = farm.put_back(id)
@@ -211,7 +214,12 @@ test "a release doesn't come back if its test was removed while the quarantine w
     release_cedar(farm)
     farm.clear("Spring")
     farm.keeper.send(Server.pond_tests.remove(Seen.of(farm.removal_of_latest())))
-    expect farm.put_back(farm.cleared()[0]) == ["Spring", "Cedar", "Lantern"]
+    tab = ask_to_put_back(farm)
+    expect tab.is_visible(
+      "Spring, Cedar, and Lantern would close today. A release of Cedar won't come back, since its test was removed."
+    )
+    tab.click("Put it back")
+    expect farm.closed() == ["Spring", "Cedar", "Lantern"]
   })
 }
 
@@ -222,5 +230,136 @@ test "a sick pond's first day stays as saved, whatever shows an earlier arrival 
     expect farm.put_back(id) == ["Spring"]
     farm.move("Spring", "Lantern", january(25))
     expect farm.report("Lantern").terms.since == february(27)
+  })
+}
+
+const put_back_spring = "Put back Spring's quarantine from Jan 20, 2027"
+
+fn ask_to_put_back(farm: Farm) -> BrowserTab {
+  tab = farm.keeper.open_tab("/quarantines")
+  tab.click(put_back_spring)
+  tab
+}
+
+test "the keeper is told which ponds would close, and then puts a quarantine back or leaves it" {
+  play(() => {
+    (farm, _) = farm_cleared_too_soon()
+    tab = ask_to_put_back(farm)
+    expect tab.is_visible("Spring and Lantern would close today.")
+    tab.click("Cancel")
+    expect farm.closed().is_empty()
+
+    tab.click(put_back_spring)
+    tab.click("Put it back")
+    expect tab.texts(css(".quarantine p"))
+      == ["From Jan 20, 2027 · Gill sores", "Traced to Lantern."]
+    expect not tab.is_visible("Cleared") and farm.closed() == ["Spring", "Lantern"]
+  })
+}
+
+test "putting back goes by the moves that are saved when she agrees" {
+  play(() => {
+    ((farm, _), (hand, _)) = (farm_cleared_too_soon(), invited("hana", :hand))
+    _ = hand.send(Server.moves.record(farm.new_move("Cedar", "Valley", february(24))))
+    tab = ask_to_put_back(farm)
+    expect tab.is_visible("Spring and Lantern would close today.")
+    _ = hand.send(Server.moves.record(farm.new_move("Spring", "Mill", february(27))))
+    wait(5s)
+    tab.click("Put it back")
+    expect tab.is_visible("Spring's quarantine is back. This closes Spring, Mill, and Lantern.")
+    expect farm.closed() == ["Spring", "Mill", "Lantern"]
+  })
+}
+
+test "the question leaves out what another quarantine has closed, and that one stays as it was" {
+  play(() => {
+    (farm, _) = farm_cleared_too_soon()
+    farm.quarantine("Mill", january(25))
+    farm.move("Mill", "Cedar", january(28))
+    expect farm.closed() == ["Cedar", "Mill", "Lantern"]
+    tab = ask_to_put_back(farm)
+    expect tab.is_visible("Spring would close today.")
+    tab.click("Put it back")
+    expect farm.closed() == ["Spring", "Cedar", "Mill", "Lantern"]
+    farm.clear("Mill")
+    expect farm.closed() == ["Spring", "Lantern"]
+  })
+}
+
+test "a quarantine that hasn't begun closes nothing today, and comes back with its day" {
+  play(() => {
+    farm = open_farm()
+    farm.quarantine("Mill", march(2))
+    farm.clear("Mill")
+    tab = farm.keeper.open_tab("/quarantines")
+    tab.click("Put back Mill's quarantine from Mar 2, 2027")
+    expect tab.is_visible("No open pond would close today.")
+    tab.click("Put it back")
+    expect tab.is_visible("Mill's quarantine is back.")
+    expect farm.report("Mill").terms.since == march(2)
+  })
+}
+
+test "the keeper is told why one can't be put back, even if her question was open already" {
+  play(() => {
+    (farm, id) = farm_cleared_too_soon()
+    tab = ask_to_put_back(farm)
+    (change, why) = each(
+      (0, "That quarantine has already been put back."),
+      (1, "That can't be put back, since Spring has another quarantine now."),
+      (2, "Spring has had another quarantine since. Only its last can be put back."),
+    )
+    if change == 0 { _ = farm.put_back(id) } else { farm.quarantine("Spring", february(25)) }
+    if change == 2 { farm.clear("Spring") }
+    closed = farm.closed()
+    wait(5s)
+    tab.click("Put it back")
+    expect tab.is_visible(why) and farm.closed() == closed
+    if change > 0 { expect ask_to_put_back(farm).is_visible(why) }
+  })
+}
+
+test "a question about clearing from before it was put back can't clear it, and a fresh one can" {
+  play(() => {
+    farm = farm_with_outbreak()
+    release_cedar(farm)
+    old_tab = farm.keeper.open_tab("/quarantines/{farm.id("Spring")}")
+    old_tab.click("Clear this pond")
+    old_tab.set_network(:offline)
+    farm.clear("Spring")
+    _ = farm.put_back(farm.cleared()[0])
+    old_tab.set_network(:ok)
+    wait(1m)
+    old_tab.click("Clear it")
+    expect old_tab.screen().contains("That wasn't saved")
+    expect farm.closed() == ["Spring", "Lantern"]
+
+    tab = farm.keeper.open_tab("/quarantines/{farm.id("Spring")}")
+    tab.click("Clear this pond")
+    tab.click("Clear it")
+    expect tab.count(css("tbody tr")) == 1 and farm.closed().is_empty()
+  })
+}
+
+test "a screen that hears of the clearing withdraws its question, which doesn't come back" {
+  play(() => {
+    farm = farm_with_outbreak()
+    tab = farm.keeper.open_tab("/quarantines/{farm.id("Spring")}")
+    tab.click("Clear this pond")
+    farm.clear("Spring")
+    wait(5s)
+    _ = farm.put_back(farm.cleared()[0])
+    wait(5s)
+    expect tab.is_visible("Clear this pond") and not tab.is_visible("Clear it")
+    expect farm.closed() == ["Spring", "Cedar", "Lantern"]
+  })
+}
+
+test "a farm hand sees the cleared quarantines, with no button to put one back" {
+  play(() => {
+    _ = farm_cleared_too_soon()
+    tab = invited("hana", :hand).0.open_tab("/quarantines")
+    expect tab.texts(css("tbody td")) == ["Spring", "Jan 20, 2027", "Mar 1, 2027", "Gill sores"]
+    expect not tab.screen().contains("Put back")
   })
 }

@@ -62,7 +62,8 @@ test "the keeper is told what will stay closed, and a cleared pond goes into the
     )
     tab.click("Clear it")
     expect tab.texts(css(".quarantine h3")) == ["Lantern"]
-    expect tab.texts(css("tbody td")) == ["Spring", "Feb 20, 2027", "Mar 1, 2027", "Gill sores"]
+    expect tab.texts(css("tbody td"))
+      == ["Spring", "Feb 20, 2027", "Mar 1, 2027", "Gill sores", "Put back"]
   })
 }
 

@@ -2,8 +2,10 @@
 import icons { Icon }
 import locale
 import extra/data_table
+import widgets/dialog
+import widgets/toasts
 import ../../src/account
-import ../../src/quarantines { InForce }
+import ../../src/quarantines { Cleared, InForce, PuttingBack }
 import ./layout { Shell }
 import ./pond_picture { PondPicture }
 
@@ -16,8 +18,17 @@ view QuarantinesScreen() at "/quarantines" in Shell {
     data_table.column("since", "From"),
     data_table.column("cleared_on", "Cleared"),
     data_table.column("reason", "Reason", sortable: false, cell_class: "wrap"),
-  ]
+    data_table.actions_column("Put back", width: 112),
+  ].filter(column => not column.is_actions or @me.may.has(:quarantine))
   live table = data_table.table(@history, row => row.id, @columns)
+  var question: (Cleared, PuttingBack)? = none
+
+  // Every row offers this, and the server says why if that quarantine can't be put back.
+  action ask(row: Cleared) {
+    restart if running
+
+    @question = (row, await Server.quarantines.putting_back(row.id))
+  }
 
   <title>"Quarantines"</title>
   <header>
@@ -36,6 +47,13 @@ view QuarantinesScreen() at "/quarantines" in Shell {
           match field {
             "since" => "{locale.date(row.since)}"
             "cleared_on" => "{locale.date(row.cleared_on)}"
+            "actions" => <button
+              class="small"
+              aria-label="Put back {described(row)}"
+              on.click={ask(row)}
+            >
+              "Put back"
+            </button>
             else => "{@table.cell_text(row, field)}"
           }
         }
@@ -43,6 +61,48 @@ view QuarantinesScreen() at "/quarantines" in Shell {
       <data_table.Footer table={@table}/>
     </section>
   }
+
+  if @question is some((row, shown)) {
+    <PutBackDialog row={row} shown={shown} on.close={@question = none}/>
+  }
+}
+
+fn described(row: Cleared) -> Text { "{row.name}'s quarantine from {locale.date(row.since)}" }
+
+// `dialog.confirm` would withdraw its question if the row went, and she wouldn't be told why.
+view PutBackDialog(row: Cleared, shown: PuttingBack, on.close) {
+  <dialog.AlertDialog aria-label="Put back a quarantine" on.close={on.close()}>
+    <form
+      on.submit={
+        announce(row.name, await Server.quarantines.put_back(row.id))
+        await on.close()
+      }
+    >
+      <h2>"Put back {described(row)}?"</h2>
+      <p class="muted">{effect(shown)}</p>
+      <footer>
+        <button type="button" on.click={on.close()}>"Cancel"</button>
+        <button class="primary">"Put it back"</button>
+      </footer>
+    </form>
+  </dialog.AlertDialog>
+}
+
+fn effect(shown: PuttingBack) -> Text {
+  closed = if shown.closed.is_empty() { "No open pond" } else { locale.list(shown.closed) }
+  var message = "{closed} would close today."
+  for name in shown.unreleased {
+    message.add(" A release of {name} won't come back, since its test was removed.")
+  }
+
+  message
+}
+
+// More may have closed than the question said, so this stays until it's dismissed.
+fn announce(name: Str, closed: [Text]) {
+  message = "{name}'s quarantine is back."
+  if closed.is_empty() { return toasts.show(message, kind: :success) }
+  toasts.show("{message} This closes {locale.list(closed)}.", kind: :warning, duration: 0s)
 }
 
 pub view QuarantineLink() {
