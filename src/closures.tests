@@ -33,6 +33,7 @@ type Event =
   | quarantined_ahead(Pond, DaysAhead)
   | redated(Pick, DaysAhead)
   | cleared(Pick)
+  | put_back(Pick)
   | ranked(Pond, above: Pond?)
   | tour_switched(Pond)
   | requested(Person, DaysAhead, Ponds)
@@ -55,6 +56,8 @@ type LabEvent =
 data ModelMove { id: Text, from: Int, to: Int, day: Int }
 
 data ModelTest { id: Text, pond: Int, day: Int, is_sick: Bool }
+
+data ModelCleared { id: Text, pond: Int, since: Int, samples: List<ModelTest> }
 
 // `days_routes` has its route after each event on its own day.
 data ModelVisit {
@@ -87,6 +90,7 @@ data Model {
   since: Map<Int, Int> = Map(),
   tests: List<ModelTest> = [],
   releases: List<(Int, ModelTest)> = [],  // with the quarantined pond that each is from
+  cleared: List<ModelCleared> = [],       // the latest first
   visits: List<ModelVisit> = [],
 }
 
@@ -222,9 +226,12 @@ fn apply(scene: Scene, edit model: Model, event: Event) {
     :cleared(pick) => if not model.since.is_empty() {
       pond = model.since.keys()[pick % model.since.size]
       farm.clear(pond_names[pond])
-      _ = model.since.swap_remove(pond)
+      since = model.since.swap_remove(pond) else never
+      samples = model.releases.filter(it => it.0 == pond).map(it => it.1)
+      model.cleared.insert(0, ModelCleared { id: farm.cleared()[0], pond, since, samples })
       model.releases.retain(it => it.0 != pond)
     }
+    :put_back(pick) => if not model.cleared.is_empty() { put_back(farm, edit model, pick) }
     :ranked(pond, above) => {
       ranking = Server.ponds.rank(scene.pond_id(pond), above.map(it => scene.pond_id(it)))
       expect accepts(() => keeper.send(ranking)) == (above != pond)
@@ -298,6 +305,7 @@ fn apply_in_lab(scene: Scene, edit model: Model, event: LabEvent) {
       were_closed = model.closed()
       removed = model.tests.remove(pick % model.tests.size)
       model.releases.retain(it => it.1.id != removed.id)
+      for edit cleared in model.cleared { cleared.samples.retain(it => it.id != removed.id) }
       shown = scene.farm.keeper.send(Server.pond_tests.removal(removed.id))
       expect shown.closed == names(model.closed().filter(it => not were_closed.has(it)))
       scene.farm.keeper.send(Server.pond_tests.remove(Seen.of(shown)))
@@ -350,7 +358,24 @@ fn quarantine(farm: Farm, edit model: Model, pond: Int, since: Int) {
   if is_valid { model.since[pond] = since }
 }
 
+fn put_back(farm: Farm, edit model: Model, pick: Int) {
+  at = pick % model.cleared.size
+  ModelCleared { id, pond, since, samples } = copy model.cleared[at]
+  is_valid = not model.since.has(pond) and not model.cleared[..at].any(it => it.pond == pond)
+  var shown = List<Text>(), closed = List<Text>()
+  asking = Server.quarantines.putting_back(id)
+  expect accepts(() => { shown = farm.keeper.send(asking).closed }) == is_valid
+  expect accepts(() => { closed = farm.put_back(id) }) == is_valid
+  if not is_valid { return }
+  were_closed = model.closed()
+  _ = model.cleared.remove(at)
+  model.since[pond] = since
+  for sample in samples { model.releases.push((pond, sample)) }
+  expect shown == closed and closed == names(model.closed().filter(it => not were_closed.has(it)))
+}
+
 fn compare(scene: Scene, model: Model) {
+  expect scene.farm.cleared() == model.cleared.map(it => it.id)
   for dealer in [Person.ann, :bo] {
     passes = scene.client(dealer).send(Server.passes.mine())
     expect passes.size == model.visits.count(it => it.dealer == dealer)
@@ -452,6 +477,17 @@ test "after an outbreak, tests and releases do what the model says" (
   set_time_limit(5m)
   play_history(
     outbreak + rounds.flat_map(((first, second, other)) => [Event.lab(first), :lab(second), other])
+  )
+}
+
+test "whatever happens while a quarantine is cleared, it's put back as the model says" (
+  rounds: [(Pick, LabEvent, Event, Pick); 4],
+) with scenarios {
+  set_time_limit(5m)
+  play_history(
+    outbreak + rounds.flat_map(((cleared, first, second, chosen)) => {
+      [Event.cleared(cleared), :lab(first), second, :put_back(chosen)]
+    })
   )
 }
 

@@ -1,3 +1,4 @@
+import tasks
 import test_tabs { BrowserTab, css }
 import server/scenarios { checkpoint, kill, move_clock, start, wait }
 import ./account { joined }
@@ -9,6 +10,8 @@ import ./releases { release_cedar }
 import ./tracing { march }
 import ./visit_mail { mail_count }
 import ./moves
+import ./visits
+import ./passes
 
 with scenarios, test_tabs
 
@@ -230,6 +233,43 @@ test "a sick pond's first day stays as saved, whatever shows an earlier arrival 
     expect farm.put_back(id) == ["Spring"]
     farm.move("Spring", "Lantern", january(25))
     expect farm.report("Lantern").terms.since == february(27)
+  })
+}
+
+test "of two tries to put one back and a new quarantine that race, just one is saved" {
+  play(() => {
+    ((farm, id), bo) = (farm_cleared_too_soon(), joined("bo"))
+    putting_back = Server.quarantines.put_back(id)
+    setting = Server.quarantines.set(farm.id("Spring"), Terms { since: february(25), reason: "" })
+    requesting = Server.visits.request(farm.request(march(4), ["Spring", "Mill"]))
+    simulate(only: [], () => {
+      are_saved = tasks.map_index(4, i => {
+        reply = match i {
+          0 => bo.post_call(requesting)
+          1 => farm.keeper.post_call(setting)
+          else => farm.keeper.post_call(putting_back)
+        }
+
+        expect reply.status() < 500
+        reply.status() < 300
+      })
+
+      expect are_saved[1..].count(it => it) == 1
+      expect farm.report("Spring").terms.since
+        == if are_saved[1] { february(25) } else { january(20) }
+      expect farm.cleared().has(id) == are_saved[1]
+      expect farm.route(bo.send(Server.passes.mine())[0].id) == ["Mill"]
+    })
+  })
+}
+
+test "a crash leaves a quarantine either cleared, or put back with its routes trimmed" {
+  play(() => {
+    (farm, id) = farm_cleared_too_soon()
+    visit_id = farm.book(joined("ann"), march(4), ["Cedar", "Lantern"])
+    _ = simulate(() => farm.keeper.post_call(Server.quarantines.put_back(id)))
+    is_back = farm.cleared().is_empty()
+    expect farm.closed().has("Spring") == is_back and farm.route(visit_id).has("Lantern") != is_back
   })
 }
 
