@@ -180,6 +180,16 @@ export mutation clear(staff: Staff, edit db: State, edit tx: Tx, seen: Seen<Clea
     not db.quarantines.has(cleared) and changes_only_quarantine(old db, db, cleared)
   }
 
+  // The quarantine joins the cleared ones just as it was.
+  claim if succeeds {
+    identical(db.tests, (old db).tests) and any id: Text {
+      db.cleared.differs_only_at((old db).cleared, id)
+        and db.cleared.row(id) is some(it)
+        and it.pond_id == cleared
+        and identical((old db).quarantines.row(cleared), some(it.quarantine))
+    }
+  }
+
   // A pond stays closed exactly if another quarantine had reached it.
   claim if succeeds {
     every pond: Text {
@@ -250,9 +260,44 @@ export query putting_back(staff: Staff, now: Now, db: State, id: Text) -> Puttin
   }
 }
 
+// Whether this is the last quarantine that its pond had, and the pond has none now.
+spec fn can_put_back(db: State, id: Str) -> Bool {
+  saved = db.cleared.row(id) else return false
+  db.ponds.has(saved.pond_id) and not db.quarantines.has(saved.pond_id) and every other: Text {
+    if db.cleared.row(other)?.pond_id == saved.pond_id { other <= id }
+  }
+}
+
 // This takes no `Seen`, since it goes by what's saved now, however old the keeper's screen is.
 // Returns the names of the ponds that it closes.
 export mutation put_back(staff: Staff, edit db: State, edit tx: Tx, id: Text) -> List<Text> {
+  claim succeeds == (old tx.role >= Role.keeper.rank() and can_put_back(old db, id))
+  claim if succeeds {
+    not db.cleared.has(id) and db.cleared.differs_only_at((old db).cleared, id)
+  }
+
+  // It comes back as it was, with every release that still has its test, and no other changes.
+  claim if succeeds {
+    (old db).cleared.row(id) is some(was)
+      and changes_only_quarantine(old db, db, was.pond_id)
+      and db.quarantines.row(was.pond_id) is some(now)
+      and now.since == was.quarantine.since
+      and identical(now.reason, was.quarantine.reason)
+      and now.releases
+        == was.quarantine.releases.filter(it => it.pond != was.pond_id and (old db).backs(it))
+  }
+
+  // It opens no pond.
+  claim if succeeds {
+    every pond: Text {
+      every day: Date {
+        if is_closed(old db.quarantines, old db.moves, pond, day) {
+          is_closed(db.quarantines, db.moves, pond, day)
+        }
+      }
+    }
+  }
+
   access.permit(tx.role, :quarantine)
   saved = find_to_put_back(db, id)
   before = closures.grounds(db)
@@ -260,4 +305,32 @@ export mutation put_back(staff: Staff, edit db: State, edit tx: Tx, id: Text) ->
   db.cleared.remove(id)
   replan(staff, edit db, edit tx, before)
   closed_only_by(closures.restrictions(db), before.restrictions, db, calendar.today(tx.now))
+}
+
+// Clearing a quarantine and putting it straight back leaves the same ponds closed, on the same
+// days. `id` is the one that the clearing gives it. Nothing calls this code.
+pub fn put_straight_back(
+  staff: Staff,
+  edit db: State,
+  edit tx: Tx,
+  seen: Seen<Clearing>,
+  id: Text,
+) -> ProofOnly<Bool> {
+  spec source = seen.value.pond_id
+
+  // `State.invariants` keeps this true of every quarantine that's in force.
+  spec has_its_tests = (old db).quarantines.row(source) is some(was)
+    and every it in was.releases { it.pond != source and (old db).backs(it) }
+  claim if succeeds and has_its_tests and not (old db).cleared.has(id) {
+    every pond: Text {
+      every day: Date {
+        is_closed(db.quarantines, db.moves, pond, day)
+          == is_closed(old db.quarantines, old db.moves, pond, day)
+      }
+    }
+  }
+
+  clear(staff, edit db, edit tx, seen)
+  _ = put_back(staff, edit db, edit tx, id)
+  proof_only(true)
 }
