@@ -1,6 +1,6 @@
 #!/usr/bin/env node
 // Nothing limits the number of ponds, and a dealer can ask for them all. Even with 2,000 such
-// visits, the staff still have to be able to close a pond in each of the five ways, and release one.
+// visits, the staff still have to be able to close a pond in each of the six ways, and release one.
 import assert from "node:assert/strict";
 import { addPonds, day, invitedDealers, keeper, longestNote } from "./large_farm.mjs";
 
@@ -29,5 +29,13 @@ assert.deepEqual(await leftOut(), ["Pond 0", "Pond 2"]);
 const [clean] = await keeper.send("pond_tests/list");
 await keeper.send("pond_tests/remove", { seen: await keeper.send("pond_tests/removal", { id: clean.id }) });
 await sample(ponds[3], "sick");
+assert.deepEqual(await leftOut(), ["Pond 0", "Pond 1", "Pond 2", "Pond 3"]);
+
+const { clearing } = await keeper.send("traces/report", { pond_id: ponds[0] });
+await keeper.send("quarantines/clear", { seen: clearing });
+assert.deepEqual(await leftOut(), ["Pond 2", "Pond 3"]);
+const [cleared] = await keeper.send("quarantines/history");
+assert.deepEqual((await keeper.send("quarantines/putting_back", { id: cleared.id })).closed, ["Pond 0", "Pond 1"]);
+await keeper.send("quarantines/put_back", { id: cleared.id });
 assert.deepEqual(await leftOut(), ["Pond 0", "Pond 1", "Pond 2", "Pond 3"]);
 process.exit();
