@@ -1,12 +1,14 @@
 # Pond Visit Passes
 
-A visit planner for a koi farm in Niigata. Dealers choose a day and some ponds, and get a pass whose route runs from the most protected pond to the least. The keeper ranks the ponds, and she and her farm hands record fish moves. When she quarantines a pond, the app traces where its fish went, trims the upcoming routes, mails their dealers, and shows her whose boots have been there. She records the ponds' tests too. A sick result quarantines its pond, and a clean one lets her release a traced pond once the exposed fish have been there for 21 days.
+A visit planner for a koi farm in Niigata. Dealers choose a day and some ponds, and get a pass whose route runs from the most protected pond to the least. The keeper ranks the ponds, and she and her farm hands record fish moves. When she quarantines a pond, the app traces where its fish went, trims the upcoming routes, mails their dealers, and shows her whose boots have been there. She records the ponds' tests too. A sick result quarantines its pond, and a clean one lets her release a traced pond once the exposed fish have been there for 21 days. If she clears a quarantine too soon, she can put it back with its releases.
 
     ADMIN_EMAIL=keeper@example.com ADMIN_PASSWORD=a-long-password stet run --watch
 
 Open http://127.0.0.1:8081, sign in as that keeper, and add some ponds. Dealers join by invitation only, so invite one under People. The invitation's link is printed in the terminal, like all mail under `stet run`. Open it in another browser, choose a password, and sign in as that dealer. The keeper also gives out roles under People, and keepers can demote or disable each other. The server also starts with no settings, but then has no keeper. Running and testing it need Node 22.15 or later.
 
 A move can be recorded up to 180 days late. That catches a slip in the year, but not a smaller one. A move with the wrong month can still fall before a quarantine, and then isn't traced.
+
+A sick pond's first day stays as it was saved, even if a move that's recorded later, or a quarantine that's put back, shows that exposed fish arrived earlier. The keeper has to change it herself, on that pond's quarantine screen.
 
 NOTES.md has the rules. In the code, start with src/tracing.stet, src/restrictions.stet and src/routing.stet, which are the rules as plain functions. src/state.stet has what's saved, src/access.stet says who may do what, and the page is in site/.
 
@@ -20,6 +22,8 @@ NOTES.md has the rules. In the code, start with src/tracing.stet, src/restrictio
 - A valid test is accepted, and saved with the pond, day and result that were given. A clean one changes nothing else. A sick one leaves its pond on no upcoming route, in quarantine from the sample's day or the first day that it was restricted, whichever is earlier.
 - Removing a test takes away just the releases that rest on it, and leaves every quarantine's first day. A quarantine keeps its releases when it's re-dated or its pond tests sick, and a new one has none.
 - Clearing a pond takes away that one quarantine, and leaves the others, the moves and the ponds as they were. A pond then stays restricted exactly if another quarantine reaches it.
+- Putting a quarantine back is accepted exactly if the keeper asks, it's the last that its pond had, and the pond has none now. It leaves the cleared ones, and has its first day, its reason, and each release whose clean test is still saved. That changes no other quarantine and opens no pond. Which was last goes by the order of the store's ids, and that those follow the order of the clearings is only tested.
+- Clearing a quarantine and putting it straight back leaves the same ponds closed, on the same days. That takes each release in force to have its test, which is a rule of every mutation, below.
 - Setting or re-dating a quarantine touches no other, and recording or removing a move touches no other. A valid new quarantine or move is accepted, and saved with the ponds and the day that were given.
 - A dealer's valid request is accepted if the counts of visits are under their limits, and saved as it was asked. Requesting, changing or canceling a visit touches no other visit, and nothing of the farm's.
 - A pass that isn't over is sent with just the open ponds of its saved route, from the most protected to the least, even if that route is out of date.
@@ -31,7 +35,7 @@ NOTES.md has the rules. In the code, start with src/tracing.stet, src/restrictio
 - An upcoming route is saved with only open ponds, each once, from the most protected to the least. So no old screen can put a restricted pond on one. Before its day, and when it's booked for today, it has just the open ponds that were asked for. The proof is that no change saves a wrong route or makes a right one wrong, so it doesn't cover a past visit that's upcoming again because the server's clock was set back. Its pass is still trimmed, as above.
 - On its own day, neither a route nor its pass gains a pond, and it keeps those that stay open until it's canceled.
 - No two ponds come to share a rank, and none is removed. A new move, quarantine, test or request refers only to saved ponds. A new move or test is dated within the last 180 days. A new build also checks the ranks, moves, quarantines, tests and releases that it starts with.
-- Only a keeper sets, changes or lifts a quarantine, releases a pond, records or removes a test, edits or ranks a pond, or removes a move. Only the staff record a move.
+- Only a keeper sets, changes, lifts or puts back a quarantine, releases a pond, records or removes a test, edits or ranks a pond, or removes a move. Only the staff record a move.
 - A sick result is saved only with a quarantine of its pond that has begun by the sample's day. A release is saved only with a clean test of its pond and day, and doesn't outlast that test.
 - Only a dealer books a visit, in their own name. Only they change its day, ponds or note, and only until the day before.
 - No visit is booked for a day that has 100, or moved to one.
@@ -43,17 +47,18 @@ NOTES.md has the rules. In the code, start with src/tracing.stet, src/restrictio
 - A new visit is within the farm's limits and its dealer's.
 
 **Only tested**
-- Which day it is at the farm, and the counts of visits. The proofs use the same functions for those as the code does.
-- That the keeper can set a quarantine, record or remove a test, or release a pond when 2,000 visits each ask for 600 ponds, and set a quarantine after 300 changes to 100 routes of 150 ponds on their day. Also that a visit doesn't keep growing as its route changes, and that one from an earlier build leads to the same list of boots.
+- Which day it is at the farm, the counts of visits, and whether a saved test is the one that a release rests on. The proofs use the same functions for those as the code does.
+- That the keeper can set, clear or put back a quarantine, record or remove a test, or release a pond when 2,000 visits each ask for 600 ponds, and set a quarantine after 300 changes to 100 routes of 150 ponds on their day. Also that a visit doesn't keep growing as its route changes, and that one from an earlier build leads to the same list of boots.
 - That the checks on every change let a valid one through. Also that a valid call is accepted, where that isn't proved above, as for clearing a pond.
 - That a pond is ranked where the keeper put it, and that an edit of a pond, a quarantine or a visit saves what was typed. Also a test's note, and the reason that a sick result gives or leaves.
 - That no other reply tells a dealer about another's visits, why a pond is closed, where fish were moved, or of tests and releases. A dealer can still notice which ponds close or reopen together, or that a day or the farm is full.
 - That a dealer's list has all their passes, and that a pass names the ponds that were left out.
 - Which ponds the staff are told are released, ready, or due a test, and from which day a sample would count. Also the order of the tests, and which ponds would close without one.
+- Which ponds the keeper is told would close if a quarantine were put back, and that a question from before can't then clear it.
 - What the staff are shown of a trace, a clearing and the dealers' boots, the mail, accounts, and everything that the page shows.
 - Races, lost replies, crashes and restarts.
 
-Random histories of moves, quarantines, tests, releases, rankings, visits, midnights and restarts are also played on the server, and compared with a slow model.
+Random histories of moves, quarantines that are set, cleared and put back, tests, releases, rankings, visits, midnights and restarts are also played on the server, and compared with a slow model.
 
 ## Stet's parts
 The page uses the starter's look, extra/data_table, extra/sortable, dialogs, menus, toasts, icons and avatars. It leaves these:
