@@ -15,47 +15,85 @@ NOTES.md has the rules. In the code, start with src/tracing.stet, src/restrictio
 ## How sure each rule is
 `stet prove --thorough` and `stet test --thorough --scripts` check all of this.
 
-**Proved.** The proofs take Stet's store and sign-in on trust, and say nothing of a call that panics. src/exposure.stet and src/right_routes.stet define a restricted pond and a right route.
-- A pond is restricted on a day exactly if fish from a pond that's in quarantine could have been there by then, going forward in time through the saved moves, and no release from that quarantine has covered them there or on the way.
-- A release never covers fish that arrived after its sample, or under 21 days before it, in whatever order things were recorded. Nor does any release open a quarantine's own pond.
-- A release is accepted exactly if the keeper asks, the quarantine is keeping that pond closed and isn't its own, and its latest sample is clean and from 21 days or more after that quarantine's exposed fish last arrived. It adds that one release, and lifts nothing that came from another quarantine.
-- A valid test is accepted, and saved with the pond, day and result that were given. A clean one changes nothing else. A sick one leaves its pond on no upcoming route, in quarantine from the sample's day or the first day that it was restricted, whichever is earlier.
-- Removing a test takes away just the releases that rest on it, and leaves every quarantine's first day. A quarantine keeps its releases when it's re-dated or its pond tests sick, and a new one has none.
-- Clearing a pond takes away that one quarantine, and leaves the others, the moves and the ponds as they were. A pond then stays restricted exactly if another quarantine reaches it.
-- Putting a quarantine back is accepted exactly if the keeper asks, it's the last that its pond had, and the pond has none now. It leaves the cleared ones, and has its first day, its reason, and each release whose clean test is still saved. That changes no other quarantine and opens no pond. Which was last goes by the order of the store's ids, and that those follow the order of the clearings is only tested.
-- Clearing a quarantine and putting it straight back leaves the same ponds closed, on the same days. That takes each release in force to have its test, which is a rule of every mutation, below.
-- Setting or re-dating a quarantine touches no other, and recording or removing a move touches no other. A valid new quarantine or move is accepted, and saved with the ponds and the day that were given.
-- A dealer's valid request is accepted if the counts of visits are under their limits, and saved as it was asked. Requesting, changing or canceling a visit touches no other visit, and nothing of the farm's.
-- A pass that isn't over is sent with just the open ponds of its saved route, from the most protected to the least, even if that route is out of date.
-- Looking up a pass by its id, or its request in order to change it, tells a dealer nothing of another's visits. It shows nothing of the moves, quarantines, tests and releases but which of their own ponds are closed. A dealer's list of ponds has just those on the tour, and when they change their own visit, the others that it asks for. The day from which it calls one closed is the first from today on. The pond stays closed after that, unless a wrong clock has dated a release in the future.
-- Only a keeper enables an account, or withdraws the invitation of one that's disabled. That a new invitation or password doesn't get round that is only tested.
-- The compiler also checks that visits, quarantines' reasons and tests' notes are opened nowhere but in src/access.stet, the saving rules, the indexes and the upgrade of an old visit. Any query can read those indexes, which have each visit's dealer and day, and whether it's booked. Any query can read the rest of a test, too.
+A pond is *restricted* while a quarantine closes it, and *open* if it's on the tour and isn't restricted. src/exposure.stet and src/right_routes.stet have the exact definitions.
 
-**Proved of every mutation,** including any that's added later, and checked on every change as well
-- An upcoming route is saved with only open ponds, each once, from the most protected to the least. So no old screen can put a restricted pond on one. Before its day, and when it's booked for today, it has just the open ponds that were asked for. The proof is that no change saves a wrong route or makes a right one wrong, so it doesn't cover a past visit that's upcoming again because the server's clock was set back. Its pass is still trimmed, as above.
-- On its own day, neither a route nor its pass gains a pond, and it keeps those that stay open until it's canceled.
-- No two ponds come to share a rank, and none is removed. A new move, quarantine, test or request refers only to saved ponds. A new move or test is dated within the last 180 days. A new build also checks the ranks, moves, quarantines, tests and releases that it starts with.
-- Only a keeper sets, changes, lifts or puts back a quarantine, releases a pond, records or removes a test, edits or ranks a pond, or removes a move. Only the staff record a move.
-- A sick result is saved only with a quarantine of its pond that has begun by the sample's day. A release is saved only with a clean test of its pond and day, and doesn't outlast that test.
+The proofs are of the server, and not the page. They take Stet's store and sign-in on trust, and say nothing of a call that panics.
+
+### Proved
+Tracing
+- A pond is restricted on a day exactly if it's in quarantine by then, or a quarantined pond's fish could have reached it. Fish are followed forward in time through the saved moves, until a release from that quarantine covers them.
+- A release never covers fish that arrived after its sample, or under 21 days before it, in whatever order things were recorded. It never opens the quarantined pond itself.
+
+Quarantines and moves
+- A valid new quarantine or move is accepted, and saved with the ponds and the day that were given.
+- Setting or re-dating a quarantine changes no other that's in force. Recording or removing a move changes no other move.
+- Clearing a pond takes away that one quarantine, and adds it to the cleared list just as it was. The other quarantines, the moves and the ponds don't change. A pond then stays restricted exactly if another quarantine reaches it.
+- Putting a quarantine back is accepted exactly if the keeper asks, it's the last that its pond had, and the pond has none now. Telling which was last is only tested.
+- It then comes off the cleared list, with the first day and reason that it had there, and each release whose clean test is still saved. That nothing altered it while it was on that list is only tested.
+- Putting back changes no other quarantine, and opens no pond.
+- Clearing a quarantine and putting it straight back leaves the same ponds closed, on the same days.
+
+Tests and releases
+- A valid test is accepted, and saved with the pond, day and result that were given. A clean one changes nothing else.
+- A sick result takes its pond off every upcoming route. It quarantines the pond from the sample's day, or from the first day that the pond was restricted, if that's earlier. The keeper can still re-date or clear that quarantine afterward.
+- The keeper can release a pond from another pond's quarantine exactly if that's keeping it closed, and its latest sample is clean and late enough. That means 21 days or more after the quarantine's exposed fish last arrived.
+- Releasing a pond adds that one release, and lifts nothing that came from another quarantine.
+- Removing a test undoes just the releases that rest on it, and changes no quarantine's first day.
+- A quarantine keeps its releases when it's re-dated or its pond tests sick. A new one has none.
+
+Visits and passes
+- A dealer's valid request is accepted while there's room, and saved as it was asked.
+- Requesting, changing or canceling a visit changes nothing but that visit.
+- A pass that isn't over shows just the open ponds of its saved route, from the most protected to the least, even if that route is out of date.
+
+Privacy and accounts
+- Looking up a pass by its id, or opening its request to change it, tells a dealer nothing of anyone else's visits. Of the moves, quarantines, tests and releases, it tells them only which of their own ponds are closed.
+- A dealer is offered just the ponds that are on the tour, and when they change a visit, any others that it asks for.
+- The day from which they're told that a pond is closed is the first from today on, and never a past one. The pond is closed on every later day too, unless a wrong clock has dated a release in the future.
+- Only a keeper enables a disabled account, or withdraws its invitation. That a new invitation or password doesn't get round that is only tested.
+- Visits, quarantines' reasons and tests' notes can be read only by src/access.stet, the saving rules, the indexes and the upgrade of an old visit. That doesn't protect a visit's dealer, its day or whether it's booked, nor a test's pond, day or result.
+
+### Proved of every change
+These hold for any mutation that's added later too, and are also checked as each change is saved.
+
+Routes
+- An upcoming route is saved with only open ponds, each once, from the most protected to the least. So no old screen can put a restricted pond on one. If the server's clock is set back, a past visit that's upcoming again may have an outdated route, but its pass still shows only open ponds.
+- Before its day, and as it's booked for today, a route has every open pond that was asked for, and no others.
+- On its own day, neither a route nor its pass gains a pond. It keeps those that stay open, until it's canceled. If it changes that day, the visit remembers which ponds it had, and in what order.
+
+Who may do what. These go by the role that an account has, and who can give out roles is only tested.
+- Only a keeper sets, changes, clears or puts back a quarantine, releases a pond, records or removes a test, edits or ranks a pond, or removes a move. Only the staff record a move.
 - Only a dealer books a visit, in their own name. Only they change its day, ponds or note, and only until the day before.
-- No visit is booked for a day that has 100, or moved to one.
-- No dealer comes to have two tours on one day, counting one that was canceled after they could have set out. At run time, only two booked visits are checked for.
-- Only the keeper cancels another's visit, or any visit on its day. A canceled or past visit never changes, and of a route that's replaced on its own day, it's remembered which ponds it had, and which came after which.
+- Only the keeper cancels someone else's visit, or any visit on its day.
 
-**Only checked on every change,** which is refused if it would break one
+What's saved
+- No two ponds come to share a rank, and none is removed. A new move, quarantine, test or request refers only to saved ponds.
+- A new move or test is dated within the last 180 days.
+- When a sick result is saved, its pond has a quarantine that began by the sample's day.
+- Each release in force rests on a saved, clean test of its pond and day.
+- No visit is booked for a day that has 100 already, or moved to one.
+- No dealer comes to have two tours on one day, counting one that was canceled after they could have set out. The check on saving looks only for two booked visits.
+- A canceled or past visit never changes.
+
+### Only checked
+A change is refused if it would break one of the first two.
 - Only the staff set someone else's name.
 - A new visit is within the farm's limits and its dealer's.
+- When a new build starts on saved data, it checks that the ranks differ, that moves, quarantines and tests are of saved ponds, and that each release in force has its test.
 
-**Only tested**
+### Only tested
+- Everything that the page shows and sends, the mail, and the rest of accounts and roles.
 - Which day it is at the farm, the counts of visits, and whether a saved test is the one that a release rests on. The proofs use the same functions for those as the code does.
-- That the keeper can set, clear or put back a quarantine, record or remove a test, or release a pond when 2,000 visits each ask for 600 ponds, and set a quarantine after 300 changes to 100 routes of 150 ponds on their day. Also that a visit doesn't keep growing as its route changes, and that one from an earlier build leads to the same list of boots.
-- That the checks on every change let a valid one through. Also that a valid call is accepted, where that isn't proved above, as for clearing a pond.
-- That a pond is ranked where the keeper put it, and that an edit of a pond, a quarantine or a visit saves what was typed. Also a test's note, and the reason that a sick result gives or leaves.
+- What the staff are shown of a trace and of the dealers' boots, and their table of visits.
+- What the keeper is told would close or reopen before she clears a pond, puts a quarantine back, or removes a move or a test. Also that an outdated question can't clear a pond.
+- Which ponds the staff are told are released, ready, or due a test, and from which day a sample would count. Also the order of the tests.
+- That a pond is ranked where the keeper put it, and that adding, editing or ranking one leaves the quarantines, moves and tests alone.
+- That an edit of a pond, a quarantine or a visit saves what was typed. Also that reasons and the staff's notes are saved as they should be.
+- That a valid call is accepted, where that isn't proved above, as for clearing a pond. Also that the checks on saving let a valid change through.
 - That no other reply tells a dealer about another's visits, why a pond is closed, where fish were moved, or of tests and releases. A dealer can still notice which ponds close or reopen together, or that a day or the farm is full.
 - That a dealer's list has all their passes, and that a pass names the ponds that were left out.
-- Which ponds the staff are told are released, ready, or due a test, and from which day a sample would count. Also the order of the tests, and which ponds would close without one.
-- Which ponds the keeper is told would close if a quarantine were put back, and that a question from before can't then clear it.
-- What the staff are shown of a trace, a clearing and the dealers' boots, the mail, accounts, and everything that the page shows.
+- That the keeper can set, clear or put back a quarantine, record or remove a test, or release a pond when 2,000 visits each ask for 600 ponds. Also that she can set one after 300 changes to 100 routes of 150 ponds on their day.
+- That a visit doesn't keep growing as its route changes, and that one from an earlier build leads to the same list of boots.
 - Races, lost replies, crashes and restarts.
 
 Random histories of moves, quarantines that are set, cleared and put back, tests, releases, rankings, visits, midnights and restarts are also played on the server, and compared with a slow model.
