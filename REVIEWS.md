@@ -31,3 +31,31 @@ I saw each of these. They follow the rules as written, but could hurt.
 - A stranger, a dealer and a farm hand calling the keeper's exports. Invitations to addresses in use. Repeated and simultaneous clearings, put-backs and requests, and then a kill. Odd pond names, and previews from the years 0, 1 and 9999.
 - In scenes, questions and forms left open through a move, a sick result or midnight. A lost reply and a double click on "Put it back". The clock set back across a restart, and set ahead and back. Repeated mail, random clicking, and pictures at two widths.
 - 600 ponds with 2,000 visits, and 100 ponds with 3,000 moves and 30 quarantines. The slowest call that I timed took 3 seconds.
+
+## January 9, 2027, a second review, of fbb1a88
+Two more bugs, again in what the staff are told. The code hasn't changed since the review above, so its two are still open. These cases start on January 9, 2027, and I saw them in Chromium, on the built server.
+
+### Bugs, worst first
+**1. A quarantine's screen says that a pond is "Still closed" while dealers can visit it.**
+- Input: Spring is in quarantine from November 30, and fish went from Spring to Cedar on December 12. Cedar has a clean sample of January 2, and a quarantine of its own that begins on January 18. On Spring's screen, release Cedar. Ann then books today for Cedar and Mill.
+- Right answer: Cedar is shown as open until January 18, or as closing then. NOTES.md says that a quarantine can begin ahead, "and the pond stays open until then".
+- What it did: before the release, Cedar's row said "Also closed by Cedar", and Ponds said "Quarantined". So the keeper is led to think that releasing it opens nothing, and Release asks no question. Afterward the row says "Still closed by Cedar", also after a reload, while Ann's route is Cedar, Mill. The toast after the release was right, and so is Ponds from then on, with "Closes Jan 18".
+
+**2. Searching Visits for a numbered pond lists dealers who never had it on their route.**
+- Input: the ponds are Pond 1 to Pond 9. Ann books January 9 for Pond 7, Bo books January 9 for Pond 3 and Pond 4, and Cy books January 13 for Pond 5. Open Visits, which says "Search for a pond to see who has been there, and who is going", and search for "Pond 7".
+- Right answer: only Ann's visit. For "Pond 2", which nobody asked for, none.
+- What it did: both searches listed all three visits, as did "Pond 1". "Pond 9" listed Ann and Bo. Quoting the name gave no rows at all, and the table has no filter by pond. Each row does show its true route, so the keeper can still read through them.
+
+### For the owner to decide
+- **Two dealers can have the same name, and a list of boots can't tell them apart.** Two accounts named Ann Tanaka both appear there as "Ann Tanaka, Jan 9". No visit or pass shows an address, and a name can't be changed once its invitation is accepted.
+- **A disabled dealer isn't mailed when their route changes, even once they're enabled again.** Bo's visit lost Spring while he was disabled, and he got nothing. NOTES.md says that the visit stays booked, and gives no such exception for mail.
+- **The app doesn't tell the staff of mail that can't be delivered.** When the relay refused an address, the invitation was still accepted and listed as invited. Notices of trimmed routes that it refused aren't shown anywhere either, so a dealer may come with an old printed pass.
+- **Disabling a keeper leaves their invitations working.** One invited a second address as a keeper, was disabled, and then accepted it and was a keeper again. The invitation is listed under People, but nothing says who sent it.
+
+### What I tried
+- Data and waiting mail from three earlier builds, opened by this one, and then putting back what they had cleared. A second server on the same folder, and each data file cut short.
+- A mail relay of my own, with a full mailbox, a refused address, a change in the middle of a mail, and Japanese addresses. Of 2,000 notices, each arrived once, through two kills.
+- Two keepers demoting each other at once, 200 times. A demoted first keeper across a restart. The staff's addresses fetched by a stranger and a dealer.
+- In Chromium, screens left open through a demotion, a disabling, a canceling, a clearing and an outage. One visit changed in two tabs, ranking under an open form, and adding a pond during a drag. Five languages and time zones, the print style, long and odd names and notes, huge fish counts, and quarantines from the years 0 and 27.
+- 150 ponds with 30,000 visits, mostly canceled, 20,000 moves and 10 quarantines. The slowest call that I timed took 2.4 seconds. With 2,000 visits of 150 ponds each, the server peaked at about 240 MB after a restart.
+- `stet release` passed. I didn't try Docker or a backup, since `stet deploy docker` lacks one of the toolchain's programs here.
