@@ -1,5 +1,5 @@
 import test_tabs { css, open_tab }
-import server/scenarios { TestClient, anonymous, checkpoint, wait }
+import server/scenarios { TestClient, anonymous, checkpoint, kill, start, wait }
 import ./account { mailed_code, signed_in }
 import ./farm { open_farm }
 import ./main { play }
@@ -125,5 +125,51 @@ test "a farm hand withdraws an invitation, and the keeper one that's disabled" w
     hand.send(Server.people.set_disabled(id_of(hand, "bo"), true))
     keeper.send(Server.people.withdraw(id_of(hand, "bo")))
     expect keeper.send(Server.people.list()).size == 2
+  })
+}
+
+// Returns the code in their link.
+fn invite_as(staff: TestClient, name: Str, role: Role) -> Text {
+  since = checkpoint()
+  staff.send(Server.people.invite(name, "{name}@example.com", role))
+  mailed_code(name, since)
+}
+
+fn link_works(code: Str) -> Bool {
+  anonymous().post_call(Server.reset.set_password(code, "a-password")).status() < 300
+}
+
+test "disabling or demoting a keeper withdraws the staff's invitations, and says whose"
+    with scenarios, test_tabs {
+  play(() => {
+    (keeper, (second, _)) = (signed_in("keeper"), invited("kei", :keeper))
+    xins = invite_as(second, "xin", :keeper)
+    yuis = invite_as(second, "yui", :hand)
+    zens = invite_as(second, "zen", :dealer)
+    wess = invite_as(keeper, "wes", :hand)
+    office = keeper.open_tab("/people")
+    office.click("Manage kei@example.com")
+    for step in each(["Disable"][..], ["Make a farm hand", "Change role"]) { office.click(step) }
+    told = office.screen()
+
+    if each(false, true) {
+      kill()
+      start([])
+    }
+
+    expect [xins, yuis, wess].all(code => not link_works(code))
+    wait(10m)
+    since = checkpoint()
+    for name in ["xin", "yui", "wes"] {
+      anonymous().send(Server.reset.send_link("{name}@example.com"))
+    }
+
+    wait(1m)
+    expect since.outgoing_calls("MAIL").is_empty()
+    expect link_works(zens) and link_works(invite_as(keeper, "wes", :hand))
+    expect signed_in("wes").send(Server.account.me()).role is :hand
+    expect told.contains(
+      "These invitations are withdrawn: xin (xin@example.com) as a keeper, yui (yui@example.com) as a farm hand, and wes (wes@example.com) as a farm hand."
+    )
   })
 }
