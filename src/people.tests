@@ -173,3 +173,83 @@ test "disabling or demoting a keeper withdraws the staff's invitations, and says
     )
   })
 }
+
+type Someone = ann | bo | cy | di
+
+// `by` picks one of the staff, and `who` one of those who are listed.
+type StaffEvent =
+  | invites(by: u8, Someone, Role)
+  | accepts(Someone)
+  | gives_role(by: u8, who: u8, Role)
+  | disables(by: u8, who: u8)
+  | enables(by: u8, who: u8)
+
+data Account { name: Text, role: Role, is_invited: Bool, is_disabled: Bool }
+
+// `clients` has everyone who has joined and isn't disabled, and `codes` each newest link's code.
+data Office { clients: Map<Text, TestClient>, codes: Map<Text, Text> = Map() }
+
+// Nobody changes the first keeper here, so she can always look.
+fn Office.everyone(self) -> List<Person> { @clients["keeper"].send(Server.people.list()) }
+
+fn Office.accounts(self) -> List<Account> {
+  @everyone().map(it => Account {
+    name: it.name,
+    role: it.role,
+    is_invited: it.is_invited,
+    is_disabled: it.is_disabled,
+  })
+}
+
+fn Office.staff(self, pick: u8) -> TestClient {
+  staff =
+    @everyone().filter(it => it.role is not :dealer and not it.is_invited and not it.is_disabled)
+  @clients[staff[pick % staff.size].name.lower_ascii()]
+}
+
+fn Office.other(self, pick: u8) -> Person {
+  others = @everyone()[1..]
+  others[pick % others.size]
+}
+
+fn Office.apply(edit self, event: StaffEvent) {
+  match event {
+    :invites(by, who, role) => @codes[who.name] = invite_as(@staff(by), who.name, role)
+    :accepts(who) => if @codes.get(who.name) is some(code) and link_works(code) {
+      @clients[who.name] = signed_in(who.name)
+    }
+    :gives_role(by, who, role) => @staff(by).send(Server.people.set_role(@other(who).id, role))
+    :disables(by, who) => @staff(by).send(Server.people.set_disabled(@other(who).id, true))
+    :enables(by, who) => {
+      person = @other(who)
+      @staff(by).send(Server.people.set_disabled(person.id, false))
+      if not person.is_invited { @clients[person.name] = signed_in(person.name) }
+    }
+  }
+}
+
+// This goes by what became of the accounts, and not by which call did it.
+test "the staff's invitations all go when a keeper loses her place, and no others ever do" (
+  events: [StaffEvent; 12],
+) with scenarios {
+  set_time_limit(5m)
+  play(() => {
+    var office = Office { clients: Map.of(["keeper"], name => (Text(name), signed_in(name))) }
+    for name in ["kei", "kou"] { office.clients[name] = invited(name, :keeper).0 }
+    for event in events {
+      before = office.accounts()
+      _ = office.apply(event) catch e { expect e.kind is :invalid | :forbidden }
+      after = office.accounts()
+      keepers = before.filter(it => it.role is :keeper and not it.is_invited)
+      is_removal = keepers.any(was => {
+        now = after.first_where(it => it.name == was.name) else return true
+        now.role is not :keeper or (now.is_disabled and not was.is_disabled)
+      })
+
+      waiting = before.filter(it => it.is_invited and not it.is_disabled and it.role is not :dealer)
+      gone = before.filter(was => not after.any(it => it.name == was.name))
+      expect gone == if is_removal { waiting } else { [] }
+      expect before.count(it => not after.has(it)) <= gone.size + 1
+    }
+  })
+}
