@@ -23,6 +23,7 @@ A pond is *restricted* on a day if, on or before that day, a quarantine that's i
 
 - Dealers join by invitation only. Accounts that were made without one keep working.
 - Only the keeper lets a disabled account back in. So only she withdraws its invitation, which frees its address for a new one.
+- No invitation that was waiting when a keeper was disabled or demoted makes anyone a keeper or a farm hand, unless a keeper approves it again.
 - A dealer learns nothing about another dealer's visits, except that a day or the farm is full.
 - A dealer sees that a pond is closed, but is never told why, or where fish were moved, or anything of tests or releases.
 
@@ -52,6 +53,7 @@ A pond is *restricted* on a day if, on or before that day, a quarantine that's i
 - Once it's canceled or its day is over, a visit never changes.
 
 ## Other rules
+- Disabling or demoting a keeper who has joined withdraws every waiting invitation to be a keeper or a farm hand, whoever sent it. Whoever did it is told their names, addresses and roles. Dealers' invitations stay, and so do disabled ones, since enabling one is a keeper's approval. Disabling a keeper who is disabled already withdraws nothing.
 - Days are the farm's, in Japan, wherever the reader is. Today's visits count as upcoming until midnight.
 - If the server's clock is set back, a pass that's upcoming again loses the ponds that closed meanwhile. Its dealer is mailed, and a later day's pass gains the ponds that reopened, only at the farm's next change.
 - A new pond starts as the least protected. No two ponds share a name.

@@ -33,6 +33,16 @@ claim never uses private_rows.read_as except [
 claim never uses members.enable except [people.set_disabled]
 claim never uses members.withdraw_invitation except [people.withdraw]
 
+// These withdraw the staff's invitations if they remove a keeper. An invitation gives a role only
+// to someone who hasn't joined.
+claim never uses members.disable except [people.set_disabled]
+
+claim never uses members.set_role except [
+  people.set_role,
+  people.Invitation.save,
+  people.withdraw_staff_invitations,
+]
+
 fn main() {
   system.private_file_modes()  // so that this machine's other users can't read what it saves
   host = settings.host("HOST") else "127.0.0.1"

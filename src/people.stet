@@ -66,7 +66,7 @@ export mutation invite(_: Staff, name: UserName, email: Text, role: Role) -> Aft
   After(Invitation { name, email, role })
 }
 
-data Invitation { name: UserName, email: Text, role: Role }
+pub data Invitation { name: UserName, email: Text, role: Role }
 
 Invitation is backend.Change {
   fn save(self, staff: Staff, edit db: State, edit tx: Tx) {
@@ -89,25 +89,62 @@ export mutation withdraw(staff: Staff, edit db: State, edit tx: Tx, id: Text) {
   db.names.remove(id)
 }
 
-export mutation set_role(staff: Staff, edit _db: State, edit tx: Tx, id: Text, role: Role) {
+// Returns the invitations that this withdraws.
+export mutation set_role(
+  staff: Staff,
+  edit db: State,
+  edit tx: Tx,
+  id: Text,
+  role: Role,
+) -> List<Invitation> {
   access.permit(staff.role, :give_roles)
+  removes_keeper = role is not :keeper and tx.members.get(id) is some(it) and is_joined_keeper(it)
   members.set_role(edit tx, id, role.rank(), members.as_staff(staff), database)
+  if removes_keeper { withdraw_staff_invitations(staff, edit db, edit tx) } else { [] }
 }
 
-// For someone who has left. They're signed out and can't sign in, and their rows stay.
+// For someone who has left. They're signed out and can't sign in, and their rows stay. Returns the
+// invitations that this withdraws.
 export mutation set_disabled(
   staff: Staff,
-  edit _db: State,
+  edit db: State,
   edit tx: Tx,
   id: Text,
   is_disabled: Bool,
-) {
+) -> List<Invitation> {
   claim before members.enable(_, _, _, _) { staff.role >= Role.keeper.rank() }
 
-  if is_disabled {
-    members.disable(edit tx, id, members.as_staff(staff), database)
-  } else {
+  if not is_disabled {
     access.permit(staff.role, :readmit)
     members.enable(edit tx, id, members.as_staff(staff), database)
+    return []
   }
+
+  removes_keeper = tx.members.get(id) is some(it) and is_joined_keeper(it) and not it.disabled
+  members.disable(edit tx, id, members.as_staff(staff), database)
+  if removes_keeper { withdraw_staff_invitations(staff, edit db, edit tx) } else { [] }
+}
+
+fn is_joined_keeper(member: members.Member) -> Bool {
+  member.role >= Role.keeper.rank() and not member.invited
+}
+
+// A keeper who has been removed could come back by an invitation, whoever first sent it. One that's
+// disabled stays, since only a keeper can enable it.
+fn withdraw_staff_invitations(staff: Staff, edit db: State, edit tx: Tx) -> List<Invitation> {
+  waiting = tx.members.list().items.filter(it => {
+    it.invited and not it.disabled and it.role >= Role.hand.rank()
+  })
+
+  var withdrawn = List<Invitation>()
+  for member in waiting {
+    name = db.names.get(member.id) else panic("everyone is invited by name")
+    withdrawn.push(Invitation { name, email: member.name, role: roles.with_rank(member.role) })
+
+    // Nobody can withdraw an equal's invitation, but a keeper can demote one.
+    members.set_role(edit tx, member.id, Role.dealer.rank(), members.as_staff(staff), database)
+    withdraw(staff, edit db, edit tx, member.id)
+  }
+
+  withdrawn
 }

@@ -1,3 +1,4 @@
+import tasks
 import test_tabs { css, open_tab }
 import server/scenarios { TestClient, anonymous, checkpoint, kill, start, wait }
 import ./account { mailed_code, signed_in }
@@ -59,7 +60,7 @@ test "a farm hand can't give a role, or change their equals or a keeper" with sc
 test "a keeper can disable another, even the first, but not themselves" with scenarios {
   play(() => {
     ((ann, ann_id), first) = (invited("ann", :keeper), signed_in("keeper"))
-    ann.send(Server.people.set_disabled(id_of(ann, "keeper"), true))
+    _ = ann.send(Server.people.set_disabled(id_of(ann, "keeper"), true))
     expect first.send(Server.people.list()) fails e and e.kind is :signed_out
     expect ann.send(Server.people.set_disabled(ann_id, true)) fails e and e.kind is :forbidden
   })
@@ -76,7 +77,7 @@ test "a farm hand invites a dealer, and only the keeper enables them again"
     expect shed.is_visible("Manage ann@example.com")
 
     disabler = if each(true, false) { copy farm.keeper } else { copy hand }
-    disabler.send(Server.people.set_disabled(ann_id, true))
+    _ = disabler.send(Server.people.set_disabled(ann_id, true))
     expect farm.route(visit_id) == ["Mill"]
     shed.reload()
     expect shed.is_visible("Disabled") and shed.count(css("tbody button")) == 0
@@ -100,7 +101,7 @@ test "no new invitation or password gets round a disabled account" with scenario
       anonymous().send(Server.reset.set_password(code, "a-password"))
     }
 
-    keeper.send(Server.people.set_disabled(id, true))
+    _ = keeper.send(Server.people.set_disabled(id, true))
 
     disabled = checkpoint()
     expect hand.send(Server.people.withdraw(id)) fails e and e.kind is :forbidden
@@ -122,7 +123,7 @@ test "a farm hand withdraws an invitation, and the keeper one that's disabled" w
     }
 
     hand.send(Server.people.withdraw(id_of(hand, "ann")))
-    hand.send(Server.people.set_disabled(id_of(hand, "bo"), true))
+    _ = hand.send(Server.people.set_disabled(id_of(hand, "bo"), true))
     keeper.send(Server.people.withdraw(id_of(hand, "bo")))
     expect keeper.send(Server.people.list()).size == 2
   })
@@ -218,11 +219,15 @@ fn Office.apply(edit self, event: StaffEvent) {
     :accepts(who) => if @codes.get(who.name) is some(code) and link_works(code) {
       @clients[who.name] = signed_in(who.name)
     }
-    :gives_role(by, who, role) => @staff(by).send(Server.people.set_role(@other(who).id, role))
-    :disables(by, who) => @staff(by).send(Server.people.set_disabled(@other(who).id, true))
+    :gives_role(by, who, role) => {
+      _ = @staff(by).send(Server.people.set_role(@other(who).id, role))
+    }
+    :disables(by, who) => {
+      _ = @staff(by).send(Server.people.set_disabled(@other(who).id, true))
+    }
     :enables(by, who) => {
       person = @other(who)
-      @staff(by).send(Server.people.set_disabled(person.id, false))
+      _ = @staff(by).send(Server.people.set_disabled(person.id, false))
       if not person.is_invited { @clients[person.name] = signed_in(person.name) }
     }
   }
@@ -251,5 +256,72 @@ test "the staff's invitations all go when a keeper loses her place, and no other
       expect gone == if is_removal { waiting } else { [] }
       expect before.count(it => not after.has(it)) <= gone.size + 1
     }
+  })
+}
+
+test "no other change withdraws an invitation, and a disabled one stays" with scenarios {
+  play(() => {
+    (keeper, (_, second)) = (signed_in("keeper"), invited("kei", :keeper))
+    ((_, hand), (_, dealer)) = (invited("hana", :hand), invited("ann"))
+    for name in ["xin", "yui", "wes"] { _ = invite_as(keeper, name, :keeper) }
+    for harmless in [
+      Server.people.set_role(second, :keeper),
+      Server.people.set_disabled(hand, true),
+      Server.people.set_role(hand, :dealer),
+      Server.people.set_disabled(dealer, true),
+      Server.people.set_disabled(id_of(keeper, "xin"), true),
+      Server.people.set_role(id_of(keeper, "yui"), :hand),
+    ] {
+      expect keeper.send(harmless).is_empty()
+    }
+
+    disabling = Server.people.set_disabled(second, true)
+    expect keeper.send(disabling).map(it => it.email) == ["yui@example.com", "wes@example.com"]
+    expect keeper.send(Server.people.list()).filter(it => it.is_invited).map(it => it.name)
+      == ["xin"]
+    code = invite_as(keeper, "wes", :hand)
+    expect keeper.send(disabling).is_empty() and link_works(code)
+  })
+}
+
+test "she's told whose invitations ended, even if the reply is lost or the row leaves her table"
+    with scenarios, test_tabs {
+  play(() => {
+    (keeper, (second, _)) = (signed_in("keeper"), invited("kei", :keeper))
+    _ = invite_as(second, "xin", :keeper)
+    office = keeper.open_tab("/people")
+    office.type(css("input[type=search]"), each("", "keeper"))
+    wait(1s)
+    office.click("Manage kei@example.com")
+    office.set_network(each(:ok, :lost_reply(1)))
+    for step in each(["Disable"][..], ["Make a dealer", "Change role"]) { office.click(step) }
+    wait(1m)
+    expect office.is_visible("These invitations are withdrawn: xin (xin@example.com) as a keeper.")
+  })
+}
+
+test "an invitation that races its sender's removal is refused or withdrawn" with scenarios {
+  play(() => {
+    (keeper, (second, id)) = (signed_in("keeper"), invited("kei", :keeper))
+    inviting = Server.people.invite("xin", "xin@example.com", each(:keeper, :hand))
+    removing = each(Server.people.set_disabled(id, true), Server.people.set_role(id, :hand))
+    simulate(only: [], () => {
+      counts = tasks.map_index(2, i => {
+        if i == 0 { return keeper.send(removing).size }
+        if second.post_call(inviting).status() < 300 { 1 } else { 0 }
+      })
+
+      expect counts[0] == counts[1] and keeper.send(Server.people.list()).size == 2
+    })
+  })
+}
+
+test "a crash never saves a keeper's removal without ending the invitations" with scenarios {
+  play(() => {
+    (keeper, (second, id)) = (signed_in("keeper"), invited("kei", :keeper))
+    code = invite_as(second, "xin", :keeper)
+    _ = simulate(() => keeper.post_call(Server.people.set_disabled(id, true)))
+    is_removed = keeper.send(Server.people.list()).any(it => it.is_disabled)
+    expect link_works(code) != is_removed
   })
 }

@@ -26,21 +26,22 @@ pub fn config() -> http.Config {
 }
 
 // A change to the farm rewrites every route that it affects, and mustn't be refused for how many
-// ponds the dealers have asked for. Only the staff can call the exports that have these limits.
-const replanning_limits = http.Options { memory: system.no_limit, cpu: 60s }
+// ponds the dealers have asked for. Nor must a keeper's removal, for how many people she has
+// invited. Only the staff can call the exports that have these limits.
+const wide_limits = http.Options { memory: system.no_limit, cpu: 60s }
 
 // A file's add_routes serves its queries and mutations.
 pub fn add(edit router: backend.Router) {
   account.add_routes(edit router)
   passes.add_routes(edit router)
-  people.add_routes(edit router)
   reset.add_routes(edit router)
   schedule.add_routes(edit router)
   tour.add_routes(edit router)
   traces.add_routes(edit router)
   visits.add_routes(edit router)
-  router.with(replanning_limits, group => {
+  router.with(wide_limits, group => {
     moves.add_routes(edit group)
+    people.add_routes(edit group)
     pond_tests.add_routes(edit group)
     ponds.add_routes(edit group)
     quarantines.add_routes(edit group)

@@ -213,7 +213,7 @@ test "a dealer who becomes a farm hand leaves their visit to the keeper" {
   play(() => {
     (farm, (ann, ann_id)) = (open_farm(), invited("ann"))
     id = farm.book(ann, march(4), ["Mill"])
-    farm.keeper.send(Server.people.set_role(ann_id, :hand))
+    _ = farm.keeper.send(Server.people.set_role(ann_id, :hand))
     expect not ann.send(Server.passes.one(id)).may_change
     expect ann.send(canceling(id, march(4))) fails e and e.message.contains("you work here")
   })

@@ -1,13 +1,14 @@
 // The staff's table of accounts. For a dealer the query is refused, and they get the error page.
 import avatar { Avatar }
 import icons { Icon }
+import locale
 import extra/data_table
 import extra/data_table { DataTable }
 import widgets/dialog
 import widgets/menus
 import widgets/toasts
 import ../../src/account
-import ../../src/people { Person }
+import ../../src/people { Invitation, Person }
 import ../../src/roles { Role }
 import ./layout { Field, Shell }
 
@@ -67,7 +68,7 @@ view PersonMenu(person: Person, gives_roles: Bool) {
       detail: powers(role),
       accept: "Change role",
     ) {
-      await Server.people.set_role(person.id, role)
+      announce(await Server.people.set_role(person.id, role))
     }
   }
 
@@ -76,7 +77,9 @@ view PersonMenu(person: Person, gives_roles: Bool) {
     for role in Role.all.filter(it => gives_roles and it != person.role) key role {
       <menus.MenuItem on.click={give(role)}>"Make a {role.label.lower_ascii()}"</menus.MenuItem>
     }
-    <menus.MenuItem on.click={Server.people.set_disabled(person.id, not person.is_disabled)}>
+    <menus.MenuItem
+      on.click={announce(await Server.people.set_disabled(person.id, not person.is_disabled))}
+    >
       if person.is_disabled { "Enable" } else { "Disable" }
     </menus.MenuItem>
     if person.is_invited {
@@ -85,6 +88,17 @@ view PersonMenu(person: Person, gives_roles: Bool) {
       </menus.MenuItem>
     }
   </menus.Menu>
+}
+
+// Their rows have gone, so this has all that she needs to send them again, until it's dismissed.
+fn announce(withdrawn: [Invitation]) {
+  if withdrawn.is_empty() { return }
+  whose = withdrawn.map(it => "{it.name} ({it.email}) as a {it.role.label.lower_ascii()}")
+  toasts.show(
+    "These invitations are withdrawn: {locale.list(whose)}.",
+    kind: :warning,
+    duration: 0s,
+  )
 }
 
 table powers(role: Role) -> Str {
