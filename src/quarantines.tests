@@ -5,7 +5,7 @@ import ./account { joined }
 import ./farm { Farm, february, january, open_farm }
 import ./main { play }
 import ./people { invited }
-import ./pond_tests { farm_with_outbreak }
+import ./pond_tests { Finding, farm_with_outbreak }
 import ./releases { release_cedar }
 import ./tracing { march }
 import ./visit_mail { mail_count }
@@ -408,5 +408,58 @@ test "a farm hand sees the cleared quarantines, with no button to put one back" 
     tab = invited("hana", :hand).0.open_tab("/quarantines")
     expect tab.texts(css("tbody td")) == ["Spring", "Jan 20, 2027", "Mar 1, 2027", "Gill sores"]
     expect not tab.screen().contains("Put back")
+  })
+}
+
+// Spring is in quarantine, Ann has booked it for March 4, and the keeper has opened "Change". Also
+// returns Ann's visit's id.
+fn farm_with_open_form() -> (Farm, BrowserTab, Text) {
+  farm = open_farm()
+  farm.quarantine("Spring", february(25))
+  id = farm.book(joined("ann"), march(4), ["Spring", "Mill"])
+  tab = farm.keeper.open_tab("/quarantines/{farm.id("Spring")}")
+  tab.click("Change")
+  (farm, tab, id)
+}
+
+test "a form that's older than a sick result can't make the first day later, and a new one can" {
+  play(() => {
+    (farm, tab, id) = farm_with_open_form()
+    tab.type("From", "2027-03-10")
+    farm.sample("Spring", march(1), :sick)
+    wait(each(0s, 1m))
+    tab.click("Save")
+    expect farm.report("Spring").terms.since == february(25) and farm.route(id) == ["Mill"]
+    expect tab.screen().contains("Nothing was saved. A sick result has come in for Spring")
+
+    tab.click("Cancel")
+    tab.click("Change")
+    tab.type("From", "2027-03-10")
+    tab.click("Save")
+    expect farm.report("Spring").terms.since == march(10) and farm.route(id) == ["Spring", "Mill"]
+  })
+}
+
+test "a form that's older than a sick result saves an earlier day, or a new reason" {
+  play(() => {
+    (farm, tab, id) = farm_with_open_form()
+    (since, reason) = each((february(20), "Gill sores"), (february(25), "Flukes"))
+    tab.type("From", "{since}")
+    tab.type("Reason, which dealers never see", reason)
+    farm.sample("Spring", march(1), :sick)
+    tab.click("Save")
+    terms = farm.report("Spring").terms
+    expect terms.since == since and terms.reason == reason and farm.route(id) == ["Mill"]
+  })
+}
+
+test "a clean result, or another pond's sick one, doesn't stop a form from saving a later day" {
+  play(() => {
+    (farm, tab, id) = farm_with_open_form()
+    tab.type("From", "2027-03-10")
+    (name, finding) = each(("Spring", Finding.clean), ("Valley", Finding.sick))
+    farm.sample(name, march(1), finding)
+    tab.click("Save")
+    expect farm.report("Spring").terms.since == march(10) and farm.route(id) == ["Spring", "Mill"]
   })
 }
