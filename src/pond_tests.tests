@@ -1,6 +1,6 @@
 import calls { Seen }
 import test_tabs { BrowserTab, css }
-import server/scenarios { wait }
+import server/scenarios { kill, start, wait }
 import ./account { joined }
 import ./farm { Farm, february, january, open_farm, pond_names }
 import ./main { play }
@@ -249,4 +249,91 @@ test "a crash never saves a sick result without its quarantine, or that without 
     is_saved = not farm.keeper.send(Server.pond_tests.list()).is_empty()
     expect farm.closed().has("Spring") == is_saved and farm.route(id).has("Spring") != is_saved
   })
+}
+
+// What the keeper can have begun, that could take a restriction off Cedar.
+type Begun = change | clear | change_source | clear_source | remove_move | new_quarantine
+
+// What else can happen between the result and her answer.
+type Meanwhile = test_removed | restarted | put_back | set_afresh
+
+// Returns the label of the button that finishes it.
+fn begin(farm: Farm, tab: BrowserTab, begun: Begun) -> Text {
+  pond_id = farm.id(if begun is :change_source | :clear_source { "Spring" } else { "Cedar" })
+  match begun {
+    :change | :change_source => {
+      tab.visit("/quarantines/{pond_id}")
+      tab.click("Change")
+      tab.type("From", "2027-03-10")
+      "Save"
+    }
+    :clear | :clear_source => {
+      tab.visit("/quarantines/{pond_id}")
+      tab.click("Clear this pond")
+      "Clear it"
+    }
+    :remove_move => {
+      tab.visit("/moves")
+      tab.click("Remove the move from Spring to Cedar on Feb 1, 2027")
+      "Remove it"
+    }
+    :new_quarantine => {
+      tab.visit("/quarantines/new")
+      tab.type("Pond", "Cedar")
+      tab.type("From", "2027-03-10")
+      "Set quarantine"
+    }
+  }
+}
+
+fn let_happen(farm: Farm, meanwhile: Meanwhile) {
+  match meanwhile {
+    :test_removed => farm.keeper.send(Server.pond_tests.remove(Seen.of(farm.removal_of_latest())))
+    :restarted => {
+      kill()
+      start([])
+    }
+    :put_back => {
+      farm.clear("Cedar")
+      _ = farm.put_back(farm.cleared()[0])
+    }
+    :set_afresh => {
+      since = farm.report("Cedar").terms.since
+      farm.clear("Cedar")
+      farm.quarantine("Cedar", since)
+    }
+  }
+}
+
+// Cedar has a quarantine from `since`, and then tests sick. She presses through whatever is asked.
+fn expect_cedar_stays_closed(begun: Begun, since: Date, meanwhile: Meanwhile?) {
+  farm = farm_with_outbreak()
+  farm.quarantine("Cedar", since)
+  id = farm.book(joined("ann"), march(4), ["Cedar", "Mill"])
+  tab = farm.keeper.open_tab("/")
+  button = begin(farm, tab, begun)
+
+  tab.set_network(each(:ok, :offline))
+  farm.sample("Cedar", march(1), :sick)
+  if meanwhile is some(event) { let_happen(farm, event) }
+  sick_from = farm.report("Cedar").terms.since
+  tab.set_network(:ok)
+  for label in [button, "Keep mine", button, button] {
+    wait(5s)
+    if tab.is_visible(label) { tab.click(label) }
+  }
+
+  wait(1m)
+  expect farm.report("Cedar").terms.since == sick_from and farm.route(id) == ["Mill"]
+}
+
+// The result leaves the first of these days as it is, and moves the second back.
+test "no form or question from before a sick result reopens its pond" {
+  set_time_limit(5m)
+  play(() => expect_cedar_stays_closed(each(Begun.all), each(january(25), march(8)), none))
+}
+
+test "nothing that follows a sick result lets an older form or question reopen its pond" {
+  set_time_limit(5m)
+  play(() => expect_cedar_stays_closed(each(:change, :clear), january(25), each(Meanwhile.all)))
 }
