@@ -42,6 +42,7 @@ A pond is *restricted* on a day if, on or before that day, a quarantine that's i
 - Only the keeper releases a pond, and that lifts nothing that came from another quarantine, the pond's own included.
 - A release rests on a saved, clean test of its pond. Removing the test undoes it, even while its quarantine is cleared.
 - Once a sick result is saved, its pond is on no upcoming route until the keeper changes or clears its quarantine.
+- No form or question that's older than a sick result puts its pond back on a route.
 
 ### Routes
 - A route runs from the most protected pond to the least. No two ponds have the same rank.
@@ -64,6 +65,7 @@ A pond is *restricted* on a day if, on or before that day, a quarantine that's i
 - A test has a pond, the sample's day, a clean or sick result, and an optional note. The day has the same limits as a move's. A clean result opens nothing by itself.
 - Tests are listed with the latest sample first. On one day a sick sample outranks a clean one, and otherwise the one that was recorded last comes first.
 - A sick result quarantines its pond, with the note as the reason. That begins on the sample's day, or the first day that any quarantine in force reached the pond, released or not, whichever is earlier. The form gives that day, and it's worked out again as the test is saved. A quarantine that the pond has already moves back to it, keeps its reason and its releases, and can't be cleared from a screen that's older than the result. Removing the test leaves the quarantine.
+- A "Change" form that was opened before a sick result for its pond can't make the first day later than what's saved. It's refused, with word of the result, even if that test has been removed or the quarantine set afresh. It can still save an earlier day or a new reason.
 - The keeper can release a pond that a quarantine is keeping closed, other than its own. Its latest sample must be clean, and taken at least 21 days after that quarantine's exposed fish last arrived there. Otherwise she's told why not. That goes by what's saved as she asks, so even the pond's own fish count if they have come back from a pond that they exposed.
 - A release rests on that latest sample, and belongs to one quarantine, though one test can serve several. It survives a change of the quarantine's first day, a later release and a later sick result, and ends when the quarantine is cleared, unless that's put back. A quarantine that's set afresh has none.
 - Fish that left a released pond before the sample's day stay traced, and earlier boots stay listed.

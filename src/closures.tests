@@ -218,9 +218,7 @@ fn apply(scene: Scene, edit model: Model, event: Event) {
     :quarantined_ahead(pond, days_ahead) => quarantine(farm, edit model, pond, today + days_ahead)
     :redated(pick, days_ahead) => if not model.since.is_empty() {
       pond = model.since.keys()[pick % model.since.size]
-      terms = farm.report(pond_names[pond]).terms
-      change = Edit.of(terms, Terms { ..terms, since: date(today + days_ahead) })
-      _ = keeper.send(Server.quarantines.change(scene.pond_id(pond), change))
+      farm.redate(pond_names[pond], date(today + days_ahead))
       model.since[pond] = today + days_ahead
     }
     :cleared(pick) => if not model.since.is_empty() {

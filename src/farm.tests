@@ -66,6 +66,13 @@ pub fn Farm.release(self, name: Str, from: Str = "Spring") -> List<Text> {
 
 pub fn Farm.report(self, name: Str) -> Report { @keeper.send(Server.traces.report(@id(name))) }
 
+// As a form that's opened now would.
+pub fn Farm.redate(self, name: Str, since: Date) {
+  shown = @report(name)
+  change = Edit.of(shown.terms, Terms { ..shown.terms, since })
+  _ = @keeper.send(Server.quarantines.change(@id(name), shown.clearing.sick_count, change))
+}
+
 pub fn Farm.clear(self, name: Str) {
   @keeper.send(Server.quarantines.clear(Seen.of(@report(name).clearing)))
 }

@@ -138,11 +138,11 @@ export mutation record(staff: Staff, edit db: State, edit tx: Tx, entry: NewTest
   db.tests.insert(tx.new_id(), PondTest { pond_id, day, finding, note: private_note })
   if finding is :clean { return none }
 
-  // With a new `set_at`, a screen from before this result can't clear the pond.
+  db.sick_counts.put(pond_id, db.sick_count(pond_id) + 1)
   since = first_sick_day(db, pond_id, day)
   before = closures.grounds(db)
   db.quarantines.put(pond_id, match db.quarantines.get(pond_id) {
-    some(saved) => Quarantine { ..saved, since, set_at: tx.now }
+    some(saved) => Quarantine { ..saved, since }
     none => Quarantine { since, reason: private_note, set_at: tx.now }
   })
 

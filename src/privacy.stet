@@ -73,6 +73,7 @@ pub fn hides_why_ponds_are_closed(
   db.quarantines = copy other.quarantines
   db.cleared = copy other.cleared
   db.tests = copy other.tests
+  db.sick_counts = copy other.sick_counts
   proof {
     if inside(db.visits.row(asked_id)) is some(visit) and closes_alike(old db, other, asked_id) {
       ignores_other_ponds(grounds, closures.grounds(db), visit.route, visit.day)

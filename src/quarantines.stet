@@ -123,13 +123,27 @@ export mutation set(staff: Staff, edit db: State, edit tx: Tx, pond_id: Text, te
 }
 
 // To correct the date by clearing the pond and starting again would open it for a moment.
+// `sick_count` is the pond's as the form was opened. It isn't among the terms, since a form that's
+// open follows those.
 export mutation change(
   staff: Staff,
   edit db: State,
   edit tx: Tx,
   pond_id: Text,
+  sick_count: Int,
   change: Edit<Terms>,
 ) -> Terms {
+  // A form that's older than a sick result opens its pond on no day.
+  claim if succeeds and sick_count != (old db).sick_count(pond_id) {
+    (old db).quarantines.row(pond_id) is some(was) and every day: Date {
+      if day >= was.since { is_closed(db.quarantines, db.moves, pond_id, day) }
+    }
+  }
+
+  claim if succeeds and sick_count != (old db).sick_count(pond_id) {
+    (old db).quarantines.row(pond_id) is some(was) and result.since <= was.since
+  }
+
   claim if succeeds { db.quarantines.row(pond_id)?.since == result.since }
   claim if succeeds {
     db.quarantines.row(pond_id)?.releases == (old db).quarantines.row(pond_id)?.releases
@@ -140,6 +154,13 @@ export mutation change(
   access.permit(tx.role, :quarantine)
   saved = find(db, pond_id)
   terms = change.over(terms_of(staff, saved))
+  if terms.since > saved.since and sick_count != db.sick_count(pond_id) {
+    fail calls.invalid(
+      "Nothing was saved. A sick result has come in for {db.pond(pond_id).name} since you opened this form.",
+      field: "since",
+    )
+  }
+
   before = closures.grounds(db)
   db.quarantines.put(pond_id, Quarantine { ..terms.saved(tx.now), releases: saved.releases })
   replan(staff, edit db, edit tx, before)
@@ -147,11 +168,12 @@ export mutation change(
 }
 
 // What clearing a pond would do, by ponds' names. The keeper sends back what she was shown, so she
-// can't clear a newer quarantine, or free a pond that has been traced since. `not_ready` has those
-// of the traced ponds in `freed` that she couldn't release.
+// can't clear a newer quarantine, or free a pond that has been traced or has tested sick since.
+// `not_ready` has those of the traced ponds in `freed` that she couldn't release.
 pub data Clearing {
   pond_id: Text,
   set_at: Moment,
+  sick_count: Int,
   freed: List<Text>,
   not_ready: List<Text>,
   still_closed: List<Text>,
@@ -168,6 +190,7 @@ pub fn clearing(db: State, pond_id: Str, now: Moment) -> Clearing {
   Clearing {
     pond_id,
     set_at: quarantine.set_at,
+    sick_count: db.sick_count(pond_id),
     freed: db.pond_names(freed),
     not_ready: db.pond_names(freed.filter(id => standings.get(id) is some(:waiting(_)))),
     still_closed: db.pond_names(reached.filter(id => is_restricted(left, id, day))),
@@ -179,6 +202,9 @@ export mutation clear(staff: Staff, edit db: State, edit tx: Tx, seen: Seen<Clea
   claim if succeeds {
     not db.quarantines.has(cleared) and changes_only_quarantine(old db, db, cleared)
   }
+
+  // No question that's older than a sick result clears its pond.
+  claim if succeeds { seen.value.sick_count == (old db).sick_count(cleared) }
 
   // The quarantine joins the cleared ones just as it was.
   claim if succeeds {

@@ -40,9 +40,7 @@ test "fish that left on a quarantine's first day are traced, and not those of th
     farm = farm_with_moves()
     farm.quarantine("Spring", february(23))
     expect farm.closed() == ["Spring"]
-    terms = farm.report("Spring").terms
-    earlier = Edit.of(terms, Terms { ..terms, since: february(22) })
-    _ = farm.keeper.send(Server.quarantines.change(farm.id("Spring"), earlier))
+    farm.redate("Spring", february(22))
     expect farm.closed() == ["Spring", "Cedar", "Mill"]
   })
 }
@@ -119,7 +117,7 @@ test "only the keeper sets, changes or clears a quarantine" {
     later = Edit.of(shown.terms, Terms { ..shown.terms, since: march(20) })
     expect other.send(Server.quarantines.set(farm.id("Cedar"), shown.terms)) fails e
       and e.kind is :forbidden
-    expect other.send(Server.quarantines.change(farm.id("Mill"), later)) fails e
+    expect other.send(Server.quarantines.change(farm.id("Mill"), 0, later)) fails e
       and e.kind is :forbidden
     expect other.send(Server.quarantines.clear(Seen.of(shown.clearing))) fails e
       and e.kind is :forbidden
@@ -461,5 +459,43 @@ test "a clean result, or another pond's sick one, doesn't stop a form from savin
     farm.sample(name, march(1), finding)
     tab.click("Save")
     expect farm.report("Spring").terms.since == march(10) and farm.route(id) == ["Spring", "Mill"]
+  })
+}
+
+test "an open form tells of a sick result, even one that has moved its day back" {
+  play(() => {
+    farm = open_farm()
+    farm.quarantine("Spring", march(8))
+    tab = farm.keeper.open_tab("/quarantines/{farm.id("Spring")}")
+    tab.click("Change")
+    tab.type("From", "2027-03-05")
+    expect not tab.screen().contains("sick result")
+    farm.sample("Spring", march(1), :sick)
+    tab.click("Save")
+    expect tab.screen().contains("A sick result has come in.")
+    tab.click("Keep mine")
+    tab.click("Save")
+    expect tab.screen().contains("Nothing was saved. A sick result has come in for Spring")
+    expect farm.report("Spring").terms.since == march(1)
+  })
+}
+
+test "a later day that races a sick result leaves the pond off the route" {
+  play(() => {
+    farm = open_farm()
+    farm.quarantine("Spring", february(25))
+    id = farm.book(joined("ann"), march(4), ["Spring", "Mill"])
+    shown = farm.report("Spring")
+    later = Edit.of(shown.terms, Terms { ..shown.terms, since: march(10) })
+    changing = Server.quarantines.change(farm.id("Spring"), shown.clearing.sick_count, later)
+    simulate(only: [], () => {
+      _ = tasks.map_index(2, i => {
+        if i == 0 { farm.sample("Spring", march(1), :sick) }
+        if i == 1 { expect farm.keeper.post_call(changing).status() < 500 }
+        i
+      })
+
+      expect farm.route(id) == ["Mill"]
+    })
   })
 }

@@ -6,7 +6,6 @@ import ./farm { Farm, february, january }
 import ./main { play }
 import ./people { invited }
 import ./pond_tests { farm_with_outbreak }
-import ./quarantines { Terms }
 import ./tracing { march }
 import ./visit_mail { mail_count }
 import ./moves
@@ -100,9 +99,7 @@ test "a release belongs to one quarantine, outlasts a change of its day, and end
     expect farm.keeper.send(Server.ponds.list())[1].traced_from == ["Mill"]
     expect farm.release("Cedar", from: "Mill") == ["Cedar"]
 
-    terms = farm.report("Spring").terms
-    earlier = Edit.of(terms, Terms { ..terms, since: january(10) })
-    _ = farm.keeper.send(Server.quarantines.change(farm.id("Spring"), earlier))
+    farm.redate("Spring", january(10))
     farm.sample("Spring", january(5), :sick)
     expect farm.closed() == ["Spring", "Mill", "Lantern"]
 

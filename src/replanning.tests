@@ -36,9 +36,7 @@ test "a quarantine that begins later trims only the visits from that day on" {
     farm.quarantine("Mill", march(5))
     expect farm.route(ids[0]) == ["Mill"] and farm.route(ids[1]).is_empty()
 
-    terms = farm.report("Mill").terms
-    sooner = Edit.of(terms, Terms { ..terms, since: march(4) })
-    _ = farm.keeper.send(Server.quarantines.change(farm.id("Mill"), sooner))
+    farm.redate("Mill", march(4))
     expect farm.route(ids[0]).is_empty()
   })
 }
@@ -76,9 +74,7 @@ test "no kind of reopening adds to today's route or sends mail, and it still fol
 
     removal = farm.keeper.send(Server.moves.removal(hand.send(Server.moves.list())[0].id))
     farm.keeper.send(Server.moves.remove(Seen.of(removal)))
-    terms = farm.report("Spring").terms
-    later = Edit.of(terms, Terms { ..terms, since: march(5) })
-    _ = farm.keeper.send(Server.quarantines.change(farm.id("Spring"), later))
+    farm.redate("Spring", march(5))
     farm.set_on_tour("Lantern", true)
     expect farm.route(id) == ["Mill", "Valley"] and mail_count("ann", since) == 1
 

@@ -163,6 +163,10 @@ pub type State {
   pub cleared: store.Table<Text, ClearedQuarantine> = store.Table(),
   pub tests: store.Table<Text, PondTest, store.InMemory, TestIndexes> = store.Table(),
 
+  // By pond id. A form carries the count that it began with, which shows whether a sick result has
+  // come in since. So this outlasts the tests and the quarantines, and never goes down.
+  pub sick_counts: store.Table<Text, Int> = store.Table(),
+
   // Dealers compete, so each visit is private to its own.
   pub visits: store.Table<Text, Private<Visit>, store.InMemory, VisitIndexes> = store.Table(),
 }
@@ -189,7 +193,7 @@ pub State is saved_state.Stored {
   // This runs after every change. If a rule is broken, nothing is saved. Those that are followed by
   // `proved require` are also proved for every mutation.
   fn rules(before: State, after: State, edit tx: saved_state.Tx) {
-    State { names, ponds, moves, quarantines, cleared, tests, visits } = after
+    State { names, ponds, moves, quarantines, cleared, tests, sick_counts, visits } = after
     is_staff = tx.role >= Role.hand.rank()
     is_keeper = tx.role >= Role.keeper.rank()
     today = calendar.today(tx.now)
@@ -250,6 +254,18 @@ pub State is saved_state.Stored {
 
     kept_sick = tx.keeps_rule("a sick result is saved with a quarantine", sick_ponds_close)
     proved require kept_sick
+
+    counts_only_rise = sick_counts.all_changes(before.sick_counts, (id, _, _) => {
+      after.sick_count(id) >= before.sick_count(id)
+    })
+
+    sick_results_count = counts_only_rise and tests.all_changes(before.tests, (_, _, new_test) => {
+      saved = new_test else return true
+      saved.finding is :clean or after.sick_count(saved.pond_id) > before.sick_count(saved.pond_id)
+    })
+
+    kept_counts = tx.keeps_rule("every sick result is counted for good", sick_results_count)
+    proved require kept_counts
 
     own_visits = visits.all_new_values(before.visits, it => it.owner, id => id == tx.user_id)
       and visits.all_old_rows(before.visits, it => it.owner == tx.user_id or is_staff)
@@ -378,6 +394,8 @@ pub State is saved_state.Stored {
     proved require kept_needed_tests
   }
 }
+
+pub fn State.sick_count(self, pond_id: Str) -> Int { @sick_counts.get(pond_id) else 0 }
 
 pub fn State.backs(self, release: Release) -> Bool {
   @tests.get(release.test_id) is some(saved)

@@ -145,10 +145,25 @@ test "a new test is of a saved pond, from the last 180 days" {
     .contains("saved ponds")
 }
 
+fn add_counted(edit db: State, sick: PondTest) {
+  db.tests.put("new", sick)
+  db.sick_counts.put(sick.pond_id, db.sick_count(sick.pond_id) + 1)
+}
+
 test "a sick result is saved with a quarantine that has begun by its day" {
-  expect broken_rule(:keeper, db => db.tests.put("new", tested("a", 4, :sick))) == ""
+  expect broken_rule(:keeper, db => add_counted(edit db, tested("a", 4, :sick))) == ""
   sick = each(tested("a", 5, :sick), tested("b", 0, :sick), tested("c", 0, :sick))
-  expect broken_rule(:keeper, db => db.tests.put("new", sick)).contains("sick result")
+  expect broken_rule(:keeper, db => add_counted(edit db, sick)).contains("with a quarantine")
+}
+
+test "every sick result is counted for good" {
+  var before = sample_state()
+  before.sick_counts.put("a", 2)
+  sick = tested("a", 0, :sick)
+  expect broken_rule_from(before, :keeper, db => add_counted(edit db, sick)) == ""
+  expect broken_rule_from(before, :keeper, db => db.tests.put("new", sick)).contains("counted")
+  expect broken_rule_from(before, :keeper, db => db.sick_counts.put("a", 1)).contains("counted")
+  expect broken_rule_from(before, :keeper, db => db.sick_counts.remove("a")).contains("counted")
 }
 
 fn release_from_a(edit db: State, release: Release) {

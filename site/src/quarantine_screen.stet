@@ -15,7 +15,8 @@ import ./reach { ReachSections }
 view QuarantineScreen(pond_id: Text) at "/quarantines/{pond_id}" in Shell {
   live me = await Server.account.me()
   live report = await Server.traces.report(pond_id)
-  var is_editing = false
+  live sick_count = @report.clearing.sick_count
+  var form_sick_count: Int? = none  // as the form was opened, or none while it's closed
 
   <title>"{@report.name} in quarantine"</title>
   <header>
@@ -27,7 +28,7 @@ view QuarantineScreen(pond_id: Text) at "/quarantines/{pond_id}" in Shell {
       </p>
     </hgroup>
     if @me.may.has(:quarantine) {
-      <button on.click={@is_editing = true}>"Change"</button>
+      <button on.click={@form_sick_count = @sick_count}>"Change"</button>
       <ClearButton name={@report.name} clearing={@report.clearing}/>
     }
   </header>
@@ -49,8 +50,14 @@ view QuarantineScreen(pond_id: Text) at "/quarantines/{pond_id}" in Shell {
       </div>
     }
   </ReachSections>
-  if @is_editing {
-    <TermsDialog pond_id={pond_id} terms={@report.terms} on.close={@is_editing = false}/>
+  if @form_sick_count is some(count) {
+    <TermsDialog
+      pond_id={pond_id}
+      terms={@report.terms}
+      sick_count={count}
+      is_outdated={count != @sick_count}
+      on.close={@form_sick_count = none}
+    />
   }
 }
 
@@ -108,7 +115,7 @@ fn outcome(clearing: Clearing) -> Text {
   sentences.join(" ")
 }
 
-view TermsDialog(pond_id: Str, terms: Terms, on.close) {
+view TermsDialog(pond_id: Str, terms: Terms, sick_count: Int, is_outdated: Bool, on.close) {
   var draft = Draft.of(terms)
 
   <dialog.Dialog aria-label="Change the quarantine" on.close={on.close()}>
@@ -116,12 +123,17 @@ view TermsDialog(pond_id: Str, terms: Terms, on.close) {
       edits={edit @draft}
       key={pond_id}
       on.submit={
-        await Server.quarantines.change(pond_id, form)
+        await Server.quarantines.change(pond_id, sick_count, form)
         await on.close()
       }
     >
       <h2>"Change the quarantine"</h2>
       <p class="muted">"An earlier day may close more ponds, and a later one may reopen some."</p>
+      if is_outdated {
+        <p class="alert warning" role="status">
+          "A sick result has come in. To choose a later day, cancel and open this form again."
+        </p>
+      }
       <Field label="From" type="date" value={edit @draft.since} required/>
       <Field label="Reason, which dealers never see" value={edit @draft.reason}/>
       <footer>
