@@ -1,12 +1,14 @@
-import test_tabs { css }
+import test_tabs { BrowserTab, css }
 import server/scenarios { TestClient, wait }
 import ./account { joined, signed_in }
 import ./farm { Farm, canceling, february, january, open_farm, pond_names }
 import ./main { play }
 import ./people { invited }
 import ./pond_tests { farm_with_outbreak }
+import ./ponds { pond_named }
 import ./quarantines { farm_with_moves }
 import ./tracing { march }
+import ./visits { Request }
 
 with scenarios, test_tabs
 
@@ -103,6 +105,51 @@ test "the table has every visit, the latest first, and leads to its pass" {
       == ["Spring → Valley", "Cedar", "", "Spring → Cedar", "Mill"]
     tab.click("Mar 1, 2027")
     expect tab.is_visible("This visit is over.")
+  })
+}
+
+// Returns the dealers who are listed for a pond.
+fn look_up(tab: BrowserTab, pond: Str) -> List<Text> {
+  tab.type(css("input[type=search]"), pond)
+  wait(1s)
+  tab.texts(css("tbody td:nth-child(2)")).sorted()
+}
+
+test "a pond's visits include those that lost it on their day, and the later ones that have it" {
+  play(() => {
+    farm = open_farm()
+    _ = farm.book(joined("ann"), march(1), ["Spring", "Mill"])
+    bos = farm.book(joined("bo"), march(1), ["Spring", "Cedar"])
+    _ = farm.book(joined("cy"), march(4), ["Spring", "Mill"])
+    farm.keeper.send(canceling(bos, march(1)))
+    farm.quarantine("Spring", february(25))
+    wait(24h)
+    tab = farm.keeper.open_tab("/visits")
+    expect look_up(tab, "Spring") == ["ann", "bo"]
+    expect tab.texts(css("tbody td:nth-child(4)")) == ["Mill", ""]
+    expect tab.texts(css(".lost")) == ["Lost Spring", "Lost Spring, Cedar"]
+    expect look_up(tab, "Mill") == ["ann", "cy"]
+    expect tab.texts(css(".lost")) == ["Lost Spring"]
+    farm.clear("Spring")
+    expect look_up(tab, "Spring") == ["ann", "bo", "cy"]
+  })
+}
+
+test "a pond's visits don't include those that only have its name in a note or another pond's" {
+  play(() => {
+    var farm = open_farm()
+    for name in ["Pond 1", "Pond 2", "Pond 7", "Pond 17"] {
+      farm.pond_ids[name] = farm.keeper.send(Server.ponds.add(pond_named(name)))
+    }
+
+    noted = Request { ..farm.request(march(1), ["Pond 7"]), note: "Pond 2 next time" }
+    _ = joined("ann").send(Server.visits.request(noted))
+    _ = farm.book(joined("bo"), march(4), ["Pond 17"])
+    cy = joined("cy")
+    cy.send(canceling(farm.book(cy, march(5), ["Pond 7"]), march(5)))
+    tab = each(copy farm.keeper, invited("hana", :hand).0).open_tab("/visits")
+    expect look_up(tab, "Pond 7") == ["ann"] and look_up(tab, "Pond 17") == ["bo"]
+    expect look_up(tab, "Pond 1").is_empty() and look_up(tab, "Pond 2").is_empty()
   })
 }
 
