@@ -386,12 +386,22 @@ fn compare(scene: Scene, model: Model) {
     }
   }
 
+  for pond in model.ranking { compare_visits_at(scene.farm, model, pond) }
   for pond, since in model.since {
     report = scene.farm.report(pond_names[pond])
     expect report.terms.since == date(since)
     compare_boots(report, model, pond)
     compare_standings(report, model, pond)
   }
+}
+
+// A pond's visits had it on some route on their own day, or are later and have it now.
+fn compare_visits_at(farm: Farm, model: Model, pond: Int) {
+  expected = model.visits.filter(
+    it => it.walked().has(pond) or (it.day > model.today and it.route.has(pond))
+  )
+  rows = farm.visits_at(pond_names[pond])
+  expect rows.map(it => it.id).sorted() == expected.map(it => it.id).sorted()
 }
 
 fn compare_standings(report: Report, model: Model, source: Int) {

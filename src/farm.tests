@@ -8,6 +8,7 @@ import ./passes
 import ./pond_tests { Finding, NewTest, Removal }
 import ./ponds { Details, pond_named }
 import ./quarantines { Terms }
+import ./schedule { ListedVisit }
 import ./state { PondName }
 import ./traces { Report }
 import ./visits { Booking, Request }
@@ -111,6 +112,11 @@ pub fn canceling(id: Str, day: Date) -> ExportCall<()> {
 
 pub fn Farm.route(self, visit_id: Str) -> List<Text> {
   @keeper.send(Server.passes.one(visit_id)).route.map(stop => stop.name)
+}
+
+// The rows that Visits has for a pond.
+pub fn Farm.visits_at(self, name: Str) -> List<ListedVisit> {
+  @keeper.send(Server.schedule.all()).filter(it => it.route.contains(name))
 }
 
 pub fn january(day: Int) -> Date { Date.of(2027, 1, day) else panic("January has no such day") }
