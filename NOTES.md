@@ -35,6 +35,7 @@ A pond is *restricted* on a day if, on or before that day, a quarantine that's i
 - Only the keeper sets or lifts a quarantine.
 - Only the keeper puts a quarantine back, and that changes no other quarantine and opens no pond.
 - Clearing a quarantine and putting it straight back leaves the same ponds closed, on the same days, as before.
+- Choosing a pond in Visits misses no dealer whom a list of boots has at that pond.
 - Nothing that dealers have booked stops her setting one, however often today's routes have changed.
 
 ### Tests and releases
@@ -87,4 +88,5 @@ A pond is *restricted* on a day if, on or before that day, a quarantine that's i
 - A dealer can change or cancel a visit until the day before. On the day, only the keeper can cancel it. Canceling before the day frees it for a new request.
 - A quarantine's screen lists the dealers whose route had a traced pond on a day when it was exposed. Every route that a visit had on its own day counts, even if it was then trimmed or canceled. It also names the ponds that they may have gone on to, by any of those routes.
 - That screen also lists the fish that left a traced pond in the 14 days before it was exposed, or exposed again, for a pond that isn't traced.
+- Choosing a pond in Visits lists exactly the visits that had it on any route on their own day, even if they were then trimmed or canceled, and the later ones whose route has it now. A row names the ponds that it lost on its day. The search box only matches the words in a row.
 - When the farm changes a route or cancels a visit, its dealer is mailed a link to the pass. The mail goes two minutes after the last such change, and names no pond. Its subject gives the visit's day at the time of sending. A change that leaves a route as it was sends none.

@@ -402,6 +402,12 @@ fn compare_visits_at(farm: Farm, model: Model, pond: Int) {
   )
   rows = farm.visits_at(pond_names[pond])
   expect rows.map(it => it.id).sorted() == expected.map(it => it.id).sorted()
+  for visit in expected {
+    lost = model.ranking.filter(it => visit.walked().has(it) and not visit.route.has(it))
+    row = rows.first_where(it => it.id == visit.id) else never
+    expect row.lost.replace(",", "").words().list().map(it => Text(it)).sorted()
+      == sorted_names(lost)
+  }
 }
 
 fn compare_standings(report: Report, model: Model, source: Int) {

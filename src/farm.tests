@@ -116,7 +116,7 @@ pub fn Farm.route(self, visit_id: Str) -> List<Text> {
 
 // The rows that Visits has for a pond.
 pub fn Farm.visits_at(self, name: Str) -> List<ListedVisit> {
-  @keeper.send(Server.schedule.all()).filter(it => it.route.contains(name))
+  @keeper.send(Server.schedule.all(@id(name)))
 }
 
 pub fn january(day: Int) -> Date { Date.of(2027, 1, day) else panic("January has no such day") }

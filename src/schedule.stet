@@ -2,16 +2,20 @@
 import fields
 import time { Date }
 import server/backend { Now, Staff, User }
+import ./access
 import ./calendar
 import ./capacity
 import ./closures
 import ./passes
 import ./passes { Pass }
+import ./ponds
 import ./quarantines
 import ./quarantines { InForce }
 import ./releases
 import ./releases { Prospects }
-import ./state { State }
+import ./right_routes { inside }
+import ./routing { Grounds }
+import ./state { State, Visit }
 
 const most_later_visits = 6
 
@@ -52,29 +56,81 @@ export query overview(staff: Staff, now: Now, db: State) -> Overview {
 
 pub type Standing = booked | trimmed | over | canceled
 
+// `lost` names the ponds that left its route on its own day.
 pub data ListedVisit {
   id: Text,
   day: Date,
   dealer: Text,
   standing: Standing,
   route: Text,
+  lost: Text,
   note: Text,
 }
 
 pub ListedVisit is fields.Fields
 
-export query all(staff: Staff, now: Now, db: State) -> List<ListedVisit> {
+// Given a pond, this has just the visits that had it on their own day, or are later and have it
+// now.
+export query all(staff: Staff, now: Now, db: State, pond_id: Text? = none) -> List<ListedVisit> {
+  // Nobody who may have stood at the pond is missed.
+  claim if succeeds and pond_id is some(pond) {
+    every id: Text {
+      if had_on_its_day(db, id, pond, calendar.today(now)) {
+        any row in result { row.id == id }
+      }
+    }
+  }
+
+  if pond_id is some(id) { _ = ponds.find(db, id) }
   (user, grounds) = (User.of_staff(staff), closures.grounds(db))
-  db.visits.all().keys().map(id => listed(passes.shown(db, grounds, user, now, id)))
+  db.visits.all().keys().filter_map(id => row_for(db, grounds, user, now, id, pond_id))
 }
 
-fn listed(pass: Pass) -> ListedVisit {
+fn row_for(
+  db: State,
+  grounds: Grounds,
+  user: User,
+  now: Moment,
+  id: Str,
+  pond_id: Text?,
+) -> ListedVisit? {
+  proved require closures.are_grounds_of(grounds, db)
+  claim if succeeds
+      and pond_id is some(pond)
+      and had_on_its_day(db, id, pond, calendar.today(now)) {
+    result?.id == id
+  }
+
+  pass = passes.shown(db, grounds, user, now, id)
+  (_, visit) = access.visit(db, user, id)
+  kept = Set.of(pass.route.map(it => it.id))
+  lost = days_ponds(visit, calendar.today(now)).filter(pond => not kept.has(pond))
+  if pond_id is some(pond) and not kept.has(pond) and not lost.has(pond) { return none }
+  listed(pass, db.pond_names(lost))
+}
+
+spec fn had_on_its_day(db: State, id: Str, pond: Str, today: Date) -> Bool {
+  visit = inside(db.visits.row(id)) else return false
+  (visit.day <= today and visit.route.has(pond))
+    or any stop in visit.trail.stops { stop.pond == pond }
+}
+
+// The ponds on every route that a visit has had on its own day.
+fn days_ponds(visit: Visit, today: Date) -> List<Text> {
+  earlier = visit.trail.stops.map(it => it.pond)
+  if visit.day > today { return earlier }
+  known = Set.of(earlier)
+  earlier + visit.route.filter(pond => not known.has(pond))
+}
+
+fn listed(pass: Pass, lost: [Text]) -> ListedVisit {
   ListedVisit {
     id: pass.id,
     day: pass.day,
     dealer: pass.dealer,
     standing: standing(pass.status is :booked, pass.is_past, pass.left_out.is_empty()),
     route: pass.route.map(stop => stop.name).join(" → "),
+    lost: lost.join(", "),
     note: pass.note,
   }
 }

@@ -1,5 +1,5 @@
 import test_tabs { BrowserTab, css }
-import server/scenarios { TestClient, wait }
+import server/scenarios { TestClient, move_clock, wait }
 import ./account { joined, signed_in }
 import ./farm { Farm, canceling, february, january, open_farm, pond_names }
 import ./main { play }
@@ -110,8 +110,7 @@ test "the table has every visit, the latest first, and leads to its pass" {
 
 // Returns the dealers who are listed for a pond.
 fn look_up(tab: BrowserTab, pond: Str) -> List<Text> {
-  tab.type(css("input[type=search]"), pond)
-  wait(1s)
+  tab.type("Pond", pond)
   tab.texts(css("tbody td:nth-child(2)")).sorted()
 }
 
@@ -150,6 +149,38 @@ test "a pond's visits don't include those that only have its name in a note or a
     tab = each(copy farm.keeper, invited("hana", :hand).0).open_tab("/visits")
     expect look_up(tab, "Pond 7") == ["ann"] and look_up(tab, "Pond 17") == ["bo"]
     expect look_up(tab, "Pond 1").is_empty() and look_up(tab, "Pond 2").is_empty()
+    expect tab.is_visible("No visit has had this pond on its day, and none is to come.")
+    expect look_up(tab, "Any pond") == ["ann", "bo", "cy"]
+  })
+}
+
+test "a pond that has left the tour can still be looked up, and the choice outlasts a reload" {
+  play(() => {
+    farm = open_farm()
+    _ = farm.book(joined("ann"), march(1), ["Cedar", "Mill"])
+    _ = farm.book(joined("bo"), march(2), ["Cedar", "Mill"])
+    farm.set_on_tour("Cedar", false)
+    tab = farm.keeper.open_tab("/visits")
+    expect look_up(tab, "Cedar") == ["ann"]
+    tab.reload()
+    expect tab.texts(css("tbody td:nth-child(2)")) == ["ann"]
+    expect farm.keeper.send(Server.schedule.all("nowhere")) fails e and e.kind is :not_found
+  })
+}
+
+test "after the clock is set back, a pond's visits still have everyone in its list of boots" {
+  play(() => {
+    farm = open_farm()
+    for day in [1, 2] {
+      _ = farm.book(joined("dealer{day}"), march(day), ["Spring", "Mill"])
+    }
+
+    move_clock(72h)
+    farm.quarantine("Spring", february(25))
+    move_clock(-72h)
+    expect farm.report("Spring").reach.visitors.map(it => it.dealer) == ["dealer1"]
+    expect farm.visits_at("Spring").map(it => "{it.dealer}: {it.route}, lost {it.lost}")
+      == ["dealer1: Mill, lost Spring"]
   })
 }
 
