@@ -253,3 +253,28 @@ test "the chart shows no end to an exposure if uncovered fish had come by then" 
     }
   })
 }
+
+test "a pond's own quarantine doesn't close it on any screen until it begins" {
+  play(() => {
+    farm = farm_with_outbreak()
+    farm.sample("Cedar", february(22), :clean)
+    farm.quarantine("Cedar", march(10))
+    tab = farm.keeper.open_tab("/quarantines/{farm.id("Spring")}")
+    expect tab.texts(css(".also")) == ["Its own quarantine begins on Mar 10"]
+    ponds_tab = farm.keeper.open_tab("/ponds")
+    expect ponds_tab.texts(css(".pond-status"))[1] == "Traced from Spring"
+    expect ponds_tab.is_visible("Own quarantine from Mar 10")
+
+    tab.click("Release Cedar")
+    expect tab.texts(css(".release .badge"))[0] == "Released"
+    expect tab.texts(css(".also")) == ["Closes on Mar 10, when its own quarantine begins"]
+    expect farm.route(farm.book(joined("ann"), march(1), ["Cedar", "Mill"])) == ["Cedar", "Mill"]
+
+    wait(8 * 24h)
+    tab.reload()
+    expect tab.texts(css(".also")) == ["Closes on Mar 10, when its own quarantine begins"]
+    wait(24h)
+    tab.reload()
+    expect tab.texts(css(".also")) == ["Still closed by Cedar"]
+  })
+}
