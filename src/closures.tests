@@ -392,6 +392,7 @@ fn compare(scene: Scene, model: Model) {
     expect report.terms.since == date(since)
     compare_boots(report, model, pond)
     compare_standings(report, model, pond)
+    compare_other_closures(report, model, pond)
   }
 }
 
@@ -422,6 +423,16 @@ fn compare_standings(report: Report, model: Model, source: Int) {
   left = model.sick_on(model.today, model.since.keys().filter(it => it != source))
   not_ready = traced.filter(it => not left.has(it) and model.standing(source, it) is :waiting(_))
   expect report.clearing.not_ready == names(not_ready)
+}
+
+// A pond is said to be closed by just the other quarantines that close it today.
+fn compare_other_closures(report: Report, model: Model, source: Int) {
+  for contact in report.reach.contacts {
+    pond = pond_names.find(contact.name) else never
+    others = model.since.keys().filter(it => it != source)
+    closing = others.filter(it => model.sick_on(model.today, [it]).has(pond))
+    expect contact.also_from.sorted() == sorted_names(closing)
+  }
 }
 
 // A quarantine lists the dealers who may have stood at a pond that it had reached, and every other
@@ -559,4 +570,12 @@ test "a day's ranking changes, and the boots are where the model says" with scen
     :midnight,
     :quarantined(1, 1),
   ])
+}
+
+test "a traced pond's own quarantine begins, and it's closed by what the model says"
+    with scenarios {
+  set_time_limit(2m)
+  play_history(
+    outbreak + [:quarantined_ahead(1, 2), :quarantined_ahead(3, 1), :midnight, :midnight]
+  )
 }

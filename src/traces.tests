@@ -278,3 +278,36 @@ test "a pond's own quarantine doesn't close it on any screen until it begins" {
     expect tab.texts(css(".also")) == ["Still closed by Cedar"]
   })
 }
+
+// Cedar has a quarantine of its own, which begins on the day that's chosen.
+test "every screen says that a quarantine closes its pond if it has begun, and else gives its day" {
+  set_time_limit(3m)
+  play(() => {
+    farm = farm_with_outbreak()
+    (since, standing) = (each(february(28), march(1), march(2)), each("traced", "released", "open"))
+    if standing == "released" { release_cedar(farm) }
+    if standing == "open" { farm.clear("Spring") }
+    farm.quarantine("Cedar", since)
+    has_begun = since <= march(1)
+
+    tab = invited("hana", :hand).0.open_tab("/ponds")
+    row = tab.texts(css(".pond-row"))[1]
+    expect row.contains("Quarantined") == has_begun and row.contains("Mar 2") != has_begun
+    expect row.contains("Traced from Spring") == (standing == "traced" and not has_begun)
+
+    if standing != "open" {
+      tab.visit("/quarantines/{farm.id("Spring")}")
+      words = tab.texts(css(".also")).join(" ")
+      expect words.contains("closed by Cedar") == has_begun and words.contains("Mar 2") != has_begun
+    }
+
+    tab.visit("/")
+    section = tab.texts(css("section")).first_where(it => it.contains("Cedar From")) else never
+    expect section.starts_with("In quarantine") == has_begun
+      and section.contains("Mar 2") != has_begun
+
+    office = farm.keeper.open_tab("/quarantines/{farm.id("Cedar")}")
+    office.click("Clear this pond")
+    expect office.screen().contains("This quarantine doesn't begin until Mar 2, 2027.") != has_begun
+  })
+}
