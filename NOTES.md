@@ -62,6 +62,7 @@ A pond is *restricted* on a day if, on or before that day, a quarantine that's i
 - A pond is never deleted, since moves and visits refer to it. The keeper takes it off the tour instead, which closes it to dealers, and its fish are still traced.
 - A move can be recorded up to 180 days late, but not before its day. One that's dated earlier is refused beside the date, with a request to check the month and year. Older moves that are saved already stay, and are still traced.
 - A pond has one quarantine at a time. It can begin on any past day, or up to 21 days ahead, and the pond stays open until then.
+- No screen says that a quarantine closes a pond before it begins. Each gives that day instead. Until then, Ponds shows the pond as traced, if it is, and Today lists the quarantine as one to come. A pass says what's closed on its own day.
 - A traced pond reopens when every quarantine that reaches it has been cleared or has released it. To keep it closed for longer, the keeper gives it a quarantine of its own.
 - A test has a pond, the sample's day, a clean or sick result, and an optional note. The day has the same limits as a move's. A clean result opens nothing by itself.
 - Tests are listed with the latest sample first. On one day a sick sample outranks a clean one, and otherwise the one that was recorded last comes first.

@@ -432,6 +432,8 @@ fn compare_other_closures(report: Report, model: Model, source: Int) {
     others = model.since.keys().filter(it => it != source)
     closing = others.filter(it => model.sick_on(model.today, [it]).has(pond))
     expect contact.also_from.sorted() == sorted_names(closing)
+    begins_later = others.has(pond) and model.since[pond] > model.today
+    expect contact.own_begins == if begins_later { some(date(model.since[pond])) } else { none }
   }
 }
 

@@ -11,16 +11,17 @@ import ./closures
 import ./replanning { replan }
 import ./restrictions { closed_from, combined }
 import ./state { Note, Pond, PondName, State }
-import ./tracing { keeps_closed }
+import ./tracing { is_exposed }
 
 pub data Details { name: PondName, variety: Variety, about: Note, is_on_tour: Bool }
 
-// `traced_from` names the other ponds whose quarantines keep this one closed.
+// `own_since` is the first day of its own quarantine, which may be still to come. `traced_from`
+// names the other ponds whose quarantines close it today.
 pub data RankedPond {
   key id: Text,
   details: Details,
   closed_from: Date?,
-  is_quarantined: Bool,
+  own_since: Date?,
   traced_from: List<Text>,
 }
 
@@ -43,9 +44,9 @@ pub fn ranked(db: State, today: Date) -> List<RankedPond> {
     id,
     details: Details(db.pond(id)),
     closed_from: closed_from(restrictions, id, today),
-    is_quarantined: db.quarantines.has(id),
+    own_since: db.quarantines.get(id)?.since,
     traced_from: db.pond_names(
-      sources.filter(it => it.pond != id and keeps_closed(it.traced, id, today)).map(it => it.pond)
+      sources.filter(it => it.pond != id and is_exposed(it.traced, id, today)).map(it => it.pond)
     ),
   })
 }

@@ -14,17 +14,19 @@ import ./releases
 import ./releases { Standing }
 import ./restrictions { Source }
 import ./state { State }
-import ./tracing { Exposure, Move, Origin, keeps_closed }
+import ./tracing { Exposure, Move, Origin, is_exposed }
 
 // A pond that a quarantine reaches. Its exposures don't overlap, and have ponds' names in place of
-// their ids. `also_from` names the other quarantines that keep it closed. The quarantined pond has
-// no `standing`.
+// their ids. `also_from` names the other quarantines that close it today, and `own_begins` is the
+// first day of one of its own that's still to come. The quarantined pond has neither that nor a
+// `standing`.
 pub data Contact {
   key pond_id: Text,
   name: Text,
   variety: Variety,
   exposures: List<Exposure>,
   also_from: List<Text>,
+  own_begins: Date?,
   standing: Standing?,
 }
 
@@ -76,8 +78,9 @@ fn contacts(db: State, source: Source, today: Date) -> List<Contact> {
       .map(it => Exposure { ..it, via: it.via.map(move => by_names(db, move)) }),
     standing: standings.get(id),
     also_from: db.pond_names(
-      others.filter(it => keeps_closed(it.traced, id, today)).map(it => it.pond)
+      others.filter(it => is_exposed(it.traced, id, today)).map(it => it.pond)
     ),
+    own_begins: others.first_where(it => it.pond == id and it.since > today)?.since,
   })
 
   found.sorted_by(contact => (contact.exposures[0].period.from, contact.exposures[0].via.size))

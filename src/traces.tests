@@ -270,12 +270,15 @@ test "a pond's own quarantine doesn't close it on any screen until it begins" {
     expect tab.texts(css(".also")) == ["Closes on Mar 10, when its own quarantine begins"]
     expect farm.route(farm.book(joined("ann"), march(1), ["Cedar", "Mill"])) == ["Cedar", "Mill"]
 
+    // The simulator takes a week of any open tab's polling for a loop.
+    tab.close()
+    ponds_tab.close()
     wait(8 * 24h)
-    tab.reload()
-    expect tab.texts(css(".also")) == ["Closes on Mar 10, when its own quarantine begins"]
+    later_tab = farm.keeper.open_tab("/quarantines/{farm.id("Spring")}")
+    expect later_tab.texts(css(".also")) == ["Closes on Mar 10, when its own quarantine begins"]
     wait(24h)
-    tab.reload()
-    expect tab.texts(css(".also")) == ["Still closed by Cedar"]
+    later_tab.reload()
+    expect later_tab.texts(css(".also")) == ["Still closed by Cedar"]
   })
 }
 

@@ -1,5 +1,6 @@
 // The staff's first screen: who's coming, and what's closed.
 import locale
+import time { Date }
 import ../../src/account { Me }
 import ../../src/releases { Prospect }
 import ../../src/schedule { Overview }
@@ -16,7 +17,7 @@ pub view FarmHome(me: Me) {
   match @loaded {
     none => <div class="skeleton" style.height="12rem"></div>
     some(overview) if overview.pond_count == 0 => <FirstSteps/>
-    some(overview) => <Sections overview={overview}/>
+    some(overview) => <Sections overview={overview} today={me.today}/>
   }
 }
 
@@ -27,15 +28,21 @@ view FirstSteps() {
   </div>
 }
 
-view Sections(overview: Overview) {
+view Sections(overview: Overview, today: Date) {
+  live begun = overview.in_force.filter(it => it.terms.since <= today)
+  live to_begin = overview.in_force.filter(it => it.terms.since > today)
+
   <dl class="stats">
     <div><dt>"Visits today"</dt><dd>"{overview.todays.size}"</dd></div>
     <div><dt>"Visits after today"</dt><dd>"{overview.later_count}"</dd></div>
     <div><dt>"Routes trimmed"</dt><dd>"{overview.trimmed_count}"</dd></div>
     <div><dt>"Ponds open"</dt><dd>"{overview.open_count} of {overview.pond_count}"</dd></div>
   </dl>
-  if not overview.in_force.is_empty() {
-    <section><h2>"In quarantine"</h2><QuarantineCards in_force={overview.in_force}/></section>
+  if not @begun.is_empty() {
+    <section><h2>"In quarantine"</h2><QuarantineCards in_force={@begun}/></section>
+  }
+  if not @to_begin.is_empty() {
+    <section><h2>"Quarantines to come"</h2><QuarantineCards in_force={@to_begin}/></section>
   }
   if not overview.prospects.ready.is_empty() {
     <section class="ready">

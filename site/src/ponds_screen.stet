@@ -92,6 +92,11 @@ view PondRow(pond: RankedPond, today: Date, children: view()) {
         </small>
       </div>
       <span class="pond-status"><PondStatus pond={pond} today={today}/></span>
+      if not pond.traced_from.is_empty() and pond.own_since is some(day) and day > today {
+        <a class="badge" href="/quarantines/{pond.id}">
+          "Own quarantine from {locale.date(day, :month_and_day)}"
+        </a>
+      }
     </div>
     children()
   </div>
@@ -100,7 +105,7 @@ view PondRow(pond: RankedPond, today: Date, children: view()) {
 view PondStatus(pond: RankedPond, today: Date) {
   if pond.closed_from is some(day) and day > today {
     <span class="badge warning">"Closes {locale.date(day, :month_and_day)}"</span>
-  } else if pond.is_quarantined {
+  } else if pond.own_since is some(day) and day <= today {
     <a class="badge danger" href="/quarantines/{pond.id}">"Quarantined"</a>
   } else if not pond.traced_from.is_empty() {
     <span class="badge warning">"Traced from {locale.list(pond.traced_from)}"</span>

@@ -3,6 +3,7 @@ import calls
 import editing { Draft }
 import locale
 import router
+import time { Date }
 import widgets/dialog
 import widgets/toasts
 import ../../src/account
@@ -29,7 +30,12 @@ view QuarantineScreen(pond_id: Text) at "/quarantines/{pond_id}" in Shell {
     </hgroup>
     if @me.may.has(:quarantine) {
       <button on.click={@form_sick_count = @sick_count}>"Change"</button>
-      <ClearButton name={@report.name} clearing={@report.clearing}/>
+      <ClearButton
+        name={@report.name}
+        clearing={@report.clearing}
+        since={@report.terms.since}
+        today={@me.today}
+      />
     }
   </header>
   <ReachSections reach={@report.reach}>
@@ -82,13 +88,17 @@ fn release(source_id: Text, pond_id: Text, name: Text) {
   toasts.show(message, kind: :success)
 }
 
-view ClearButton(name: Str, clearing: Clearing) {
+view ClearButton(name: Str, clearing: Clearing, since: Date, today: Date) {
   live decision = calls.deciding_on(clearing)
 
   action clear() {
     skip if running
 
-    if await dialog.confirm("Clear {name}?", detail: outcome(clearing), accept: "Clear it") {
+    if await dialog.confirm(
+      "Clear {name}?",
+      detail: outcome(clearing, since, today),
+      accept: "Clear it",
+    ) {
       await Server.quarantines.clear(@decision.seen)
       toasts.show("{name} is cleared.", kind: :success)
       router.replace("/quarantines")
@@ -98,8 +108,12 @@ view ClearButton(name: Str, clearing: Clearing) {
   <button class="primary" on.click={clear()}>"Clear this pond"</button>
 }
 
-fn outcome(clearing: Clearing) -> Text {
+fn outcome(clearing: Clearing, since: Date, today: Date) -> Text {
   var sentences = List<Text>()
+  if since > today {
+    sentences.push("This quarantine doesn't begin until {locale.date(since)}.")
+  }
+
   if not clearing.freed.is_empty() {
     sentences.push("This lifts the restriction on {locale.list(clearing.freed)}.")
   }

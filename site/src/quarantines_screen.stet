@@ -34,7 +34,7 @@ view QuarantinesScreen() at "/quarantines" in Shell {
   <header>
     <hgroup>
       <h1>"Quarantines"</h1>
-      <p>"Each closes its pond, and every pond that its fish went on to."</p>
+      <p>"From its first day, each closes its pond, and every pond that its fish went on to."</p>
     </hgroup>
     if @me.may.has(:quarantine) { <QuarantineLink/> }
   </header>

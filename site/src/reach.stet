@@ -1,5 +1,6 @@
 // How far a quarantine reaches, whether it's in force or only being considered.
 import locale
+import time { Date }
 import ../../src/boots { Visitor }
 import ../../src/traces { Contact, Reach }
 import ../../src/tracing { Exposure, Move }
@@ -49,9 +50,21 @@ view ContactRow(contact: Contact, children: view()) {
           " closed by {locale.list(contact.also_from)}"
         </span>
       }
+      if contact.own_begins is some(day) {
+        <span class="also warning">{own_quarantine(contact, day)}</span>
+      }
       children()
     </div>
   </li>
+}
+
+fn own_quarantine(contact: Contact, begins: Date) -> Text {
+  day = locale.date(begins, :month_and_day)
+  if contact.standing is some(:released) and contact.also_from.is_empty() {
+    "Closes on {day}, when its own quarantine begins"
+  } else {
+    "Its own quarantine begins on {day}"
+  }
 }
 
 fn journey(exposure: Exposure) -> Text {

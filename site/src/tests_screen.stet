@@ -145,7 +145,7 @@ view QuarantineWarning(pond: RankedPond, day: Date) {
   since = @first_day else return
 
   <p class="alert warning" role="status">
-    if pond.is_quarantined {
+    if pond.own_since is not none {
       "{pond.details.name}'s quarantine will run from {locale.date(since)}, and keep its reason."
     } else {
       "This quarantines {pond.details.name} from {locale.date(since)}, with the note as its reason."
