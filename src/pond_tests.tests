@@ -5,6 +5,7 @@ import ./account { joined }
 import ./farm { Farm, february, january, open_farm, pond_names }
 import ./main { play }
 import ./people { invited }
+import ./quarantines { farm_cleared_too_soon }
 import ./releases { release_cedar }
 import ./tracing { march }
 import ./visit_mail { mail_count }
@@ -214,6 +215,49 @@ test "a test isn't removed by a farm hand, or if more would close than was shown
     expect farm.keeper.send(Server.pond_tests.remove(Seen.of(shown))) fails e
       and e.code == "changed_elsewhere"
     expect farm.closed() == ["Spring", "Lantern"]
+  })
+}
+
+fn ask_to_remove_cedars(farm: Farm) -> BrowserTab {
+  tab = farm.keeper.open_tab("/tests")
+  tab.click("Remove Cedar's clean test of Feb 22, 2027")
+  tab
+}
+
+test "before a test is removed, the keeper is told of its release from a cleared quarantine" {
+  play(() => {
+    (farm, id) = farm_cleared_too_soon()
+    tab = ask_to_remove_cedars(farm)
+    expect tab.is_visible(
+      "This undoes its release from Spring's cleared quarantine. No pond would close now."
+    )
+    agrees = each(true, false)
+    tab.click(if agrees { "Remove it" } else { "Cancel" })
+    expect farm.put_back(id)
+      == if agrees { ["Spring", "Cedar", "Lantern"] } else { ["Spring", "Lantern"] }
+  })
+}
+
+test "a test isn't removed if its quarantine has been put back since the question" {
+  play(() => {
+    (farm, id) = farm_cleared_too_soon()
+    tab = ask_to_remove_cedars(farm)
+    _ = farm.put_back(id)
+    tab.click("Remove it")
+    expect tab.screen().contains("this has changed since you saw it")
+    expect tab.count(css("tbody tr")) == 1 and farm.closed() == ["Spring", "Lantern"]
+  })
+}
+
+test "a test isn't removed if a release has come to rest on it, and been cleared, since the question" {
+  play(() => {
+    farm = farm_with_outbreak()
+    farm.sample("Cedar", february(22), :clean)
+    tab = ask_to_remove_cedars(farm)
+    _ = farm.release("Cedar")
+    farm.clear("Spring")
+    tab.click("Remove it")
+    expect farm.put_back(farm.cleared()[0]) == ["Spring", "Lantern"]
   })
 }
 
