@@ -182,6 +182,11 @@ fn Model.may_change(self, person: Person, visit: ModelVisit) -> Bool {
   visit.is_booked and person == visit.dealer and visit.day > @today
 }
 
+fn Model.may_put_back(self, cleared: ModelCleared) -> Bool {
+  not @since.has(cleared.pond)
+    and @cleared.first_where(it => it.pond == cleared.pond)?.id == cleared.id
+}
+
 // `clients` is in the order of Person's cases.
 data Scene { farm: Farm, clients: List<TestClient> }
 
@@ -302,10 +307,17 @@ fn apply_in_lab(scene: Scene, edit model: Model, event: LabEvent) {
     :test_removed(pick) => if not model.tests.is_empty() {
       were_closed = model.closed()
       removed = model.tests.remove(pick % model.tests.size)
+      in_force = model.releases.filter(it => it.1.id == removed.id).map(it => it.0)
+      to_put_back = model.cleared.filter(it => {
+        model.may_put_back(it) and it.samples.any(sample => sample.id == removed.id)
+      })
+
+      losing = in_force + to_put_back.map(it => it.pond)
       model.releases.retain(it => it.1.id != removed.id)
       for edit cleared in model.cleared { cleared.samples.retain(it => it.id != removed.id) }
       shown = scene.farm.keeper.send(Server.pond_tests.removal(removed.id))
       expect shown.closed == names(model.closed().filter(it => not were_closed.has(it)))
+      expect shown.undone.sorted() == sorted_names(losing)
       scene.farm.keeper.send(Server.pond_tests.remove(Seen.of(shown)))
     }
     :moved_weeks_ago(from, to, days_ago) => record(scene, edit model, from, to, days_ago)
@@ -359,7 +371,7 @@ fn quarantine(farm: Farm, edit model: Model, pond: Int, since: Int) {
 fn put_back(farm: Farm, edit model: Model, pick: Int) {
   at = pick % model.cleared.size
   ModelCleared { id, pond, since, samples } = copy model.cleared[at]
-  is_valid = not model.since.has(pond) and not model.cleared[..at].any(it => it.pond == pond)
+  is_valid = model.may_put_back(model.cleared[at])
   var shown = List<Text>(), closed = List<Text>()
   asking = Server.quarantines.putting_back(id)
   expect accepts(() => { shown = farm.keeper.send(asking).closed }) == is_valid
@@ -580,4 +592,19 @@ test "a traced pond's own quarantine begins, and it's closed by what the model s
   play_history(
     outbreak + [:quarantined_ahead(1, 2), :quarantined_ahead(3, 1), :midnight, :midnight]
   )
+}
+
+// Cedar's test releases it from Spring's quarantine and from Valley's.
+test "removing a test names the quarantines that the model says, whatever became of them"
+    with scenarios {
+  set_time_limit(3m)
+  fate: List<Event> = each(
+    [],
+    [:cleared(0)],
+    [:cleared(0), :cleared(0)],
+    [:cleared(0), :put_back(0)],
+    [:cleared(0), :quarantined(0, 0)],
+    [:cleared(0), :quarantined(0, 0), :cleared(1)],
+  )
+  play_history(outbreak + [:lab(:released(1, 1))] + fate + [:lab(:test_removed(0))])
 }
