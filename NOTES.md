@@ -1,8 +1,5 @@
 # Notes
 
-## Open question
-- Should a quarantine that's put back have a release whose test was removed while it was cleared? The ticket says "all its releases", but a release always rests on a saved test. So that one stays undone, and the keeper is told before she agrees.
-
 ## Rules that must always hold
 A pond is *restricted* on a day if, on or before that day, a quarantine that's in force began there or reached it. One is in force until it's cleared, and again once it's put back. The one exception is exposed fish that a release covers. From the day of its sample, they don't restrict that pond, and aren't traced out of it.
 
@@ -71,11 +68,11 @@ A pond is *restricted* on a day if, on or before that day, a quarantine that's i
 - The keeper can release a pond that a quarantine is keeping closed, other than its own. Its latest sample must be clean, and taken at least 21 days after that quarantine's exposed fish last arrived there. Otherwise she's told why not. That goes by what's saved as she asks, so even the pond's own fish count if they have come back from a pond that they exposed.
 - A release rests on that latest sample, and belongs to one quarantine, though one test can serve several. It survives a change of the quarantine's first day, a later release and a later sick result, and ends when the quarantine is cleared, unless that's put back. A quarantine that's set afresh has none.
 - Fish that left a released pond before the sample's day stay traced, and earlier boots stay listed.
-- Before she removes a test, the keeper is shown which ponds would close. If that has changed by the time she agrees, nothing is removed.
+- Before she removes a test, the keeper is shown which ponds would close, and which quarantines would lose a release. Those include each cleared one that she could still put back, which is said to be cleared. If any of that has changed by the time she agrees, nothing is removed.
 - For each traced pond, a quarantine's screen says that it's released, that it's ready to release, or from which day a sample would count. That day is after the pond's last sick sample. The chart shows where an exposure ended and another began, and draws those that overlap as one. A released pond isn't listed anywhere as closed by that quarantine.
 - The Today screen lists the traced ponds that are ready to release, and the other traced, closed ones where a sample taken today would count. It names the quarantines, so a pond that two keep closed can be on both lists.
 - Before she clears a quarantine, the keeper is told which traced ponds would reopen without being ready to release. She can still go ahead.
-- The keeper can put back the quarantine that a pond had last, while the pond has none. Every cleared one has the button, and the others are refused with the reason. It leaves the list of cleared ones, and has the first day, the reason and the releases that it had when it was cleared. Its fish and the dealers' boots are traced as if it had never been cleared.
+- The keeper can put back the quarantine that a pond had last, while the pond has none. Every cleared one has the button, and the others are refused with the reason. It leaves the list of cleared ones, and has the first day, the reason and the releases that it had when it was cleared. A release whose test has been removed stays undone, and she's told so before she agrees. Its fish and the dealers' boots are traced as if it had never been cleared.
 - Before she puts one back, she's shown which ponds would close today, leaving out those that are restricted already. When she agrees, it goes by what's saved then, and she's told which ponds it closed.
 - A question about clearing a quarantine can't clear it once it has been put back. A screen that hears of the clearing withdraws the question, and on any other, agreeing is refused.
 - Once a quarantine has been put back, an older screen can't put it back again, even if it has been cleared again since.

@@ -312,12 +312,12 @@ fn apply_in_lab(scene: Scene, edit model: Model, event: LabEvent) {
         model.may_put_back(it) and it.samples.any(sample => sample.id == removed.id)
       })
 
-      losing = in_force + to_put_back.map(it => it.pond)
       model.releases.retain(it => it.1.id != removed.id)
       for edit cleared in model.cleared { cleared.samples.retain(it => it.id != removed.id) }
       shown = scene.farm.keeper.send(Server.pond_tests.removal(removed.id))
       expect shown.closed == names(model.closed().filter(it => not were_closed.has(it)))
-      expect shown.undone.sorted() == sorted_names(losing)
+      expect shown.undone.sorted() == sorted_names(in_force)
+      expect shown.undone_cleared.sorted() == sorted_names(to_put_back.map(it => it.pond))
       scene.farm.keeper.send(Server.pond_tests.remove(Seen.of(shown)))
     }
     :moved_weeks_ago(from, to, days_ago) => record(scene, edit model, from, to, days_ago)

@@ -151,8 +151,9 @@ export mutation record(staff: Staff, edit db: State, edit tx: Tx, entry: NewTest
   since
 }
 
-// By ponds' names, `undone` has the quarantines that lose a release, and `closed` what then closes.
-pub data Removal { id: Text, undone: List<Text>, closed: List<Text> }
+// By ponds' names, `undone` has the quarantines in force that lose a release, `undone_cleared`
+// those that would be put back without it, and `closed` what closes now.
+pub data Removal { id: Text, undone: List<Text>, undone_cleared: List<Text>, closed: List<Text> }
 
 export query removal(staff: Staff, now: Now, db: State, id: Text) -> Removal {
   access.permit(staff.role, :keep_tests)
@@ -168,6 +169,7 @@ fn removal_of(db: State, id: Str, today: Date) -> Removal {
   Removal {
     id,
     undone: db.pond_names(db.released_by(id)),
+    undone_cleared: db.pond_names(quarantines.restorable_with(db, id)),
     closed: closed_only_by(closures.restrictions(without), closures.restrictions(db), db, today),
   }
 }

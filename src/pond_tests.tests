@@ -238,6 +238,20 @@ test "before a test is removed, the keeper is told of its release from a cleared
   })
 }
 
+test "the question names a quarantine that's in force beside one that's cleared" {
+  play(() => {
+    farm = farm_with_outbreak()
+    farm.quarantine("Mill", january(25))
+    farm.move("Mill", "Cedar", january(28))
+    release_cedar(farm)
+    _ = farm.release("Cedar", from: "Mill")
+    farm.clear("Spring")
+    expect ask_to_remove_cedars(farm).is_visible(
+      "This undoes its release from Mill's quarantine and Spring's cleared quarantine. Cedar would close."
+    )
+  })
+}
+
 test "a test isn't removed if its quarantine has been put back since the question" {
   play(() => {
     (farm, id) = farm_cleared_too_soon()

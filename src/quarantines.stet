@@ -258,6 +258,22 @@ fn find_to_put_back(db: State, id: Str) -> ClearedQuarantine {
   saved
 }
 
+// The ids of the ponds whose cleared quarantines could still be put back with a release that rests
+// on this test.
+pub fn restorable_with(db: State, test_id: Str) -> List<Text> {
+  claim every id: Text {
+    if can_put_back(db, id) and db.cleared.row(id) is some(it) and it.quarantine.rests_on(test_id) {
+      result.has(it.pond_id)
+    }
+  }
+
+  db.cleared.all().to_list().filter_map(((id, it)) => {
+    if not it.quarantine.rests_on(test_id) { return none }
+    _ = find_to_put_back(db, id) catch _ { return none }
+    some(copy it.pond_id)
+  })
+}
+
 // A release doesn't come back if its test has been removed.
 fn restored(db: State, saved: ClearedQuarantine, now: Moment) -> Quarantine {
   was = saved.quarantine

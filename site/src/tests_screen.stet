@@ -84,10 +84,13 @@ view RemoveButton(row: ListedTest) {
 
 fn effect(finding: Finding, removal: Removal) -> Text {
   if finding is :sick { return "This doesn't lift or change any quarantine." }
-  if removal.undone.is_empty() { return "No release rests on it, so no pond would close." }
-  undone = locale.list(removal.undone.map(name => "{name}'s quarantine"))
+  losing = removal.undone.map(name => "{name}'s quarantine")
+    + removal.undone_cleared.map(name => "{name}'s cleared quarantine")
+  if losing.is_empty() { return "No release rests on it, so no pond would close." }
+  undoing = "This undoes its release from {locale.list(losing)}."
+  if removal.undone.is_empty() { return "{undoing} No pond would close now." }
   closed = if removal.closed.is_empty() { "No open pond" } else { locale.list(removal.closed) }
-  "This undoes its release from {undone}. {closed} would close."
+  "{undoing} {closed} would close."
 }
 
 fn announce(quarantined_from: Date?) {
