@@ -51,7 +51,7 @@ view ContactRow(contact: Contact, children: view()) {
         </span>
       }
       if contact.own_begins is some(day) {
-        <span class="also warning">{own_quarantine(contact, day)}</span>
+        <div class="also warning">{own_quarantine(contact, day)}</div>
       }
       children()
     </div>
