@@ -37,11 +37,7 @@ claim never uses members.withdraw_invitation except [people.withdraw]
 // to someone who hasn't joined.
 claim never uses members.disable except [people.set_disabled]
 
-claim never uses members.set_role except [
-  people.set_role,
-  people.Invitation.save,
-  people.withdraw_staff_invitations,
-]
+claim never uses members.set_role except [people.set_role, people.Invitation.save]
 
 fn main() {
   system.private_file_modes()  // so that this machine's other users can't read what it saves

@@ -140,9 +140,6 @@ fn withdraw_staff_invitations(staff: Staff, edit db: State, edit tx: Tx) -> List
   for member in waiting {
     name = db.names.get(member.id) else panic("everyone is invited by name")
     withdrawn.push(Invitation { name, email: member.name, role: roles.with_rank(member.role) })
-
-    // Nobody can withdraw an equal's invitation, but a keeper can demote one.
-    members.set_role(edit tx, member.id, Role.dealer.rank(), members.as_staff(staff), database)
     withdraw(staff, edit db, edit tx, member.id)
   }
 
