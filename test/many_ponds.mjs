@@ -1,6 +1,7 @@
 #!/usr/bin/env node
 // Nothing limits the number of ponds, and a dealer can ask for them all. Even with 2,000 such
 // visits, the staff still have to be able to close a pond in each of the six ways, and release one.
+// They also have to be able to look one up in Visits, and to change a quarantine's day.
 import assert from "node:assert/strict";
 import { addPonds, day, invitedDealers, keeper, longestNote } from "./large_farm.mjs";
 
@@ -30,6 +31,17 @@ const [clean] = await keeper.send("pond_tests/list");
 await keeper.send("pond_tests/remove", { seen: await keeper.send("pond_tests/removal", { id: clean.id }) });
 await sample(ponds[3], "sick");
 assert.deepEqual(await leftOut(), ["Pond 0", "Pond 1", "Pond 2", "Pond 3"]);
+
+// Only today's visits had Pond 0 on their day.
+const visitsAt = (pond_id) => keeper.send("schedule/all", { pond_id });
+const lost = (await visitsAt(ponds[0])).map((visit) => visit.lost);
+assert.deepEqual(lost, Array(50).fill("Pond 0, Pond 1, Pond 2, Pond 3"));
+assert.equal((await visitsAt(ponds[4])).length, 2000);
+
+const { terms } = await keeper.send("traces/report", { pond_id: ponds[3] });
+const later = { pond_id: ponds[3], change: { was: terms, now: { ...terms, since: day(1) } } };
+assert.match((await keeper.post("quarantines/change", { ...later, sick_count: 0 })).body.message, /sick result/);
+await keeper.send("quarantines/change", { ...later, sick_count: 1 });
 
 const { clearing } = await keeper.send("traces/report", { pond_id: ponds[0] });
 await keeper.send("quarantines/clear", { seen: clearing });
