@@ -1,5 +1,8 @@
 # Notes
 
+## Open question
+- Should a sick result for a traced pond also stop an older form or question about the quarantine that traced it? For now it doesn't, since the sick pond gets a quarantine of its own, which keeps it closed. If the keeper then lifts that one from a newer screen, the older form can reopen the pond, as it could any traced one.
+
 ## Rules that must always hold
 A pond is *restricted* on a day if, on or before that day, a quarantine that's in force began there or reached it. One is in force until it's cleared, and again once it's put back. The one exception is exposed fish that a release covers. From the day of its sample, they don't restrict that pond, and aren't traced out of it.
 

@@ -4,7 +4,7 @@ A visit planner for a koi farm in Niigata. Dealers choose a day and some ponds, 
 
     ADMIN_EMAIL=keeper@example.com ADMIN_PASSWORD=a-long-password stet run --watch
 
-Open http://127.0.0.1:8081, sign in as that keeper, and add some ponds. Dealers join by invitation only, so invite one under People. The invitation's link is printed in the terminal, like all mail under `stet run`. Open it in another browser, choose a password, and sign in as that dealer. The keeper also gives out roles under People, and keepers can demote or disable each other. The server also starts with no settings, but then has no keeper. Running and testing it need Node 22.15 or later.
+Open http://127.0.0.1:8081, sign in as that keeper, and add some ponds. Dealers join by invitation only, so invite one under People. The invitation's link is printed in the terminal, like all mail under `stet run`. Open it in another browser, choose a password, and sign in as that dealer. The keeper also gives out roles under People, and keepers can demote or disable each other. That withdraws every waiting invitation to the staff, so she has to send again those that she wants. The server also starts with no settings, but then has no keeper. Running and testing it need Node 22.15 or later.
 
 A move can be recorded up to 180 days late. That catches a slip in the year, but not a smaller one. A move with the wrong month can still fall before a quarantine, and then isn't traced.
 
@@ -39,12 +39,14 @@ Tests and releases
 - The keeper can release a pond from another pond's quarantine exactly if that's keeping it closed, and its latest sample is clean and late enough. That means 21 days or more after the quarantine's exposed fish last arrived.
 - Releasing a pond adds that one release, and lifts nothing that came from another quarantine.
 - Removing a test undoes just the releases that rest on it, and changes no quarantine's first day.
+- A "Change" form that's older than a sick result for its pond can't make the first day later, and a question that's older can't clear the pond. That goes by the count of sick results that the page sends. That it sends the count from when the form was opened is only tested.
 - A quarantine keeps its releases when it's re-dated or its pond tests sick. A new one has none.
 
 Visits and passes
 - A dealer's valid request is accepted while there's room, and saved as it was asked.
 - Requesting, changing or canceling a visit changes nothing but that visit.
 - A pass that isn't over shows just the open ponds of its saved route, from the most protected to the least, even if that route is out of date.
+- Choosing a pond in Visits misses no visit that had it on a route on its own day. That it lists the later visits too, and no others, and agrees with the lists of boots, is only tested.
 
 Privacy and accounts
 - Looking up a pass by its id, or opening its request to change it, tells a dealer nothing of anyone else's visits. Of the moves, quarantines, tests and releases, it tells them only which of their own ponds are closed.
@@ -69,7 +71,7 @@ Who may do what. These go by the role that an account has, and who can give out 
 What's saved
 - No two ponds come to share a rank, and none is removed. A new move, quarantine, test or request refers only to saved ponds.
 - A new move or test is dated within the last 180 days.
-- When a sick result is saved, its pond has a quarantine that began by the sample's day.
+- When a sick result is saved, its pond has a quarantine that began by the sample's day, and its count of sick results goes up. No count ever goes down.
 - Each release in force rests on a saved, clean test of its pond and day.
 - No visit is booked for a day that has 100 already, or moved to one.
 - No dealer comes to have two tours on one day, counting one that was canceled after they could have set out. The check on saving looks only for two booked visits.
@@ -84,8 +86,9 @@ A change is refused if it would break one of the first two.
 ### Only tested
 - Everything that the page shows and sends, the mail, and the rest of accounts and roles.
 - Which day it is at the farm, the counts of visits, and whether a saved test is the one that a release rests on. The proofs use the same functions for those as the code does.
-- What the staff are shown of a trace and of the dealers' boots, and their table of visits.
-- What the keeper is told would close or reopen before she clears a pond, puts a quarantine back, or removes a move or a test. Also that an outdated question can't clear a pond.
+- That disabling or demoting a keeper withdraws just the staff's waiting invitations, even 80,000 of them, and says whose.
+- What the staff are shown of a trace and of the dealers' boots, and the rest of their table of visits. Also that no screen calls a pond closed by a quarantine that hasn't begun.
+- What the keeper is told would close or reopen before she clears a pond, puts a quarantine back, or removes a move or a test. Also which quarantines she's told would lose a release, and that a question that's outdated in any other way can't clear a pond.
 - Which ponds the staff are told are released, ready, or due a test, and from which day a sample would count. Also the order of the tests.
 - That a pond is ranked where the keeper put it, and that adding, editing or ranking one leaves the quarantines, moves and tests alone.
 - That an edit of a pond, a quarantine or a visit saves what was typed. Also that reasons and the staff's notes are saved as they should be.
@@ -96,7 +99,7 @@ A change is refused if it would break one of the first two.
 - That a visit doesn't keep growing as its route changes, and that one from an earlier build leads to the same list of boots.
 - Races, lost replies, crashes and restarts.
 
-Random histories of moves, quarantines that are set, cleared and put back, tests, releases, rankings, visits, midnights and restarts are also played on the server, and compared with a slow model.
+Random histories of moves, quarantines that are set, cleared and put back, tests, releases, rankings, visits, midnights and restarts are also played on the server, and compared with a slow model. Random histories of invitations, roles and disablings are checked for which invitations end.
 
 ## Stet's parts
 The page uses the starter's look, extra/data_table, extra/sortable, dialogs, menus, toasts, icons and avatars. It leaves these:
@@ -109,7 +112,7 @@ Stet's pages are experimental.
 
 A change to the ponds, moves, quarantines or releases rewrites every route that it affects, so only the machine limits its memory. With 2,000 visits that each ask for 150 ponds, allow the server 1 GB.
 
-If you're replacing a build that had no tests of ponds, back up first, since it can't open the data afterward. If its routes could gain ponds on their own day, do it outside visiting hours, since a pond that has already joined one of today's routes stays on it, with no warning.
+If you're replacing a build that didn't count sick results, back up first, since it can't open the data afterward. That build also left invitations waiting when a keeper was disabled or demoted, and kept no record of which. So look under People, and withdraw any to the staff that you don't want. If its routes could gain ponds on their own day, do it outside visiting hours, since a pond that has already joined one of today's routes stays on it, with no warning.
 
 For a hosting service, run `stet release --verify --target x86_64-linux-gnu` and then `stet deploy docker`, which adds a Dockerfile and out/backup. Ship everything in out/, and give it these settings. `stet doc DEPLOY BACKUPS` has the rest.
 - HOST=0.0.0.0 serves other machines, and PORT is 8080 by default. HOSTS lists the names that people call it by, separated by commas, such as koi.example.com or a router's nas.lan or nas.fritz.box. The server refuses any other, apart from an address or a local name such as localhost.

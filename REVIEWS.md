@@ -1,5 +1,7 @@
 # Reviews
 
+These record what was found at the time. Their four bugs have since been fixed, and so have the old "Change" form and a disabled keeper's invitations. The owner has decided that the other cases stay as they are.
+
 ## January 9, 2027, of 8fb7e07
 Two bugs, both in what the staff are told. I found none in tracing, routes, putting back or who may do what.
 
