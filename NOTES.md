@@ -1,8 +1,5 @@
 # Notes
 
-## Open question
-- Should a sick result for a traced pond also stop an older form or question about the quarantine that traced it? For now it doesn't, since the sick pond gets a quarantine of its own, which keeps it closed. If the keeper then lifts that one from a newer screen, the older form can reopen the pond, as it could any traced one.
-
 ## Rules that must always hold
 A pond is *restricted* on a day if, on or before that day, a quarantine that's in force began there or reached it. One is in force until it's cleared, and again once it's put back. The one exception is exposed fish that a release covers. From the day of its sample, they don't restrict that pond, and aren't traced out of it.
 
@@ -43,7 +40,7 @@ A pond is *restricted* on a day if, on or before that day, a quarantine that's i
 - Only the keeper releases a pond, and that lifts nothing that came from another quarantine, the pond's own included.
 - A release rests on a saved, clean test of its pond. Removing the test undoes it, even while its quarantine is cleared.
 - Once a sick result is saved, its pond is on no upcoming route until the keeper changes or clears its quarantine.
-- No form or question that's older than a sick result puts its pond back on a route.
+- No form or question that's older than a sick result puts its pond back on a route, while the pond has its own quarantine. Once the keeper lifts that from a newer screen, it's a traced pond like any other, which an older form about the quarantine that traced it can reopen.
 
 ### Routes
 - A route runs from the most protected pond to the least. No two ponds have the same rank.
