@@ -3,19 +3,17 @@ import server/access_test { Customer }
 import server/scenarios { Reply, TestClient, anonymous, checkpoint }
 import server/two_worlds
 import ./account { joined, mailed_code, signed_in }
-import ./farm { Farm, february, open_farm }
+import ./farm { Farm, farm_with_outbreak, february, march, open_farm, pond_named }
 import ./main { play }
 import ./people { invited }
-import ./pond_tests { farm_with_outbreak }
-import ./ponds { pond_named }
 import ./quarantines { Terms }
-import ./releases { release_cedar }
-import ./tracing { march }
 import ./visits { Request }
 import ./passes
 import ./reset
 import ./traces
 import ./moves
+import ./pond_tests
+import ./ponds
 
 // This fails if a user can see or change what's another's, or use what's only for staff. It finds
 // each export by itself, so only what's meant to be shared is listed.
@@ -95,7 +93,7 @@ test "a dealer can't tell that a pond has been tested or released" with scenario
       owner: farm.keeper,
       outsiders: [ann, anonymous()],
       () => {
-        release_cedar(farm)
+        farm.release_cedar()
         farm.keeper.post_call(Server.moves.record(farm.new_move("Spring", "Cedar", february(26))))
       },
       () => farm.keeper.post_call(

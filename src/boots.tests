@@ -1,9 +1,8 @@
 import test_tabs { css }
 import server/scenarios { wait }
 import ./account { joined }
-import ./farm { canceling, february, open_farm }
+import ./farm { canceling, february, march, open_farm }
 import ./main { play }
-import ./tracing { march }
 
 with scenarios, test_tabs
 
@@ -30,7 +29,7 @@ test "the keeper sees who was at a pond after it was exposed, and where they wen
     wait(48h)
     farm.move("Cedar", "Mill", march(2))
     farm.quarantine("Cedar", february(20))
-    tab = farm.keeper.open_tab("/quarantines/{farm.id("Cedar")}")
+    tab = farm.open_quarantine("Cedar")
     expect tab.texts(css(".visitors li a")) == ["ann, Mar 2"]
     expect tab.texts(css(".visitors li small")) == ["Their route had Mill, and went on to Valley."]
   })
@@ -55,7 +54,7 @@ test "a pond that reopens after the exposed one left the route isn't where they 
     _ = farm.book(joined("ann"), march(1), ["Spring", "Mill", "Valley"])
     farm.quarantine("Mill", february(20))
     farm.clear("Valley")
-    tab = farm.keeper.open_tab("/quarantines/{farm.id("Mill")}")
+    tab = farm.open_quarantine("Mill")
     expect tab.texts(css(".visitors li small")) == ["Their route had Mill."]
   })
 }

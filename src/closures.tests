@@ -3,14 +3,13 @@
 import calls { Edit, Seen }
 import server/scenarios { TestClient, kill, start, wait }
 import ./account { joined }
-import ./farm { Farm, canceling, open_farm, pond_names }
+import ./farm { Farm, canceling, march, open_farm, pond_named, pond_names }
 import ./main { play }
 import ./people { invited }
-import ./ponds { Details, pond_named }
+import ./ponds { Details }
 import ./quarantines { Terms }
 import ./releases { Standing }
 import ./traces { Report }
-import ./tracing { march }
 import ./moves
 import ./passes
 import ./pond_tests

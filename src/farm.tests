@@ -1,18 +1,30 @@
-// A small farm for scenes to start from. They start on March 1, 2027, at 18:00 in Japan.
+// The farms that scenes start from, and then what a scene can do on one. Scenes start on March 1,
+// 2027, at 18:00 in Japan.
 import calls { Edit, ExportCall, Seen }
+import test_tabs { BrowserTab }
 import time { Date }
-import server/scenarios { TestClient }
+import server/scenarios { TestClient, wait }
 import ./account { signed_in }
 import ./moves { NewMove }
 import ./passes
 import ./pond_tests { Finding, NewTest, Removal }
-import ./ponds { Details, pond_named }
+import ./ponds { Details }
 import ./quarantines { Terms }
 import ./schedule { ListedVisit }
 import ./state { PondName }
 import ./traces { Report }
 import ./visits { Booking, Request }
 import ./releases
+
+pub fn january(day: Int) -> Date { Date.of(2027, 1, day) else panic("January has no such day") }
+
+pub fn february(day: Int) -> Date { Date.of(2027, 2, day) else panic("February has no such day") }
+
+pub fn march(day: Int) -> Date { Date.of(2027, 3, day) else panic("March has no such day") }
+
+pub fn pond_named(name: PondName) -> Details {
+  Details { name, variety: :kohaku, about: "", is_on_tour: true }
+}
 
 // `pond_ids` is by name.
 pub data Farm { keeper: TestClient, pond_ids: Map<Text, Text> }
@@ -31,6 +43,59 @@ pub fn open_farm() -> Farm {
   }
 
   farm
+}
+
+// Spring's fish reach Mill through Cedar, and Lantern's go there too. Valley's left Cedar in time.
+pub fn farm_with_moves() -> Farm {
+  farm = open_farm()
+  farm.move("Cedar", "Mill", february(24))
+  farm.move("Spring", "Cedar", february(22))
+  farm.move("Cedar", "Valley", february(21))
+  farm.move("Lantern", "Mill", february(26))
+  farm
+}
+
+// Spring is in quarantine, and its fish went to Cedar and on to Lantern, so those three are closed.
+pub fn farm_with_outbreak() -> Farm {
+  farm = open_farm()
+  farm.quarantine("Spring", january(20))
+  farm.move("Spring", "Cedar", february(1))
+  farm.move("Cedar", "Lantern", february(10))
+  farm
+}
+
+// After the outbreak, this gives Cedar a clean sample and releases it, which leaves Lantern closed.
+pub fn Farm.release_cedar(self) {
+  @sample("Cedar", february(22), :clean)
+  _ = @release("Cedar")
+}
+
+// A second quarantine, whose fish also went to Cedar, before Spring's did.
+pub fn Farm.add_outbreak_at_mill(self) {
+  @quarantine("Mill", january(25))
+  @move("Mill", "Cedar", january(28))
+}
+
+// It's March 19. Cedar was released, exposed again on February 26, and has been released again.
+pub fn farm_released_twice() -> Farm {
+  farm = farm_with_outbreak()
+  farm.release_cedar()
+  farm.move("Cedar", "Valley", february(24))
+  farm.move("Spring", "Cedar", february(26))
+  wait(18 * 24h)
+  farm.sample("Cedar", march(19), :clean)
+  _ = farm.release("Cedar")
+  farm
+}
+
+// Spring's quarantine kept Lantern closed and had released Cedar. It has just been cleared, so
+// every pond is open. Also returns its id among the cleared ones.
+pub fn farm_cleared_too_soon() -> (Farm, Text) {
+  farm = farm_with_outbreak()
+  farm.release_cedar()
+  farm.clear("Spring")
+  id = farm.cleared()[0]
+  (farm, id)
 }
 
 pub fn Farm.id(self, name: Str) -> Text { @pond_ids[name] }
@@ -66,6 +131,13 @@ pub fn Farm.release(self, name: Str, from: Str = "Spring") -> List<Text> {
 }
 
 pub fn Farm.report(self, name: Str) -> Report { @keeper.send(Server.traces.report(@id(name))) }
+
+pub fn Farm.quarantine_address(self, name: Str) -> Text { "/quarantines/{@id(name)}" }
+
+// The keeper's screen for a pond's quarantine.
+pub fn Farm.open_quarantine(self, name: Str) -> BrowserTab {
+  @keeper.open_tab(@quarantine_address(name))
+}
 
 // As a form that's opened now would.
 pub fn Farm.redate(self, name: Str, since: Date) {
@@ -118,7 +190,3 @@ pub fn Farm.route(self, visit_id: Str) -> List<Text> {
 pub fn Farm.visits_at(self, name: Str) -> List<ListedVisit> {
   @keeper.send(Server.schedule.all(@id(name)))
 }
-
-pub fn january(day: Int) -> Date { Date.of(2027, 1, day) else panic("January has no such day") }
-
-pub fn february(day: Int) -> Date { Date.of(2027, 2, day) else panic("February has no such day") }

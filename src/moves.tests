@@ -1,10 +1,9 @@
 import test_tabs { BrowserTab, css }
 import server/scenarios { wait }
 import ./account { joined }
-import ./farm { february, open_farm }
+import ./farm { february, march, open_farm }
 import ./main { play }
 import ./people { invited }
-import ./tracing { march }
 
 with scenarios, test_tabs
 

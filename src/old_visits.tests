@@ -1,4 +1,4 @@
-import ./tracing { march }
+import ./farm { march }
 
 type Pond = Int where 0 <= it <= 4
 

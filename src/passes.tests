@@ -1,12 +1,11 @@
 import test_tabs { BrowserTab, css }
 import server/scenarios { becomes_true, wait }
 import ./account { joined }
-import ./farm { canceling, february, open_farm, pond_names }
+import ./farm { canceling, february, march, open_farm, pond_named, pond_names }
 import ./main { play }
-import ./ponds { Details, pond_named }
+import ./ponds { Details }
 import ./state { PondName }
 import ./tour
-import ./tracing { march }
 import ./visits
 
 with scenarios, test_tabs
@@ -90,7 +89,7 @@ test "a pond that reopens stays off today's route, and joins later and new ones"
     expect tab.texts(css(".left-out"))
       == ["Left out: Spring and Valley. A route gains no ponds on its own day."]
     expect farm.route(bos) == ["Spring", "Mill"]
-    expect farm.keeper.open_tab("/quarantines/{farm.id("Valley")}").texts(css(".visitors li"))
+    expect farm.open_quarantine("Valley").texts(css(".visitors li"))
       == ["ann, Mar 1 Their route had Valley."]
     expect farm.route(farm.book(joined("cy"), march(1), wanted)) == ["Spring", "Mill"]
   })

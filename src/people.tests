@@ -2,12 +2,11 @@ import tasks
 import test_tabs { css, open_tab }
 import server/scenarios { TestClient, anonymous, checkpoint, kill, start, wait }
 import ./account { mailed_code, signed_in }
-import ./farm { open_farm }
+import ./farm { march, open_farm }
 import ./main { play }
 import ./people
 import ./reset
 import ./roles { Role }
-import ./tracing { march }
 import ./passes
 
 // Returns someone whom the keeper has invited, and their account's id.

@@ -2,24 +2,14 @@ import calls { Seen }
 import test_tabs { BrowserTab, css }
 import server/scenarios { kill, start, wait }
 import ./account { joined }
-import ./farm { Farm, february, january, open_farm, pond_names }
+import ./farm {
+  Farm, farm_cleared_too_soon, farm_with_outbreak, february, january, march, open_farm, pond_names,
+}
 import ./main { play }
 import ./people { invited }
-import ./quarantines { farm_cleared_too_soon }
-import ./releases { release_cedar }
-import ./tracing { march }
 import ./visit_mail { mail_count }
 
 with scenarios, test_tabs
-
-// Spring is in quarantine, and its fish went to Cedar and on to Lantern, so those three are closed.
-pub fn farm_with_outbreak() -> Farm {
-  farm = open_farm()
-  farm.quarantine("Spring", january(20))
-  farm.move("Spring", "Cedar", february(1))
-  farm.move("Cedar", "Lantern", february(10))
-  farm
-}
 
 test "the staff see the latest sample first, and on one day a sick one before a clean one" {
   play(() => {
@@ -169,7 +159,7 @@ test "removing a test undoes its release, once the keeper is told what would clo
     farm.move("Cedar", "Mill", february(21))
     farm.move("Cedar", "Valley", february(22))
     expect farm.closed() == pond_names
-    release_cedar(farm)
+    farm.release_cedar()
     expect farm.closed() == ["Spring", "Mill", "Lantern"]
 
     id = farm.book(joined("bo"), march(4), ["Valley"])
@@ -190,12 +180,11 @@ test "removing a test undoes its release, once the keeper is told what would clo
 test "removing a test undoes its releases from every quarantine, and no other test's" {
   play(() => {
     farm = farm_with_outbreak()
-    farm.quarantine("Mill", january(25))
-    farm.move("Mill", "Cedar", january(28))
+    farm.add_outbreak_at_mill()
     farm.move("Mill", "Valley", january(28))
     farm.sample("Valley", february(20), :clean)
     _ = farm.release("Valley", from: "Mill")
-    release_cedar(farm)
+    farm.release_cedar()
     _ = farm.release("Cedar", from: "Mill")
     shown = farm.removal_of_latest()
     expect shown.undone.sorted() == ["Mill", "Spring"] and shown.closed == ["Cedar"]
@@ -208,7 +197,7 @@ test "removing a test undoes its releases from every quarantine, and no other te
 test "a test isn't removed by a farm hand, or if more would close than was shown" {
   play(() => {
     (farm, (hand, _)) = (farm_with_outbreak(), invited("hana", :hand))
-    release_cedar(farm)
+    farm.release_cedar()
     shown = farm.removal_of_latest()
     expect hand.send(Server.pond_tests.remove(Seen.of(shown))) fails e and e.kind is :forbidden
     farm.move("Cedar", "Valley", february(24))
@@ -241,9 +230,8 @@ test "before a test is removed, the keeper is told of its release from a cleared
 test "the question names a quarantine that's in force beside one that's cleared" {
   play(() => {
     farm = farm_with_outbreak()
-    farm.quarantine("Mill", january(25))
-    farm.move("Mill", "Cedar", january(28))
-    release_cedar(farm)
+    farm.add_outbreak_at_mill()
+    farm.release_cedar()
     _ = farm.release("Cedar", from: "Mill")
     farm.clear("Spring")
     expect ask_to_remove_cedars(farm).is_visible(
@@ -317,16 +305,16 @@ type Meanwhile = test_removed | restarted | put_back | set_afresh
 
 // Returns the label of the button that finishes it.
 fn begin(farm: Farm, tab: BrowserTab, begun: Begun) -> Text {
-  pond_id = farm.id(if begun is :change_source | :clear_source { "Spring" } else { "Cedar" })
+  name = if begun is :change_source | :clear_source { "Spring" } else { "Cedar" }
   match begun {
     :change | :change_source => {
-      tab.visit("/quarantines/{pond_id}")
+      tab.visit(farm.quarantine_address(name))
       tab.click("Change")
       tab.type("From", "2027-03-10")
       "Save"
     }
     :clear | :clear_source => {
-      tab.visit("/quarantines/{pond_id}")
+      tab.visit(farm.quarantine_address(name))
       tab.click("Clear this pond")
       "Clear it"
     }

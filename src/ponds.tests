@@ -1,14 +1,11 @@
 import test_tabs { css }
 import server/scenarios { TestClient }
 import ./account { signed_in }
+import ./farm { pond_named }
 import ./main { play }
 import ./people { invited }
 
 with scenarios, test_tabs
-
-pub fn pond_named(name: PondName) -> Details {
-  Details { name, variety: :kohaku, about: "", is_on_tour: true }
-}
 
 test "the keeper adds ponds, and each starts as the least protected" {
   play(() => {

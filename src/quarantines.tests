@@ -2,28 +2,19 @@ import tasks
 import test_tabs { BrowserTab, css }
 import server/scenarios { checkpoint, kill, move_clock, start, wait }
 import ./account { joined }
-import ./farm { Farm, february, january, open_farm }
+import ./farm {
+  Farm, farm_cleared_too_soon, farm_with_moves, farm_with_outbreak, february, january, march,
+  open_farm,
+}
 import ./main { play }
 import ./people { invited }
-import ./pond_tests { Finding, farm_with_outbreak }
-import ./releases { release_cedar }
-import ./tracing { march }
+import ./pond_tests { Finding }
 import ./visit_mail { mail_count }
 import ./moves
 import ./visits
 import ./passes
 
 with scenarios, test_tabs
-
-// Spring's fish reach Mill through Cedar, and Lantern's go there too. Valley's left Cedar in time.
-pub fn farm_with_moves() -> Farm {
-  farm = open_farm()
-  farm.move("Cedar", "Mill", february(24))
-  farm.move("Spring", "Cedar", february(22))
-  farm.move("Cedar", "Valley", february(21))
-  farm.move("Lantern", "Mill", february(26))
-  farm
-}
 
 test "a quarantine closes the ponds that its fish went on to, and lasts through a restart" {
   play(() => {
@@ -125,16 +116,6 @@ test "only the keeper sets, changes or clears a quarantine" {
   })
 }
 
-// Spring's quarantine kept Lantern closed and had released Cedar. It has just been cleared, so
-// every pond is open. Also returns its id among the cleared ones.
-pub fn farm_cleared_too_soon() -> (Farm, Text) {
-  farm = farm_with_outbreak()
-  release_cedar(farm)
-  farm.clear("Spring")
-  id = farm.cleared()[0]
-  (farm, id)
-}
-
 test "a quarantine is put back with its day, its reason and its release, and lasts a restart" {
   play(() => {
     (farm, id) = farm_cleared_too_soon()
@@ -219,7 +200,7 @@ test "a release doesn't come back if its test was removed while the quarantine w
     farm.move("Spring", "Mill", january(25))
     farm.sample("Mill", february(20), :clean)
     _ = farm.release("Mill")
-    release_cedar(farm)
+    farm.release_cedar()
     farm.clear("Spring")
     farm.keeper.send(Server.pond_tests.remove(Seen.of(farm.removal_of_latest())))
     tab = ask_to_put_back(farm)
@@ -319,8 +300,7 @@ test "putting back goes by the moves that are saved when she agrees" {
 test "the question leaves out what another quarantine has closed, and that one stays as it was" {
   play(() => {
     (farm, _) = farm_cleared_too_soon()
-    farm.quarantine("Mill", january(25))
-    farm.move("Mill", "Cedar", january(28))
+    farm.add_outbreak_at_mill()
     expect farm.closed() == ["Cedar", "Mill", "Lantern"]
     tab = ask_to_put_back(farm)
     expect tab.is_visible("Spring would close today.")
@@ -367,8 +347,8 @@ test "the keeper is told why one can't be put back, even if her question was ope
 test "a question about clearing from before it was put back can't clear it, and a fresh one can" {
   play(() => {
     farm = farm_with_outbreak()
-    release_cedar(farm)
-    old_tab = farm.keeper.open_tab("/quarantines/{farm.id("Spring")}")
+    farm.release_cedar()
+    old_tab = farm.open_quarantine("Spring")
     old_tab.click("Clear this pond")
     old_tab.set_network(:offline)
     farm.clear("Spring")
@@ -379,7 +359,7 @@ test "a question about clearing from before it was put back can't clear it, and 
     expect old_tab.screen().contains("That wasn't saved")
     expect farm.closed() == ["Spring", "Lantern"]
 
-    tab = farm.keeper.open_tab("/quarantines/{farm.id("Spring")}")
+    tab = farm.open_quarantine("Spring")
     tab.click("Clear this pond")
     tab.click("Clear it")
     expect tab.count(css("tbody tr")) == 1 and farm.closed().is_empty()
@@ -389,7 +369,7 @@ test "a question about clearing from before it was put back can't clear it, and 
 test "a screen that hears of the clearing withdraws its question, which doesn't come back" {
   play(() => {
     farm = farm_with_outbreak()
-    tab = farm.keeper.open_tab("/quarantines/{farm.id("Spring")}")
+    tab = farm.open_quarantine("Spring")
     tab.click("Clear this pond")
     farm.clear("Spring")
     wait(5s)
@@ -415,7 +395,7 @@ fn farm_with_open_form() -> (Farm, BrowserTab, Text) {
   farm = open_farm()
   farm.quarantine("Spring", february(25))
   id = farm.book(joined("ann"), march(4), ["Spring", "Mill"])
-  tab = farm.keeper.open_tab("/quarantines/{farm.id("Spring")}")
+  tab = farm.open_quarantine("Spring")
   tab.click("Change")
   (farm, tab, id)
 }
@@ -466,7 +446,7 @@ test "an open form tells of a sick result, even one that has moved its day back"
   play(() => {
     farm = open_farm()
     farm.quarantine("Spring", march(8))
-    tab = farm.keeper.open_tab("/quarantines/{farm.id("Spring")}")
+    tab = farm.open_quarantine("Spring")
     tab.click("Change")
     tab.type("From", "2027-03-05")
     expect not tab.screen().contains("sick result")

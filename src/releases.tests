@@ -2,20 +2,13 @@ import calls { Edit, Seen }
 import tasks
 import server/scenarios { checkpoint, kill, move_clock, start, wait }
 import ./account { joined }
-import ./farm { Farm, february, january }
+import ./farm { Farm, farm_released_twice, farm_with_outbreak, february, january, march }
 import ./main { play }
 import ./people { invited }
-import ./pond_tests { farm_with_outbreak }
-import ./tracing { march }
 import ./visit_mail { mail_count }
 import ./moves
 
 with scenarios
-
-pub fn release_cedar(farm: Farm) {
-  farm.sample("Cedar", february(22), :clean)
-  _ = farm.release("Cedar")
-}
 
 test "a pond is released on a clean sample from 21 days after the fish arrived, and not 20" {
   play(() => {
@@ -36,7 +29,7 @@ test "a pond is released on a clean sample from 21 days after the fish arrived, 
 test "only a pond that the quarantine keeps closed is released, and never its own" {
   play(() => {
     farm = farm_with_outbreak()
-    release_cedar(farm)
+    farm.release_cedar()
     for name in ["Spring", "Cedar", "Mill"] { farm.sample(name, march(1), :clean) }
     expect farm.release("Spring") fails e and e.message.contains("its own quarantine")
     for name in ["Cedar", "Mill"] {
@@ -71,7 +64,7 @@ test "a sick sample stops a release until a clean one from a later day" {
 test "moves that are recorded after a release expose the pond again, unless it covers them" {
   play(() => {
     (farm, (hand, _)) = (farm_with_outbreak(), invited("hana", :hand))
-    release_cedar(farm)
+    farm.release_cedar()
     for entry in [
       farm.new_move("Cedar", "Valley", february(24)),
       farm.new_move("Spring", "Cedar", january(25)),
@@ -93,9 +86,8 @@ test "moves that are recorded after a release expose the pond again, unless it c
 test "a release belongs to one quarantine, outlasts a change of its day, and ends with it" {
   play(() => {
     farm = farm_with_outbreak()
-    farm.quarantine("Mill", january(25))
-    farm.move("Mill", "Cedar", january(28))
-    release_cedar(farm)
+    farm.add_outbreak_at_mill()
+    farm.release_cedar()
     expect farm.keeper.send(Server.ponds.list())[1].traced_from == ["Mill"]
     expect farm.release("Cedar", from: "Mill") == ["Cedar"]
 
@@ -115,7 +107,7 @@ test "routes, mail and boots follow a release, and the fish that arrive after it
     anns = farm.book(joined("ann"), march(1), ["Cedar", "Mill"])
     bos = farm.book(joined("bo"), march(4), ["Cedar", "Mill"])
     since = checkpoint()
-    release_cedar(farm)
+    farm.release_cedar()
     expect farm.route(anns) == ["Mill"] and mail_count("ann", since) == 0
     expect farm.route(bos) == ["Cedar", "Mill"] and mail_count("bo", since) == 1
 
@@ -140,18 +132,6 @@ test "only the keeper releases a pond" {
       and e.kind is :forbidden
     expect farm.closed().has("Cedar")
   })
-}
-
-// It's March 19. Cedar was released, exposed again on February 26, and has been released again.
-pub fn farm_released_twice() -> Farm {
-  farm = farm_with_outbreak()
-  release_cedar(farm)
-  farm.move("Cedar", "Valley", february(24))
-  farm.move("Spring", "Cedar", february(26))
-  wait(18 * 24h)
-  farm.sample("Cedar", march(19), :clean)
-  _ = farm.release("Cedar")
-  farm
 }
 
 test "an earlier release still counts after a later one, and both last through a restart" {

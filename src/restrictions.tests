@@ -1,4 +1,5 @@
-import ./tracing { Origin, march, moved, trace }
+import ./farm { march }
+import ./tracing { Origin, moved, trace }
 
 // A's fish went to B and on to C. D's went to C as well, a day later.
 fn quarantined(ponds: [Str]) -> List<Source> {

@@ -1,4 +1,5 @@
-import ./tracing { Period, march }
+import ./farm { march }
+import ./tracing { Period }
 
 // B closes on March 5, and D is off the tour.
 fn route_for(wanted: [Text], day: Int) -> List<Text> {

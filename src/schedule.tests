@@ -1,13 +1,12 @@
 import test_tabs { BrowserTab, css }
 import server/scenarios { TestClient, move_clock, wait }
 import ./account { joined, signed_in }
-import ./farm { Farm, canceling, february, january, open_farm, pond_names }
+import ./farm {
+  Farm, canceling, farm_with_moves, farm_with_outbreak, february, january, march, open_farm,
+  pond_named, pond_names,
+}
 import ./main { play }
 import ./people { invited }
-import ./pond_tests { farm_with_outbreak }
-import ./ponds { pond_named }
-import ./quarantines { farm_with_moves }
-import ./tracing { march }
 import ./visits { Request }
 
 with scenarios, test_tabs
@@ -192,7 +191,7 @@ test "every screen fits a phone" {
     staff_paths: List<Text> = [
       "/", "/visits", "/ponds", "/moves", "/tests", "/people", "/quarantines", "/quarantines/new",
     ]
-    expect_fit(farm.keeper, staff_paths + ["/quarantines/{farm.id("Lantern")}"])
+    expect_fit(farm.keeper, staff_paths + [farm.quarantine_address("Lantern")])
     ann = signed_in("ann")
     expect_fit(ann, ["/", "/plan", "/visits/{farm.book(ann, march(20), pond_names)}"])
   })

@@ -1,7 +1,7 @@
 // These tests break each rule in `State.rules` on purpose. The mutations never do, so nothing else
 // would notice if a rule were weakened or removed.
 import server/private_rows
-import ./tracing { march }
+import ./farm { march }
 
 fn pond_at(rank: Int) -> Pond {
   Pond { name: "Pond", variety: :kohaku, about: "", is_on_tour: true, rank }

@@ -1,13 +1,9 @@
 import test_tabs { BrowserTab, css }
 import server/scenarios { wait }
 import ./account { joined }
-import ./farm { february, january }
+import ./farm { farm_released_twice, farm_with_moves, farm_with_outbreak, february, january, march }
 import ./main { play }
 import ./people { invited }
-import ./pond_tests { farm_with_outbreak }
-import ./quarantines { farm_with_moves }
-import ./releases { farm_released_twice, release_cedar }
-import ./tracing { march }
 import ./moves
 
 with scenarios, test_tabs
@@ -42,7 +38,7 @@ test "the keeper corrects a quarantine's day" {
   play(() => {
     farm = farm_with_moves()
     farm.quarantine("Cedar", february(22))
-    tab = farm.keeper.open_tab("/quarantines/{farm.id("Cedar")}")
+    tab = farm.open_quarantine("Cedar")
     tab.click("Change")
     tab.type("From", "2027-02-21")
     tab.click("Save")
@@ -54,7 +50,7 @@ test "the keeper is told what will stay closed, and a cleared pond goes into the
   play(() => {
     farm = farm_with_moves()
     for name in ["Spring", "Lantern"] { farm.quarantine(name, february(20)) }
-    tab = farm.keeper.open_tab("/quarantines/{farm.id("Spring")}")
+    tab = farm.open_quarantine("Spring")
     expect tab.texts(css(".also")) == ["Also closed by Lantern"]
     tab.click("Clear this pond")
     expect tab.is_visible(
@@ -71,7 +67,7 @@ test "before a clearing, the ponds that aren't ready to release are marked, and 
   play(() => {
     farm = farm_with_outbreak()
     farm.sample("Cedar", february(22), :clean)
-    tab = farm.keeper.open_tab("/quarantines/{farm.id("Spring")}")
+    tab = farm.open_quarantine("Spring")
     tab.click("Clear this pond")
     expect tab.is_visible(
       "This lifts the restriction on Spring, Cedar, and Lantern. Lantern would reopen without being ready to release."
@@ -104,7 +100,7 @@ test "the chart has a lane for each pond, and an arrow from the one that exposed
     farm = farm_with_moves()
     farm.move("Spring", "Lantern", february(27))
     farm.quarantine("Spring", february(20))
-    tab = farm.keeper.open_tab("/quarantines/{farm.id("Spring")}")
+    tab = farm.open_quarantine("Spring")
     expect tab.texts(css("figure span")) == ["Spring", "Cedar", "Mill", "Lantern"]
     expect tab.texts(css(".lane text")) == ["Feb 20", "Feb 22", "Feb 24", "Feb 27"]
 
@@ -123,7 +119,7 @@ test "fish that left within two weeks before their pond was exposed are pointed 
     farm.move("Cedar", "Lantern", february(7))
     farm.move("Spring", "Mill", february(19))
     farm.quarantine("Spring", february(20))
-    tab = farm.keeper.open_tab("/quarantines/{farm.id("Spring")}")
+    tab = farm.open_quarantine("Spring")
     expect tab.texts(css(".near-misses li"))
       == ["From Spring to Lantern on Feb 6", "From Cedar to Valley on Feb 21"]
   })
@@ -143,14 +139,14 @@ test "a quarantine's screen says where each traced pond stands, and releases one
   play(() => {
     farm = farm_with_outbreak()
     farm.sample("Cedar", february(21), :clean)
-    tab = farm.keeper.open_tab("/quarantines/{farm.id("Spring")}")
+    tab = farm.open_quarantine("Spring")
     expect tab.texts(css(".release .badge"))
       == ["A sample counts from Feb 22", "A sample counts from Mar 3"]
     tab.click("Release Cedar")
     expect tab.screen().contains("A sample would count from February 22, 2027.")
 
     farm.sample("Cedar", february(22), :clean)
-    hands_tab = invited("hana", :hand).0.open_tab("/quarantines/{farm.id("Spring")}")
+    hands_tab = invited("hana", :hand).0.open_tab(farm.quarantine_address("Spring"))
     expect hands_tab.texts(css(".release")) == ["Ready to release", "A sample counts from Mar 3"]
     tab.click("Release Cedar")
     expect tab.is_visible("Cedar is released. This lifts the restriction on Cedar.")
@@ -163,7 +159,7 @@ test "a screen that still shows a pond as ready can't release it once more fish 
   play(() => {
     (farm, (hand, _)) = (farm_with_outbreak(), invited("hana", :hand))
     farm.sample("Cedar", february(22), :clean)
-    tab = farm.keeper.open_tab("/quarantines/{farm.id("Spring")}")
+    tab = farm.open_quarantine("Spring")
     tab.set_network(:late_request(5s))
     _ = hand.send(Server.moves.record(farm.new_move("Spring", "Cedar", february(15))))
     expect tab.is_visible("Ready to release")
@@ -178,10 +174,9 @@ test "a screen that still shows a pond as ready can't release it once more fish 
 test "no screen lists a released pond as closed by that quarantine" {
   play(() => {
     farm = farm_with_outbreak()
-    farm.quarantine("Mill", january(25))
-    farm.move("Mill", "Cedar", january(28))
+    farm.add_outbreak_at_mill()
     _ = farm.book(joined("bo"), march(4), ["Cedar", "Valley"])
-    release_cedar(farm)
+    farm.release_cedar()
     tab = farm.keeper.open_tab("/ponds")
     expect tab.texts(css(".pond-status"))[1] == "Traced from Mill"
     tab.click("Quarantines")
@@ -192,7 +187,7 @@ test "no screen lists a released pond as closed by that quarantine" {
     shown = farm.report("Spring").clearing
     expect shown.freed == ["Spring"] and shown.still_closed == ["Lantern"]
 
-    tab.visit("/quarantines/{farm.id("Mill")}")
+    tab.visit(farm.quarantine_address("Mill"))
     expect tab.texts(css(".also")) == ["Also closed by Spring"]
     expect farm.report("Mill").clearing.freed == ["Cedar", "Mill"]
     expect farm.keeper.send(Server.traces.preview(farm.id("Spring"), january(10))).trimmed
@@ -203,7 +198,7 @@ test "no screen lists a released pond as closed by that quarantine" {
 test "fish that leave a released pond are a near miss only if it's exposed again within two weeks" {
   play(() => {
     farm = farm_with_outbreak()
-    release_cedar(farm)
+    farm.release_cedar()
     farm.move("Cedar", "Valley", february(24))
     expect farm.report("Spring").reach.near_misses.is_empty()
     farm.move("Spring", "Cedar", february(26))
@@ -223,7 +218,7 @@ fn bars(tab: BrowserTab, lane: Int) -> List<Text> {
 test "the chart shows where an exposure ended, and where another began" {
   play(() => {
     farm = farm_released_twice()
-    tab = farm.keeper.open_tab("/quarantines/{farm.id("Spring")}")
+    tab = farm.open_quarantine("Spring")
     expect tab.texts(css("figure span")) == ["Spring", "Cedar", "Lantern"]
     expect tab.texts(css(".lane:nth-child(2) text"))
       == ["Feb 1", "until Feb 22", "Feb 26", "until Mar 19"]
@@ -240,10 +235,10 @@ test "the chart shows where an exposure ended, and where another began" {
 test "the chart shows no end to an exposure if uncovered fish had come by then" {
   play(() => {
     farm = farm_with_outbreak()
-    release_cedar(farm)
+    farm.release_cedar()
     (day, labels) = each((21, "Feb 1"), (22, "Feb 1, until Feb 22, Feb 22"))
     farm.move("Lantern", "Cedar", february(day))
-    tab = farm.keeper.open_tab("/quarantines/{farm.id("Spring")}")
+    tab = farm.open_quarantine("Spring")
     expect tab.texts(css(".lane:nth-child(2) text")).join(", ") == labels
     expect bars(tab, 2).last()?.ends_with("99%") == true
 
@@ -259,7 +254,7 @@ test "a pond's own quarantine doesn't close it on any screen until it begins" {
     farm = farm_with_outbreak()
     farm.sample("Cedar", february(22), :clean)
     farm.quarantine("Cedar", march(10))
-    tab = farm.keeper.open_tab("/quarantines/{farm.id("Spring")}")
+    tab = farm.open_quarantine("Spring")
     expect tab.texts(css(".also")) == ["Its own quarantine begins on Mar 10"]
     ponds_tab = farm.keeper.open_tab("/ponds")
     expect ponds_tab.texts(css(".pond-status"))[1] == "Traced from Spring"
@@ -274,7 +269,7 @@ test "a pond's own quarantine doesn't close it on any screen until it begins" {
     tab.close()
     ponds_tab.close()
     wait(8 * 24h)
-    later_tab = farm.keeper.open_tab("/quarantines/{farm.id("Spring")}")
+    later_tab = farm.open_quarantine("Spring")
     expect later_tab.texts(css(".also")) == ["Closes on Mar 10, when its own quarantine begins"]
     wait(24h)
     later_tab.reload()
@@ -288,7 +283,7 @@ test "every screen says that a quarantine closes its pond if it has begun, and e
   play(() => {
     farm = farm_with_outbreak()
     (since, standing) = (each(february(28), march(1), march(2)), each("traced", "released", "open"))
-    if standing == "released" { release_cedar(farm) }
+    if standing == "released" { farm.release_cedar() }
     if standing == "open" { farm.clear("Spring") }
     farm.quarantine("Cedar", since)
     has_begun = since <= march(1)
@@ -299,7 +294,7 @@ test "every screen says that a quarantine closes its pond if it has begun, and e
     expect row.contains("Traced from Spring") == (standing == "traced" and not has_begun)
 
     if standing != "open" {
-      tab.visit("/quarantines/{farm.id("Spring")}")
+      tab.visit(farm.quarantine_address("Spring"))
       words = tab.texts(css(".also")).join(" ")
       expect words.contains("closed by Cedar") == has_begun and words.contains("Mar 2") != has_begun
     }
@@ -309,7 +304,7 @@ test "every screen says that a quarantine closes its pond if it has begun, and e
     expect section.starts_with("In quarantine") == has_begun
       and section.contains("Mar 2") != has_begun
 
-    office = farm.keeper.open_tab("/quarantines/{farm.id("Cedar")}")
+    office = farm.open_quarantine("Cedar")
     office.click("Clear this pond")
     expect office.screen().contains("This quarantine doesn't begin until Mar 2, 2027.") != has_begun
   })

@@ -1,4 +1,4 @@
-pub fn march(day: Int) -> Date { Date.of(2027, 3, day) else panic("March has no such day") }
+import ./farm { march }
 
 pub fn moved(from: Str, to: Str, day: Int) -> Move { Move { from, to, day: march(day) } }
 

@@ -4,9 +4,8 @@ import server/scenarios {
   Checkpoint, TestClient, checkpoint, kill, last_as_reply, set_peer, start, wait,
 }
 import ./account { joined }
-import ./farm { canceling, february, open_farm }
+import ./farm { canceling, february, march, open_farm }
 import ./main { play }
-import ./tracing { march }
 import ./visits { Request }
 
 with scenarios

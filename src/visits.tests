@@ -2,10 +2,9 @@ import tasks
 import test_tabs { css }
 import server/scenarios { wait }
 import ./account { joined }
-import ./farm { canceling, february, open_farm }
+import ./farm { canceling, february, march, open_farm }
 import ./main { play }
 import ./people { invited }
-import ./tracing { march }
 import ./passes
 
 with scenarios
