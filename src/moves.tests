@@ -45,6 +45,30 @@ test "a move needs two ponds, and a day that has come" {
   })
 }
 
+test "a move has at least one fish, and a note of up to 300 characters" {
+  play(() => {
+    farm = open_farm()
+    tab = farm.keeper.open_tab("/moves")
+    tab.click("Record a move")
+    tab.type("From pond", "Cedar")
+    tab.type("To pond", "Mill")
+    for (fish_count, note_length, message) in [
+      (0, 0, "Enter how many fish were moved."),
+      (1, 301, "Keep this to 300 characters."),
+      (1, 300, "The move is recorded."),
+    ] {
+      expect farm.keeper.send(Server.moves.list()).is_empty()
+      tab.type("How many fish", "{fish_count}")
+      tab.type("Note (optional)", "鯉".repeat(note_length))
+      tab.click("Record move")
+      expect tab.is_visible(message)
+    }
+
+    [saved] = farm.keeper.send(Server.moves.list()) else panic("just the last is saved")
+    expect saved.fish_count == 1 and saved.note == "鯉".repeat(300)
+  })
+}
+
 test "a move with last year's date is refused beside the date" {
   play(() => {
     farm = open_farm()

@@ -1,8 +1,9 @@
 import test_tabs { BrowserTab, css }
 import server/scenarios { becomes_true, wait }
-import ./account { joined }
+import ./account { joined, sign_in_by_form }
 import ./farm { canceling, february, march, open_farm, pond_named, pond_names }
 import ./main { play }
+import ./people { invited }
 import ./ponds { Details }
 import ./state { PondName }
 import ./tour
@@ -71,6 +72,24 @@ test "a pass that's open follows a quarantine, and its clearing" {
     expect becomes_true(15s, () => tab.is_visible("Every pond on this visit is closed for now."))
     farm.clear("Mill")
     expect becomes_true(15s, () => shown_route(tab) == ["Mill"])
+  })
+}
+
+test "a disabled dealer's pass is hidden, and she signs in there once she's enabled" {
+  play(() => {
+    (farm, (ann, ann_id)) = (open_farm(), invited("ann"))
+    address: Text = "/visits/{farm.book(ann, march(4), ["Mill"])}"
+    tab = ann.open_tab(address)
+    expect tab.is_visible("Mill")
+    _ = farm.keeper.send(Server.people.set_disabled(ann_id, true))
+    wait(1m)
+    expect tab.is_visible("Your session has ended.") and not tab.screen().contains("Mill")
+    expect tab.texts(css(".sign-in button, .sign-in a")) == ["Sign in", "Forgot your password?"]
+
+    _ = farm.keeper.send(Server.people.set_disabled(ann_id, false))
+    sign_in_by_form(tab, "ann", "a-password")
+    expect tab.address() == address and tab.is_visible("Mill") and shown_route(tab) == ["Mill"]
+    expect not tab.is_visible("Your session has ended.")
   })
 }
 
@@ -153,6 +172,20 @@ test "a dealer's first screen has their own visits, the soonest first, and then 
     expect tab.texts(css(".upcoming .stops")) == ["Spring", "Mill → Valley"]
     expect tab.texts(css(".visit .warning")) == ["Left out: Cedar"]
     expect tab.texts(css(".earlier .stops")) == ["Canceled", "Cedar"]
+  })
+}
+
+test "a dealer's first screen says when a visit has no open pond, or the farm has canceled it" {
+  play(() => {
+    (farm, ann) = (open_farm(), joined("ann"))
+    _ = farm.book(ann, march(4), ["Mill"])
+    farm.keeper.send(canceling(farm.book(ann, march(5), ["Cedar"]), march(5)))
+    farm.quarantine("Mill", march(1))
+    tab = ann.open_tab("/")
+    expect tab.texts(css(".upcoming .words"))
+      == ["Thursday, March 4, 2027 No open ponds Left out: Mill"]
+    expect tab.texts(css(".earlier h2, .earlier .words"))
+      == ["Past and canceled", "Friday, March 5, 2027 Canceled by the farm"]
   })
 }
 

@@ -213,6 +213,21 @@ fn ask_to_remove_cedars(farm: Farm) -> BrowserTab {
   tab
 }
 
+test "with no quarantine, the keeper is told that nothing rests on a test, or on a move" {
+  play(() => {
+    farm = open_farm()
+    farm.move("Cedar", "Mill", february(20))
+    farm.sample("Mill", february(22), :clean)
+    tab = farm.keeper.open_tab("/tests")
+    tab.click("Remove Mill's clean test of Feb 22, 2027")
+    expect tab.is_visible("No release rests on it, so no pond would close.")
+    tab.click("Cancel")
+    tab.click("Moves")
+    tab.click("Remove the move from Cedar to Mill on Feb 20, 2027")
+    expect tab.is_visible("No pond's restriction depends on it.")
+  })
+}
+
 test "before a test is removed, the keeper is told of its release from a cleared quarantine" {
   play(() => {
     (farm, id) = farm_cleared_too_soon()
@@ -382,4 +397,18 @@ test "no form or question from before a sick result reopens its pond" {
 test "nothing that follows a sick result lets an older form or question reopen its pond" {
   set_time_limit(5m)
   play(() => expect_cedar_stays_closed(each(:change, :clear), january(25), each(Meanwhile.all)))
+}
+
+test "once a sick pond's own quarantine is lifted, an older form reopens it like any traced pond" {
+  play(() => {
+    farm = farm_with_outbreak()
+    id = farm.book(joined("ann"), march(4), ["Cedar", "Mill"])
+    tab = farm.keeper.open_tab("/")
+    button = begin(farm, tab, :change_source)
+    farm.sample("Cedar", march(1), :sick)
+    farm.clear("Cedar")
+    expect farm.route(id) == ["Mill"]
+    tab.click(button)
+    expect farm.route(id) == ["Cedar", "Mill"]
+  })
 }

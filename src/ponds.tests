@@ -1,6 +1,6 @@
 import test_tabs { css }
 import server/scenarios { TestClient }
-import ./account { signed_in }
+import ./account { joined, signed_in }
 import ./farm { pond_named }
 import ./main { play }
 import ./people { invited }
@@ -30,6 +30,30 @@ test "two ponds can't share a name" {
     tab.type("Name", " SPRING")
     tab.click("Add pond")
     expect tab.is_visible("Another pond has that name.")
+  })
+}
+
+test "a pond's name can have 40 characters, however many bytes they take, and not 41" {
+  play(() => {
+    keeper = signed_in("keeper")
+    tab = keeper.open_tab("/ponds")
+    for count in [40, 41] {
+      tab.click("Add a pond")
+      tab.type("Name", "鯉".repeat(count))
+      tab.click("Add pond")
+      expect tab.is_visible("Enter a name of up to 40 characters.") == (count == 41)
+      expect ranked_names(keeper) == ["鯉".repeat(40)]
+    }
+  })
+}
+
+test "a farm needs one pond for the planner, and two for a move" {
+  play(() => {
+    expect joined("ann").open_tab("/plan").is_visible("The farm has no ponds to show yet.")
+    keeper = signed_in("keeper")
+    _ = keeper.send(Server.ponds.add(pond_named("Spring")))
+    expect keeper.open_tab("/moves")
+      .is_visible("Moves can be recorded once the farm has two ponds.")
   })
 }
 

@@ -1,7 +1,9 @@
 import test_tabs { BrowserTab, css }
 import server/scenarios { wait }
 import ./account { joined }
-import ./farm { farm_released_twice, farm_with_moves, farm_with_outbreak, february, january, march }
+import ./farm {
+  farm_released_twice, farm_with_moves, farm_with_outbreak, february, january, march, open_farm,
+}
 import ./main { play }
 import ./people { invited }
 import ./moves
@@ -307,5 +309,52 @@ test "every screen says that a quarantine closes its pond if it has begun, and e
     office = farm.open_quarantine("Cedar")
     office.click("Clear this pond")
     expect office.screen().contains("This quarantine doesn't begin until Mar 2, 2027.") != has_begun
+  })
+}
+
+test "a released pond that another quarantine closes is said to stay closed, with or without its test" {
+  play(() => {
+    farm = open_farm()
+    farm.quarantine("Spring", january(20))
+    farm.add_outbreak_at_mill()
+    farm.move("Spring", "Cedar", february(1))
+    farm.sample("Cedar", february(22), :clean)
+    farm.quarantine("Cedar", march(10))
+    tab = farm.open_quarantine("Spring")
+    tab.click("Release Cedar")
+    expect tab.is_visible("Cedar is released. Another quarantine keeps it closed.")
+    expect tab.texts(css(".also"))
+      == ["Still closed by Mill", "Its own quarantine begins on Mar 10"]
+
+    tab.click("Tests")
+    tab.click("Remove Cedar's clean test of Feb 22, 2027")
+    expect tab.is_visible(
+      "This undoes its release from Spring's quarantine. No open pond would close."
+    )
+  })
+}
+
+test "Today tells a quarantine that has begun from one to come, which can't be put off for long" {
+  play(() => {
+    farm = open_farm()
+    farm.quarantine("Valley", march(1))
+    farm.quarantine("Mill", march(10))
+    tab = farm.keeper.open_tab("/")
+    expect tab.texts(css("section"))[..2] == [
+      "In quarantine Valley From Mar 1, 2027 · Gill sores No other pond is traced.",
+      "Quarantines to come Mill From Mar 10, 2027 · Gill sores No other pond is traced.",
+    ]
+
+    expect tab.texts(css(".stats dd"))[3] == "4 of 5"
+
+    tab.click("Mill's quarantine")
+    tab.click("Change")
+    tab.type("From", "2027-03-23")
+    tab.click("Save")
+    expect tab.is_visible("A quarantine has to begin within 21 days.")
+    expect farm.report("Mill").terms.since == march(10)
+    tab.type("From", "2027-03-22")
+    tab.click("Save")
+    expect farm.report("Mill").terms.since == march(22)
   })
 }
