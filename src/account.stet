@@ -1,11 +1,9 @@
-// Joining, signing in, and a user's own account.
+// Signing in, and a user's own account. People join only by invitation, which is in people.stet.
 import calls
 import time { Date }
 import server/backend { Now, Password, Session, User }
-import ../share/joining { anyone_may_join }
 import ./access
 import ./access { Action }
-import ./account_mail
 import ./calendar
 import ./roles
 import ./roles { Role }
@@ -27,10 +25,8 @@ export query me(user: User, now: Now, db: State) -> Me {
   }
 }
 
-// The page calls this twice: the first call mails a code, and the second brings it. Without that, a
-// stranger could take someone's address, and be given their records by staff who go by it. The
-// function that's passed last runs in the transaction that adds the user. It can refuse them or
-// save rows.
+// The page never calls this. It's here so that a stranger who does is told why they can't join.
+// allow(unread): Without its parameters, such a call would be refused as out of date.
 export mutation join(
   edit session: Session,
   name: UserName,
@@ -40,11 +36,7 @@ export mutation join(
 ) by anyone {
   safe to repeat
 
-  if not anyone_may_join { fail calls.forbidden("You need an invitation to join.") }
-  account_mail.check_can_send()
-  backend.sign_up_with_code(edit session, email, password, code, database, (draft, user) => {
-    draft.state.names.insert(user.id, name)
-  })
+  fail calls.forbidden("You need an invitation to join.")
 }
 
 export mutation sign_in(edit session: Session, email: Text, password: Password) by anyone {
