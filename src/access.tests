@@ -2,10 +2,9 @@ import calls { Edit }
 import server/access_test { Customer }
 import server/scenarios { Reply, TestClient, anonymous, checkpoint }
 import server/two_worlds
-import ./account { joined, mailed_code, signed_in }
+import ./account { invited, joined, mailed_code, signed_in }
 import ./farm { Farm, farm_with_outbreak, february, march, open_farm, pond_named }
 import ./main { play }
-import ./people { invited }
 import ./quarantines { Terms }
 import ./visits { Request }
 import ./passes
@@ -14,6 +13,7 @@ import ./traces
 import ./moves
 import ./pond_tests
 import ./ponds
+import ./people
 
 // This fails if a user can see or change what's another's, or use what's only for staff. It finds
 // each export by itself, so only what's meant to be shared is listed.

@@ -1,14 +1,35 @@
-// Scenes get their users from `joined` and `signed_in`, and from people.tests.
+// Scenes get their users from `joined`, `invited` and `signed_in`. `Server.FILE.NAME(…)` makes the
+// call that the page would. A client's `send` sends it and returns the result, or fails as it would
+// on the page. `post_call` returns the whole reply.
 import test_tabs { BrowserTab, css, open_tab }
 import server/scenarios {
   Checkpoint, TestClient, anonymous, as_user, becomes_true, checkpoint, last_as_reply, wait,
 }
 import ./main { play }
-import ./people { invited }
+import ./people
+import ./reset
 
-// `Server.FILE.NAME(…)` makes the call that the page would. A client's `send` sends it and returns
-// the result, or fails as it would on the page. `post_call` returns the whole reply.
+// Returns a dealer who has accepted an invitation.
 pub fn joined(name: Str) -> TestClient { invited(name).0 }
+
+// The same for any role, with their account's id.
+pub fn invited(name: Str, role: Role = :dealer) -> (TestClient, Text) {
+  keeper = signed_in("keeper")
+  anonymous().send(Server.reset.set_password(invite_as(keeper, name, role), "a-password"))
+  (signed_in(name), id_of(keeper, name))
+}
+
+// Returns the code in their link.
+pub fn invite_as(staff: TestClient, name: Str, role: Role) -> Text {
+  since = checkpoint()
+  staff.send(Server.people.invite(name, "{name}@example.com", role))
+  mailed_code(name, since)
+}
+
+pub fn id_of(staff: TestClient, name: Str) -> Text {
+  everyone = staff.send(Server.people.list())
+  copy (everyone.first_where(it => it.email == "{name}@example.com") else panic("not listed")).id
+}
 
 // Returns the code in the newest mail to them, which starts with a link that ends in it.
 pub fn mailed_code(name: Str, since: Checkpoint) -> Text {

@@ -2,10 +2,9 @@
 // NOTES.md and shares no code with it. They have to agree on what's refused, and on every pass.
 import calls { Edit, Seen }
 import server/scenarios { TestClient, kill, start, wait }
-import ./account { joined }
+import ./account { invited, joined }
 import ./farm { Farm, canceling, march, open_farm, pond_named, pond_names }
 import ./main { play }
-import ./people { invited }
 import ./ponds { Details }
 import ./quarantines { Terms }
 import ./releases { Standing }

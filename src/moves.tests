@@ -1,9 +1,8 @@
 import test_tabs { BrowserTab, css }
 import server/scenarios { wait }
-import ./account { joined }
+import ./account { invited, joined }
 import ./farm { february, march, open_farm }
 import ./main { play }
-import ./people { invited }
 
 with scenarios, test_tabs
 

@@ -1,13 +1,13 @@
 import test_tabs { BrowserTab, css }
 import server/scenarios { becomes_true, wait }
-import ./account { joined, sign_in_by_form }
+import ./account { invited, joined, sign_in_by_form }
 import ./farm { canceling, february, march, open_farm, pond_named, pond_names }
 import ./main { play }
-import ./people { invited }
 import ./ponds { Details }
 import ./state { PondName }
 import ./tour
 import ./visits
+import ./people
 
 with scenarios, test_tabs
 

@@ -1,26 +1,13 @@
 import tasks
 import test_tabs { css, open_tab }
 import server/scenarios { TestClient, anonymous, checkpoint, kill, start, wait }
-import ./account { mailed_code, signed_in }
+import ./account { id_of, invite_as, invited, mailed_code, signed_in }
 import ./farm { march, open_farm }
 import ./main { play }
 import ./people
 import ./reset
 import ./roles { Role }
 import ./passes
-
-// Returns someone whom the keeper has invited, and their account's id.
-pub fn invited(name: Str, role: Role = :dealer) -> (TestClient, Text) {
-  (keeper, since) = (signed_in("keeper"), checkpoint())
-  keeper.send(Server.people.invite(name, "{name}@example.com", role))
-  anonymous().send(Server.reset.set_password(mailed_code(name, since), "a-password"))
-  (signed_in(name), id_of(keeper, name))
-}
-
-fn id_of(staff: TestClient, name: Str) -> Text {
-  everyone = staff.send(Server.people.list())
-  copy (everyone.first_where(it => it.email == "{name}@example.com") else panic("not listed")).id
-}
 
 test "the keeper invites a farm hand, demotes them, and disables them" with scenarios, test_tabs {
   play(() => {
@@ -68,9 +55,8 @@ test "a keeper can disable another, even the first, but not themselves" with sce
 test "a farm hand invites a dealer, and only the keeper enables them again"
     with scenarios, test_tabs {
   play(() => {
-    (farm, (hand, _), since) = (open_farm(), invited("hana", :hand), checkpoint())
-    hand.send(Server.people.invite("ann", "ann@example.com", :dealer))
-    anonymous().send(Server.reset.set_password(mailed_code("ann", since), "a-password"))
+    (farm, (hand, _)) = (open_farm(), invited("hana", :hand))
+    anonymous().send(Server.reset.set_password(invite_as(hand, "ann", :dealer), "a-password"))
     (ann_id, visit_id) = (id_of(hand, "ann"), farm.book(signed_in("ann"), march(4), ["Mill"]))
     shed = hand.open_tab("/people")
     expect shed.is_visible("Manage ann@example.com")
@@ -126,13 +112,6 @@ test "a farm hand withdraws an invitation, and the keeper one that's disabled" w
     keeper.send(Server.people.withdraw(id_of(hand, "bo")))
     expect keeper.send(Server.people.list()).size == 2
   })
-}
-
-// Returns the code in their link.
-fn invite_as(staff: TestClient, name: Str, role: Role) -> Text {
-  since = checkpoint()
-  staff.send(Server.people.invite(name, "{name}@example.com", role))
-  mailed_code(name, since)
 }
 
 fn link_works(code: Str) -> Bool {

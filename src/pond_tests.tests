@@ -1,12 +1,11 @@
 import calls { Seen }
 import test_tabs { BrowserTab, css }
 import server/scenarios { kill, start, wait }
-import ./account { joined }
+import ./account { invited, joined }
 import ./farm {
   Farm, farm_cleared_too_soon, farm_with_outbreak, february, january, march, open_farm, pond_names,
 }
 import ./main { play }
-import ./people { invited }
 import ./visit_mail { mail_count }
 
 with scenarios, test_tabs

@@ -1,9 +1,8 @@
 import test_tabs { css }
 import server/scenarios { TestClient }
-import ./account { joined, signed_in }
+import ./account { invited, joined, signed_in }
 import ./farm { pond_named }
 import ./main { play }
-import ./people { invited }
 
 with scenarios, test_tabs
 

@@ -1,13 +1,12 @@
 import tasks
 import test_tabs { BrowserTab, css }
 import server/scenarios { checkpoint, kill, move_clock, start, wait }
-import ./account { joined }
+import ./account { invited, joined }
 import ./farm {
   Farm, farm_cleared_too_soon, farm_with_moves, farm_with_outbreak, february, january, march,
   open_farm,
 }
 import ./main { play }
-import ./people { invited }
 import ./pond_tests { Finding }
 import ./visit_mail { mail_count }
 import ./moves

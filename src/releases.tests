@@ -1,10 +1,9 @@
 import calls { Edit, Seen }
 import tasks
 import server/scenarios { checkpoint, kill, move_clock, start, wait }
-import ./account { joined }
+import ./account { invited, joined }
 import ./farm { Farm, farm_released_twice, farm_with_outbreak, february, january, march }
 import ./main { play }
-import ./people { invited }
 import ./visit_mail { mail_count }
 import ./moves
 

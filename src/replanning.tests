@@ -1,10 +1,9 @@
 import calls { Edit, Seen }
 import tasks
 import server/scenarios { checkpoint, kill, move_clock, start, stored_rows, wait }
-import ./account { joined }
+import ./account { invited, joined }
 import ./farm { farm_with_moves, february, march, open_farm, pond_names }
 import ./main { play }
-import ./people { invited }
 import ./ponds
 import ./quarantines { Terms }
 import ./visit_mail { mail_count }

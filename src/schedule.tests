@@ -1,12 +1,11 @@
 import test_tabs { BrowserTab, css }
 import server/scenarios { TestClient, move_clock, wait }
-import ./account { joined, signed_in }
+import ./account { invited, joined, signed_in }
 import ./farm {
   Farm, canceling, farm_with_moves, farm_with_outbreak, february, january, march, open_farm,
   pond_named, pond_names,
 }
 import ./main { play }
-import ./people { invited }
 import ./visits { Request }
 
 with scenarios, test_tabs

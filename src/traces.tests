@@ -1,11 +1,10 @@
 import test_tabs { BrowserTab, css }
 import server/scenarios { wait }
-import ./account { joined }
+import ./account { invited, joined }
 import ./farm {
   farm_released_twice, farm_with_moves, farm_with_outbreak, february, january, march, open_farm,
 }
 import ./main { play }
-import ./people { invited }
 import ./moves
 
 with scenarios, test_tabs

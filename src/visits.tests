@@ -1,11 +1,11 @@
 import tasks
 import test_tabs { css }
 import server/scenarios { wait }
-import ./account { joined }
+import ./account { invited, joined }
 import ./farm { canceling, february, march, open_farm }
 import ./main { play }
-import ./people { invited }
 import ./passes
+import ./people
 
 with scenarios
 
