@@ -1,20 +1,36 @@
 // Putting back a quarantine that was cleared too soon.
 part of quarantines
 
+// Whether this is the last quarantine that its pond had, and the pond has none now.
+spec fn can_put_back(db: State, id: Str) -> Bool {
+  saved = db.cleared.row(id) else return false
+  db.ponds.has(saved.pond_id) and not db.quarantines.has(saved.pond_id) and every other: Text {
+    if db.cleared.row(other)?.pond_id == saved.pond_id { other <= id }
+  }
+}
+
+type Obstacle = another_in_force | another_cleared_since
+
+// Returns what stops the cleared quarantine with this id from being put back, if anything does.
+fn obstacle(db: State, id: Str, pond_id: Str) -> Obstacle? {
+  if db.quarantines.has(pond_id) { return :another_in_force }
+
+  // Ids are in the order that quarantines were cleared.
+  has_later = db.cleared.all().to_list().any(((other, it)) => it.pond_id == pond_id and other > id)
+  if has_later { :another_cleared_since } else { none }
+}
+
 // Returns a cleared quarantine, if it can be put back.
 fn find_to_put_back(db: State, id: Str) -> ClearedQuarantine {
   saved = db.cleared.get(id) else fail calls.not_found("That quarantine has already been put back.")
   name = ponds.find(db, saved.pond_id).name
-  if db.quarantines.has(saved.pond_id) {
-    fail calls.invalid("That can't be put back, since {name} has another quarantine now.")
+  match obstacle(db, id, saved.pond_id) {
+    none => saved
+    some(:another_in_force) =>
+      fail calls.invalid("That can't be put back, since {name} has another quarantine now.")
+    some(:another_cleared_since) =>
+      fail calls.invalid("{name} has had another quarantine since. Only its last can be put back.")
   }
-
-  // Ids are in the order that quarantines were cleared.
-  if db.cleared.all().to_list().any(((other, it)) => it.pond_id == saved.pond_id and other > id) {
-    fail calls.invalid("{name} has had another quarantine since. Only its last can be put back.")
-  }
-
-  saved
 }
 
 // The ids of the ponds whose cleared quarantines could still be put back with a release that rests
@@ -27,13 +43,13 @@ pub fn restorable_with(db: State, test_id: Str) -> List<Text> {
   }
 
   db.cleared.all().to_list().filter_map(((id, it)) => {
-    if not it.quarantine.rests_on(test_id) { return none }
-    _ = find_to_put_back(db, id) catch _ { return none }
-    some(copy it.pond_id)
+    is_wanted = it.quarantine.rests_on(test_id) and obstacle(db, id, it.pond_id) is none
+    if is_wanted { some(copy it.pond_id) } else { none }
   })
 }
 
-// A release doesn't come back if its test has been removed.
+// A release doesn't come back if its test has been removed. None is ever of the quarantine's own
+// pond, but `State.invariants` says so only of those in force, so its proof needs that test here.
 fn restored(db: State, saved: ClearedQuarantine, now: Moment) -> Quarantine {
   was = saved.quarantine
   Quarantine {
@@ -58,14 +74,6 @@ export query putting_back(staff: Staff, now: Now, db: State, id: Text) -> Puttin
   PuttingBack {
     closed: closed_only_by(added, closures.restrictions(db), db, calendar.today(now)),
     unreleased: db.pond_names(db.ranking().filter(pond => lost.any(it => it.pond == pond))),
-  }
-}
-
-// Whether this is the last quarantine that its pond had, and the pond has none now.
-spec fn can_put_back(db: State, id: Str) -> Bool {
-  saved = db.cleared.row(id) else return false
-  db.ponds.has(saved.pond_id) and not db.quarantines.has(saved.pond_id) and every other: Text {
-    if db.cleared.row(other)?.pond_id == saved.pond_id { other <= id }
   }
 }
 
