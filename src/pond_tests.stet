@@ -143,7 +143,7 @@ export mutation record(staff: Staff, edit db: State, edit tx: Tx, entry: NewTest
   before = closures.grounds(db)
   db.quarantines.put(pond_id, match db.quarantines.get(pond_id) {
     some(saved) => Quarantine { ..saved, since }
-    none => Quarantine { since, reason: private_note, set_at: tx.now }
+    none => Quarantine { since, reason: private_note, decided_at: tx.now }
   })
 
   replan(staff, edit db, edit tx, before)

@@ -1,8 +1,21 @@
 // The calls about a quarantine. Each job has a file in quarantines/, and this one has what they
 // share. They're parts of one module, since a call's address has its module's name.
+//
+// The keeper's screen may be old, so it sends back what it showed. Two values are there only to
+// catch that:
+// - A quarantine's `decided_at` changes whenever it's set, changed or put back. It stops an old
+//   question from clearing a quarantine that isn't the one that she was asked about, even if the
+//   two look alike. A sick result leaves it as it is.
+// - A pond's `sick_count` goes up with each sick result, and outlasts the test and the quarantine.
+//   It stops a question from before the result from clearing the pond, and a "Change" form from
+//   before it from making the first day later.
+//
+// The rest is caught by what she saw: `clear` compares the ponds that would reopen, and `change`
+// the terms. `set` and `put_back` open no pond, so they go by what's saved now.
 import calls
 import calls { Edit, Seen }
 import fields
+import json { Json }
 import time
 import time { Date }
 import server/backend { Now, Staff, Tx }

@@ -187,10 +187,10 @@ test "only the keeper puts a quarantine back, only once, and no earlier screen t
 }
 
 test "a quarantine's time changes as it's put back, even if the clock hasn't moved or went back" {
-  set_at = march(1).start_of_day()
-  quarantine = Quarantine { since: march(1), reason: Private(access.farm_id, ""), set_at }
+  decided_at = march(1).start_of_day()
+  quarantine = Quarantine { since: march(1), reason: Private(access.farm_id, ""), decided_at }
   saved = ClearedQuarantine { pond_id: "a", quarantine, cleared_on: march(1) }
-  expect restored(State {}, saved, set_at + each(-1h, 0h, 1h)).set_at > set_at
+  expect restored(State {}, saved, decided_at + each(-1h, 0h, 1h)).decided_at > decided_at
 }
 
 test "a release doesn't come back if its test was removed while the quarantine was cleared" {

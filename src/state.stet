@@ -43,12 +43,15 @@ pub MoveIndexes is store.Indexes<Text, LoggedMove> {
 }
 
 // Word of a disease could ruin the farm, so only `access.reason` can read why a pond is closed.
+// `decided_at` is when it was last set, changed or put back. quarantines.stet says what that's for.
 pub data Quarantine {
   since: Date,
   reason: Private<Note>,
-  set_at: Moment,
+  decided_at: Moment,
   releases: List<Release> = [],
 }
+
+pub Quarantine is store.Row { decided_at as "set_at" }  // the name that saved rows have
 
 pub fn Quarantine.origin(self, pond: Str) -> Origin {
   Origin { pond, since: @since, releases: @releases }
@@ -163,8 +166,7 @@ pub type State {
   pub cleared: store.Table<Text, ClearedQuarantine> = store.Table(),
   pub tests: store.Table<Text, PondTest, store.InMemory, TestIndexes> = store.Table(),
 
-  // By pond id. A form carries the count that it began with, which shows whether a sick result has
-  // come in since. So this outlasts the tests and the quarantines, and never goes down.
+  // How many sick results each pond has had, by its id. quarantines.stet says what that's for.
   pub sick_counts: store.Table<Text, Int> = store.Table(),
 
   // Dealers compete, so each visit is private to its own.

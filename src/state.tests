@@ -12,7 +12,7 @@ fn logged(from: Str, to: Str) -> LoggedMove {
 }
 
 fn quarantine_from(day: Int) -> Quarantine {
-  Quarantine { since: march(day), reason: Private("farm", ""), set_at: Moment.epoch() }
+  Quarantine { since: march(day), reason: Private("farm", ""), decided_at: Moment.epoch() }
 }
 
 fn visit_by(dealer: Str, day: Int, route: List<Text>) -> Private<Visit> {

@@ -1,17 +1,18 @@
 // Clearing a quarantine, and the question that comes first.
 part of quarantines
 
-// What clearing a pond would do, by ponds' names. The keeper sends back what she was shown, so she
-// can't clear a newer quarantine, or free a pond that has been traced or has tested sick since.
-// `not_ready` has those of the traced ponds in `freed` that she couldn't release.
+// What clearing a pond would do, by ponds' names. The keeper sends it back, and nothing is cleared
+// if any of it has changed. `not_ready` has the traced ponds in `freed` that she couldn't release.
 pub data Clearing {
   pond_id: Text,
-  set_at: Moment,
+  decided_at: Moment,
   sick_count: Int,
   freed: List<Text>,
   not_ready: List<Text>,
   still_closed: List<Text>,
 }
+
+pub Clearing is Json { decided_at as "set_at" }  // the name that open pages send
 
 pub fn clearing(db: State, pond_id: Str, now: Moment) -> Clearing {
   quarantine = find(db, pond_id)
@@ -23,7 +24,7 @@ pub fn clearing(db: State, pond_id: Str, now: Moment) -> Clearing {
   standings = releases.standings(db, source, day)
   Clearing {
     pond_id,
-    set_at: quarantine.set_at,
+    decided_at: quarantine.decided_at,
     sick_count: db.sick_count(pond_id),
     freed: db.pond_names(freed),
     not_ready: db.pond_names(freed.filter(id => standings.get(id) is some(:waiting(_)))),

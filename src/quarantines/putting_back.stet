@@ -57,7 +57,7 @@ fn restored(db: State, saved: ClearedQuarantine, now: Moment) -> Quarantine {
     releases: was.releases.filter(it => it.pond != saved.pond_id and db.backs(it)),
 
     // Whatever the clock says, this changes, so that a screen from before can't clear the pond.
-    set_at: max(now, was.set_at + 1ms),
+    decided_at: max(now, was.decided_at + 1ms),
   }
 }
 

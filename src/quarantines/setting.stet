@@ -9,7 +9,7 @@ fn Terms.saved(self, now: Moment) -> Quarantine {
     fail calls.invalid("A quarantine has to begin within {most_days_ahead} days.", field: "since")
   }
 
-  Quarantine { since: @since, reason: Private(access.farm_id, @reason), set_at: now }
+  Quarantine { since: @since, reason: Private(access.farm_id, @reason), decided_at: now }
 }
 
 // The ponds for the keeper's form, which nobody else can open.
