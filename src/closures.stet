@@ -120,15 +120,19 @@ pub fn grounds(db: State) -> Grounds {
   }
 }
 
-// The names of the ponds that only the `wider` restrictions close on that day.
-pub fn closed_only_by(
-  wider: Restrictions,
-  narrower: Restrictions,
+// The names of the ponds that a change closes on that day, the most protected first.
+pub fn ponds_closed(db: State, before: Restrictions, after: Restrictions, day: Date) -> List<Text> {
+  db.pond_names(
+    db.ranking().filter(id => is_restricted(after, id, day) and not is_restricted(before, id, day))
+  )
+}
+
+// The names of those that it reopens, which are those that undoing it would close.
+pub fn ponds_reopened(
   db: State,
+  before: Restrictions,
+  after: Restrictions,
   day: Date,
 ) -> List<Text> {
-  db.pond_names(
-    db.ranking()
-      .filter(id => is_restricted(wider, id, day) and not is_restricted(narrower, id, day))
-  )
+  ponds_closed(db, after, before, day)
 }

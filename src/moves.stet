@@ -9,7 +9,6 @@ import ./access
 import ./account
 import ./calendar
 import ./closures
-import ./closures { closed_only_by }
 import ./ponds
 import ./replanning { replan }
 import ./state { FishCount, LoggedMove, Note, State }
@@ -80,7 +79,7 @@ export mutation record(staff: Staff, edit db: State, edit tx: Tx, entry: NewMove
   move = Move { from, to, day }
   db.moves.insert(tx.new_id(), LoggedMove { move, fish_count, note, recorder_id: tx.user_id })
   replan(staff, edit db, edit tx, before)
-  closed_only_by(closures.restrictions(db), before.restrictions, db, calendar.today(tx.now))
+  closures.ponds_closed(db, before.restrictions, closures.restrictions(db), calendar.today(tx.now))
 }
 
 // `freed` names the ponds that are closed only because of this move.
@@ -97,8 +96,8 @@ fn removal_of(db: State, id: Str, today: Date) -> Removal {
 
   // allow(lost-edit): This is a dry run.
   without.moves.remove(id)
-  freed = closed_only_by(closures.restrictions(db), closures.restrictions(without), db, today)
-  Removal { id, freed }
+  (before, after) = (closures.restrictions(db), closures.restrictions(without))
+  Removal { id, freed: closures.ponds_reopened(db, before, after, today) }
 }
 
 // For a move that was recorded by mistake.

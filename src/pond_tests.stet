@@ -9,7 +9,6 @@ import server/private_rows { Private }
 import ./access
 import ./calendar
 import ./closures
-import ./closures { closed_only_by }
 import ./exposure { is_closed }
 import ./ponds
 import ./quarantines
@@ -166,11 +165,12 @@ fn removal_of(db: State, id: Str, today: Date) -> Removal {
 
   // allow(lost-edit): This is a dry run.
   undo_releases(edit without, id)
+  (before, after) = (closures.restrictions(db), closures.restrictions(without))
   Removal {
     id,
     undone: db.pond_names(db.released_by(id)),
     undone_cleared: db.pond_names(quarantines.restorable_with(db, id)),
-    closed: closed_only_by(closures.restrictions(without), closures.restrictions(db), db, today),
+    closed: closures.ponds_closed(db, before, after, today),
   }
 }
 

@@ -24,7 +24,6 @@ import ../share/varieties { Variety }
 import ./access
 import ./calendar
 import ./closures
-import ./closures { closed_only_by }
 import ./exposure { closes, is_closed }
 import ./ponds
 import ./ponds { RankedPond }
@@ -33,7 +32,7 @@ import ./replanning { replan }
 import ./restrictions { Source, after_clearing, combined, is_restricted }
 import ./roles { Role }
 import ./state { ClearedQuarantine, Note, Quarantine, State }
-import ./tracing { keeps_closed }
+import ./tracing { is_or_will_be_exposed }
 
 part quarantines/listing, quarantines/setting, quarantines/clearing, quarantines/putting_back
 

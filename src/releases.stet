@@ -7,7 +7,6 @@ import server/backend { Staff, Tx }
 import ./access
 import ./calendar
 import ./closures
-import ./closures { closed_only_by }
 import ./exposure { closes, logged }
 import ./pond_tests
 import ./pond_tests { is_latest }
@@ -18,7 +17,7 @@ import ./replanning { replan }
 import ./restrictions { Source }
 import ./roles { Role }
 import ./state { State }
-import ./tracing { Move, Release, days_to_show, is_exposed, keeps_closed }
+import ./tracing { Move, Release, days_to_show, is_exposed, is_or_will_be_exposed }
 
 // `waiting` has the first day on which a clean sample would count.
 pub type Standing = released | ready | waiting(Date)
@@ -28,7 +27,7 @@ pub fn standings(db: State, source: Source, today: Date) -> Map<Text, Standing> 
   var found = Map<Text, Standing>()
   for id, arrived in last_arrivals(db, source) {
     if id == source.pond { continue }
-    found[id] = if not keeps_closed(source.traced, id, today) {
+    found[id] = if not is_or_will_be_exposed(source.traced, id, today) {
       :released
     } else if earned(db, id, arrived) is not none {
       :ready
@@ -206,7 +205,7 @@ export mutation release(
 
   today = calendar.today(tx.now)
   source = closures.source(db, quarantine.origin(source_id))
-  if not keeps_closed(source.traced, pond_id, today) {
+  if not is_or_will_be_exposed(source.traced, pond_id, today) {
     fail calls.invalid("This quarantine isn't keeping {name} closed.")
   }
 
@@ -221,7 +220,7 @@ export mutation release(
   before = closures.grounds(db)
   db.quarantines.put(source_id, quarantine)
   replan(staff, edit db, edit tx, before)
-  closed_only_by(before.restrictions, closures.restrictions(db), db, today)
+  closures.ponds_reopened(db, before.restrictions, closures.restrictions(db), today)
 }
 
 fn refusal(db: State, pond_id: Text, arrived: Date) -> Text {

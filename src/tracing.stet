@@ -92,8 +92,7 @@ pub fn is_exposed(traced: Trace, pond: Str, day: Date) -> Bool {
   (traced.get(pond) else return false).any(it => it.period.has(day))
 }
 
-// Whether a pond is exposed today, or will be.
-pub fn keeps_closed(traced: Trace, pond: Str, today: Date) -> Bool {
+pub fn is_or_will_be_exposed(traced: Trace, pond: Str, today: Date) -> Bool {
   claim result == any day: Date { day >= today and is_exposed(traced, pond, day) }
 
   exposures = traced.get(pond) else return false

@@ -19,7 +19,7 @@ pub fn clearing(db: State, pond_id: Str, now: Moment) -> Clearing {
   source = closures.source(db, quarantine.origin(pond_id))
   left = after_clearing(closures.sources(db), pond_id)
   day = max(calendar.today(now), quarantine.since)
-  reached = db.ranking().filter(id => keeps_closed(source.traced, id, day))
+  reached = db.ranking().filter(id => is_or_will_be_exposed(source.traced, id, day))
   freed = reached.filter(id => not is_restricted(left, id, day))
   standings = releases.standings(db, source, day)
   Clearing {

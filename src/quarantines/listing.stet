@@ -21,7 +21,8 @@ pub fn listed(staff: Staff, db: State, sources: [Source], today: Date) -> List<I
     variety: db.pond(source.pond).variety,
     terms: terms_of(staff, find(db, source.pond)),
     traced: db.pond_names(
-      db.ranking().filter(id => id != source.pond and keeps_closed(source.traced, id, today))
+      db.ranking()
+        .filter(id => id != source.pond and is_or_will_be_exposed(source.traced, id, today))
     ),
   })
 

@@ -69,10 +69,12 @@ export query putting_back(staff: Staff, now: Now, db: State, id: Text) -> Puttin
   access.permit(staff.role, :quarantine)
   saved = find_to_put_back(db, id)
   quarantine = restored(db, saved, now)
+
+  // The other quarantines stay as they are, so only this one can close a pond that's open.
   added = combined([closures.source(db, quarantine.origin(saved.pond_id))])
   lost = saved.quarantine.releases.filter(it => not quarantine.releases.has(it))
   PuttingBack {
-    closed: closed_only_by(added, closures.restrictions(db), db, calendar.today(now)),
+    closed: closures.ponds_closed(db, closures.restrictions(db), added, calendar.today(now)),
     unreleased: db.pond_names(db.ranking().filter(pond => lost.any(it => it.pond == pond))),
   }
 }
@@ -113,7 +115,7 @@ export mutation put_back(staff: Staff, edit db: State, edit tx: Tx, id: Text) ->
   db.quarantines.insert(saved.pond_id, restored(db, saved, tx.now))
   db.cleared.remove(id)
   replan(staff, edit db, edit tx, before)
-  closed_only_by(closures.restrictions(db), before.restrictions, db, calendar.today(tx.now))
+  closures.ponds_closed(db, before.restrictions, closures.restrictions(db), calendar.today(tx.now))
 }
 
 // Clearing a quarantine and putting it straight back leaves the same ponds closed, on the same
