@@ -2,6 +2,7 @@
 import time
 import time { Date }
 import server/backend { Now, Staff }
+import ../share/first_day { has_begun }
 import ../share/varieties { Variety }
 import ./boots
 import ./boots { Visitor }
@@ -80,7 +81,7 @@ fn contacts(db: State, source: Source, today: Date) -> List<Contact> {
     also_from: db.pond_names(
       others.filter(it => is_exposed(it.traced, id, today)).map(it => it.pond)
     ),
-    own_begins: others.first_where(it => it.pond == id and it.since > today)?.since,
+    own_begins: others.first_where(it => it.pond == id and not has_begun(it.since, today))?.since,
   })
 
   found.sorted_by(contact => (contact.exposures[0].period.from, contact.exposures[0].via.size))

@@ -1,6 +1,7 @@
 // The staff's first screen: who's coming, and what's closed.
 import locale
 import time { Date }
+import ../../share/first_day { has_begun }
 import ../../src/account { Me }
 import ../../src/releases { Prospect }
 import ../../src/schedule { Overview }
@@ -29,8 +30,8 @@ view FirstSteps() {
 }
 
 view Sections(overview: Overview, today: Date) {
-  live begun = overview.in_force.filter(it => it.terms.since <= today)
-  live to_begin = overview.in_force.filter(it => it.terms.since > today)
+  live begun = overview.in_force.filter(it => has_begun(it.terms.since, today))
+  live to_begin = overview.in_force.filter(it => not has_begun(it.terms.since, today))
 
   <dl class="stats">
     <div><dt>"Visits today"</dt><dd>"{overview.todays.size}"</dd></div>

@@ -3,6 +3,7 @@ import icons { Icon }
 import locale
 import time { Date }
 import extra/sortable { Sortable }
+import ../../share/first_day { has_begun }
 import ../../src/account
 import ../../src/ponds { RankedPond }
 import ./layout { Shell }
@@ -92,7 +93,9 @@ view PondRow(pond: RankedPond, today: Date, children: view()) {
         </small>
       </div>
       <span class="pond-status"><PondStatus pond={pond} today={today}/></span>
-      if not pond.traced_from.is_empty() and pond.own_since is some(day) and day > today {
+      if not pond.traced_from.is_empty()
+          and pond.own_since is some(day)
+          and not has_begun(day, today) {
         <a class="badge" href="/quarantines/{pond.id}">
           "Own quarantine from {locale.date(day, :month_and_day)}"
         </a>
@@ -105,7 +108,7 @@ view PondRow(pond: RankedPond, today: Date, children: view()) {
 view PondStatus(pond: RankedPond, today: Date) {
   if pond.closed_from is some(day) and day > today {
     <span class="badge warning">"Closes {locale.date(day, :month_and_day)}"</span>
-  } else if pond.own_since is some(day) and day <= today {
+  } else if pond.own_since is some(day) and has_begun(day, today) {
     <a class="badge danger" href="/quarantines/{pond.id}">"Quarantined"</a>
   } else if not pond.traced_from.is_empty() {
     <span class="badge warning">"Traced from {locale.list(pond.traced_from)}"</span>

@@ -6,6 +6,7 @@ import router
 import time { Date }
 import widgets/dialog
 import widgets/toasts
+import ../../share/first_day { has_begun }
 import ../../src/account
 import ../../src/quarantines { Clearing, Terms }
 import ../../src/releases { Standing }
@@ -110,7 +111,7 @@ view ClearButton(name: Str, clearing: Clearing, since: Date, today: Date) {
 
 fn outcome(clearing: Clearing, since: Date, today: Date) -> Text {
   var sentences = List<Text>()
-  if since > today {
+  if not has_begun(since, today) {
     sentences.push("This quarantine doesn't begin until {locale.date(since)}.")
   }
 
