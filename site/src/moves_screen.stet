@@ -1,6 +1,5 @@
 // The log of fish moves, and the form that adds to it.
 import calls { Seen }
-import icons { Icon }
 import locale
 import time { Date }
 import extra/data_table
@@ -8,10 +7,11 @@ import extra/data_table { DataTable }
 import widgets/dialog
 import widgets/toasts
 import ../../src/account
-import ../../src/moves { ListedMove }
+import ../../src/moves { ListedMove, Removal }
 import ../../src/ponds { RankedPond }
 import ./layout { Field, Shell }
 import ./pond_forms { PondSelect }
+import ./removing { RemoveButton, confirm_removal }
 
 view MovesScreen() at "/moves" in Shell {
   live me = await Server.account.me()
@@ -46,7 +46,7 @@ view MovesScreen() at "/moves" in Shell {
       view cell(move, field) {
         match field {
           "day" => "{locale.date(move.day)}"
-          "actions" => if @me.may.has(:remove_moves) { <RemoveButton move={move}/> }
+          "actions" => if @me.may.has(:remove_moves) { <RemoveMove move={move}/> }
           else => "{@table.cell_text(move, field)}"
         }
       }
@@ -57,33 +57,28 @@ view MovesScreen() at "/moves" in Shell {
   }
 }
 
-view RemoveButton(move: ListedMove) {
+view RemoveMove(move: ListedMove) {
   live described = "the move from {move.from} to {move.to} on {locale.date(move.day)}"
 
   action remove() {
     skip if running
 
     removal = await Server.moves.removal(move.id)
-    effect = if removal.freed.is_empty() {
-      "No pond's restriction depends on it."
-    } else {
-      "This lifts the restriction on {locale.list(removal.freed)}."
-    }
-
-    if await dialog.confirm(
-      "Remove {@described}?",
-      detail: effect,
-      accept: "Remove it",
-      is_destructive: true,
-    ) {
+    if await confirm_removal(@described, effect(removal)) {
       // allow(unchecked-edit): No refresh changes `removal`, which is just what the question said.
       await Server.moves.remove(Seen.of(removal))
     }
   }
 
-  <button class="ghost icon small" aria-label="Remove {@described}" on.click={remove()}>
-    <Icon name={icons.trash_2}/>
-  </button>
+  <RemoveButton described={@described} on.press={remove()}/>
+}
+
+fn effect(removal: Removal) -> Text {
+  if removal.freed.is_empty() {
+    "No pond's restriction depends on it."
+  } else {
+    "This lifts the restriction on {locale.list(removal.freed)}."
+  }
 }
 
 fn announce(closed: [Text]) {

@@ -1,6 +1,5 @@
 // The ponds' tests, and the keeper's form that records one.
 import calls { Seen }
-import icons { Icon }
 import locale
 import time { Date }
 import extra/data_table
@@ -12,6 +11,7 @@ import ../../src/pond_tests { Finding, ListedTest, Removal }
 import ../../src/ponds { RankedPond }
 import ./layout { Field, Shell }
 import ./pond_forms { PondSelect }
+import ./removing { RemoveButton, confirm_removal }
 
 view TestsScreen() at "/tests" in Shell {
   live me = await Server.account.me()
@@ -44,7 +44,7 @@ view TestsScreen() at "/tests" in Shell {
       match field {
         "day" => "{locale.date(row.day)}"
         "finding" => <span class={badge(row.finding)}>{row.finding.name}</span>
-        "actions" => if @me.may.has(:keep_tests) { <RemoveButton row={row}/> }
+        "actions" => if @me.may.has(:keep_tests) { <RemoveTest row={row}/> }
         else => "{@table.cell_text(row, field)}"
       }
     }
@@ -59,38 +59,37 @@ table badge(finding: Finding) -> Literal {
   :sick  => "badge danger"
 }
 
-view RemoveButton(row: ListedTest) {
+view RemoveTest(row: ListedTest) {
   live described = "{row.pond}'s {row.finding.name} test of {locale.date(row.day)}"
 
   action remove() {
     skip if running
 
     removal = await Server.pond_tests.removal(row.id)
-    if await dialog.confirm(
-      "Remove {@described}?",
-      detail: effect(row.finding, removal),
-      accept: "Remove it",
-      is_destructive: true,
-    ) {
+    if await confirm_removal(@described, effect(row.finding, removal)) {
       // allow(unchecked-edit): No refresh changes `removal`, which is just what the question said.
       await Server.pond_tests.remove(Seen.of(removal))
     }
   }
 
-  <button class="ghost icon small" aria-label="Remove {@described}" on.click={remove()}>
-    <Icon name={icons.trash_2}/>
-  </button>
+  <RemoveButton described={@described} on.press={remove()}/>
 }
 
 fn effect(finding: Finding, removal: Removal) -> Text {
-  if finding is :sick { return "This doesn't lift or change any quarantine." }
   losing = removal.undone.map(name => "{name}'s quarantine")
     + removal.undone_cleared.map(name => "{name}'s cleared quarantine")
-  if losing.is_empty() { return "No release rests on it, so no pond would close." }
-  undoing = "This undoes its release from {locale.list(losing)}."
-  if removal.undone.is_empty() { return "{undoing} No pond would close now." }
+  match finding {
+    :sick => "This doesn't lift or change any quarantine."
+    :clean if losing.is_empty() => "No release rests on it, so no pond would close."
+    :clean => "This undoes its release from {locale.list(losing)}. {what_closes(removal)}"
+  }
+}
+
+// A cleared quarantine closes nothing unless it's put back.
+fn what_closes(removal: Removal) -> Text {
+  if removal.undone.is_empty() { return "No pond would close now." }
   closed = if removal.closed.is_empty() { "No open pond" } else { locale.list(removal.closed) }
-  "{undoing} {closed} would close."
+  "{closed} would close."
 }
 
 fn announce(quarantined_from: Date?) {
