@@ -20,11 +20,11 @@ import ./state { State }
 import ./tracing { Move, Release, days_to_show, is_exposed, is_or_will_be_exposed }
 
 // `waiting` has the first day on which a clean sample would count.
-pub type Standing = released | ready | waiting(Date)
+pub type ReleaseStanding = released | ready | waiting(Date)
 
 // Where each pond that a quarantine has traced stands, by its id. Its own pond is left out.
-pub fn standings(db: State, source: Source, today: Date) -> Map<Text, Standing> {
-  var found = Map<Text, Standing>()
+pub fn standings(db: State, source: Source, today: Date) -> Map<Text, ReleaseStanding> {
+  var found = Map<Text, ReleaseStanding>()
   for id, arrived in last_arrivals(db, source) {
     if id == source.pond { continue }
     found[id] = if not is_or_will_be_exposed(source.traced, id, today) {

@@ -54,14 +54,14 @@ export query overview(staff: Staff, now: Now, db: State) -> Overview {
   }
 }
 
-pub type Standing = booked | trimmed | over | canceled
+pub type VisitStanding = booked | trimmed | over | canceled
 
 // `lost` names the ponds that left its route on its own day.
 pub data ListedVisit {
   id: Text,
   day: Date,
   dealer: Text,
-  standing: Standing,
+  standing: VisitStanding,
   route: Text,
   lost: Text,
   note: Text,
@@ -135,7 +135,7 @@ fn listed(pass: Pass, lost: [Text]) -> ListedVisit {
   }
 }
 
-table standing(is_booked: Bool, is_past: Bool, is_whole: Bool) -> Standing {
+table standing(is_booked: Bool, is_past: Bool, is_whole: Bool) -> VisitStanding {
   false | _     | _     => :canceled
   true  | true  | _     => :over
   true  | false | true  => :booked

@@ -12,7 +12,7 @@ import ./ponds
 import ./quarantines
 import ./quarantines { Clearing, Terms }
 import ./releases
-import ./releases { Standing }
+import ./releases { ReleaseStanding }
 import ./restrictions { Source }
 import ./state { State }
 import ./tracing { Exposure, Move, Origin, is_exposed }
@@ -28,7 +28,7 @@ pub data Contact {
   exposures: List<Exposure>,
   also_from: List<Text>,
   own_begins: Date?,
-  standing: Standing?,
+  standing: ReleaseStanding?,
 }
 
 // The quarantined pond is the first contact, and each other comes after the one that exposed it.

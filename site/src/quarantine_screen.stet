@@ -9,7 +9,7 @@ import widgets/toasts
 import ../../share/first_day { has_begun }
 import ../../src/account
 import ../../src/quarantines { Clearing, Terms }
-import ../../src/releases { Standing }
+import ../../src/releases { ReleaseStanding }
 import ../../src/traces
 import ./layout { Field, Shell }
 import ./reach { ReachSections }
@@ -68,7 +68,7 @@ view QuarantineScreen(pond_id: Text) at "/quarantines/{pond_id}" in Shell {
   }
 }
 
-view StandingBadge(standing: Standing) {
+view StandingBadge(standing: ReleaseStanding) {
   match standing {
     :released => <span class="badge success">"Released"</span>
     :ready => <span class="badge primary">"Ready to release"</span>

@@ -53,7 +53,7 @@ view VisitsScreen(edit pond: Text? = none) at "/visits" in Shell {
   </DataTable>
 }
 
-table badge(standing: schedule.Standing) -> Literal {
+table badge(standing: schedule.VisitStanding) -> Literal {
   :booked            => "badge standing success"
   :trimmed           => "badge standing warning"
   :over or :canceled => "badge standing"

@@ -1,7 +1,7 @@
 // A slow model of the whole app. It's written from NOTES.md, and shares no code with the server.
 import time { Date }
 import ../farm { march, pond_names }
-import ../releases { Standing }
+import ../releases { ReleaseStanding }
 
 pub type Ponds = [Bool; 5]
 pub type Person = ann | bo | hand | keeper
@@ -96,7 +96,7 @@ pub fn Model.release_by(self, tests: [ModelTest], source: Int, pond: Int) -> Mod
 }
 
 // Tries a clean sample on each day in turn.
-pub fn Model.standing(self, source: Int, pond: Int) -> Standing {
+pub fn Model.standing(self, source: Int, pond: Int) -> ReleaseStanding {
   if not @sick_on(@today, [source]).has(pond) { return :released }
   if @release_by(@tests, source, pond) is not none { return :ready }
   for day in @since[source]..=@today + 21 {
