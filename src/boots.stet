@@ -4,7 +4,7 @@ import time { Date }
 import server/backend { Staff }
 import ./access
 import ./account
-import ./state { State, Visit }
+import ./state { State }
 import ./tracing { Trace, is_exposed }
 
 // `exposed` names the traced ponds, and `went_on_to` the others that may have come after one.
@@ -41,7 +41,7 @@ pub fn visitors(staff: Staff, db: State, traced: Trace, today: Date) -> List<Vis
     .to_list()
     .filter_map(((visit_id, stored)) => {
       visit = access.any_visit(staff, stored)
-      walked = after_contact(visit, traced)
+      walked = visit.walked_from(today, id => is_exposed(traced, id, visit.day))
       if walked.is_empty() { return none }
       some(Visitor {
         visit_id,
@@ -51,14 +51,4 @@ pub fn visitors(staff: Staff, db: State, traced: Trace, today: Date) -> List<Vis
         went_on_to: db.pond_names(walked.filter(id => not is_exposed(traced, id, visit.day))),
       })
     })
-}
-
-// The exposed ponds on any route that a visit had on its day, and those that came after one.
-fn after_contact(visit: Visit, traced: Trace) -> List<Text> {
-  var walked = Set.of(visit.trail.onward_from(id => is_exposed(traced, id, visit.day)))
-  if visit.route.find_where(id => is_exposed(traced, id, visit.day)) is some(first) {
-    for id in visit.route[first..] { walked.add(id) }
-  }
-
-  walked.map(id => copy id)
 }

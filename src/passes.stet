@@ -8,7 +8,7 @@ import ./calendar
 import ./closures
 import ./right_routes { farm_of, inside }
 import ./routing { Grounds }
-import ./state { State }
+import ./state { State, Visit }
 
 pub type Status = state.VisitStatus
 
@@ -69,6 +69,23 @@ pub fn shown(db: State, grounds: Grounds, user: User, now: Moment, id: Str) -> P
   }
 
   (dealer_id, visit) = access.visit(db, user, id)
+  pass_for(db, grounds, user, now, id, dealer_id, visit)
+}
+
+// The same, for a caller who has the visit from `access.visit` already.
+pub fn pass_for(
+  db: State,
+  grounds: Grounds,
+  user: User,
+  now: Moment,
+  id: Str,
+  dealer_id: Str,
+  visit: Visit,
+) -> Pass {
+  proved require closures.are_grounds_of(grounds, db)
+  proved require identical(inside(db.visits.row(id)), some(visit))
+  claim result.id == id and has_safe_route(result, db, calendar.today(now))
+
   today = calendar.today(now)
 
   // The saved route is out of date if the farm changed while a wrong clock made this visit look

@@ -15,7 +15,7 @@ import ./releases
 import ./releases { Prospects }
 import ./right_routes { inside }
 import ./routing { Grounds }
-import ./state { State, Visit }
+import ./state { State }
 
 const most_later_visits = 6
 
@@ -83,30 +83,10 @@ export query all(staff: Staff, now: Now, db: State, pond_id: Text? = none) -> Li
 
   if pond_id is some(id) { _ = ponds.find(db, id) }
   (user, grounds) = (User.of_staff(staff), closures.grounds(db))
-  db.visits.all().keys().filter_map(id => row_for(db, grounds, user, now, id, pond_id))
-}
-
-fn row_for(
-  db: State,
-  grounds: Grounds,
-  user: User,
-  now: Moment,
-  id: Str,
-  pond_id: Text?,
-) -> ListedVisit? {
-  proved require closures.are_grounds_of(grounds, db)
-  claim if succeeds
-      and pond_id is some(pond)
-      and had_on_its_day(db, id, pond, calendar.today(now)) {
-    result?.id == id
-  }
-
-  pass = passes.shown(db, grounds, user, now, id)
-  (_, visit) = access.visit(db, user, id)
-  kept = Set.of(pass.route.map(it => it.id))
-  lost = days_ponds(visit, calendar.today(now)).filter(pond => not kept.has(pond))
-  if pond_id is some(pond) and not kept.has(pond) and not lost.has(pond) { return none }
-  listed(pass, db.pond_names(lost))
+  db.visits.all().keys().filter_map(id => {
+    outing = outing_of(db, grounds, user, now, id)
+    if pond_id is some(pond) and not outing.has(pond) { none } else { some(listed(db, outing)) }
+  })
 }
 
 spec fn had_on_its_day(db: State, id: Str, pond: Str, today: Date) -> Bool {
@@ -115,22 +95,35 @@ spec fn had_on_its_day(db: State, id: Str, pond: Str, today: Date) -> Bool {
     or any stop in visit.trail.stops { stop.pond == pond }
 }
 
-// The ponds on every route that a visit has had on its own day.
-fn days_ponds(visit: Visit, today: Date) -> List<Text> {
-  earlier = visit.trail.stops.map(it => it.pond)
-  if visit.day > today { return earlier }
-  known = Set.of(earlier)
-  earlier + visit.route.filter(pond => not known.has(pond))
+// A visit's pass, and the ids of the ponds that left its route on its own day.
+data Outing { pass: Pass, lost: List<Text> }
+
+fn Outing.has(self, pond: Text) -> Bool { @pass.route.any(it => it.id == pond) or @lost.has(pond) }
+
+fn outing_of(db: State, grounds: Grounds, user: User, now: Moment, id: Str) -> Outing {
+  proved require closures.are_grounds_of(grounds, db)
+  claim if succeeds {
+    result.pass.id == id and every pond: Text {
+      if had_on_its_day(db, id, pond, calendar.today(now)) { result.has(pond) }
+    }
+  }
+
+  (dealer_id, visit) = access.visit(db, user, id)
+  pass = passes.pass_for(db, grounds, user, now, id, dealer_id, visit)
+  kept = Set.of(pass.route.map(it => it.id))
+  lost = visit.walked_from(calendar.today(now), _ => true).filter(pond => not kept.has(pond))
+  Outing { pass, lost }
 }
 
-fn listed(pass: Pass, lost: [Text]) -> ListedVisit {
+fn listed(db: State, outing: Outing) -> ListedVisit {
+  Outing { pass, lost } = outing
   ListedVisit {
     id: pass.id,
     day: pass.day,
     dealer: pass.dealer,
     standing: standing(pass.status is :booked, pass.is_past, pass.left_out.is_empty()),
     route: pass.route.map(stop => stop.name).join(" → "),
-    lost: lost.join(", "),
+    lost: db.pond_names(lost).join(", "),
     note: pass.note,
   }
 }

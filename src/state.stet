@@ -114,6 +114,15 @@ pub fn Visit.rerouted(self, route: List<Text>, today: Date) -> Visit {
   visit
 }
 
+// The chosen ponds on any route that this has had on its own day, and those that came after one.
+pub fn Visit.walked_from(self, today: Date, is_chosen: fn(Str) -> Bool) -> List<Text> {
+  earlier = @trail.onward_from(is_chosen)
+  if @day > today { return earlier }
+  first = @route.find_where(pond => is_chosen(pond)) else return earlier
+  known = Set.of(earlier)
+  earlier + @route[first..].filter(pond => not known.has(pond))
+}
+
 // A visit that was canceled on its day counts, since the dealer may have set out already.
 fn Visit.is_tour(self) -> Bool { @status is :booked or not @trail.stops.is_empty() }
 

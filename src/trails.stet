@@ -73,11 +73,21 @@ spec fn Trail.extends(self, other: Trail) -> Bool {
   }
 }
 
-// The ponds that the chosen ones lead to.
+// The chosen ponds, and those that they lead to.
 pub fn Trail.onward_from(self, is_chosen: fn(Str) -> Bool) -> List<Text> {
+  claim every stop in @stops {
+    if is_chosen(stop.pond) { result.has(stop.pond) }
+  }
+
   var places = BitSet.new()
-  for stop in @stops {
-    if is_chosen(stop.pond) { places.add_all(stop.onward) }
+  for place, stop in @stops {
+    invariant every i in 0..place {
+      if is_chosen(@stops[i].pond) { places.has(i) }
+    }
+
+    if not is_chosen(stop.pond) { continue }
+    places.add(place)
+    places.add_all(stop.onward)
   }
 
   places.list().map(place => copy @stops[place].pond)
