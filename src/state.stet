@@ -1,18 +1,15 @@
 // What the server saves, and the rules that it follows. Rows are held in memory, and each change is
 // synced to a log on disk before the reply is sent.
 import system
-import time
 import time { Date }
 import server/members
 import server/private_rows { Private }
 import server/saved_state
 import server/store
 import ../share/varieties { Variety }
-import ./calendar
+import ./farm_rules
 import ./old_visits { VisitV1 }
-import ./right_routes {
-  are_on_one_day, has_todays_ponds, inside, is_astray, is_rerouting, is_upcoming,
-}
+import ./right_routes { inside, is_rerouting, is_upcoming }
 import ./roles { Role }
 import ./tracing { Move, Origin, Release }
 import ./trails { Trail }
@@ -201,157 +198,35 @@ pub State is saved_state.Stored {
   keeps_jobs = true
   staff_role = Role.hand.rank()  // The lowest rank for an export that takes `Staff`.
 
-  // This runs after every change. If a rule is broken, nothing is saved. Those that are followed by
-  // `proved require` are also proved for every mutation.
+  // This runs after every change, and if a rule is broken, nothing is saved. A rule that's given to
+  // `keeps_rule` is also proved of every mutation, and one that's given to `guard_rule` is only
+  // checked, unless a `proved require` follows it.
   fn rules(before: State, after: State, edit tx: saved_state.Tx) {
-    State { names, ponds, moves, quarantines, cleared, tests, sick_counts, visits } = after
-    is_staff = tx.role >= Role.hand.rank()
-    is_keeper = tx.role >= Role.keeper.rank()
-    today = calendar.today(tx.now)
+    // A new table won't compile until it's listed here, as a reminder to give it rules.
+    State {
+      names: _,
+      ponds: _,
+      moves: _,
+      quarantines: _,
+      cleared: _,
+      tests: _,
+      sick_counts: _,
+      visits: _,
+    } = after
 
-    only_own_name = names.all_changes(before.names, (id, _, _) => id == tx.user_id or is_staff)
-    tx.guard_rule("only staff can set someone else's name", only_own_name)
+    farm_rules.for_names(before, after, edit tx)  // only checked
+    farm_rules.for_ponds(before, after, edit tx)
+    farm_rules.for_moves(before, after, edit tx)
+    farm_rules.for_quarantines(before, after, edit tx)
+    farm_rules.for_tests(before, after, edit tx)
+    farm_rules.for_sick_results(before, after, edit tx)
+    visit_rules.for_requests(before, after, edit tx)
+    visit_rules.for_room(before, after, edit tx)  // proved of a day, and checked of the whole farm
+    visit_rules.for_routes(before, after, edit tx)
 
-    keeper_has_ponds = ponds.all_changes(before.ponds, (_, _, _) => is_keeper)
-    kept_ponds = tx.keeps_rule("only the keeper adds, edits or ranks a pond", keeper_has_ponds)
-    proved require kept_ponds
-
-    // Most other rows refer to ponds, and `State.pond` panics without one.
-    ponds_stay = ponds.all_changes(before.ponds, (_, _, new_pond) => new_pond is not none)
-    kept_ponds_stay = tx.keeps_rule("no pond is ever removed", ponds_stay)
-    proved require kept_ponds_stay
-
-    // Taking a move away can reopen a pond, just as clearing a quarantine does.
-    staff_log_moves = moves.all_changes(before.moves, (_, old_move, _) => {
-      if old_move is none { is_staff } else { is_keeper }
-    })
-
-    kept_moves =
-      tx.keeps_rule("staff record moves, and only the keeper removes one", staff_log_moves)
-    proved require kept_moves
-
-    // Only a new move is tested, so those that are saved may be any age.
-    moves_are_recent = moves.all_new_values(
-      before.moves,
-      it => it.move.day,
-      day => 0 <= time.days_between(day, today) <= 180,
-    )
-    kept_recent = tx.keeps_rule("a new move was made in the last 180 days", moves_are_recent)
-    proved require kept_recent
-
-    keeper_quarantines = quarantines.all_changes(before.quarantines, (_, _, _) => is_keeper)
-      and cleared.all_changes(before.cleared, (_, _, _) => is_keeper)
-    kept_quarantines =
-      tx.keeps_rule("only the keeper sets or lifts a quarantine", keeper_quarantines)
-    proved require kept_quarantines
-
-    keeper_has_tests = tests.all_changes(before.tests, (_, _, _) => is_keeper)
-    kept_tests = tx.keeps_rule("only the keeper records or removes a test", keeper_has_tests)
-    proved require kept_tests
-
-    samples_are_recent = tests.all_new_values(
-      before.tests,
-      it => it.day,
-      day => 0 <= time.days_between(day, today) <= 180,
-    )
-    kept_samples = tx.keeps_rule("a new sample was taken in the last 180 days", samples_are_recent)
-    proved require kept_samples
-
-    sick_ponds_close = tests.all_changes(before.tests, (_, _, new_test) => {
-      saved = new_test else return true
-      saved.finding is :clean
-        or (quarantines.get(saved.pond_id) is some(it) and it.since <= saved.day)
-    })
-
-    kept_sick = tx.keeps_rule("a sick result is saved with a quarantine", sick_ponds_close)
-    proved require kept_sick
-
-    counts_only_rise = sick_counts.all_changes(before.sick_counts, (id, _, _) => {
-      after.sick_count(id) >= before.sick_count(id)
-    })
-
-    sick_results_count = counts_only_rise and tests.all_changes(before.tests, (_, _, new_test) => {
-      saved = new_test else return true
-      saved.finding is :clean or after.sick_count(saved.pond_id) > before.sick_count(saved.pond_id)
-    })
-
-    kept_counts = tx.keeps_rule("every sick result is counted for good", sick_results_count)
-    proved require kept_counts
-
-    own_visits = visits.all_new_values(before.visits, it => it.owner, id => id == tx.user_id)
-      and visits.all_old_rows(before.visits, it => it.owner == tx.user_id or is_staff)
-    kept_visits = tx.keeps_rule("a dealer books and changes only their own visits", own_visits)
-    proved require kept_visits
-
-    kept_past = tx.keeps_rule(
-      "a past visit never changes",
-      visit_rules.past_is_untouched(before, after, today),
-    )
-    proved require kept_past
-
-    kept_requests = tx.keeps_rule(
-      "only its dealer changes a request, and only until the day before",
-      visit_rules.requests_are_the_dealers(before, after, tx, today),
-    )
-    proved require kept_requests
-
-    kept_wanted =
-      tx.keeps_rule("a request is for saved ponds", visit_rules.wanted_ponds_exist(before, after))
-    proved require kept_wanted
-
-    kept_cancelings = tx.keeps_rule(
-      "only the keeper cancels a visit on its day or for another, and it stays canceled",
-      visit_rules.cancelings_are_allowed(before, after, tx, today),
-    )
-    proved require kept_cancelings
-
-    tx.guard_rule(
-      "a route that may have been walked is remembered",
-      visit_rules.walked_routes_are_kept(before, after, today),
-    )
-
-    kept_losses = tx.keeps_rule(
-      "on its own day, a route gains no pond",
-      visit_rules.todays_routes_gain_nothing(before, after, today),
-    )
-    proved require kept_losses
-
-    tx.guard_rule(
-      "a new visit is within the farm's limits",
-      visit_rules.new_visits_have_room(before, after, today),
-    )
-
-    kept_days =
-      tx.keeps_rule("no visit is added to a full day", visit_rules.days_have_room(before, after))
-    proved require kept_days
-
-    tx.guard_rule(
-      "an upcoming route has just its open ponds, the most protected first",
-      visit_rules.routes_are_safe(before, after, today),
-    )
-
-    // No mutation puts a route wrong, forgets one that may have been walked, gives a dealer two
-    // tours on one day, or gives two ponds one rank. These go by what NOTES.md says, and not by the
-    // code that the guards run.
+    // No mutation gives two ponds one rank. This line stays here, since a function passes its
+    // helpers' `proved require` lines on to the mutations only if it has one of its own.
     if not tx.skips_proof {
-      proved require every id: Text {
-        if not is_astray(before, id, today) { not is_astray(after, id, today) }
-      }
-
-      proved require every id: Text { has_todays_ponds(before, after, id, today) }
-
-      proved require every id: Text {
-        if inside(before.visits.row(id)) is some(was) and was.day == today {
-          inside(after.visits.row(id)) is some(now) and is_rerouting(was, now, today)
-        }
-      }
-
-      proved require every id: Text {
-        every other: Text {
-          if are_on_one_day(after, id, other) { are_on_one_day(before, id, other) }
-        }
-      }
-
       proved require if before.has_distinct_ranks() { after.has_distinct_ranks() }
     }
   }

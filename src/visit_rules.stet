@@ -1,17 +1,53 @@
-// The part of `State.rules` that looks inside visits. It judges the saved routes without asking
+// The part of `State.rules` that's about visits. It judges the saved routes without asking
 // routing.stet, so it would catch a mistake there, or a mutation that forgot to replan.
 import time { Date }
 import server/private_rows
 import server/private_rows { Private }
 import server/saved_state { Tx }
+import ./calendar
 import ./capacity
 import ./closures
 import ./restrictions { Restrictions, is_restricted }
+import ./right_routes { are_on_one_day, has_todays_ponds, inside, is_astray, is_rerouting }
 import ./roles { Role }
 import ./state { State, Visit }
 import ./trails { Trail }
 
-pub fn past_is_untouched(before: State, after: State, today: Date) -> Bool {
+// Who may book, change or cancel a visit, and when.
+pub fn for_requests(before: State, after: State, edit tx: Tx) {
+  today = calendar.today(tx.now)
+  kept_visits = tx.keeps_rule(
+    "a dealer books and changes only their own visits",
+    are_own_visits(before, after, tx),
+  )
+  proved require kept_visits
+
+  kept_past = tx.keeps_rule("a past visit never changes", past_is_untouched(before, after, today))
+  proved require kept_past
+
+  kept_requests = tx.keeps_rule(
+    "only its dealer changes a request, and only until the day before",
+    requests_are_the_dealers(before, after, tx, today),
+  )
+  proved require kept_requests
+
+  kept_wanted = tx.keeps_rule("a request is for saved ponds", wanted_ponds_exist(before, after))
+  proved require kept_wanted
+
+  kept_cancelings = tx.keeps_rule(
+    "only the keeper cancels a visit on its day or for another, and it stays canceled",
+    cancelings_are_allowed(before, after, tx, today),
+  )
+  proved require kept_cancelings
+}
+
+fn are_own_visits(before: State, after: State, tx: Tx) -> Bool {
+  is_staff = tx.role >= Role.hand.rank()
+  after.visits.all_new_values(before.visits, it => it.owner, id => id == tx.user_id)
+    and after.visits.all_old_rows(before.visits, it => it.owner == tx.user_id or is_staff)
+}
+
+fn past_is_untouched(before: State, after: State, today: Date) -> Bool {
   after.visits.all_changes(before.visits, (_, old_visit, new_visit) => {
     (old_visit is not some(was) or opened(was).day >= today)
       and new_visit is some(now)
@@ -20,7 +56,7 @@ pub fn past_is_untouched(before: State, after: State, today: Date) -> Bool {
 }
 
 // A request is its day, its ponds and its note. The staff's changes only ever replan it.
-pub fn requests_are_the_dealers(before: State, after: State, tx: Tx, today: Date) -> Bool {
+fn requests_are_the_dealers(before: State, after: State, tx: Tx, today: Date) -> Bool {
   after.visits.all_changes(before.visits, (_, old_visit, new_visit) => {
     stored = new_visit else return false
     is_its_dealer = stored.owner == tx.user_id and tx.role < Role.hand.rank()
@@ -31,7 +67,7 @@ pub fn requests_are_the_dealers(before: State, after: State, tx: Tx, today: Date
   })
 }
 
-pub fn wanted_ponds_exist(before: State, after: State) -> Bool {
+fn wanted_ponds_exist(before: State, after: State) -> Bool {
   after.visits.all_changes(before.visits, (_, old_visit, new_visit) => {
     wanted = opened(new_visit else return true).wanted
     (old_visit is some(was) and opened(was).wanted == wanted)
@@ -39,7 +75,7 @@ pub fn wanted_ponds_exist(before: State, after: State) -> Bool {
   })
 }
 
-pub fn cancelings_are_allowed(before: State, after: State, tx: Tx, today: Date) -> Bool {
+fn cancelings_are_allowed(before: State, after: State, tx: Tx, today: Date) -> Bool {
   after.visits.all_changes(before.visits, (_, old_visit, new_visit) => {
     (some(earlier), some(stored)) = (old_visit, new_visit) else return true
     (was, now) = (opened(earlier), opened(stored))
@@ -54,8 +90,85 @@ pub fn cancelings_are_allowed(before: State, after: State, tx: Tx, today: Date) 
   })
 }
 
+// How many visits the farm, a day and a dealer can have.
+pub fn for_room(before: State, after: State, edit tx: Tx) {
+  today = calendar.today(tx.now)
+  tx.guard_rule(
+    "a new visit is within the farm's limits",
+    new_visits_have_room(before, after, today),
+  )
+
+  kept_days = tx.keeps_rule("no visit is added to a full day", days_have_room(before, after))
+  proved require kept_days
+
+  // No mutation gives a dealer two tours on one day.
+  if not tx.skips_proof {
+    proved require every id: Text {
+      every other: Text {
+        if are_on_one_day(after, id, other) { are_on_one_day(before, id, other) }
+      }
+    }
+  }
+}
+
+// Only a new visit is tested, so a farm that's over a limit can still replan and cancel.
+fn new_visits_have_room(before: State, after: State, today: Date) -> Bool {
+  after.visits.all_changes(before.visits, (_, old_visit, new_visit) => {
+    (none, some(stored)) = (old_visit, new_visit) else return true
+    load = capacity.load(after, stored.owner, today)
+    load.farm <= capacity.most_for_the_farm
+      and load.dealer <= capacity.most_for_a_dealer
+      and load.with_canceled <= capacity.most_with_canceled
+  })
+}
+
+// Only a visit that comes to a day is tested, so those on a day that's over the limit can stay.
+fn days_have_room(before: State, after: State) -> Bool {
+  after.visits.all_new_values(
+    before.visits,
+    it => opened(it).day,
+    day => capacity.booked_on(after, day) <= capacity.most_for_a_day,
+  )
+}
+
+// Which ponds a route has, and in what order.
+pub fn for_routes(before: State, after: State, edit tx: Tx) {
+  today = calendar.today(tx.now)
+  tx.guard_rule(
+    "a route that may have been walked is remembered",
+    walked_routes_are_kept(before, after, today),
+  )
+
+  kept_losses = tx.keeps_rule(
+    "on its own day, a route gains no pond",
+    todays_routes_gain_nothing(before, after, today),
+  )
+  proved require kept_losses
+
+  tx.guard_rule(
+    "an upcoming route has just its open ponds, the most protected first",
+    routes_are_safe(before, after, today),
+  )
+
+  // These prove the two guards above: no mutation puts a route wrong, or forgets one that may have
+  // been walked. They go by what NOTES.md says, and not by the code that the guards run.
+  if not tx.skips_proof {
+    proved require every id: Text {
+      if not is_astray(before, id, today) { not is_astray(after, id, today) }
+    }
+
+    proved require every id: Text { has_todays_ponds(before, after, id, today) }
+
+    proved require every id: Text {
+      if inside(before.visits.row(id)) is some(was) and was.day == today {
+        inside(after.visits.row(id)) is some(now) and is_rerouting(was, now, today)
+      }
+    }
+  }
+}
+
 // The keeper's list of whose boots were at a pond rests on this.
-pub fn walked_routes_are_kept(before: State, after: State, today: Date) -> Bool {
+fn walked_routes_are_kept(before: State, after: State, today: Date) -> Bool {
   after.visits.all_changes(before.visits, (_, old_visit, new_visit) => {
     (some(earlier), some(stored)) = (old_visit, new_visit) else return true
     (was, now) = (opened(earlier), opened(stored))
@@ -86,7 +199,7 @@ fn has_route(trail: Trail, route: [Text]) -> Bool {
 }
 
 // The dealer may have set out, and would bring their boots from any pond to the one that joined.
-pub fn todays_routes_gain_nothing(before: State, after: State, today: Date) -> Bool {
+fn todays_routes_gain_nothing(before: State, after: State, today: Date) -> Bool {
   after.visits.all_changes(before.visits, (_, old_visit, new_visit) => {
     (some(earlier), some(stored)) = (old_visit, new_visit) else return true
     (was, now) = (opened(earlier), opened(stored))
@@ -94,27 +207,7 @@ pub fn todays_routes_gain_nothing(before: State, after: State, today: Date) -> B
   })
 }
 
-// Only a new visit is tested, so a farm that's over a limit can still replan and cancel.
-pub fn new_visits_have_room(before: State, after: State, today: Date) -> Bool {
-  after.visits.all_changes(before.visits, (_, old_visit, new_visit) => {
-    (none, some(stored)) = (old_visit, new_visit) else return true
-    load = capacity.load(after, stored.owner, today)
-    load.farm <= capacity.most_for_the_farm
-      and load.dealer <= capacity.most_for_a_dealer
-      and load.with_canceled <= capacity.most_with_canceled
-  })
-}
-
-// Only a visit that comes to a day is tested, so those on a day that's over the limit can stay.
-pub fn days_have_room(before: State, after: State) -> Bool {
-  after.visits.all_new_values(
-    before.visits,
-    it => opened(it).day,
-    day => capacity.booked_on(after, day) <= capacity.most_for_a_day,
-  )
-}
-
-pub fn routes_are_safe(before: State, after: State, today: Date) -> Bool {
+fn routes_are_safe(before: State, after: State, today: Date) -> Bool {
   is_same_farm = after.ponds.all_changes(before.ponds, (_, _, _) => false)
     and after.moves.all_changes(before.moves, (_, _, _) => false)
     and after.quarantines.all_changes(before.quarantines, (_, _, _) => false)
