@@ -81,6 +81,14 @@ pub fn hides_why_ponds_are_closed(
   }
 
   after = replies(user, now, db, asked_id)
+
+  // Without this step, the proof takes a long search.
+  prove if closes_alike(old db, other, asked_id)
+      and before.0 is :replied(was)
+      and after.0 is :replied(still) {
+    was.route == still.route and was.left_out == still.left_out
+  }
+
   proof_only(identical(before, after))
 }
 
