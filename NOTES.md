@@ -81,4 +81,4 @@ A pond is *restricted* on a day if, on or before that day, a quarantine that's i
 - The form for changing a visit shows any of its ponds that have left the tour, ticked and marked closed, so that the dealer can drop them. Other ponds that are off the tour stay hidden.
 - A visit stays booked even if every pond on it closes, or its dealer is disabled.
 - A row in Visits names the ponds that it lost on its day.
-- When the farm changes a route or cancels a visit, its dealer is mailed a link to the pass. The mail goes two minutes after the last such change, and names no pond. Its subject gives the visit's day at the time of sending. A change that leaves a route as it was sends none.
+- When the farm changes a route or cancels a visit, its dealer is mailed a link to the pass. The mail goes two minutes after the last such change, and names no pond. Its subject gives the visit's day at the time of sending. A change that leaves a route as it was sends none, and a dealer who is disabled gets none.
